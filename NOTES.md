@@ -1,0 +1,66 @@
+# Notes
+
+## Open questions
+The brief leaves these open. Each says what the app does for now.
+
+- **Which two responses make a past case?** A person's last two before their joining date, so each
+  person counts once. Someone who is certain twice with six months to go is therefore given the
+  rate of those who were certain twice at the very end. A forecast far ahead may be too hopeful,
+  and the screen says so.
+- **How few cases are too few?** Fewer than 10. An admin can set that from 3 to 500.
+- **What about someone who hasn't two responses yet?** They have no pattern, so they're listed as
+  too new and kept out of the forecast.
+- **Does answering "withdrawing" end the offer?** No. The graduate is still asked each month and
+  can change their mind. The forecast uses what others did after saying the same.
+- **Can the firm revoke an offer?** Not here. After its first week, an offer stays until the
+  joining date, and is then recorded as joined or not.
+
+## Rules that always hold
+Who may see and do what:
+- A **graduate** sees their own offer and their own replies, and nothing else: nobody else's
+  replies, no forecast, no rate and no recruiter's note.
+- A **recruiter** sees every offer, reply and forecast. Only recruiters add or change intakes,
+  offers, outcomes and notes.
+- An **admin** is a recruiter who also gives out roles, says how many cases are enough, and starts
+  and ends practice.
+- A visitor sees only the sign-in form, and an account whose address holds no offer sees no data.
+
+Replies:
+- Nobody answers for me. Only the account with the offer's address can reply to it.
+- I can answer only this month's check, and only before my joining date.
+- What I said in an earlier month is never changed or removed.
+- Once I've replied, my offer can't be handed to another address.
+
+Offers:
+- Silence never withdraws my offer. Time passing changes no offer, nobody can record an outcome
+  before the joining date, and an offer can be deleted only in its first week, before any reply or
+  outcome.
+- An address holds at most one offer, and every offer belongs to an intake.
+- A joining date can't move once an outcome has been recorded for it.
+
+The forecast:
+- People are grouped by their last two responses, in order, and silence is a response.
+- A month that I can still answer isn't silence.
+- A pattern's joining rate uses only people whose outcome is recorded.
+- A pattern with too few past cases is listed as unknown, and adds nothing to the forecast.
+- Made-up people never feed a real forecast, and ending practice never erases real data.
+
+## Other rules
+- Days and months are India's (UTC+5:30).
+- A graduate creates their own account, with the address on their offer. Capitals don't matter.
+- An unanswered month is silence only if its check was open to that person for at least 7 days.
+  An offer added on the 28th isn't silent for that month, though an answer would count.
+- A reply can be changed until its month ends, and only the last one is kept.
+- Someone has **cooled** if their latest response is an answer that's colder than the answer they
+  gave before it, or is silence straight after "certain" or "wavering". Accepting the offer stands
+  for a first "certain". They leave the list on their joining date.
+- Someone who has cooled is **followed up** once a recruiter has written a note since then.
+- A new joining date can't be in the past. If it has passed and is then put off, or an offer is
+  moved to a later intake, the checks start again, and the time in between isn't silence.
+- An outcome can be corrected or cleared. Once it's recorded, that person counts in their intake's
+  forecast as what they did.
+- A pasted list is added whole or not at all, and has at most 1,000 people.
+- A graduate is mailed when their offer is added or its address is corrected, and on the 1st and
+  the 20th of each month unless they've answered.
+- **Practice** fills an empty app with made-up graduates. It mails nobody about an offer, and
+  ending it erases every intake, including those that were added meanwhile.

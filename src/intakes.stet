@@ -1,0 +1,32 @@
+// The intakes that recruiters plan.
+import calls
+import time { Date }
+import server/backend { Staff, Tx }
+import ../share/india
+import ./access
+import ./state { Intake, IntakeName, Seats, State }
+
+// What a recruiter sees and sets of an intake.
+pub data Plan { name: IntakeName, starts_on: Date, seats: Seats }
+
+pub fn Plan.new(intake: Intake) -> Plan {
+  Plan { name: intake.name, starts_on: intake.starts_on, seats: intake.seats }
+}
+
+fn Plan.to_intake(self) -> Intake { Intake { name: @name, starts_on: @starts_on, seats: @seats } }
+
+pub data ListedIntake { key id: Text, plan: Plan }
+
+export query list(staff: Staff, db: State) -> List<ListedIntake> {
+  access.intakes(db, staff).map(((id, intake)) => ListedIntake { id, plan: Plan(intake) })
+}
+
+export mutation add(_: Staff, edit db: State, edit tx: Tx, plan: Plan) -> Text {
+  if plan.starts_on <= india.date(tx.now) {
+    fail calls.invalid("Choose a joining date that's still to come.", field: "starts_on")
+  }
+
+  id = tx.new_id()
+  db.intakes.insert(id, plan.to_intake())
+  id
+}

@@ -1,0 +1,22 @@
+// What a graduate can say, and the patterns that their responses make.
+
+pub type Answer = certain | wavering | withdrawing
+
+// What a month's check came to. The cases run from the warmest to the coldest.
+pub table Response | label: Str {
+  certain          | "Certain"
+  wavering         | "Wavering"
+  silent           | "Silent"
+  withdrawing      | "Withdrawing"
+}
+
+pub table Answer.response(self) -> Response {
+  :certain     => :certain
+  :wavering    => :wavering
+  :withdrawing => :withdrawing
+}
+
+// Someone's last two responses.
+pub data Pattern { earlier: Response, latest: Response }
+
+pub fn Pattern.label(self) -> Text { "{@earlier.label} → {@latest.label}" }

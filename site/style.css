@@ -33,3 +33,7 @@
 .sign-in-again > .row { order: -1 }
 .sign-in-again::backdrop { background: var(--background) }
 fieldset[name=code] { display: contents }
+
+/* Tables of people */
+.person { display: grid; line-height: 1.3 }
+.person small { color: var(--muted-foreground) }

@@ -1,8 +1,10 @@
 // What the scenes share. A scene starts on 1 March 2027.
+import email { Email }
 import time { Date }
-import server/scenarios { TestClient }
+import server/scenarios { TestClient, checkpoint, move_clock }
 import ./account { signed_in }
 import ./intakes { Plan }
+import ./offers { Contact }
 
 pub fn day(text: Str) -> Date { Date.parse(text) else panic("{text} isn't a date") }
 
@@ -10,4 +12,20 @@ pub fn admin() -> TestClient { signed_in("admin") }
 
 pub fn add_intake(name: Str, starts_on: Str, seats: Int = 10) -> Text {
   admin().send(Server.intakes.add(Plan { name, starts_on: day(starts_on), seats }))
+}
+
+pub fn contact(name: Str) -> Contact {
+  email = Email.read("{name}@example.com") else panic("that's an address")
+  Contact { name, email, college: "NIT Trichy" }
+}
+
+// Returns the offer's id.
+pub fn add_offer(intake_id: Str, name: Str) -> Text {
+  admin().send(Server.offers.add(intake_id, contact(name)))
+}
+
+// Moves the clock to 11:30 on that day, in India. A session lasts 30 days, so sign in again after.
+pub fn go_to(date: Str) {
+  now = Moment.checked_from_ms(checkpoint().at) else panic("that's a time")
+  move_clock(day(date).start_of_day() + 6h - now)
 }

@@ -21,6 +21,8 @@ export query list(staff: Staff, db: State) -> List<ListedIntake> {
   access.intakes(db, staff).map(((id, intake)) => ListedIntake { id, plan: Plan(intake) })
 }
 
+export query plan(staff: Staff, db: State, id: Text) -> Plan { Plan(access.intake(db, staff, id)) }
+
 export mutation add(_: Staff, edit db: State, edit tx: Tx, plan: Plan) -> Text {
   if plan.starts_on <= india.date(tx.now) {
     fail calls.invalid("Choose a joining date that's still to come.", field: "starts_on")

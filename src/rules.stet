@@ -11,5 +11,14 @@ pub fn keeps_names(before: State, after: State, tx: Tx) -> Bool {
 }
 
 pub fn only_recruiters_keep_records(before: State, after: State, tx: Tx) -> Bool {
-  is_recruiter(tx) or after.intakes.all_changes(before.intakes, (_, _, _) => false)
+  is_recruiter(tx)
+    or (after.intakes.all_changes(before.intakes, (_, _, _) => false)
+      and after.offers.all_changes(before.offers, (_, _, _) => false))
+}
+
+pub fn offers_have_intakes(before: State, after: State) -> Bool {
+  after.offers.all_new_values(before.offers, offer => offer.intake_id, id => after.intakes.has(id))
+    and after.intakes.all_changes(before.intakes, (id, _, _) => {
+      after.intakes.has(id) or after.offers.count_by(it => it.intake, id) == 0
+    })
 }

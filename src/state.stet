@@ -19,9 +19,24 @@ pub type Seats = Int where 1 <= it <= 100_000, "Enter a number from 1 to 100,000
 // A batch of graduates who start on the same day. `seats` is how many the firm wants to arrive.
 pub data Intake { name: IntakeName, starts_on: Date, seats: Seats }
 
+pub type College = Text where it.char_count() <= 120, "Keep the college to 120 characters."
+
+// `address` is an email address in lowercase. The account that has it holds the offer.
+pub data Offer { intake_id: Text, name: UserName, address: Text, college: College, added_on: Date }
+
+pub data OfferIndexes { intake: store.Index<Text>, address: store.Index<Text> }
+
+pub OfferIndexes is store.Indexes<Text, Offer> {
+  fn add_keys(edit self, _id: Text, offer: Offer) {
+    @intake.add(offer.intake_id)
+    @address.add_unique(offer.address)
+  }
+}
+
 pub type State {
-  pub names: store.Table<Text, UserName> = store.Table(),  // by user id
-  pub intakes: store.Table<Text, Intake> = store.Table(),  // by id
+  pub names: store.Table<Text, UserName> = store.Table(),                              // by user id
+  pub intakes: store.Table<Text, Intake> = store.Table(),                              // by id
+  pub offers: store.Table<Text, Offer, store.InMemory, OfferIndexes> = store.Table(),  // by id
 }
 
 pub State is store.Tables
@@ -46,7 +61,7 @@ pub State is saved_state.Stored {
   // nothing is saved.
   fn rules(before: State, after: State, edit tx: saved_state.Tx) {
     // A new table won't compile until it's listed here, so that it isn't left without a rule.
-    State { names: _, intakes: _ } = after
+    State { names: _, intakes: _, offers: _ } = after
 
     kept_names = tx.keeps_rule(
       "only a recruiter can set someone else's name",
@@ -59,5 +74,10 @@ pub State is saved_state.Stored {
       rules.only_recruiters_keep_records(before, after, tx),
     )
     proved require kept_records
+  }
+
+  // These hold of all the rows, so a new release also tests them on those that it starts with.
+  fn invariants(before: State, after: State, edit checks: saved_state.Checks) {
+    checks.guard_rule("every offer belongs to an intake", rules.offers_have_intakes(before, after))
   }
 }

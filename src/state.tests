@@ -5,7 +5,18 @@ import ./helpers { day }
 fn sample_state() -> State {
   var sample = State {}
   sample.intakes.insert("july", Intake { name: "July", starts_on: day("2027-07-05"), seats: 10 })
+  sample.offers.insert("ashas", offer_to("asha"))
   sample
+}
+
+fn offer_to(name: Str) -> Offer {
+  Offer {
+    intake_id: "july",
+    name,
+    address: "{name}@example.com",
+    college: "",
+    added_on: day("2027-02-01"),
+  }
 }
 
 // Returns whether the rules let someone make this edit. Riya is a recruiter, "admin" is an admin,
@@ -34,4 +45,15 @@ test "only recruiters change intakes" {
   august = Intake { name: "August", starts_on: day("2027-08-02"), seats: 5 }
   expect is_allowed("riya", db => db.intakes.put("august", august))
   expect not is_allowed(each("asha", ""), db => db.intakes.put(each("july", "august"), august))
+}
+
+test "only recruiters change offers" {
+  expect is_allowed("riya", db => db.offers.put("balas", offer_to("bala")))
+  expect not is_allowed(each("bala", ""), db => db.offers.put("balas", offer_to("bala")))
+}
+
+test "every offer belongs to an intake" {
+  stray = Offer { ..offer_to("bala"), intake_id: "never" }
+  expect not is_allowed("riya", db => db.offers.put("balas", stray))
+  expect not is_allowed("riya", db => db.intakes.remove("july"))
 }

@@ -1,5 +1,6 @@
 // The dialog that adds an intake.
 import editing { Draft }
+import router
 import widgets/dialog
 import ../../src/intakes { Plan }
 import ./layout { Field }
@@ -12,8 +13,8 @@ pub view NewIntakeDialog(on.close) {
       edits={edit @draft}
       key={1}
       on.submit={
-        _ = await Server.intakes.add(form)
-        await on.close()
+        id = await Server.intakes.add(form)
+        router.push("/intakes/{id}/graduates")
       }
     >
       <h2>"New intake"</h2>

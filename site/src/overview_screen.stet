@@ -21,7 +21,9 @@ view Overview() {
   </header>
   <ul class="list">
     for row in @listed else [] {
-      <li>"{row.plan.name}, {locale.date(row.plan.starts_on)}"</li>
+      <li>
+        <a href="/intakes/{row.id}/graduates">{row.plan.name}</a>{locale.date(row.plan.starts_on)}
+      </li>
     }
   </ul>
   if @is_adding { <NewIntakeDialog on.close={@is_adding = false}/> }

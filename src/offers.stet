@@ -1,0 +1,63 @@
+// Adding and listing offers.
+import calls
+import email { Email }
+import fields
+import time { Date }
+import server/backend { Staff, Tx }
+import ../share/india
+import ./access
+import ./state { College, Offer, State, UserName }
+
+// Who an offer is made to.
+pub data Contact { name: UserName, email: Email, college: College }
+
+fn Contact.address(self) -> Text { "{@email}".lower_ascii() }
+
+pub data ListedOffer { key id: Text, name: Text, address: Text, college: Text }
+
+pub ListedOffer is fields.Fields
+
+export query list(staff: Staff, db: State, intake_id: Text) -> List<ListedOffer> {
+  access.offers_in(db, staff, intake_id).map(((id, offer)) => {
+    ListedOffer { id, name: offer.name, address: offer.address, college: offer.college }
+  })
+}
+
+export mutation add(
+  staff: Staff,
+  edit db: State,
+  edit tx: Tx,
+  intake_id: Text,
+  contact: Contact,
+) -> Text {
+  check_takes_offers(db, staff, intake_id, india.date(tx.now))
+  if clash_with(db, contact) is some(why) { fail calls.invalid(why, field: "email") }
+  insert(edit db, edit tx, intake_id, contact)
+}
+
+fn check_takes_offers(db: State, staff: Staff, intake_id: Str, today: Date) {
+  intake = access.intake(db, staff, intake_id)
+  if intake.starts_on <= today {
+    fail calls.invalid("{intake.name} has already started, so nobody can be added to it.")
+  }
+}
+
+// Returns why this address can't be given an offer, or none if it can.
+fn clash_with(db: State, contact: Contact) -> Text? {
+  (_, other) = try db.offers.find(it => it.address, contact.address())
+  "{other.name} already has an offer at {other.address}."
+}
+
+fn insert(edit db: State, edit tx: Tx, intake_id: Str, contact: Contact) -> Text {
+  id = tx.new_id()
+  offer = Offer {
+    intake_id,
+    name: contact.name,
+    address: contact.address(),
+    college: contact.college,
+    added_on: india.date(tx.now),
+  }
+
+  db.offers.insert(id, offer)
+  id
+}

@@ -37,3 +37,4 @@ fieldset[name=code] { display: contents }
 /* Tables of people */
 .person { display: grid; line-height: 1.3 }
 .person small { color: var(--muted-foreground) }
+.pasted-list { min-height: 10rem; max-height: 40dvh }

@@ -6,6 +6,7 @@ import time { Date }
 import server/backend { Staff, Tx }
 import ../share/india
 import ./access
+import ./pasted_list
 import ./state { College, Offer, State, UserName }
 
 // Who an offer is made to.
@@ -33,6 +34,24 @@ export mutation add(
   check_takes_offers(db, staff, intake_id, india.date(tx.now))
   if clash_with(db, contact) is some(why) { fail calls.invalid(why, field: "email") }
   insert(edit db, edit tx, intake_id, contact)
+}
+
+// Returns how many were added. A refusal undoes the lines before it.
+export mutation add_list(
+  staff: Staff,
+  edit db: State,
+  edit tx: Tx,
+  intake_id: Text,
+  list: Text,
+) -> Int {
+  check_takes_offers(db, staff, intake_id, india.date(tx.now))
+  lines = pasted_list.read(list)
+  for line in lines {
+    if clash_with(db, line.contact) is some(why) { fail pasted_list.refusal(line.number, why) }
+    _ = insert(edit db, edit tx, intake_id, line.contact)
+  }
+
+  lines.size
 }
 
 fn check_takes_offers(db: State, staff: Staff, intake_id: Str, today: Date) {

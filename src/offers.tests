@@ -54,3 +54,19 @@ test "nobody is added to an intake that has started, or by a graduate" {
       and e.message == "July has already started, so nobody can be added to it."
   })
 }
+
+test "a pasted list is added whole or not at all" with test_tabs {
+  play(() => {
+    july = add_intake("July", "2027-07-05")
+    tab = admin().open_tab("/intakes/{july}/graduates")
+    tab.click("Add graduates")
+    tab.click("Paste a list")
+    tab.type(css("textarea"), "Bala, b@x.in\nAsha, a@x.in\nBalan, B@x.in")
+    tab.click("Add all")
+    expect tab.is_visible("Line 3: Bala already has an offer at b@x.in. Nobody was added.")
+    expect admin().send(Server.offers.list(july)).is_empty()
+    tab.type(css("textarea"), "Bala, b@x.in\nAsha, a@x.in")
+    tab.click("Add all")
+    expect tab.is_visible("Added 2 graduates.") and tab.texts(css(".person b")) == ["Asha", "Bala"]
+  })
+}

@@ -1,14 +1,30 @@
 // The dialog that adds offers.
 import editing { Draft }
 import widgets/dialog
+import widgets/tabs
 import widgets/toasts
 import ../../src/offers { Contact }
 import ./layout { Field }
 
+table Way | label: Str {
+  one     | "One graduate"
+  list    | "Paste a list"
+}
+
 pub view AddOffersDialog(intake_id: Text, on.close) {
+  var way = Way.one
+
   <dialog.Dialog aria-label="Add graduates" class="stack" on.close={on.close()}>
     <h2>"Add graduates"</h2>
-    <AddOneForm intake_id={intake_id} on.close={on.close()}/>
+    <tabs.Tabs id="way" aria-label="How" items={Way.all} selected={@way} on.select={@way = value}>
+      view label(choice) { {choice.label} }
+    </tabs.Tabs>
+    <tabs.Panel id="way">
+      match @way {
+        :one => <AddOneForm intake_id={intake_id} on.close={on.close()}/>
+        :list => <AddListForm intake_id={intake_id} on.close={on.close()}/>
+      }
+    </tabs.Panel>
   </dialog.Dialog>
 }
 
@@ -28,6 +44,35 @@ view AddOneForm(intake_id: Text, on.close) {
     <footer>
       <button type="button" on.click={on.close()}>"Cancel"</button>
       <button class="primary">"Add"</button>
+    </footer>
+  </form>
+}
+
+view AddListForm(intake_id: Text, on.close) {
+  <form
+    on.submit={
+      count = await Server.offers.add_list(intake_id, form)
+      toasts.show("Added {count.with_noun("graduate", "graduates")}.", kind: :success)
+      await on.close()
+    }
+  >
+    <div>
+      <label>
+        "Graduates"
+        <textarea
+          name="list"
+          class="pasted-list"
+          placeholder="Asha Rao, asha@example.com, NIT Trichy"
+          required
+        ></textarea>
+      </label>
+    </div>
+    <p class="muted">
+      "Copy the name, email and college columns from a spreadsheet, or use commas."
+    </p>
+    <footer>
+      <button type="button" on.click={on.close()}>"Cancel"</button>
+      <button class="primary">"Add all"</button>
     </footer>
   </form>
 }

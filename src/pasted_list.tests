@@ -1,0 +1,30 @@
+fn summary(text: Str) -> Text {
+  lines = read(text) catch refusal { return refusal.message }
+  lines
+    .map(it => "{it.number} {it.contact.name}|{it.contact.email}|{it.contact.college}")
+    .join("; ")
+}
+
+test "cells may be split by tabs or commas, and headings and blank lines are skipped" {
+  expect summary("Name\tE-mail\tCollege\r\nAsha\ta@x.in\tVIT, Vellore\r\n\t\t\r\nBala\tb@x.in\r\n")
+    == "2 Asha|a@x.in|VIT, Vellore; 4 Bala|b@x.in|"
+  expect summary("\n\"Rao, Asha\", a@gmail.com , VIT") == "2 Rao, Asha|a@gmail.com|VIT"
+}
+
+test "a mistake is named by its line" {
+  expect summary("Asha,a@x.in\n\nBala,b.x.in")
+    == "Line 3: That isn't an email address. Nobody was added."
+  expect summary("Asha").starts_with("Line 1: Give a name, an email address")
+  expect summary(",a@x.in").starts_with("Line 1: Give a name of up to")
+  expect summary("\"Asha,a@x.in").starts_with("Line 1: Check its quotation marks.")
+  expect summary(" \n") == "Paste at least one graduate."
+}
+
+test "a first address that has lost its @ isn't taken for a heading" {
+  expect summary("Asha,asha.gmail.com\nBala,b@x.in").starts_with("Line 1: That isn't an email")
+}
+
+test "a list has at most 1,000 people" {
+  expect read("Asha,a@x.in\n".repeat(1_000)).size == 1_000
+  expect summary("Asha,a@x.in\n".repeat(1_001)) == "Paste at most 1,000 graduates at a time."
+}

@@ -2,6 +2,16 @@
 
 pub type Answer = certain | wavering | withdrawing
 
+// Why someone isn't certain.
+pub table Reason | label: Str {
+  other_offer    | "Another offer"
+  studies        | "Higher studies"
+  joining_date   | "The joining date"
+  location       | "The location"
+  pay            | "The pay or the role"
+  personal       | "Family or personal"
+}
+
 // What a month's check came to. The cases run from the warmest to the coldest.
 pub table Response | label: Str {
   certain          | "Certain"

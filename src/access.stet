@@ -1,8 +1,44 @@
 // Who may see what. Queries and mutations get their rows from these functions. Only a recruiter's
 // request comes with a `Staff`, so a function that takes one can't be called for anyone else.
 import calls
-import server/backend { Staff }
-import ./state { Intake, Offer, State }
+import time { YearMonth }
+import server/backend { Staff, User }
+import server/private_rows { Private }
+import ./state { Intake, Offer, Reply, State }
+
+// ## For a graduate
+
+// The offer that was made to the user's address, with its id.
+pub fn own_offer(db: State, user: User) -> (Text, Offer)? {
+  address = (try db.accounts.get(user.id)).address
+  (id, offer) = try db.offers.find(it => it.address, address)
+  if offer.address == address { (id, offer) } else { none }
+}
+
+pub fn own_intake(db: State, user: User) -> Intake? {
+  (_, offer) = try own_offer(db, user)
+  db.intakes.get(offer.intake_id)
+}
+
+pub fn own_replies(db: State, user: User) -> Map<YearMonth, Reply> {
+  var replies = Map<YearMonth, Reply>()
+  (offer_id, _) = own_offer(db, user) else return replies
+  for row in db.replies.all().under(offer_id) {
+    if read_own(user, row.value()) is some(reply) { replies[row.key().1] = reply }
+  }
+
+  replies
+}
+
+// Returns none if the row is someone else's.
+pub fn read_own<T>(user: User, stored: Private<T>) -> read T? {
+  from stored
+  claim (result is not none) == (stored.owner == user.id)
+
+  stored.read(private_rows.read_as(user.id))
+}
+
+// ## For a recruiter
 
 // Every intake with its id, the earliest first.
 pub fn intakes(db: State, _staff: Staff) -> List<(Text, Intake)> {

@@ -2,8 +2,10 @@ import server/access_test { Customer }
 import server/scenarios { anonymous }
 import server/two_worlds
 import ./account { joined, signed_in }
+import ./helpers { add_graduate, add_intake, add_offer, answering }
 import ./main { play }
 import ./people { invited }
+import ./offers
 
 // This fails if a user can see or change what's another's, or use what's only for staff. It finds
 // each export by itself, so keep it when you replace the example. If the app is meant to share
@@ -32,6 +34,22 @@ test "only staff can tell what a member's email address is" with scenarios {
   })
 }
 
+test "no other graduate can tell what someone has answered" with scenarios {
+  set_time_limit(5m)
+  two_worlds.run(play, worlds => {
+    july = add_intake("July", "2027-07-05")
+    _ = (add_graduate(july, "asha"), add_graduate(july, "bala"))
+    (asha, bala) = (signed_in("asha"), signed_in("bala"))
+    _ = worlds.secretly_either(
+      owner: asha,
+      outsiders: [bala, joined("stranger"), anonymous()],
+      () => asha.post_call(answering(asha, :certain)),
+      () => asha.post_call(answering(asha, :withdrawing, "I have another offer")),
+    )
+    bala.send(answering(bala, :wavering))
+  })
+}
+
 // List what a lower role may use after `except`, so that a route that's added later is refused too.
 const only_for_admins = """
   /_calls/people/* except /_calls/people/list /_calls/people/invite /_calls/people/withdraw
@@ -45,6 +63,10 @@ fn set_up_users(name: Str) -> Customer {
   expect signed_out.post("/_calls/sign_out", "").status() == 204
   ((clerk, _), (leaver, leaver_id)) =
     (invited("clerk-{name}", :recruiter), invited("left-{name}", :recruiter))
+  intake_id = add_intake("Intake of {name}", "2027-07-05")
+  _ = add_offer(intake_id, name)
+  _ = admin.send(Server.offers.add_list(intake_id, "Pasted {name}, pasted-{name}@example.com"))
+  user.send(answering(user, :wavering, "A comment by {name}"))
   Customer {
     people: [user],
     staff: [copy admin, copy clerk],  // They may see every user's data.

@@ -1,8 +1,11 @@
 // What the scenes share. A scene starts on 1 March 2027.
+import calls { ExportCall, Seen }
 import email { Email }
 import time { Date }
 import server/scenarios { TestClient, checkpoint, move_clock }
-import ./account { signed_in }
+import ./account { joined, signed_in }
+import ../share/answers { Answer }
+import ./checks { Said }
 import ./intakes { Plan }
 import ./offers { Contact }
 
@@ -28,4 +31,21 @@ pub fn add_offer(intake_id: Str, name: Str) -> Text {
 pub fn go_to(date: Str) {
   now = Moment.checked_from_ms(checkpoint().at) else panic("that's a time")
   move_clock(day(date).start_of_day() + 6h - now)
+}
+
+// The call that answers the check which this graduate can see now.
+pub fn answering(graduate: TestClient, answer: Answer, comment: Str = "") -> ExportCall<()> {
+  check = graduate.send(Server.checks.mine())?.check else panic("no check is open")
+  Server.checks.answer(Seen.of(check), Said { answer, reason: none, comment })
+}
+
+pub fn says(name: Str, answer: Answer, comment: Str = "") {
+  graduate = signed_in(name)
+  graduate.send(answering(graduate, answer, comment))
+}
+
+// Gives someone an offer and an account, and returns the offer's id.
+pub fn add_graduate(intake_id: Str, name: Str) -> Text {
+  _ = joined(name)
+  add_offer(intake_id, name)
 }

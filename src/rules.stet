@@ -1,19 +1,42 @@
 // The rules about how saved rows may change. Each compares the State before and after a change,
 // and state.stet applies them all to every change. state.tests breaks each one on purpose.
 import server/saved_state { Tx }
+import ../share/india
 import ./roles { Role }
 import ./state { State }
 
 fn is_recruiter(tx: Tx) -> Bool { tx.role >= Role.recruiter.rank() }
 
-pub fn keeps_names(before: State, after: State, tx: Tx) -> Bool {
-  is_recruiter(tx) or after.names.all_changes(before.names, (id, _, _) => id == tx.user_id)
+pub fn accounts_stay_theirs(before: State, after: State, tx: Tx) -> Bool {
+  after.accounts.all_changes(before.accounts, (id, was, now) => {
+    keeps_address = was is none or now is none or was?.address == now?.address
+    keeps_address and (id == tx.user_id or is_recruiter(tx))
+  })
 }
 
 pub fn only_recruiters_keep_records(before: State, after: State, tx: Tx) -> Bool {
   is_recruiter(tx)
     or (after.intakes.all_changes(before.intakes, (_, _, _) => false)
       and after.offers.all_changes(before.offers, (_, _, _) => false))
+}
+
+pub fn only_holders_reply(before: State, after: State, tx: Tx) -> Bool {
+  after.replies.all_changes(before.replies, ((offer_id, _), _, reply) => {
+    before.offers.get(offer_id) is some(offer)
+      and before.accounts.get(tx.user_id)?.address == offer.address
+      and reply?.owner == tx.user_id
+  })
+}
+
+pub fn only_open_checks_change(before: State, after: State, tx: Tx) -> Bool {
+  today = india.date(tx.now)
+  after.replies.all_changes(before.replies, ((offer_id, month), _, reply) => {
+    reply is not none
+      and month == today.year_month()
+      and before.offers.get(offer_id) is some(offer)
+      and before.intakes.get(offer.intake_id) is some(intake)
+      and today < intake.starts_on
+  })
 }
 
 pub fn offers_have_intakes(before: State, after: State) -> Bool {

@@ -1,15 +1,25 @@
 // What the server saves. Rows are held in memory, and each change is synced to a log on disk before
 // the reply is sent. rules.stet has the rules that every change has to follow.
-import time { Date }
+import time { Date, YearMonth }
 import server/members
+import server/private_rows { Private }
 import server/saved_state
 import server/store
+import ../share/answers { Answer, Reason }
+import ./responses { MonthResponse, Spell }
 import ./roles { Role }
 import ./rules
 
 // A form shows the message that follows each `where`.
 pub type UserName = Text
   where not it.is_blank() and it.char_count() <= 100, "Enter a name of up to 100 characters."
+
+// `address` is the email address that the account signs in with, in lowercase.
+pub data Account { name: UserName, address: Text }
+
+pub fn Account.new(name: UserName, email: Str) -> Account {
+  Account { name, address: email.lower_ascii() }
+}
 
 pub type IntakeName = Text
   where not it.is_blank() and it.char_count() <= 80, "Enter a name of up to 80 characters."
@@ -24,6 +34,17 @@ pub type College = Text where it.char_count() <= 120, "Keep the college to 120 c
 // `address` is an email address in lowercase. The account that has it holds the offer.
 pub data Offer { intake_id: Text, name: UserName, address: Text, college: College, added_on: Date }
 
+// Its holder's responses, the oldest first.
+pub fn Offer.trail(
+  self,
+  intake: Intake,
+  replies: Map<YearMonth, Reply>,
+  today: Date,
+) -> List<MonthResponse> {
+  spells = [Spell { from: @added_on, until: intake.starts_on }]
+  responses.trail(spells, Map.of(replies.keys(), month => (month, replies[month].answer)), today)
+}
+
 pub data OfferIndexes { intake: store.Index<Text>, address: store.Index<Text> }
 
 pub OfferIndexes is store.Indexes<Text, Offer> {
@@ -33,10 +54,17 @@ pub OfferIndexes is store.Indexes<Text, Offer> {
   }
 }
 
+pub type Comment = Text where it.char_count() <= 500, "Keep it to 500 characters."
+
+pub data Reply { answer: Answer, reason: Reason?, comment: Comment, at: Moment }
+
 pub type State {
-  pub names: store.Table<Text, UserName> = store.Table(),                              // by user id
+  pub accounts: store.Table<Text, Account> = store.Table(),                            // by user id
   pub intakes: store.Table<Text, Intake> = store.Table(),                              // by id
   pub offers: store.Table<Text, Offer, store.InMemory, OfferIndexes> = store.Table(),  // by id
+
+  // By offer and month. Each is owned by the account that wrote it.
+  pub replies: store.Table<(Text, YearMonth), Private<Reply>> = store.Table(),
 }
 
 pub State is store.Tables
@@ -61,19 +89,29 @@ pub State is saved_state.Stored {
   // nothing is saved.
   fn rules(before: State, after: State, edit tx: saved_state.Tx) {
     // A new table won't compile until it's listed here, so that it isn't left without a rule.
-    State { names: _, intakes: _, offers: _ } = after
+    State { accounts: _, intakes: _, offers: _, replies: _ } = after
 
-    kept_names = tx.keeps_rule(
-      "only a recruiter can set someone else's name",
-      rules.keeps_names(before, after, tx),
+    kept_accounts = tx.keeps_rule(
+      "an account keeps its address, and only a recruiter can set up someone else's",
+      rules.accounts_stay_theirs(before, after, tx),
     )
-    proved require kept_names
+    proved require kept_accounts
 
     kept_records = tx.keeps_rule(
       "only recruiters change the records",
       rules.only_recruiters_keep_records(before, after, tx),
     )
     proved require kept_records
+
+    kept_own_replies =
+      tx.keeps_rule("nobody answers for someone else", rules.only_holders_reply(before, after, tx))
+    proved require kept_own_replies
+
+    kept_past_replies = tx.keeps_rule(
+      "only an open check can be answered, and no reply is removed",
+      rules.only_open_checks_change(before, after, tx),
+    )
+    proved require kept_past_replies
   }
 
   // These hold of all the rows, so a new release also tests them on those that it starts with.

@@ -6,7 +6,15 @@ fn sample_state() -> State {
   var sample = State {}
   sample.intakes.insert("july", Intake { name: "July", starts_on: day("2027-07-05"), seats: 10 })
   sample.offers.insert("ashas", offer_to("asha"))
+  for id in ["asha", "bala"] { sample.accounts.insert(id, Account(id, "{id}@example.com")) }
+  put_reply(edit sample, "asha", 2, :certain)
   sample
+}
+
+// Saves a reply to Asha's offer, for a month of 2027.
+fn put_reply(edit db: State, owner: Str, month: Int, answer: Answer = :wavering) {
+  reply = Reply { answer, reason: none, comment: "", at: Moment.epoch() }
+  db.replies.put(("ashas", YearMonth { year: 2027, month }), Private(owner, reply))
 }
 
 fn offer_to(name: Str) -> Offer {
@@ -36,9 +44,11 @@ fn is_allowed(user_id: Str, on_day: Str = "2027-03-10", make_edit: fn(edit State
   tx.broken_rule is none
 }
 
-test "only a recruiter can set someone else's name" {
-  expect is_allowed(each("asha", "riya"), db => db.names.put("asha", "Asha"))
-  expect not is_allowed("bala", db => db.names.put("asha", "Asha"))
+test "an account keeps its address, and only a recruiter can set up someone else's" {
+  renamed = Account("Asha Rao", "asha@example.com")
+  expect is_allowed(each("asha", "riya"), db => db.accounts.put("asha", renamed))
+  expect not is_allowed("bala", db => db.accounts.put("asha", renamed))
+  expect not is_allowed(each("bala", "admin"), db => db.accounts.put("bala", renamed))
 }
 
 test "only recruiters change intakes" {
@@ -56,4 +66,19 @@ test "every offer belongs to an intake" {
   stray = Offer { ..offer_to("bala"), intake_id: "never" }
   expect not is_allowed("riya", db => db.offers.put("balas", stray))
   expect not is_allowed("riya", db => db.intakes.remove("july"))
+}
+
+test "nobody answers for someone else" {
+  expect is_allowed("asha", db => put_reply(edit db, "asha", 3))
+  other = each("bala", "riya", "admin", "")
+  expect not is_allowed(other, db => put_reply(edit db, each("asha", other), 3))
+}
+
+test "only an open check can be answered, and no reply is removed" {
+  expect not is_allowed("asha", db => put_reply(edit db, "asha", each(1, 2, 4)))
+  expect is_allowed("asha", on_day: "2027-07-04", db => put_reply(edit db, "asha", 7))
+  expect not is_allowed("asha", on_day: "2027-07-05", db => put_reply(edit db, "asha", 7))
+  expect not is_allowed("asha", on_day: "2027-02-20", db => {
+    db.replies.remove(("ashas", YearMonth { year: 2027, month: 2 }))
+  })
 }

@@ -1,0 +1,87 @@
+// A graduate's own offer, and their answer to each month's check.
+import calls { Seen }
+import time { Date, YearMonth }
+import server/backend { Now, Tx, User }
+import server/private_rows { Private }
+import ../share/answers { Answer, Reason, Response }
+import ../share/india
+import ./access
+import ./state { Comment, Intake, Offer, Reply, State }
+
+// What someone says in a reply.
+pub data Said { answer: Answer, reason: Reason?, comment: Comment }
+
+pub fn Said.new(reply: Reply) -> Said {
+  Said { answer: reply.answer, reason: reply.reason, comment: reply.comment }
+}
+
+// The check that's open, and what has been said to it so far.
+pub data Check { month: YearMonth, said: Said? }
+
+// `said` is none for a month of silence.
+pub data Entry { key month: YearMonth, response: Response, said: Said? }
+
+pub data MyOffer {
+  intake_name: Text,
+  starts_on: Date,
+  days_to_go: Int,
+  check: Check?,
+  history: List<Entry>,
+}
+
+// Returns none if no offer has been made to the user's address.
+export query mine(user: User, db: State, now: Now) -> MyOffer? {
+  (_, offer) = try access.own_offer(db, user)
+  intake = try access.own_intake(db, user)
+  (replies, today) = (access.own_replies(db, user), india.date(now))
+  MyOffer {
+    intake_name: intake.name,
+    starts_on: intake.starts_on,
+    days_to_go: time.days_between(today, intake.starts_on),
+    check: if today < intake.starts_on { check_on(today, replies) } else { none },
+    history: history(offer, intake, replies, today),
+  }
+}
+
+fn check_on(today: Date, replies: Map<YearMonth, Reply>) -> Check {
+  month = today.year_month()
+  Check { month, said: replies.get(month).map(reply => Said(reply)) }
+}
+
+// Someone's responses, the newest first.
+pub fn history(
+  offer: Offer,
+  intake: Intake,
+  replies: Map<YearMonth, Reply>,
+  today: Date,
+) -> List<Entry> {
+  offer.trail(intake, replies, today).reversed().map(it => Entry {
+    month: it.month,
+    response: it.response,
+    said: replies.get(it.month).map(reply => Said(reply)),
+  })
+}
+
+// `seen` keeps a page that's behind from answering the wrong month, or undoing a newer reply.
+export mutation answer(user: User, edit db: State, edit tx: Tx, seen: Seen<Check>, said: Said) {
+  (offer_id, _) =
+    access.own_offer(db, user) else fail calls.not_found("There's no offer for your email address.")
+  intake = access.own_intake(db, user) else panic("every offer belongs to an intake")
+  today = india.date(tx.now)
+  if today >= intake.starts_on {
+    fail calls.invalid("Your joining date has come, so there are no more checks to answer.")
+  }
+
+  if seen.value.month != today.year_month() {
+    fail calls.invalid("That month's check has closed. Please answer this month's.")
+  }
+
+  seen.check_unchanged(
+    check_on(today, access.own_replies(db, user)),
+    message: "You've answered on another device meanwhile. Send this again to replace that.",
+  )
+
+  reason = if said.answer is :certain { none } else { said.reason }
+  reply = Reply { answer: said.answer, reason, comment: said.comment, at: tx.now }
+  db.replies.put((offer_id, today.year_month()), Private(tx.user_id, reply))
+}

@@ -5,6 +5,25 @@
 
 :root { --radius: 0.625rem }
 
+/* Each response has a color, which whatever is inside it reads as --tone. */
+.is-certain { --tone: light-dark(#157f5b, #4cc79a) }
+.is-wavering { --tone: light-dark(#b86e00, #f0b24a) }
+.is-silent { --tone: light-dark(#717589, #9a9eb3) }
+.is-withdrawing { --tone: light-dark(#c2364b, #f4808f) }
+.mark {
+  display: inline-grid; place-items: center; flex: none; width: var(--mark, 1.375rem); height: var(--mark, 1.375rem);
+  border-radius: 28%; color: var(--tone); background: color-mix(in srgb, var(--tone) 16%, var(--card)); vertical-align: middle;
+}
+.mark svg { width: 68%; height: 68%; stroke-width: 2.75 }
+.eyebrow { font-size: 0.75rem; font-weight: 650; letter-spacing: 0.06em; text-transform: uppercase; color: var(--primary-text) }
+
+.history { margin: 0; padding: 0; list-style: none; --mark: 1.75rem }
+.history li { display: flex; gap: 0.75rem; padding-block: 0.7rem; border-top: 1px solid var(--border) }
+.history li > div { flex: 1; min-width: 0; padding-top: 0.2rem }
+.history li > small { padding-top: 0.25rem; color: var(--muted-foreground) }
+.history .badge { margin-inline-start: 0.5rem }
+.history blockquote { margin: 0.25rem 0 0; padding: 0; border: 0; white-space: pre-line; overflow-wrap: anywhere }
+
 /* The frame */
 .account-link { display: flex; align-items: center; gap: 0.5rem; color: inherit; text-decoration: none }
 .small-form { max-width: 26rem }
@@ -35,6 +54,36 @@
 fieldset[name=code] { display: contents }
 
 /* Tables of people */
-.person { display: grid; line-height: 1.3 }
-.person small { color: var(--muted-foreground) }
+.person, .two-lines { display: grid; line-height: 1.35 }
+:is(.person, .two-lines) small { color: var(--muted-foreground) }
 .pasted-list { min-height: 10rem; max-height: 40dvh }
+
+/* A graduate's screen */
+.graduate { width: 100%; max-width: 44rem; margin-inline: auto; --gap: 1.25rem }
+.greeting {
+  display: flex; flex-wrap: wrap; gap: 1rem; align-items: center; justify-content: space-between; padding: 1.5rem;
+  border-radius: calc(var(--radius) * 1.4); color: #fff; background: linear-gradient(120deg, #23266b, #3f43a8);
+}
+.greeting p, .answered p, .answered h2, .choices h2, .doorway > aside p { margin: 0 }
+.greeting h1 { margin: 0 0 0.25rem; color: inherit; overflow-wrap: anywhere }
+.countdown b { font-size: 2.25rem; line-height: 1; color: #ffc15e }
+.choices { display: grid; grid-template-columns: repeat(3, 1fr); gap: 0.75rem; padding: 0; border: 0 }
+.choices legend { margin-bottom: 1rem; padding: 0 }
+.choices h2 { font-size: 1.375rem }
+.choice {
+  position: relative; display: grid; gap: 0.15rem; align-content: start; justify-items: start; padding: 1rem; cursor: pointer;
+  border: 1px solid var(--input); border-radius: var(--radius); --mark: 2.25rem;
+}
+.choice .mark { margin-bottom: 0.5rem }
+.choice input { position: absolute; inset: 1rem 1rem auto auto; margin: 0 }
+.choice:hover { border-color: var(--tone) }
+.choice:has(:checked) { border-color: var(--tone); box-shadow: 0 0 0 1px var(--tone); background: color-mix(in srgb, var(--tone) 6%, var(--card)) }
+.answered { --mark: 2.75rem }
+.answered > div { flex: 1 1 14rem }
+.assurance { display: flex; max-width: none; gap: 0.6rem; color: var(--muted-foreground) }
+.assurance svg { flex: none; margin-top: 0.2rem }
+@media (width < 36rem) {
+  .choices { grid-template-columns: 1fr; gap: 0.5rem }
+  .choice { grid-template-columns: auto 1fr; column-gap: 0.75rem; padding: 0.75rem }
+  .choice .mark { margin: 0 }
+}

@@ -1,3 +1,4 @@
+import test_tabs { css, wait }
 import server/scenarios { anonymous, kill, start }
 import ./account { joined, signed_in }
 import ./helpers { add_graduate, add_intake, add_offer, admin, answering, go_to, says }
@@ -67,5 +68,56 @@ test "someone with no offer can't answer, even if they're an admin" {
     }
 
     expect anonymous().send(call) fails e and e.kind is :signed_out
+  })
+}
+
+// ## Through the page
+
+test "a graduate answers, changes their mind, and sees their own history" with test_tabs {
+  play(() => {
+    _ = add_graduate(add_intake("Pune", "2027-05-20"), "asha")
+    says("asha", :certain)
+    go_to("2027-05-10")
+    tab = signed_in("asha").open_tab("/")
+    expect tab.is_visible("10 days to go") and tab.is_visible("This check is open until May 19.")
+    tab.click("Wavering")
+    tab.type("The main reason (optional)", "studies")
+    tab.type(css("textarea"), "GATE results are due")
+    tab.click("Send my answer")
+    expect tab.is_visible("Thank you. You said that you're wavering.")
+    expect tab.texts(css(".history b")) == ["Wavering", "No reply", "Certain"]
+    expect tab.texts(css(".history small")) == ["May 2027", "April 2027", "March 2027"]
+    expect tab.is_visible("Higher studies") and tab.is_visible("GATE results are due")
+
+    tab.click("Change my answer")
+    expect tab.is_checked("Wavering") and tab.value(css("textarea")) == "GATE results are due"
+    expect tab.value("The main reason (optional)") == "studies"
+    tab.click("Certain")
+    tab.click("Send my answer")
+    expect tab.texts(css(".history b")) == ["Certain", "No reply", "Certain"]
+    expect not tab.is_visible("Higher studies")
+  })
+}
+
+test "an answer is saved, whatever the network does" with test_tabs {
+  play(() => {
+    _ = add_graduate(add_intake("July", "2027-07-05"), "asha")
+    tab = signed_in("asha").open_tab("/")
+    tab.click("Certain")
+    tab.set_network(each(:lost_request(1), :lost_reply(1), :repeat(5s)))
+    tab.click("Send my answer")
+    wait(45s)
+    expect tab.is_visible("Thank you. You said that you're certain.")
+    expect responses_of("asha") == [:certain]
+  })
+}
+
+test "someone with no offer, or no more checks, is told so" with test_tabs {
+  play(() => {
+    expect joined("mal").open_tab("/").is_visible("There's no offer for your address yet")
+    _ = add_graduate(add_intake("July", "2027-07-05"), "asha")
+    go_to("2027-07-05")
+    tab = signed_in("asha").open_tab("/")
+    expect tab.is_visible("Your joining date has come") and not tab.is_visible("Send my answer")
   })
 }

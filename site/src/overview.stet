@@ -1,17 +1,9 @@
 // A recruiter's first screen, which has every intake.
 import locale
-import ../../src/account
 import ../../src/intakes
 import ./intake_forms { NewIntakeDialog }
-import ./layout { Shell }
 
-view HomeScreen() at "/" in Shell {
-  live me = await Server.account.me()
-
-  if @me.is_recruiter { <Overview/> }
-}
-
-view Overview() {
+pub view Overview() {
   live listed = Server.intakes.list()
   var is_adding = false
 

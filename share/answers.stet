@@ -30,3 +30,9 @@ pub table Answer.response(self) -> Response {
 pub data Pattern { earlier: Response, latest: Response }
 
 pub fn Pattern.label(self) -> Text { "{@earlier.label} → {@latest.label}" }
+
+// What a recruiter records once the joining date has come.
+pub table Outcome | label: Str {
+  joined          | "Joined"
+  did_not_join    | "Didn't join"
+}

@@ -56,6 +56,7 @@ fieldset[name=code] { display: contents }
 /* Tables of people */
 .person, .two-lines { display: grid; line-height: 1.35 }
 :is(.person, .two-lines) small { color: var(--muted-foreground) }
+.trail { display: inline-flex; gap: 3px; vertical-align: middle }
 .pasted-list { min-height: 10rem; max-height: 40dvh }
 
 /* A graduate's screen */

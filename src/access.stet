@@ -53,3 +53,22 @@ pub fn intake(db: State, _staff: Staff, id: Str) -> Intake {
 pub fn offers_in(db: State, _staff: Staff, intake_id: Str) -> List<(Text, Offer)> {
   db.offers.all_with_key(it => it.intake, intake_id).to_list()
 }
+
+pub fn offer(db: State, _staff: Staff, id: Str) -> Offer {
+  db.offers.get(id) else fail calls.not_found("There's no such offer. It may have been deleted.")
+}
+
+pub fn replies_to(db: State, staff: Staff, offer_id: Str) -> Map<YearMonth, Reply> {
+  var replies = Map<YearMonth, Reply>()
+  for row in db.replies.all().under(offer_id) {
+    replies[row.key().1] = read_any(staff, row.value())
+  }
+
+  replies
+}
+
+pub fn read_any<T>(_staff: Staff, stored: Private<T>) -> read T {
+  from stored
+
+  stored.read(private_rows.read_as(stored.owner)) else panic("that reader is the owner's")
+}

@@ -4,10 +4,11 @@ import email { Email }
 import time { Date }
 import server/scenarios { TestClient, checkpoint, move_clock }
 import ./account { joined, signed_in }
-import ../share/answers { Answer }
+import ../share/answers { Answer, Outcome }
 import ./checks { Said }
 import ./intakes { Plan }
 import ./offers { Contact }
+import ./outcomes { ShownOutcome }
 
 pub fn day(text: Str) -> Date { Date.parse(text) else panic("{text} isn't a date") }
 
@@ -48,4 +49,9 @@ pub fn says(name: Str, answer: Answer, comment: Str = "") {
 pub fn add_graduate(intake_id: Str, name: Str) -> Text {
   _ = joined(name)
   add_offer(intake_id, name)
+}
+
+// The call that records the first outcome of each of these offers.
+pub fn recording(ids: [Text], outcome: Outcome) -> ExportCall<()> {
+  Server.outcomes.record(ids.map(id => ShownOutcome { id, outcome: none }), outcome)
 }

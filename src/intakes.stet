@@ -1,7 +1,7 @@
 // The intakes that recruiters plan.
 import calls
 import time { Date }
-import server/backend { Staff, Tx }
+import server/backend { Now, Staff, Tx }
 import ../share/india
 import ./access
 import ./state { Intake, IntakeName, Seats, State }
@@ -21,7 +21,13 @@ export query list(staff: Staff, db: State) -> List<ListedIntake> {
   access.intakes(db, staff).map(((id, intake)) => ListedIntake { id, plan: Plan(intake) })
 }
 
-export query plan(staff: Staff, db: State, id: Text) -> Plan { Plan(access.intake(db, staff, id)) }
+pub data Heading { id: Text, plan: Plan, days_to_go: Int }
+
+export query heading(staff: Staff, db: State, now: Now, id: Text) -> Heading {
+  intake = access.intake(db, staff, id)
+  days_to_go = time.days_between(india.date(now), intake.starts_on)
+  Heading { id, plan: Plan(intake), days_to_go }
+}
 
 export mutation add(_: Staff, edit db: State, edit tx: Tx, plan: Plan) -> Text {
   if plan.starts_on <= india.date(tx.now) {

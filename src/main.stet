@@ -18,7 +18,7 @@ import ./routes
 import ./state { database }
 
 // Only these can look inside a private row. This doesn't cover a copy of what they've read.
-claim never uses private_rows.read_as except [access.read_own]
+claim never uses private_rows.read_as except [access.read_own, access.read_any]
 
 fn main() {
   system.private_file_modes()  // so that this machine's other users can't read what it saves

@@ -1,7 +1,6 @@
-// Adding and listing offers.
+// Adding offers.
 import calls
 import email { Email }
-import fields
 import time { Date }
 import server/backend { Staff, Tx }
 import ../share/india
@@ -13,16 +12,6 @@ import ./state { College, Offer, State, UserName }
 pub data Contact { name: UserName, email: Email, college: College }
 
 fn Contact.address(self) -> Text { "{@email}".lower_ascii() }
-
-pub data ListedOffer { key id: Text, name: Text, address: Text, college: Text }
-
-pub ListedOffer is fields.Fields
-
-export query list(staff: Staff, db: State, intake_id: Text) -> List<ListedOffer> {
-  access.offers_in(db, staff, intake_id).map(((id, offer)) => {
-    ListedOffer { id, name: offer.name, address: offer.address, college: offer.college }
-  })
-}
 
 export mutation add(
   staff: Staff,

@@ -4,6 +4,7 @@ import server/scenarios { kill, start }
 import ./account { joined }
 import ./helpers { add_intake, add_offer, admin, contact, go_to }
 import ./main { play }
+import ./roster
 
 with scenarios
 
@@ -41,7 +42,7 @@ test "an offer is added once, even if it's sent again after a restart" {
     kill()
     start([])
     expect same_call.send(Server.offers.add(july, contact("asha"))) == id
-    expect admin().send(Server.offers.list(july)).size == 1
+    expect admin().send(Server.roster.graduates(july)).size == 1
   })
 }
 
@@ -64,7 +65,7 @@ test "a pasted list is added whole or not at all" with test_tabs {
     tab.type(css("textarea"), "Bala, b@x.in\nAsha, a@x.in\nBalan, B@x.in")
     tab.click("Add all")
     expect tab.is_visible("Line 3: Bala already has an offer at b@x.in. Nobody was added.")
-    expect admin().send(Server.offers.list(july)).is_empty()
+    expect admin().send(Server.roster.graduates(july)).is_empty()
     tab.type(css("textarea"), "Bala, b@x.in\nAsha, a@x.in")
     tab.click("Add all")
     expect tab.is_visible("Added 2 graduates.") and tab.texts(css(".person b")) == ["Asha", "Bala"]

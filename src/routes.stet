@@ -6,8 +6,10 @@ import ./account_mail
 import ./checks
 import ./intakes
 import ./offers
+import ./outcomes
 import ./people
 import ./reset
+import ./roster
 import ./state { database }
 
 // To keep one user from filling the server, add `calls_per_tenant` (`stet doc OVERLOAD`).
@@ -23,8 +25,10 @@ pub fn add(edit router: backend.Router) {
   checks.add_routes(edit router)
   intakes.add_routes(edit router)
   offers.add_routes(edit router)
+  outcomes.add_routes(edit router)
   people.add_routes(edit router)
   reset.add_routes(edit router)
+  roster.add_routes(edit router)
   backend.add_sign_out(edit router, database)
   router.background(() => account_mail.send_codes(database))
   router.background(() => account_mail.send_links(database))

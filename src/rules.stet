@@ -39,6 +39,18 @@ pub fn only_open_checks_change(before: State, after: State, tx: Tx) -> Bool {
   })
 }
 
+pub fn outcomes_wait_for_the_day(before: State, after: State, tx: Tx) -> Bool {
+  after.offers.all_new_values(
+    before.offers,
+    offer => (offer.outcome, offer.intake_id),
+    ((outcome, intake_id)) => {
+      outcome is none
+        or (before.intakes.get(intake_id) is some(intake)
+          and intake.starts_on <= india.date(tx.now))
+    },
+  )
+}
+
 pub fn offers_have_intakes(before: State, after: State) -> Bool {
   after.offers.all_new_values(before.offers, offer => offer.intake_id, id => after.intakes.has(id))
     and after.intakes.all_changes(before.intakes, (id, _, _) => {

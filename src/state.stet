@@ -5,7 +5,7 @@ import server/members
 import server/private_rows { Private }
 import server/saved_state
 import server/store
-import ../share/answers { Answer, Reason }
+import ../share/answers { Answer, Outcome, Reason }
 import ./responses { MonthResponse, Spell }
 import ./roles { Role }
 import ./rules
@@ -32,7 +32,14 @@ pub data Intake { name: IntakeName, starts_on: Date, seats: Seats }
 pub type College = Text where it.char_count() <= 120, "Keep the college to 120 characters."
 
 // `address` is an email address in lowercase. The account that has it holds the offer.
-pub data Offer { intake_id: Text, name: UserName, address: Text, college: College, added_on: Date }
+pub data Offer {
+  intake_id: Text,
+  name: UserName,
+  address: Text,
+  college: College,
+  added_on: Date,
+  outcome: Outcome? = none,
+}
 
 // Its holder's responses, the oldest first.
 pub fn Offer.trail(
@@ -112,6 +119,12 @@ pub State is saved_state.Stored {
       rules.only_open_checks_change(before, after, tx),
     )
     proved require kept_past_replies
+
+    kept_outcomes = tx.keeps_rule(
+      "no outcome is recorded before the joining date",
+      rules.outcomes_wait_for_the_day(before, after, tx),
+    )
+    proved require kept_outcomes
   }
 
   // These hold of all the rows, so a new release also tests them on those that it starts with.

@@ -82,3 +82,14 @@ test "only an open check can be answered, and no reply is removed" {
     db.replies.remove(("ashas", YearMonth { year: 2027, month: 2 }))
   })
 }
+
+test "no outcome is recorded before the joining date" {
+  closed = Offer { ..offer_to("asha"), outcome: each(Outcome.joined, Outcome.did_not_join) }
+  expect is_allowed("riya", on_day: "2027-07-05", db => db.offers.put("ashas", closed))
+  expect not is_allowed("admin", on_day: "2027-07-04", db => db.offers.put("ashas", closed))
+  expect not is_allowed(
+    each("asha", ""),
+    on_day: "2027-07-05",
+    db => db.offers.put("ashas", closed),
+  )
+}

@@ -4,8 +4,8 @@ import calls { CallError }
 import site
 import ./layout { Doorway, Layout }
 import ./account_screen
+import ./graduates_screen
 import ./home_screen
-import ./intake_screen
 import ./people_screen
 import ./reset_screens
 import ./sign_in { SignInForm }

@@ -110,7 +110,9 @@ view AnswerForm(saved: Said?, deadline: Str, on.send: Said, on.cancel) {
             required
           />
           <Mark response={answer.response()}/>
-          <span class="two-lines"><b>{answer.response().label}</b><small>{meaning(answer)}</small></span>
+          <span class="two-lines">
+            <b>{answer.response().label}</b><small>{meaning(answer)}</small>
+          </span>
         </label>
       }
     </fieldset>

@@ -2,8 +2,10 @@
 import icons { Icon }
 import locale
 import time { YearMonth }
-import ../../share/answers { Response }
+import ../../share/answers { Outcome, Response }
 import ../../src/checks { Entry }
+import ../../src/responses { MonthResponse }
+import ../../src/roster { Graduate }
 
 pub fn month_and_year(month: YearMonth) -> Text { locale.date(month.first_day(), :month_and_year) }
 
@@ -16,6 +18,27 @@ pub view Mark(response: Response, ...span) {
       :silent => <Icon name={icons.minus}/>
       :withdrawing => <Icon name={icons.x}/>
     }
+  </span>
+}
+
+// Someone's last six responses, the newest on the right.
+pub view Trail(trail: [MonthResponse]) {
+  <span class="trail">
+    if trail.is_empty() { <span class="muted">"None yet"</span> }
+    for entry in trail[max(0, trail.size - 6)..] {
+      label = "{month_and_year(entry.month)}: {entry.response.label}"
+      <Mark response={entry.response} role="img" aria-label={label} data-tip={label}/>
+    }
+  </span>
+}
+
+pub view Person(graduate: Graduate) {
+  <div class="person"><b>{graduate.name}</b><small>{graduate.address}</small></div>
+}
+
+pub view OutcomeBadge(outcome: Outcome) {
+  <span class="badge" class.success={outcome is :joined} class.danger={outcome is :did_not_join}>
+    {outcome.label}
   </span>
 }
 

@@ -1,0 +1,105 @@
+// An intake's graduates, where recruiters also record who joined.
+import extra/data_table { DataTable, FilterOption }
+import widgets/toasts
+import ../../share/answers { Outcome, Response }
+import ../../src/intakes
+import ../../src/outcomes { ShownOutcome }
+import ../../src/roster { Graduate }
+import ./intake_header { IntakeHeader }
+import ./layout { Shell }
+import ./parts { OutcomeBadge, Person, Trail }
+
+view GraduatesScreen(id: Text) at "/intakes/{id}/graduates" in Shell {
+  live heading = await Server.intakes.heading(id)
+  live graduates = await Server.roster.graduates(id)
+  live has_started = @heading.days_to_go <= 0
+  live awaited = @graduates.count(it => it.outcome is none)
+  var only_awaited = false
+  live listed = @graduates.filter(it => not @only_awaited or it.outcome is none)
+  live table = data_table.table(
+    @listed,
+    it => it.id,
+    columns(@has_started),
+    default_sort: "name",
+    selectable: @has_started,
+  )
+
+  // The selection is cleared after a refusal too, since its rows are then out of date.
+  fn record(outcome: Outcome?) {
+    shown = @table.rows_when_selected().map(it => ShownOutcome { id: it.id, outcome: it.outcome })
+    await Server.outcomes.record(shown, outcome) catch refusal {
+      if refusal.kind is :invalid { @table.clear_selection() }
+      fail refusal
+    }
+
+    @table.clear_selection()
+    toasts.show("Saved for {shown.size.with_noun("graduate", "graduates")}.", kind: :success)
+  }
+
+  <IntakeHeader heading={@heading}/>
+  if @has_started and @awaited > 0 {
+    <p class="alert warning">
+      "{@awaited.with_noun("outcome is", "outcomes are")} still to be recorded. Tick the graduates, and say whether they joined."
+    </p>
+  }
+  <DataTable
+    table={@table}
+    label="Graduates"
+    empty={
+      if @only_awaited {
+        "Every outcome is recorded."
+      } else {
+        "Nobody holds an offer for this intake yet."
+      }
+    }
+  >
+    view cell(graduate, field) { <GraduateCell graduate={graduate} field={field}/> }
+    view filters() {
+      if @has_started {
+        <label><input type="checkbox" checked={edit @only_awaited}/>"Only those to record"</label>
+      }
+    }
+    view buttons() {
+      if @has_started {
+        is_idle = @table.selected.is_empty()
+        <button disabled={is_idle} on.click={await record(:joined)}>"Mark joined"</button>
+        <button disabled={is_idle} on.click={await record(:did_not_join)}>
+          "Mark didn't join"
+        </button>
+        <button class="ghost" disabled={is_idle} on.click={await record(none)}>
+          "Clear outcome"
+        </button>
+      }
+    }
+  </DataTable>
+}
+
+fn columns(has_started: Bool) -> List<data_table.Column> {
+  responses = Response.all.map(it => FilterOption { value: it.name, label: it.label })
+  var all: List<data_table.Column> = [
+    data_table.column("name", "Name", also_shows: ["address"]),
+    data_table.column("college", "College", filter: true),
+    data_table.column("responses", "Responses", has_data: false),
+    data_table.column("latest", "Latest", options: responses),
+  ]
+
+  if has_started {
+    all.push(data_table.column("outcome", "Outcome", searchable: false))
+  }
+
+  all
+}
+
+view GraduateCell(graduate: Graduate, field: Text) {
+  match field {
+    "name" => <Person graduate={graduate}/>
+    "college" => "{graduate.college}"
+    "responses" => <Trail trail={graduate.trail}/>
+    "latest" => "{graduate.latest?.label else ""}"
+    else => if graduate.outcome is some(outcome) {
+      <OutcomeBadge outcome={outcome}/>
+    } else {
+      <span class="muted">"To record"</span>
+    }
+  }
+}

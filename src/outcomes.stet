@@ -1,0 +1,35 @@
+// Recording who actually joined.
+import calls
+import server/backend { Staff, Tx }
+import ../share/answers { Outcome }
+import ../share/india
+import ./access
+import ./state { Offer, State }
+
+// An offer, and the outcome that the recruiter's screen showed for it.
+pub data ShownOutcome { id: Text, outcome: Outcome? }
+
+// Records one outcome for all of these offers, or clears theirs if it's none.
+export mutation record(
+  staff: Staff,
+  edit db: State,
+  edit tx: Tx,
+  offers: List<ShownOutcome>,
+  outcome: Outcome?,
+) {
+  for shown in offers {
+    offer = access.offer(db, staff, shown.id)
+    if access.intake(db, staff, offer.intake_id).starts_on > india.date(tx.now) {
+      fail calls.invalid("{offer.name}'s offer stands until their joining date. Record it then.")
+    }
+
+    // Two recruiters who agree needn't be told about each other.
+    if offer.outcome != shown.outcome and offer.outcome != outcome {
+      fail calls.invalid(
+        "Someone else has just changed {offer.name}'s outcome, so nothing was recorded. Please look again."
+      )
+    }
+
+    db.offers.put(shown.id, Offer { ..offer, outcome })
+  }
+}

@@ -1,5 +1,6 @@
 // The rules about how saved rows may change. Each compares the State before and after a change,
 // and state.stet applies them all to every change. state.tests breaks each one on purpose.
+// They are inline because the prover can then follow each row through a mutation's loops.
 import server/saved_state { Tx }
 import ../share/india
 import ./roles { Role }
@@ -7,20 +8,20 @@ import ./state { State }
 
 fn is_recruiter(tx: Tx) -> Bool { tx.role >= Role.recruiter.rank() }
 
-pub fn accounts_stay_theirs(before: State, after: State, tx: Tx) -> Bool {
+pub inline fn accounts_stay_theirs(before: State, after: State, tx: Tx) -> Bool {
   after.accounts.all_changes(before.accounts, (id, was, now) => {
     keeps_address = was is none or now is none or was?.address == now?.address
     keeps_address and (id == tx.user_id or is_recruiter(tx))
   })
 }
 
-pub fn only_recruiters_keep_records(before: State, after: State, tx: Tx) -> Bool {
+pub inline fn only_recruiters_keep_records(before: State, after: State, tx: Tx) -> Bool {
   is_recruiter(tx)
     or (after.intakes.all_changes(before.intakes, (_, _, _) => false)
       and after.offers.all_changes(before.offers, (_, _, _) => false))
 }
 
-pub fn only_holders_reply(before: State, after: State, tx: Tx) -> Bool {
+pub inline fn only_holders_reply(before: State, after: State, tx: Tx) -> Bool {
   after.replies.all_changes(before.replies, ((offer_id, _), _, reply) => {
     before.offers.get(offer_id) is some(offer)
       and before.accounts.get(tx.user_id)?.address == offer.address
@@ -28,30 +29,26 @@ pub fn only_holders_reply(before: State, after: State, tx: Tx) -> Bool {
   })
 }
 
-pub fn only_open_checks_change(before: State, after: State, tx: Tx) -> Bool {
-  today = india.date(tx.now)
+pub inline fn only_open_checks_change(before: State, after: State, tx: Tx) -> Bool {
   after.replies.all_changes(before.replies, ((offer_id, month), _, reply) => {
     reply is not none
-      and month == today.year_month()
+      and month == india.date(tx.now).year_month()
       and before.offers.get(offer_id) is some(offer)
       and before.intakes.get(offer.intake_id) is some(intake)
-      and today < intake.starts_on
+      and india.date(tx.now) < intake.starts_on
   })
 }
 
-pub fn outcomes_wait_for_the_day(before: State, after: State, tx: Tx) -> Bool {
-  after.offers.all_new_values(
-    before.offers,
-    offer => (offer.outcome, offer.intake_id),
-    ((outcome, intake_id)) => {
-      outcome is none
-        or (before.intakes.get(intake_id) is some(intake)
-          and intake.starts_on <= india.date(tx.now))
-    },
-  )
+pub inline fn outcomes_wait_for_the_day(before: State, after: State, tx: Tx) -> Bool {
+  after.offers.all_changes(before.offers, (_, _, changed) => {
+    offer = changed else return true
+    offer.outcome is none
+      or (before.intakes.get(offer.intake_id) is some(intake)
+        and intake.starts_on <= india.date(tx.now))
+  })
 }
 
-pub fn offers_have_intakes(before: State, after: State) -> Bool {
+pub inline fn offers_have_intakes(before: State, after: State) -> Bool {
   after.offers.all_new_values(before.offers, offer => offer.intake_id, id => after.intakes.has(id))
     and after.intakes.all_changes(before.intakes, (id, _, _) => {
       after.intakes.has(id) or after.offers.count_by(it => it.intake, id) == 0

@@ -95,6 +95,7 @@ view AnswerForm(saved: Said?, deadline: Str, on.send: Said, on.cancel) {
   var chosen: Answer? = saved?.answer
 
   // A reply is private, and this may be a college's shared computer.
+  // allow(unchecked-edit): the reply is sent with a Seen of the check, which refuses a stale one.
   <form data-never-store="" on.submit={await on.send(form)}>
     <fieldset class="choices">
       <legend><h2>"Are you still planning to join?"</h2></legend>

@@ -29,6 +29,10 @@ pub table Answer.response(self) -> Response {
 // Someone's last two responses.
 pub data Pattern { earlier: Response, latest: Response }
 
+pub fn all_patterns() -> List<Pattern> {
+  Response.all.flat_map(earlier => Response.all.map(latest => Pattern { earlier, latest }))
+}
+
 pub fn Pattern.label(self) -> Text { "{@earlier.label} → {@latest.label}" }
 
 // What a recruiter records once the joining date has come.

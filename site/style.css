@@ -88,3 +88,27 @@ fieldset[name=code] { display: contents }
   .choice { grid-template-columns: auto 1fr; column-gap: 0.75rem; padding: 0.75rem }
   .choice .mark { margin: 0 }
 }
+
+/* The grid of patterns */
+.rate-grid { display: table; width: 100%; table-layout: fixed; border: 0; border-collapse: separate; border-spacing: 6px }
+.rate-grid :is(th, td) { padding: 0.5rem; border: 0; background: none; text-align: center; vertical-align: middle; color: var(--foreground) }
+.rate-grid thead td { width: 9.5rem }
+.rate-grid th { font-size: 0.875rem }
+.rate-grid th[scope=row] { text-align: start }
+.rate-grid th .mark { margin-inline-end: 0.5rem }
+.rate-grid tbody td { height: 5.25rem; border-radius: var(--radius) }
+.rate-grid td :is(b, small) { display: block; color: inherit }
+.rate-grid .known { color: #14163d; background: color-mix(in oklab, #1b1d5c var(--shade), #e3e4fb) }
+.rate-grid .known b { font-size: 1.5rem }
+.rate-grid .strong { color: #fff }
+.rate-grid .unknown { border: 1px dashed var(--input); color: var(--muted-foreground) }
+.inline-form { align-items: end }
+.inline-form > div { flex: 0 1 9rem }
+@media (width < 40rem) {
+  .rate-grid { border-spacing: 3px; font-size: 0.75rem }
+  .rate-grid :is(th, td) { padding: 0.25rem 0 }
+  .rate-grid thead td { width: 1.75rem }
+  .rate-grid th span:not(.mark) { position: absolute; clip-path: inset(50%); width: 1px; overflow: hidden }
+  .rate-grid th .mark { margin: 0 }
+  .rate-grid .known b { font-size: 1.15rem }
+}

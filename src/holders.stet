@@ -2,6 +2,7 @@
 import time { Date, YearMonth }
 import server/backend { Staff }
 import ./access
+import ./rates { Rates, Standing }
 import ./responses { MonthResponse }
 import ./state { Intake, Offer, Reply, State }
 
@@ -10,6 +11,17 @@ pub data Holder {
   offer: Offer,
   replies: Map<YearMonth, Reply>,
   trail: List<MonthResponse>,
+}
+
+pub fn Holder.standing(self) -> Standing {
+  Standing { pattern: responses.last_two(@trail), outcome: @offer.outcome }
+}
+
+// Only an intake that has started can have outcomes, so the others aren't read.
+pub fn learn_rates(db: State, staff: Staff, today: Date) -> Rates {
+  started = access.intakes(db, staff).filter(((_, intake)) => intake.starts_on <= today)
+  people = started.flat_map(((id, _)) => in_intake(db, staff, id, today).map(it => it.standing()))
+  rates.learn(people, db.min_cases)
 }
 
 pub fn in_intake(db: State, staff: Staff, intake_id: Str, today: Date) -> List<Holder> {

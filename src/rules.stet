@@ -21,6 +21,10 @@ pub inline fn only_recruiters_keep_records(before: State, after: State, tx: Tx) 
       and after.offers.all_changes(before.offers, (_, _, _) => false))
 }
 
+pub inline fn only_admins_set(before: State, after: State, tx: Tx) -> Bool {
+  tx.role >= Role.admin.rank() or after.min_cases == before.min_cases
+}
+
 pub inline fn only_holders_reply(before: State, after: State, tx: Tx) -> Bool {
   after.replies.all_changes(before.replies, ((offer_id, _), _, reply) => {
     before.offers.get(offer_id) is some(offer)

@@ -6,6 +6,7 @@ import server/private_rows { Private }
 import server/saved_state
 import server/store
 import ../share/answers { Answer, Outcome, Reason }
+import ./rates { MinCases }
 import ./responses { MonthResponse, Spell }
 import ./roles { Role }
 import ./rules
@@ -72,6 +73,8 @@ pub type State {
 
   // By offer and month. Each is owned by the account that wrote it.
   pub replies: store.Table<(Text, YearMonth), Private<Reply>> = store.Table(),
+
+  pub min_cases: MinCases = 10,  // A pattern with fewer past cases is unknown.
 }
 
 pub State is store.Tables
@@ -96,7 +99,7 @@ pub State is saved_state.Stored {
   // nothing is saved.
   fn rules(before: State, after: State, edit tx: saved_state.Tx) {
     // A new table won't compile until it's listed here, so that it isn't left without a rule.
-    State { accounts: _, intakes: _, offers: _, replies: _ } = after
+    State { accounts: _, intakes: _, offers: _, replies: _, min_cases: _ } = after
 
     kept_accounts = tx.keeps_rule(
       "an account keeps its address, and only a recruiter can set up someone else's",
@@ -109,6 +112,10 @@ pub State is saved_state.Stored {
       rules.only_recruiters_keep_records(before, after, tx),
     )
     proved require kept_records
+
+    kept_settings =
+      tx.keeps_rule("only an admin changes the settings", rules.only_admins_set(before, after, tx))
+    proved require kept_settings
 
     kept_own_replies =
       tx.keeps_rule("nobody answers for someone else", rules.only_holders_reply(before, after, tx))

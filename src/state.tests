@@ -93,3 +93,8 @@ test "no outcome is recorded before the joining date" {
     db => db.offers.put("ashas", closed),
   )
 }
+
+test "only an admin changes the settings" {
+  expect is_allowed("admin", db => db.min_cases = 3)
+  expect not is_allowed(each("riya", "asha", ""), db => db.min_cases = 3)
+}

@@ -54,6 +54,10 @@ view RecruiterNav() {
       <Icon name={icons.chart_column}/>
       "Forecast"
     </a>
+    <a href="/patterns" aria-current={if @section == "patterns" { "page" }}>
+      <Icon name={icons.grid_2x2}/>
+      "Patterns"
+    </a>
     <a href="/people" aria-current={if @section == "people" { "page" }}>
       <Icon name={icons.users}/>
       "People"

@@ -1,0 +1,97 @@
+// What earlier graduates did after each pair of responses.
+import editing { Draft }
+import widgets/toasts
+import ../../share/answers { Pattern, Response }
+import ../../share/heads
+import ../../src/account
+import ../../src/patterns { PatternRate }
+import ../../src/rates { MinCases }
+import ./layout { Field, Shell }
+import ./parts { Mark }
+
+view PatternsScreen() at "/patterns" in Shell {
+  live me = await Server.account.me()
+  live known = await Server.patterns.all()
+  live cases = @known.rates.sum(rate => rate.cases)
+
+  <title>"Patterns"</title>
+  <header>
+    <hgroup>
+      <h1>"Patterns"</h1>
+      <p>
+        "The share who joined after each pair of last responses, from {@cases.with_noun("recorded outcome", "recorded outcomes")}."
+      </p>
+    </hgroup>
+  </header>
+  <RateGrid rates={@known.rates}/>
+  <div class="columns">
+    <section>
+      <h2>"What counts as a case"</h2>
+      <p class="muted">
+        "Each graduate whose outcome is recorded counts once, under their last two responses before their joining date. A month with no reply is a response too."
+      </p>
+    </section>
+    <section class="stack">
+      <h2>"When a pattern is unknown"</h2>
+      <p class="muted">
+        "A pattern with fewer than {@known.min_cases} past cases is unknown, and its graduates are kept out of the forecast."
+      </p>
+      if @me.is_admin { <MinCasesForm saved={@known.min_cases}/> }
+    </section>
+  </div>
+}
+
+view RateGrid(rates: [PatternRate]) {
+  <table class="rate-grid" aria-label="Joining rates">
+    <thead>
+      <tr>
+        <td></td>
+        for latest in Response.all {
+          <th scope="col"><Mark response={latest}/><span>"then {latest.name}"</span></th>
+        }
+      </tr>
+    </thead>
+    <tbody>
+      for earlier in Response.all {
+        <tr>
+          <th scope="row"><Mark response={earlier}/><span>{earlier.label}</span></th>
+          for rate in rates if rate.pattern.earlier == earlier key rate.pattern.latest {
+            <RateCell rate={rate}/>
+          }
+        </tr>
+      }
+    </tbody>
+  </table>
+}
+
+view RateCell(rate: PatternRate) {
+  if rate.chance is some(chance) {
+    percent = heads.percent(chance)
+    <td class="known" class.strong={percent >= 50} style.--shade="{percent}%">
+      <b>"{percent}%"</b>
+      <small>"{rate.joined.with_commas()} of {rate.cases.with_commas()}"</small>
+    </td>
+  } else {
+    <td class="unknown">
+      <b>"Unknown"</b>
+      <small>{rate.cases.with_noun("case", "cases")}</small>
+    </td>
+  }
+}
+
+view MinCasesForm(saved: MinCases) {
+  var draft = Draft.of(saved)
+
+  <form
+    class="row inline-form"
+    edits={edit @draft}
+    key={1}
+    on.submit={
+      await Server.patterns.set_min_cases(form)
+      toasts.show("Saved. The forecasts have been updated.", kind: :success)
+    }
+  >
+    <Field label="Cases needed" inputmode="numeric" value={edit @draft} required/>
+    <button>"Save"</button>
+  </form>
+}

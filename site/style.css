@@ -112,3 +112,25 @@ fieldset[name=code] { display: contents }
   .rate-grid th .mark { margin: 0 }
   .rate-grid .known b { font-size: 1.15rem }
 }
+
+/* Forecasts */
+.first-steps, .intake-cards { display: grid; grid-template-columns: repeat(auto-fit, minmax(min(100%, 20rem), 1fr)); gap: 1rem }
+.first-steps { padding: 0; list-style: none }
+.first-steps li { margin: 0 }
+.first-steps svg { width: 2rem; height: 2rem; margin-bottom: 0.75rem; color: var(--primary-text) }
+.intake-card { position: relative; align-content: start }
+.intake-card:hover { border-color: var(--primary) }
+.intake-card h2 { margin: 0; overflow-wrap: anywhere }
+.intake-card h2 a { color: inherit; text-decoration: none }
+.intake-card h2 a::after { content: ""; position: absolute; inset: 0; z-index: 1 }
+.headline { display: flex; align-items: center; gap: 0.75rem; min-height: 3rem }
+.headline > b { font-size: 3rem; line-height: 1; letter-spacing: -0.03em; color: var(--primary-text) }
+.forecast-bar { position: relative; display: flex; height: 1.125rem; margin-block: 0.25rem 0.75rem }
+.forecast-bar .seats { position: absolute; inset-block: -0.3rem; translate: -50%; outline: 1px solid var(--card) }
+.coming { background: var(--primary) }
+.unsure { background: repeating-linear-gradient(135deg, var(--input) 0 1.5px, transparent 1.5px 4.5px) }
+.not-coming { background: color-mix(in srgb, var(--primary) 16%, var(--card)) }
+.seats, .legend i.seats { width: 3px; border-radius: 2px; background: #e08a00 }
+.legend { display: flex; flex-wrap: wrap; gap: 0.25rem 1rem; margin: 0; padding: 0; list-style: none; font-size: 0.8125rem; color: var(--muted-foreground) }
+.legend li { display: flex; align-items: center; gap: 0.35rem; margin: 0 }
+.legend i { width: 0.7rem; height: 0.7rem; border-radius: 2px }

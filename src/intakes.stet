@@ -15,18 +15,14 @@ pub fn Plan.new(intake: Intake) -> Plan {
 
 fn Plan.to_intake(self) -> Intake { Intake { name: @name, starts_on: @starts_on, seats: @seats } }
 
-pub data ListedIntake { key id: Text, plan: Plan }
-
-export query list(staff: Staff, db: State) -> List<ListedIntake> {
-  access.intakes(db, staff).map(((id, intake)) => ListedIntake { id, plan: Plan(intake) })
-}
-
 pub data Heading { id: Text, plan: Plan, days_to_go: Int }
 
+pub fn Heading.new(id: Str, intake: Intake, today: Date) -> Heading {
+  Heading { id, plan: Plan(intake), days_to_go: time.days_between(today, intake.starts_on) }
+}
+
 export query heading(staff: Staff, db: State, now: Now, id: Text) -> Heading {
-  intake = access.intake(db, staff, id)
-  days_to_go = time.days_between(india.date(now), intake.starts_on)
-  Heading { id, plan: Plan(intake), days_to_go }
+  Heading(id, access.intake(db, staff, id), india.date(now))
 }
 
 export mutation add(_: Staff, edit db: State, edit tx: Tx, plan: Plan) -> Text {

@@ -3,6 +3,7 @@ import server/scenarios
 import ./account { joined }
 import ./helpers { add_intake, admin, day }
 import ./main { play }
+import ./outlooks
 
 test "a recruiter adds an intake, but not one that has started" with scenarios, test_tabs {
   play(() => {
@@ -16,7 +17,7 @@ test "a recruiter adds an intake, but not one that has started" with scenarios, 
     expect tab.is_visible("Choose a joining date that's still to come.")
     tab.type("Joining date", "2027-07-05")
     tab.click("Add intake")
-    expect admin().send(Server.intakes.list()).map(it => it.plan.name) == ["Kochi", "Pune"]
+    expect admin().send(Server.outlooks.all()).map(it => it.heading.plan.name) == ["Kochi", "Pune"]
   })
 }
 
@@ -24,7 +25,7 @@ test "a graduate can't see or add intakes" with scenarios {
   play(() => {
     asha = joined("asha")
     plan = Plan { name: "Mine", starts_on: day("2027-07-05"), seats: 1 }
-    expect asha.send(Server.intakes.list()) fails e and e.kind is :forbidden
+    expect asha.send(Server.outlooks.all()) fails e and e.kind is :forbidden
     expect asha.send(Server.intakes.add(plan)) fails e and e.kind is :forbidden
   })
 }

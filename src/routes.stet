@@ -7,6 +7,7 @@ import ./checks
 import ./intakes
 import ./offers
 import ./outcomes
+import ./outlooks
 import ./patterns
 import ./people
 import ./reset
@@ -27,6 +28,7 @@ pub fn add(edit router: backend.Router) {
   intakes.add_routes(edit router)
   offers.add_routes(edit router)
   outcomes.add_routes(edit router)
+  outlooks.add_routes(edit router)
   patterns.add_routes(edit router)
   people.add_routes(edit router)
   reset.add_routes(edit router)

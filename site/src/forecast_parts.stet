@@ -1,0 +1,67 @@
+// The pieces that show one intake's forecast.
+import ../../share/heads { one_head }
+import ../../src/forecast { Forecast }
+import ../../src/outlooks { Outlook }
+
+pub fn kept_out(total: Forecast) -> Int { total.unknown + total.too_new }
+
+// Returns none if nobody can be forecast, which isn't the same as expecting nobody.
+pub fn expected(total: Forecast) -> Int? {
+  if total.offers == kept_out(total) { none } else { heads.whole(total.expected) }
+}
+
+pub view Headline(outlook: Outlook) {
+  live seats = outlook.heading.plan.seats
+
+  <div class="headline">
+    if expected(outlook.forecast) is some(count) {
+      <b>{count.with_commas()}</b>
+      <span class="two-lines">
+        <span>"expected to join"</span>
+        <small>"likely {outlook.range.low} to {outlook.range.high}"</small>
+      </span>
+      if count >= @seats {
+        <span class="badge success end">"On course"</span>
+      } else {
+        <span class="badge warning end">"{@seats - count} short"</span>
+      }
+    } else {
+      <span class="two-lines">
+        <b>"No forecast yet"</b>
+        <small>
+          if outlook.forecast.offers == 0 {
+            "Nobody holds an offer."
+          } else {
+            "Nobody has a pattern with enough past cases."
+          }
+        </small>
+      </span>
+    }
+  </div>
+}
+
+// Splits an intake's offers three ways, against a line for its seats.
+pub view ForecastBar(outlook: Outlook) {
+  total = outlook.forecast
+  seats = outlook.heading.plan.seats
+  (coming, unsure) = (heads.whole(total.expected), kept_out(total))
+  not_coming = total.offers - unsure - coming
+  full = max(total.offers, seats)
+
+  <div class="forecast-bar" aria-hidden="true">
+    <div class="coming" style.width="{percent_of(coming, full)}%"></div>
+    <div class="unsure" style.width="{percent_of(unsure, full)}%"></div>
+    <div class="not-coming" style.width="{percent_of(not_coming, full)}%"></div>
+    <div class="seats" style.left="{percent_of(seats, full)}%"></div>
+  </div>
+  <ul class="legend">
+    <li><i class="coming"></i>"{coming} expected"</li>
+    <li><i class="unsure"></i>"{unsure} kept out"</li>
+    <li><i class="not-coming"></i>"{not_coming} not expected"</li>
+    <li><i class="seats"></i>{seats.with_noun("seat", "seats")}</li>
+  </ul>
+}
+
+pub fn percent_of(part: Int, whole: Int) -> F64 {
+  if whole == 0 { 0.0 } else { F64(part) * 100.0 / F64(whole) }
+}

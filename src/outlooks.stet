@@ -1,0 +1,32 @@
+// Each intake's forecast.
+import time { Date }
+import server/backend { Now, Staff }
+import ../share/india
+import ./access
+import ./forecast { Forecast, Range }
+import ./holders { Holder }
+import ./intakes { Heading }
+import ./rates { Rates }
+import ./state { State }
+
+// `answered` is how many have replied to this month's check.
+pub data Outlook { heading: Heading, forecast: Forecast, range: Range, answered: Int }
+
+pub fn Outlook.new(heading: Heading, people: [Holder], known: Rates, today: Date) -> Outlook {
+  standings = people.map(it => it.standing())
+  Outlook {
+    heading,
+    forecast: forecast.of(standings, known),
+    range: forecast.likely_range(standings, known),
+    answered: people.count(it => it.replies.has(today.year_month())),
+  }
+}
+
+// The earliest intake comes first.
+export query all(staff: Staff, db: State, now: Now) -> List<Outlook> {
+  today = india.date(now)
+  known = holders.learn_rates(db, staff, today)
+  access.intakes(db, staff).map(((id, intake)) => {
+    Outlook(Heading(id, intake, today), holders.in_intake(db, staff, id, today), known, today)
+  })
+}

@@ -26,6 +26,9 @@
 
 /* The frame */
 .account-link { display: flex; align-items: center; gap: 0.5rem; color: inherit; text-decoration: none }
+.subnav { display: flex; gap: 1.5rem; border-bottom: 1px solid var(--border) }
+.subnav a { padding-block: 0.5rem; color: var(--muted-foreground); font-weight: 550; text-decoration: none }
+.subnav a[aria-current] { color: var(--foreground); box-shadow: 0 2px var(--primary) }
 .small-form { max-width: 26rem }
 
 /* Signing in */
@@ -134,3 +137,13 @@ fieldset[name=code] { display: contents }
 .legend { display: flex; flex-wrap: wrap; gap: 0.25rem 1rem; margin: 0; padding: 0; list-style: none; font-size: 0.8125rem; color: var(--muted-foreground) }
 .legend li { display: flex; align-items: center; gap: 0.35rem; margin: 0 }
 .legend i { width: 0.7rem; height: 0.7rem; border-radius: 2px }
+
+/* Charts */
+.month-chart { display: flex; gap: 0.5rem; text-align: center; color: var(--muted-foreground) }
+.month-chart > div { flex: 1; max-width: 4.5rem; min-width: 0 }
+.pile { display: flex; flex-direction: column-reverse; height: 14rem; margin-bottom: 0.25rem }
+.pile div { display: grid; place-items: center; overflow: hidden; font-size: 0.75rem; line-height: 1; color: var(--background); box-shadow: inset 0 1px var(--background) }
+.pile div, .reasons div, .legend i[class^=is-] { background: var(--tone) }
+.reasons { margin: 0; padding: 0; list-style: none }
+.reasons li { display: grid; grid-template-columns: 1fr auto; gap: 0.2rem; margin: 0 0 0.75rem }
+.reasons div { grid-column: span 2; height: 0.5rem; border-radius: 2px }

@@ -17,6 +17,8 @@ pub fn Holder.standing(self) -> Standing {
   Standing { pattern: responses.last_two(@trail), outcome: @offer.outcome }
 }
 
+pub fn Holder.newest_reply(self) -> Reply? { @replies.get(try @replies.keys().max()) }
+
 // Only an intake that has started can have outcomes, so the others aren't read.
 pub fn learn_rates(db: State, staff: Staff, today: Date) -> Rates {
   started = access.intakes(db, staff).filter(((_, intake)) => intake.starts_on <= today)

@@ -4,6 +4,7 @@ import server/backend { Now, Staff }
 import ../share/answers { Outcome, Response }
 import ../share/india
 import ./holders { Holder }
+import ./rates { Rates }
 import ./responses { MonthResponse }
 import ./state { State }
 
@@ -13,24 +14,29 @@ pub data Graduate {
   address: Text,
   college: Text,
   trail: List<MonthResponse>,
-  latest: Response?,
+  pattern: Text?,  // as it's labeled, and none for someone who is too new
+  chance: Int?,    // in millionths, and none if that pattern is unknown
   outcome: Outcome?,
 }
 
 pub Graduate is fields.Fields
 
-pub fn Graduate.new(holder: Holder) -> Graduate {
+pub fn Graduate.new(holder: Holder, known: Rates) -> Graduate {
+  pattern = holder.standing().pattern
   Graduate {
     id: holder.id,
     name: holder.offer.name,
     address: holder.offer.address,
     college: holder.offer.college,
     trail: holder.trail,
-    latest: holder.trail.last()?.response,
+    pattern: pattern?.label(),
+    chance: if pattern is some(theirs) { known.chance(theirs) } else { none },
     outcome: holder.offer.outcome,
   }
 }
 
 export query graduates(staff: Staff, db: State, now: Now, intake_id: Text) -> List<Graduate> {
-  holders.in_intake(db, staff, intake_id, india.date(now)).map(holder => Graduate(holder))
+  today = india.date(now)
+  known = holders.learn_rates(db, staff, today)
+  holders.in_intake(db, staff, intake_id, today).map(holder => Graduate(holder, known))
 }

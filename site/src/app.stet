@@ -6,6 +6,7 @@ import ./layout { Doorway, Layout }
 import ./account_screen
 import ./graduates_screen
 import ./home_screen
+import ./intake_screen
 import ./patterns_screen
 import ./people_screen
 import ./reset_screens

@@ -1,5 +1,5 @@
 // An intake's graduates, where recruiters also record who joined.
-import extra/data_table { DataTable, FilterOption }
+import extra/data_table { DataTable, Query }
 import widgets/toasts
 import ../../share/answers { Outcome, Response }
 import ../../src/intakes
@@ -7,9 +7,16 @@ import ../../src/outcomes { ShownOutcome }
 import ../../src/roster { Graduate }
 import ./intake_header { IntakeHeader }
 import ./layout { Shell }
-import ./parts { OutcomeBadge, Person, Trail }
+import ./parts { Chance, OutcomeBadge, Person, Trail }
 
-view GraduatesScreen(id: Text) at "/intakes/{id}/graduates" in Shell {
+view GraduatesScreen(
+  id: Text,
+  edit search: Text = "",
+  edit filter: Text = "",
+  edit sort: Text = "",
+  edit page: Int = 1,
+  edit page_size: Int = 25,
+) at "/intakes/{id}/graduates" in Shell {
   live heading = await Server.intakes.heading(id)
   live graduates = await Server.roster.graduates(id)
   live has_started = @heading.days_to_go <= 0
@@ -20,8 +27,10 @@ view GraduatesScreen(id: Text) at "/intakes/{id}/graduates" in Shell {
     @listed,
     it => it.id,
     columns(@has_started),
+    Query { search: @search, filter: @filter, sort: @sort, page: @page, page_size: @page_size },
     default_sort: "name",
     selectable: @has_started,
+    on.query: (@search, @filter, @sort, @page, @page_size) = value.parts(),
   )
 
   // The selection is cleared after a refusal too, since its rows are then out of date.
@@ -75,17 +84,20 @@ view GraduatesScreen(id: Text) at "/intakes/{id}/graduates" in Shell {
 }
 
 fn columns(has_started: Bool) -> List<data_table.Column> {
-  responses = Response.all.map(it => FilterOption { value: it.name, label: it.label })
   var all: List<data_table.Column> = [
     data_table.column("name", "Name", also_shows: ["address"]),
     data_table.column("college", "College", filter: true),
     data_table.column("responses", "Responses", has_data: false),
-    data_table.column("latest", "Latest", options: responses),
+    data_table.column("pattern", "Last two", filter: true, cell_class: "wide-only"),
   ]
 
-  if has_started {
-    all.push(data_table.column("outcome", "Outcome", searchable: false))
-  }
+  all.push(
+    if has_started {
+      data_table.column("outcome", "Outcome", searchable: false)
+    } else {
+      data_table.column("chance", "Joining rate", searchable: false)
+    }
+  )
 
   all
 }
@@ -95,7 +107,8 @@ view GraduateCell(graduate: Graduate, field: Text) {
     "name" => <Person graduate={graduate}/>
     "college" => "{graduate.college}"
     "responses" => <Trail trail={graduate.trail}/>
-    "latest" => "{graduate.latest?.label else ""}"
+    "pattern" => "{graduate.pattern else ""}"
+    "chance" => <Chance graduate={graduate}/>
     else => if graduate.outcome is some(outcome) {
       <OutcomeBadge outcome={outcome}/>
     } else {

@@ -1,10 +1,12 @@
 // The top of an intake's screens.
 import locale
+import router
 import ../../src/intakes { Heading }
 import ./offer_forms { AddOffersDialog }
 
 pub view IntakeHeader(heading: Heading) {
   live plan = heading.plan
+  live is_on_list = router.segments().size > 2
   var is_adding = false
 
   <title>{@plan.name}</title>
@@ -17,6 +19,14 @@ pub view IntakeHeader(heading: Heading) {
       <button class="primary" on.click={@is_adding = true}>"Add graduates"</button>
     }
   </header>
+  <nav class="subnav" aria-label="This intake">
+    <a href="/intakes/{heading.id}" aria-current={if not @is_on_list { "page" }}>
+      "Summary"
+    </a>
+    <a href="/intakes/{heading.id}/graduates" aria-current={if @is_on_list { "page" }}>
+      "Graduates"
+    </a>
+  </nav>
   if @is_adding {
     <AddOffersDialog intake_id={heading.id} on.close={@is_adding = false}/>
   }

@@ -93,7 +93,7 @@ view IntakeCard(outlook: Outlook) {
 
   <article class="card stack intake-card">
     <div class="two-lines">
-      <h2><a href="/intakes/{heading.id}/graduates">{heading.plan.name}</a></h2>
+      <h2><a href="/intakes/{heading.id}">{heading.plan.name}</a></h2>
       <small>{when(heading)}</small>
     </div>
     <Headline outlook={outlook}/>

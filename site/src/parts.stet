@@ -3,6 +3,7 @@ import icons { Icon }
 import locale
 import time { YearMonth }
 import ../../share/answers { Outcome, Response }
+import ../../share/heads
 import ../../src/checks { Entry }
 import ../../src/responses { MonthResponse }
 import ../../src/roster { Graduate }
@@ -34,6 +35,17 @@ pub view Trail(trail: [MonthResponse]) {
 
 pub view Person(graduate: Graduate) {
   <div class="person"><b>{graduate.name}</b><small>{graduate.address}</small></div>
+}
+
+// The share of earlier graduates who joined after the same two responses.
+pub view Chance(graduate: Graduate) {
+  if graduate.chance is some(chance) {
+    <b>"{heads.percent(chance)}%"</b>
+  } else {
+    <span class="muted">
+      {if graduate.pattern is none { "Too new" } else { "Unknown" }}
+    </span>
+  }
 }
 
 pub view OutcomeBadge(outcome: Outcome) {

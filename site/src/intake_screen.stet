@@ -1,0 +1,74 @@
+// One intake's forecast, and how it was worked out.
+import ../../src/breakdown { Breakdown }
+import ./charts { MonthChart, ReasonChart }
+import ./forecast_parts { ForecastBar, Headline }
+import ./group_table { GroupTable }
+import ./intake_header { IntakeHeader }
+import ./layout { Shell }
+
+view IntakeScreen(id: Text) at "/intakes/{id}" in Shell {
+  live details = await Server.breakdown.of_intake(id)
+
+  <IntakeHeader heading={@details.outlook.heading}/>
+  <div class="card stack summary">
+    <Headline outlook={@details.outlook}/>
+    <div><ForecastBar outlook={@details.outlook}/></div>
+    if @details.outlook.heading.days_to_go > 60 and @details.outlook.forecast.counted > 0 {
+      <p class="muted">
+        "The rates come from earlier graduates' final two responses. These graduates still have months in which to change their minds, so the forecast may be too hopeful."
+      </p>
+    }
+  </div>
+  if @details.outlook.forecast.offers > 0 { <Workings details={@details}/> }
+}
+
+view Workings(details: Breakdown) {
+  live id = details.outlook.heading.id
+  live total = details.outlook.forecast
+
+  <div class="columns">
+    <section class="wide stack">
+      <h2>"In the forecast"</h2>
+      if @total.joined + @total.did_not_join > 0 {
+        <p>
+          "{@total.joined} joined and {@total.did_not_join} didn't, which is counted as it stands."
+        </p>
+      }
+      <GroupTable
+        intake_id={@id}
+        label="In the forecast"
+        groups={details.groups.filter(it => it.rate.chance is not none)}
+        is_known={true}
+      />
+    </section>
+    <section class="stack">
+      <h2>"Kept out of the forecast"</h2>
+      <p class="muted">"A pattern is unknown until it has {details.min_cases} past cases."</p>
+      <GroupTable
+        intake_id={@id}
+        label="Unknown patterns"
+        groups={details.groups.filter(it => it.rate.chance is none)}
+        is_known={false}
+      />
+      if @total.too_new > 0 {
+        <p>
+          "{@total.too_new.with_noun("graduate is", "graduates are")} too new to have two responses."
+        </p>
+      }
+    </section>
+  </div>
+  <div class="columns">
+    <section class="wide stack">
+      <h2>"Month by month"</h2>
+      if details.months.is_empty() {
+        <p class="empty">"There are no responses yet."</p>
+      } else {
+        <MonthChart months={details.months}/>
+      }
+    </section>
+    <section class="stack">
+      <h2>"Why they aren't certain"</h2>
+      <ReasonChart reasons={details.reasons}/>
+    </section>
+  </div>
+}

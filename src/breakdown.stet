@@ -1,0 +1,62 @@
+// What lies behind one intake's forecast.
+import time { YearMonth }
+import server/backend { Now, Staff }
+import ../share/answers { Reason, Response }
+import ../share/india
+import ./access
+import ./forecast
+import ./holders { Holder }
+import ./intakes { Heading }
+import ./outlooks { Outlook }
+import ./patterns { PatternRate }
+import ./state { State }
+
+// The people in the intake who have one pattern, and whose outcome is still to come.
+pub data Group { rate: PatternRate, people: Int }
+
+// `counts` has a number for each of `Response.all`.
+pub data MonthCounts { key month: YearMonth, counts: List<Int> }
+
+pub data ReasonCount { key reason: Reason, people: Int }
+
+pub data Breakdown {
+  outlook: Outlook,
+  min_cases: Int,
+  groups: List<Group>,
+  months: List<MonthCounts>,
+  reasons: List<ReasonCount>,
+}
+
+export query of_intake(staff: Staff, db: State, now: Now, id: Text) -> Breakdown {
+  today = india.date(now)
+  heading = Heading(id, access.intake(db, staff, id), today)
+  (people, known) = (holders.in_intake(db, staff, id, today), holders.learn_rates(db, staff, today))
+  sizes = forecast.by_pattern(people.map(it => it.standing()))
+  Breakdown {
+    outlook: Outlook(heading, people, known, today),
+    min_cases: known.min_cases,
+    groups: answers.all_patterns().filter_map(pattern => {
+      Group { rate: PatternRate(known, pattern), people: try sizes.get(pattern) }
+    }),
+    months: count_by_month(people),
+    reasons: count_reasons(people),
+  }
+}
+
+fn count_by_month(people: [Holder]) -> List<MonthCounts> {
+  var counts = Map<YearMonth, List<Int>>()
+  for entry in people.flat_map(it => it.trail) {
+    counts.get_or_insert(entry.month, List.filled(Response.all.size, 0))[Int(entry.response)] += 1
+  }
+
+  counts.keys().sorted().map(month => MonthCounts { month, counts: counts[month] })
+}
+
+// The reasons in people's newest replies, the commonest first.
+fn count_reasons(people: [Holder]) -> List<ReasonCount> {
+  given = people.filter_map(it => it.newest_reply()?.reason)
+  Reason.all
+    .map(reason => ReasonCount { reason, people: given.count(it => it == reason) })
+    .filter(it => it.people > 0)
+    .sorted_by(it => -it.people)
+}

@@ -1,0 +1,76 @@
+import calls { Seen }
+import test_tabs { BrowserTab, css, role }
+import server/scenarios
+import ./account { signed_in }
+import ./checks { Said }
+import ./helpers { admin, says }
+import ./main { play }
+import ./story
+
+with scenarios
+
+fn rows(tab: BrowserTab, table: Str, columns: Int) -> List<Text> {
+  tab.texts(css(`table[aria-label="` + table + `"] tbody td`))
+    .chunks(columns)
+    .map(it => it.join("|"))
+}
+
+fn wavers(name: Str, reason: Reason) {
+  graduate = signed_in(name)
+  check = graduate.send(Server.checks.mine())?.check else panic("no check is open")
+  graduate.send(Server.checks.answer(Seen.of(check), Said {
+    answer: :wavering,
+    reason,
+    comment: "",
+  }))
+}
+
+test "an intake shows its groups, and lists the unknown ones apart" with test_tabs {
+  play(() => {
+    told = story.tell()
+    tab = admin().open_tab("/")
+    tab.click("September")
+    expect rows(tab, "In the forecast", 5) == [
+      "Certain → Certain|3|4|75%|2.3",
+      "Silent → Silent|2|5|20%|0.4",
+      "Certain → Wavering|1|3|33%|0.3",
+    ]
+    expect rows(tab, "Unknown patterns", 3) == ["Certain → Silent|1|0", "Wavering → Certain|1|2"]
+    expect tab.is_visible("1 graduate is too new to have two responses.")
+    expect tab.is_visible(role(:img, "March 2027: 4 certain, 2 wavering, 2 silent, 0 withdrawing"))
+    expect tab.is_visible(role(:img, "May 2027: 1 certain, 1 wavering, 0 silent, 0 withdrawing"))
+    expect tab.texts(css(".pile div")) == ["4", "2", "2", "5", "3", "1", "1"]
+
+    tab.click("Certain → Certain")
+    expect tab.texts(css(".person b")) == ["asha", "bala", "chitra"]
+    tab.visit("/intakes/{told.september}/graduates")
+    expect tab.texts(css("tbody td:last-child"))
+      == ["75%", "75%", "75%", "33%", "Unknown", "20%", "20%", "Unknown", "Too new"]
+  })
+}
+
+test "an intake that has started counts its outcomes, and forecasts only the rest" with test_tabs {
+  play(() => {
+    tab = admin_tab_at(story.tell().may)
+    expect tab.is_visible("7 joined and 7 didn't, which is counted as it stands.")
+    expect rows(tab, "In the forecast", 5) == ["Certain → Certain|1|4|75%|0.8"]
+    expect tab.texts(css(".headline b")) == ["8"] and tab.is_visible("On course")
+  })
+}
+
+fn admin_tab_at(intake_id: Str) -> BrowserTab { admin().open_tab("/intakes/{intake_id}") }
+
+test "only the reason in each person's newest reply is counted" with test_tabs {
+  play(() => {
+    told = story.tell()
+    wavers("asha", :location)
+    wavers("bala", :pay)
+    wavers("dev", :pay)
+    wavers("esha", :studies)
+    helpers.go_to("2027-06-02")
+    says("esha", :certain)
+    tab = admin_tab_at(told.september)
+    expect tab.texts(css(".reasons span")) == ["The pay or the role", "The location"]
+    expect tab.texts(css(".reasons b")) == ["2", "1"]
+  })
+}

@@ -29,6 +29,7 @@
 .subnav { display: flex; gap: 1.5rem; border-bottom: 1px solid var(--border) }
 .subnav a { padding-block: 0.5rem; color: var(--muted-foreground); font-weight: 550; text-decoration: none }
 .subnav a[aria-current] { color: var(--foreground); box-shadow: 0 2px var(--primary) }
+.practice { padding: 0.4rem 0.85rem; border-radius: var(--radius); font-size: 0.8125rem; background: light-dark(#fff3dc, #3a2d12) }
 .small-form { max-width: 26rem }
 
 /* Signing in */

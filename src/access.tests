@@ -15,6 +15,8 @@ test "each route keeps users apart" with scenarios {
   access_test.run(play, set_up_users, [
     :shared("/_calls/account/join"),
     :shared("/_calls/reset/*"),
+    // These only work on a server with no real intake. practice.tests tries them with each role.
+    :untested("/_calls/practice/*"),
   ])
 }
 
@@ -57,7 +59,8 @@ const only_for_recruiters = """
   """
 
 const only_for_admins = """
-  /_calls/patterns/set_min_cases /_calls/people/* except /_calls/people/list /_calls/people/invite /_calls/people/withdraw
+  /_calls/patterns/set_min_cases /_calls/practice/*
+  /_calls/people/* except /_calls/people/list /_calls/people/invite /_calls/people/withdraw
   /_calls/people/set_disabled
   """
 

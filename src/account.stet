@@ -10,13 +10,14 @@ pub type UserName = state.UserName
 
 pub fn name_of(db: State, user_id: Str) -> Text { db.accounts.get(user_id)?.name else "" }
 
-pub data Me { name: Text, is_recruiter: Bool, is_admin: Bool }
+pub data Me { name: Text, is_recruiter: Bool, is_admin: Bool, is_practice: Bool }
 
 export query me(user: User, db: State) -> Me {
   Me {
     name: name_of(db, user.id),
     is_recruiter: user.role >= Role.recruiter.rank(),
     is_admin: user.role >= Role.admin.rank(),
+    is_practice: db.is_practice,
   }
 }
 

@@ -11,6 +11,7 @@ import ./outcomes
 import ./outlooks
 import ./patterns
 import ./people
+import ./practice
 import ./reset
 import ./roster
 import ./state { database }
@@ -33,6 +34,7 @@ pub fn add(edit router: backend.Router) {
   outlooks.add_routes(edit router)
   patterns.add_routes(edit router)
   people.add_routes(edit router)
+  practice.add_routes(edit router)
   reset.add_routes(edit router)
   roster.add_routes(edit router)
   backend.add_sign_out(edit router, database)

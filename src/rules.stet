@@ -22,7 +22,16 @@ pub inline fn only_recruiters_keep_records(before: State, after: State, tx: Tx) 
 }
 
 pub inline fn only_admins_set(before: State, after: State, tx: Tx) -> Bool {
-  tx.role >= Role.admin.rank() or after.min_cases == before.min_cases
+  tx.role >= Role.admin.rank()
+    or (after.min_cases == before.min_cases and after.is_practice == before.is_practice)
+}
+
+pub inline fn practice_stays_apart(before: State, after: State) -> Bool {
+  match (before.is_practice, after.is_practice) {
+    (false, true) => before.intakes.size() == 0
+    (true, false) => after.intakes.size() == 0
+    else => true
+  }
 }
 
 pub inline fn only_holders_reply(before: State, after: State, tx: Tx) -> Bool {
@@ -56,5 +65,15 @@ pub inline fn offers_have_intakes(before: State, after: State) -> Bool {
   after.offers.all_new_values(before.offers, offer => offer.intake_id, id => after.intakes.has(id))
     and after.intakes.all_changes(before.intakes, (id, _, _) => {
       after.intakes.has(id) or after.offers.count_by(it => it.intake, id) == 0
+    })
+}
+
+pub inline fn have_offers(before: State, after: State) -> Bool {
+  after.replies.all_changes(
+    before.replies,
+    ((id, _), _, reply) => reply is none or after.offers.has(id),
+  )
+    and after.offers.all_changes(before.offers, (id, _, _) => {
+      after.offers.has(id) or after.replies.count_under(id) == 0
     })
 }

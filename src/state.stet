@@ -74,7 +74,8 @@ pub type State {
   // By offer and month. Each is owned by the account that wrote it.
   pub replies: store.Table<(Text, YearMonth), Private<Reply>> = store.Table(),
 
-  pub min_cases: MinCases = 10,  // A pattern with fewer past cases is unknown.
+  pub min_cases: MinCases = 10,   // A pattern with fewer past cases is unknown.
+  pub is_practice: Bool = false,  // If so, every intake is made up.
 }
 
 pub State is store.Tables
@@ -99,7 +100,7 @@ pub State is saved_state.Stored {
   // nothing is saved.
   fn rules(before: State, after: State, edit tx: saved_state.Tx) {
     // A new table won't compile until it's listed here, so that it isn't left without a rule.
-    State { accounts: _, intakes: _, offers: _, replies: _, min_cases: _ } = after
+    State { accounts: _, intakes: _, offers: _, replies: _, min_cases: _, is_practice: _ } = after
 
     kept_accounts = tx.keeps_rule(
       "an account keeps its address, and only a recruiter can set up someone else's",
@@ -116,6 +117,15 @@ pub State is saved_state.Stored {
     kept_settings =
       tx.keeps_rule("only an admin changes the settings", rules.only_admins_set(before, after, tx))
     proved require kept_settings
+
+    kept_practice = tx.keeps_rule(
+      "practice starts and ends with no intakes",
+      rules.practice_stays_apart(before, after),
+    )
+    proved require kept_practice
+
+    // That one change makes up a history or erases it, which the rules below would refuse.
+    if after.is_practice != before.is_practice { return }
 
     kept_own_replies =
       tx.keeps_rule("nobody answers for someone else", rules.only_holders_reply(before, after, tx))
@@ -137,5 +147,6 @@ pub State is saved_state.Stored {
   // These hold of all the rows, so a new release also tests them on those that it starts with.
   fn invariants(before: State, after: State, edit checks: saved_state.Checks) {
     checks.guard_rule("every offer belongs to an intake", rules.offers_have_intakes(before, after))
+    checks.guard_rule("every reply belongs to an offer", rules.have_offers(before, after))
   }
 }

@@ -29,14 +29,18 @@ fn offer_to(name: Str) -> Offer {
 
 // Returns whether the rules let someone make this edit. Riya is a recruiter, "admin" is an admin,
 // and anyone else is a graduate.
-fn is_allowed(user_id: Str, on_day: Str = "2027-03-10", make_edit: fn(edit State)) -> Bool {
+fn is_allowed(
+  user_id: Str,
+  on_day: Str = "2027-03-10",
+  before: State = sample_state(),
+  make_edit: fn(edit State),
+) -> Bool {
   role: Role = match user_id {
     "admin" => :admin
     "riya" => :recruiter
     else => :graduate
   }
 
-  before = sample_state()
   var after = copy before
   var tx = saved_state.fake_tx(user_id, day(on_day).start_of_day(), role.rank())
   make_edit(edit after)
@@ -97,4 +101,33 @@ test "no outcome is recorded before the joining date" {
 test "only an admin changes the settings" {
   expect is_allowed("admin", db => db.min_cases = 3)
   expect not is_allowed(each("riya", "asha", ""), db => db.min_cases = 3)
+}
+
+fn erase(edit db: State) {
+  db.replies.clear()
+  db.offers.clear()
+  db.intakes.clear()
+}
+
+test "practice starts and ends with no intakes, and only by an admin" {
+  expect is_allowed("admin", before: State {}, db => db.is_practice = true)
+  expect not is_allowed("riya", before: State {}, db => db.is_practice = true)
+  expect not is_allowed("admin", db => db.is_practice = true)
+  expect not is_allowed("admin", db => erase(edit db))
+
+  practice = State { ..sample_state(), is_practice: true }
+  expect not is_allowed("admin", before: practice, db => db.is_practice = false)
+  expect is_allowed("admin", before: practice, db => {
+    erase(edit db)
+    db.is_practice = false
+  })
+}
+
+test "every reply belongs to an offer" {
+  practice = State { ..sample_state(), is_practice: true }
+  expect not is_allowed("admin", before: practice, db => {
+    db.offers.clear()
+    db.intakes.clear()
+    db.is_practice = false
+  })
 }

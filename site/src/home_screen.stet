@@ -9,5 +9,9 @@ view HomeScreen() at "/" in Shell {
   live me = await Server.account.me()
   live offer = await Server.checks.mine()
 
-  if @me.is_recruiter { <Overview/> } else { <GraduateHome name={@me.name} offer={@offer}/> }
+  if @me.is_recruiter {
+    <Overview is_admin={@me.is_admin}/>
+  } else {
+    <GraduateHome name={@me.name} offer={@offer}/>
+  }
 }

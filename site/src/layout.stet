@@ -6,6 +6,7 @@ import widgets/dialog
 import widgets/toasts
 import widgets/tooltips
 import ../../src/account
+import ./practice_parts { PracticeNotice }
 import ./sign_in { SignInAgain }
 
 // Goes around every screen.
@@ -39,7 +40,10 @@ pub view Shell(children: view()) in Layout {
         <button class="ghost small" on.click={Server.sign_out("/")}>"Sign out"</button>
       </div>
     </header>
-    <main class="flow">children()</main>
+    <main class="flow">
+      if @me.is_practice { <PracticeNotice is_admin={@me.is_admin}/> }
+      children()
+    </main>
   </div>
 }
 

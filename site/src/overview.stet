@@ -8,8 +8,9 @@ import ../../src/outlooks { Outlook }
 import ./forecast_parts { ForecastBar, Headline, expected, kept_out }
 import ./intake_forms { NewIntakeDialog }
 import ./intake_header { when }
+import ./practice_parts { PracticeOffer }
 
-pub view Overview() {
+pub view Overview(is_admin: Bool) {
   live all = Server.outlooks.all()
   var is_adding = false
 
@@ -22,7 +23,10 @@ pub view Overview() {
   </header>
   match @all {
     none => <div class="skeleton" style.height="20rem"></div>
-    some([]) => <FirstSteps/>
+    some([]) => {
+      <FirstSteps/>
+      if is_admin { <PracticeOffer/> }
+    }
     some(outlooks) => {
       <Upcoming outlooks={outlooks.filter(it => it.heading.days_to_go > 0)}/>
       <Started outlooks={outlooks.filter(it => it.heading.days_to_go <= 0)}/>

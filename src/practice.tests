@@ -1,0 +1,49 @@
+import test_tabs { css }
+import server/scenarios { stored_rows }
+import ./helpers { add_intake, admin, go_to }
+import ./main { play }
+import ./outlooks
+import ./people { invited }
+
+with scenarios
+
+test "an admin starts practice, and ending it leaves nothing behind" with test_tabs {
+  set_time_limit(2m)
+  play(() => {
+    tab = admin().open_tab("/")
+    tab.click("Start practice")
+    expect tab.count(css(".intake-card")) == 3 and not tab.is_visible("No forecast yet")
+    tab.click("Pune engineering")
+    tab.click("End practice")
+    tab.click("Erase it all")
+    expect tab.is_visible("Add an intake") and not tab.is_visible("This is practice.")
+    expect ["intakes", "offers", "replies"].all(table => stored_rows(table).is_empty())
+  })
+}
+
+test "practice starts on any day" {
+  set_time_limit(2m)
+  play(() => {
+    go_to(each("2028-01-01", "2028-02-29"))
+    admin().send(Server.practice.start())
+    expect admin().send(Server.outlooks.all()).sum(it => it.forecast.offers) == 760
+  })
+}
+
+test "practice is never mixed with real intakes, and can't erase them" {
+  play(() => {
+    _ = add_intake("July", "2027-07-05")
+    expect admin().send(Server.practice.start()) fails e and e.message.contains("never mixed")
+    expect admin().send(Server.practice.end()) fails e and e.message.contains("nothing was erased")
+    expect admin().send(Server.outlooks.all()).size == 1
+  })
+}
+
+test "only an admin starts or ends practice" with test_tabs {
+  play(() => {
+    (user, _) = invited("riya", each(:graduate, :recruiter))
+    expect not user.open_tab("/").is_visible("Start practice")
+    expect user.send(Server.practice.start()) fails e and e.kind is :forbidden
+    expect user.send(Server.practice.end()) fails e and e.kind is :forbidden
+  })
+}

@@ -15,6 +15,7 @@
   border-radius: 28%; color: var(--tone); background: color-mix(in srgb, var(--tone) 16%, var(--card)); vertical-align: middle;
 }
 .mark svg { width: 68%; height: 68%; stroke-width: 2.75 }
+.question-mark::before { content: "?"; font: 800 calc(var(--mark, 1.375rem) * 0.68) / 1 var(--font-sans) }
 .eyebrow { font-size: 0.75rem; font-weight: 650; letter-spacing: 0.06em; text-transform: uppercase; color: var(--primary-text) }
 
 .history { margin: 0; padding: 0; list-style: none; --mark: 1.75rem }
@@ -26,6 +27,11 @@
 
 /* The frame */
 .account-link { display: flex; align-items: center; gap: 0.5rem; color: inherit; text-decoration: none }
+.stack > :is(p, h2) { margin-block: 0 }
+.flow > p.alert { max-width: none }
+.two-columns { display: grid; grid-template-columns: minmax(0, 3fr) minmax(0, 2fr); gap: 2rem 2.5rem; margin-top: 2.5rem; align-items: start }
+.two-columns > section { padding-top: 1rem; border-top: 2px solid var(--foreground) }
+@media (width < 60rem) { .two-columns { grid-template-columns: minmax(0, 1fr) } }
 .subnav { display: flex; gap: 1.5rem; border-bottom: 1px solid var(--border) }
 .subnav a { padding-block: 0.5rem; color: var(--muted-foreground); font-weight: 550; text-decoration: none }
 .subnav a[aria-current] { color: var(--foreground); box-shadow: 0 2px var(--primary) }
@@ -106,7 +112,7 @@ fieldset[name=code] { display: contents }
 .rate-grid .known b { font-size: 1.5rem }
 .rate-grid .strong { color: #fff }
 .rate-grid .unknown { border: 1px dashed var(--input); color: var(--muted-foreground) }
-.inline-form { align-items: end }
+.inline-form > button { align-self: end }
 .inline-form > div { flex: 0 1 9rem }
 @media (width < 40rem) {
   .rate-grid { border-spacing: 3px; font-size: 0.75rem }
@@ -119,6 +125,8 @@ fieldset[name=code] { display: contents }
 
 /* Forecasts */
 .first-steps, .intake-cards { display: grid; grid-template-columns: repeat(auto-fit, minmax(min(100%, 20rem), 1fr)); gap: 1rem }
+.intake-cards { margin-top: 1.75rem }
+.intake-card .legend { display: grid; grid-template-columns: 1fr 1fr }
 .first-steps { padding: 0; list-style: none }
 .first-steps li { margin: 0 }
 .first-steps svg { width: 2rem; height: 2rem; margin-bottom: 0.75rem; color: var(--primary-text) }
@@ -141,7 +149,7 @@ fieldset[name=code] { display: contents }
 
 /* Charts */
 .month-chart { display: flex; gap: 0.5rem; text-align: center; color: var(--muted-foreground) }
-.month-chart > div { flex: 1; max-width: 4.5rem; min-width: 0 }
+.month-chart > div { flex: 1; max-width: 5.5rem; min-width: 0 }
 .pile { display: flex; flex-direction: column-reverse; height: 14rem; margin-bottom: 0.25rem }
 .pile div { display: grid; place-items: center; overflow: hidden; font-size: 0.75rem; line-height: 1; color: var(--background); box-shadow: inset 0 1px var(--background) }
 .pile div, .reasons div, .legend i[class^=is-] { background: var(--tone) }

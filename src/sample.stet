@@ -87,7 +87,7 @@ fn days_from(today: Date, days: Int) -> Date { today.plus_days(days) else panic(
 // The lists' sizes have no common factor, so no two graduates get the same name.
 fn make_offer(edit rng: Rng, serial: Int, intake_id: Str, added_on: Date) -> Offer {
   (givens, families) = (given_names.words().list(), family_names.words().list())
-  (given, family) = (givens[serial % givens.size], families[serial % families.size])
+  (given, family) = (givens[serial % givens.size], families[serial * 11 % families.size])
   Offer {
     intake_id,
     name: "{given} {family}",

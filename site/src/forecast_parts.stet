@@ -23,7 +23,9 @@ pub view Headline(outlook: Outlook) {
       if count >= @seats {
         <span class="badge success end">"On course"</span>
       } else {
-        <span class="badge warning end">"{@seats - count} short"</span>
+        // Those who are kept out may fill some of the gap.
+        hedge = if kept_out(outlook.forecast) > 0 { "Up to " } else { "" }
+        <span class="badge warning end">"{hedge}{@seats - count} short"</span>
       }
     } else {
       <span class="two-lines">

@@ -38,7 +38,9 @@ fn columns(is_known: Bool) -> List<data_table.Column> {
 
 pub view GroupTable(intake_id: Text, label: Str, groups: List<Group>, is_known: Bool) {
   live rows = groups.map(it => Row(it)).sorted_by(it => -it.people)
-  live table = data_table.table(@rows, it => it.label, columns(is_known), is_paged: false)
+
+  // There are only sixteen patterns, so they always fit on the first page.
+  live table = data_table.table(@rows, it => it.label, columns(is_known))
 
   <data_table.Table
     table={@table}

@@ -26,8 +26,8 @@ view Workings(details: Breakdown) {
   live id = details.outlook.heading.id
   live total = details.outlook.forecast
 
-  <div class="columns">
-    <section class="wide stack">
+  <div class="two-columns">
+    <section class="stack">
       <h2>"In the forecast"</h2>
       if @total.joined + @total.did_not_join > 0 {
         <p>
@@ -57,8 +57,8 @@ view Workings(details: Breakdown) {
       }
     </section>
   </div>
-  <div class="columns">
-    <section class="wide stack">
+  <div class="two-columns">
+    <section class="stack">
       <h2>"Month by month"</h2>
       if details.months.is_empty() {
         <p class="empty">"There are no responses yet."</p>

@@ -134,7 +134,7 @@ fn PastIntake.new(outlook: Outlook) -> PastIntake {
 view Started(outlooks: List<Outlook>) {
   live rows = outlooks.reversed().map(it => PastIntake(it))
   live columns = [
-    data_table.column("name", "Intake"),
+    data_table.column("name", "Intake", width: 320),
     data_table.column("started", "Started"),
     data_table.column("seats", "Seats"),
     data_table.column("offers", "Offers"),

@@ -15,7 +15,7 @@ pub view Mark(response: Response, ...span) {
   <span class="mark is-{response.name}" ...>
     match response {
       :certain => <Icon name={icons.check}/>
-      :wavering => <Icon name={icons.circle_question_mark}/>
+      :wavering => <i class="question-mark" aria-hidden="true"></i>
       :silent => <Icon name={icons.minus}/>
       :withdrawing => <Icon name={icons.x}/>
     }

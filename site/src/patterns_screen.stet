@@ -25,7 +25,7 @@ view PatternsScreen() at "/patterns" in Shell {
   </header>
   <RateGrid rates={@known.rates}/>
   <div class="columns">
-    <section>
+    <section class="stack">
       <h2>"What counts as a case"</h2>
       <p class="muted">
         "Each graduate whose outcome is recorded counts once, under their last two responses before their joining date. A month with no reply is a response too."

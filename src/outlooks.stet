@@ -3,6 +3,7 @@ import time { Date }
 import server/backend { Now, Staff }
 import ../share/india
 import ./access
+import ./cooling
 import ./forecast { Forecast, Range }
 import ./holders { Holder }
 import ./intakes { Heading }
@@ -10,7 +11,7 @@ import ./rates { Rates }
 import ./state { State }
 
 // `answered` is how many have replied to this month's check.
-pub data Outlook { heading: Heading, forecast: Forecast, range: Range, answered: Int }
+pub data Outlook { heading: Heading, forecast: Forecast, range: Range, answered: Int, cooled: Int }
 
 pub fn Outlook.new(heading: Heading, people: [Holder], known: Rates, today: Date) -> Outlook {
   standings = people.map(it => it.standing())
@@ -19,6 +20,7 @@ pub fn Outlook.new(heading: Heading, people: [Holder], known: Rates, today: Date
     forecast: forecast.of(standings, known),
     range: forecast.likely_range(standings, known),
     answered: people.count(it => it.replies.has(today.year_month())),
+    cooled: people.count(it => cooling.cooled_from(it.trail) is not none),
   }
 }
 

@@ -5,6 +5,7 @@ import ./account
 import ./account_mail
 import ./breakdown
 import ./checks
+import ./cooled
 import ./intakes
 import ./offers
 import ./outcomes
@@ -28,6 +29,7 @@ pub fn add(edit router: backend.Router) {
   account.add_routes(edit router)
   breakdown.add_routes(edit router)
   checks.add_routes(edit router)
+  cooled.add_routes(edit router)
   intakes.add_routes(edit router)
   offers.add_routes(edit router)
   outcomes.add_routes(edit router)

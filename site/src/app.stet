@@ -4,6 +4,7 @@ import calls { CallError }
 import site
 import ./layout { Doorway, Layout }
 import ./account_screen
+import ./cooled_screen
 import ./graduates_screen
 import ./home_screen
 import ./intake_screen

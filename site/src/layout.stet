@@ -58,6 +58,10 @@ view RecruiterNav() {
       <Icon name={icons.chart_column}/>
       "Forecast"
     </a>
+    <a href="/cooled" aria-current={if @section == "cooled" { "page" }}>
+      <Icon name={icons.thermometer_snowflake}/>
+      "Cooled"
+    </a>
     <a href="/patterns" aria-current={if @section == "patterns" { "page" }}>
       <Icon name={icons.grid_2x2}/>
       "Patterns"

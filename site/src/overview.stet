@@ -89,6 +89,11 @@ view Totals(outlooks: [Outlook]) {
       <dd>{outlooks.sum(it => kept_out(it.forecast)).with_commas()}</dd>
       <dd>"unknown or too new"</dd>
     </div>
+    <div>
+      <dt>"Cooled"</dt>
+      <dd>{outlooks.sum(it => it.cooled).with_commas()}</dd>
+      <dd><a href="/cooled">"See who they are"</a></dd>
+    </div>
   </dl>
 }
 
@@ -102,7 +107,10 @@ view IntakeCard(outlook: Outlook) {
     </div>
     <Headline outlook={outlook}/>
     <div><ForecastBar outlook={outlook}/></div>
-    <p class="muted">"{outlook.answered} of {outlook.forecast.offers} have answered this month"</p>
+    <footer class="row muted">
+      <span>"{outlook.answered} of {outlook.forecast.offers} have answered this month"</span>
+      <span class="end">"{outlook.cooled} cooled"</span>
+    </footer>
   </article>
 }
 

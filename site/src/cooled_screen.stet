@@ -1,0 +1,69 @@
+// The graduates whom a recruiter should talk to.
+import extra/data_table { DataTable, FilterOption, Query }
+import ../../share/answers { Response }
+import ../../src/cooled { Cooled }
+import ./layout { Shell }
+import ./parts { Chance, Person, Trail }
+
+view CooledScreen(
+  edit search: Text = "",
+  edit filter: Text = "",
+  edit sort: Text = "",
+  edit page: Int = 1,
+  edit page_size: Int = 25,
+) at "/cooled" in Shell {
+  live people = await Server.cooled.list()
+  live table = data_table.table(
+    @people,
+    it => it.graduate.id,
+    columns(),
+    Query { search: @search, filter: @filter, sort: @sort, page: @page, page_size: @page_size },
+    on.query: (@search, @filter, @sort, @page, @page_size) = value.parts(),
+  )
+
+  <title>"Cooled"</title>
+  <header>
+    <hgroup>
+      <h1>"Cooled"</h1>
+      <p>
+        "Graduates who've given a colder answer than before, or have just gone quiet. Their offers stand."
+      </p>
+    </hgroup>
+  </header>
+  <DataTable table={@table} label="Cooled graduates" empty="Nobody's answers have cooled.">
+    view cell(row, field) { <CooledCell row={row} field={field}/> }
+  </DataTable>
+}
+
+fn columns() -> List<data_table.Column> {
+  colder = Response.all[1..].map(it => FilterOption { value: it.name, label: it.label })
+  [
+    data_table.column("graduate.name", "Name", also_shows: ["graduate.address"]),
+    data_table.column("intake", "Intake", filter: true),
+    data_table.column("responses", "Responses", has_data: false),
+    data_table.column("latest", "Latest", options: colder, cell_class: "wrap", also_shows: [
+      "comment",
+    ]),
+    data_table.column("graduate.chance", "Joining rate", searchable: false),
+  ]
+}
+
+view CooledCell(row: Cooled, field: Text) {
+  match field {
+    "graduate.name" => <Person graduate={row.graduate}/>
+    "intake" => "{row.intake}"
+    "responses" => <Trail trail={row.graduate.trail}/>
+    "latest" => <Change row={row}/>
+    else => <Chance graduate={row.graduate}/>
+  }
+}
+
+view Change(row: Cooled) {
+  <div class="two-lines change is-{row.latest.name}">
+    <span>
+      <b>"{row.latest.label}, was {row.was.name}"</b>
+      if row.reason is some(reason) { " · {reason.label}" }
+    </span>
+    if not row.comment.is_blank() { <small>"“{row.comment}”"</small> }
+  </div>
+}

@@ -1,0 +1,26 @@
+import test_tabs { becomes_true, css }
+import server/scenarios
+import ./helpers { admin, go_to, says }
+import ./main { play }
+import ./story
+
+with scenarios
+
+test "the list has those who've cooled and are still to join, the coldest first" with test_tabs {
+  play(() => {
+    _ = story.tell()
+    tab = admin().open_tab("/")
+    tab.click("Cooled")
+    expect tab.texts(css(".person b")) == ["hari", "dev"]
+    expect tab.texts(css(".change b")) == ["Silent, was certain", "Wavering, was certain"]
+    expect tab.is_visible("Unknown") and tab.is_visible("33%")
+
+    says("hari", :certain)
+    says("esha", :withdrawing, "I'm going abroad")
+    expect becomes_true(15s, () => tab.texts(css(".person b")) == ["esha", "dev"])
+    expect tab.is_visible("“I'm going abroad”")
+
+    go_to("2027-09-06")
+    expect admin().open_tab("/cooled").is_visible("Nobody's answers have cooled.")
+  })
+}

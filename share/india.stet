@@ -1,13 +1,17 @@
 // The firm's calendar. A month's check opens and closes at midnight in India, wherever the server
 // or the graduate happens to be.
-import time { Date }
+import time { Date, YearMonth }
 
 // India's clocks don't change in summer.
 const ahead_of_utc = 330m
 
 pub fn date(moment: Moment) -> Date { time.date(moment + ahead_of_utc) }
 
+// The moment at which the next month begins.
+pub fn end_of(month: YearMonth) -> Moment { month.last_day().start_of_day() + 24h - ahead_of_utc }
+
 test "a month ends at midnight in India" {
   last_second = time.parse("2027-03-31T18:29:59Z") else panic("that's a time")
   expect "{date(last_second)}" == "2027-03-31" and "{date(last_second + 1s)}" == "2027-04-01"
+  expect end_of(date(last_second).year_month()) == last_second + 1s
 }

@@ -66,6 +66,8 @@ fieldset[name=code] { display: contents }
 /* Tables of people */
 .person, .two-lines { display: grid; line-height: 1.35 }
 :is(.person, .two-lines) small { color: var(--muted-foreground) }
+.person a { color: inherit; text-decoration: none }
+.person a:hover { text-decoration: underline }
 .trail { display: inline-flex; gap: 3px; vertical-align: middle }
 .change { max-width: 22rem; overflow-wrap: anywhere }
 .change b { color: var(--tone) }
@@ -159,3 +161,10 @@ fieldset[name=code] { display: contents }
 .reasons { margin: 0; padding: 0; list-style: none }
 .reasons li { display: grid; grid-template-columns: 1fr auto; gap: 0.2rem; margin: 0 0 0.75rem }
 .reasons div { grid-column: span 2; height: 0.5rem; border-radius: 2px }
+
+/* One graduate, as recruiters see them */
+.facts dd:first-of-type { font-size: 1.25rem }
+.facts .badge { font-size: 1rem }
+.notes { margin: 0; padding: 0; list-style: none }
+.notes li { display: flex; align-items: start; justify-content: space-between; gap: 0.5rem; padding-block: 0.7rem; border-top: 1px solid var(--border) }
+.notes span { white-space: pre-line; overflow-wrap: anywhere }

@@ -4,7 +4,7 @@ import calls
 import time { YearMonth }
 import server/backend { Staff, User }
 import server/private_rows { Private }
-import ./state { Intake, Offer, Reply, State }
+import ./state { Intake, Note, Offer, Reply, State }
 
 // ## For a graduate
 
@@ -65,6 +65,15 @@ pub fn replies_to(db: State, staff: Staff, offer_id: Str) -> Map<YearMonth, Repl
   }
 
   replies
+}
+
+pub data SignedNote { id: Text, author_id: Text, note: Note }
+
+// The oldest comes first.
+pub fn notes_on(db: State, staff: Staff, offer_id: Str) -> List<SignedNote> {
+  db.notes.all().under(offer_id).to_list().map((((_, id), stored)) => {
+    SignedNote { id, author_id: stored.owner, note: read_any(staff, stored) }
+  })
 }
 
 pub fn read_any<T>(_staff: Staff, stored: Private<T>) -> read T {

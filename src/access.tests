@@ -6,6 +6,7 @@ import ./helpers { add_graduate, add_intake, add_offer, answering }
 import ./main { play }
 import ./people { invited }
 import ./offers
+import ./notes
 
 // This fails if a user can see or change what's another's, or use what's only for staff. It finds
 // each export by itself, so keep it when you replace the example. If the app is meant to share
@@ -49,6 +50,20 @@ test "no other graduate can tell what someone has answered" with scenarios {
       () => asha.post_call(answering(asha, :withdrawing, "I have another offer")),
     )
     bala.send(answering(bala, :wavering))
+  })
+}
+
+test "a graduate can't tell what recruiters have noted about them" with scenarios {
+  set_time_limit(5m)
+  two_worlds.run(play, worlds => {
+    id = add_graduate(add_intake("July", "2027-07-05"), "asha")
+    (admin, asha) = (signed_in("admin"), signed_in("asha"))
+    _ = worlds.secretly(
+      owner: admin,
+      outsiders: [asha],
+      () => admin.post_call(Server.notes.add(id, "I doubt that she'll come")),
+    )
+    asha.send(answering(asha, :wavering))
   })
 }
 

@@ -10,6 +10,8 @@ import ./rates { Rates }
 import ./roster { Graduate }
 import ./state { Intake, State }
 
+pub type FollowUp = to_do | done
+
 // The reason and the comment are from the latest response, so silence has neither.
 pub data Cooled {
   graduate: Graduate,
@@ -18,6 +20,7 @@ pub data Cooled {
   latest: Response,
   reason: Reason?,
   comment: Text,
+  follow_up: FollowUp,
 }
 
 pub Cooled is fields.Fields
@@ -29,15 +32,17 @@ export query list(staff: Staff, db: State, now: Now) -> List<Cooled> {
   upcoming = access.intakes(db, staff).filter(((_, intake)) => today < intake.starts_on)
   upcoming.flat_map(((id, intake)) => {
     holders.in_intake(db, staff, id, today)
-      .filter_map(holder => describe(holder, intake, known))
+      .filter_map(holder => describe(db, staff, holder, intake, known))
       .sorted_by(it => -Int(it.latest))
   })
 }
 
-fn describe(holder: Holder, intake: Intake, known: Rates) -> Cooled? {
+fn describe(db: State, staff: Staff, holder: Holder, intake: Intake, known: Rates) -> Cooled? {
   was = try cooling.cooled_from(holder.trail)
   latest = try holder.trail.last()
   reply = holder.replies.get(latest.month)
+  cooled_at = reply?.at else india.end_of(latest.month)
+  is_followed_up = access.notes_on(db, staff, holder.id).any(it => it.note.at >= cooled_at)
   Cooled {
     graduate: Graduate(holder, known),
     intake: intake.name,
@@ -45,5 +50,6 @@ fn describe(holder: Holder, intake: Intake, known: Rates) -> Cooled? {
     latest: latest.response,
     reason: reply?.reason,
     comment: reply?.comment else "",
+    follow_up: if is_followed_up { :done } else { :to_do },
   }
 }

@@ -32,6 +32,11 @@ pub fn in_intake(db: State, staff: Staff, intake_id: Str, today: Date) -> List<H
     .map(((id, offer)) => load(db, staff, id, offer, intake, today))
 }
 
+pub fn one(db: State, staff: Staff, id: Str, today: Date) -> Holder {
+  offer = access.offer(db, staff, id)
+  load(db, staff, id, offer, access.intake(db, staff, offer.intake_id), today)
+}
+
 fn load(db: State, staff: Staff, id: Str, offer: Offer, intake: Intake, today: Date) -> Holder {
   replies = access.replies_to(db, staff, id)
   Holder { id, offer, trail: offer.trail(intake, replies, today), replies }

@@ -25,6 +25,7 @@ export mutation end(_: Staff, edit db: State, edit tx: Tx) {
     fail calls.invalid("Practice has already ended, so nothing was erased.")
   }
 
+  db.notes.clear()
   db.replies.clear()
   db.offers.clear()
   db.intakes.clear()

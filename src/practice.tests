@@ -14,10 +14,14 @@ test "an admin starts practice, and ending it leaves nothing behind" with test_t
     tab.click("Start practice")
     expect tab.count(css(".intake-card")) == 3 and not tab.is_visible("No forecast yet")
     tab.click("Pune engineering")
+    tab.click("Graduates")
+    tab.click(css("tbody tr:first-child .person a"))
+    tab.type("New note", "Called")
+    tab.click("Add note")
     tab.click("End practice")
     tab.click("Erase it all")
     expect tab.is_visible("Add an intake") and not tab.is_visible("This is practice.")
-    expect ["intakes", "offers", "replies"].all(table => stored_rows(table).is_empty())
+    expect ["intakes", "offers", "replies", "notes"].all(table => stored_rows(table).is_empty())
   })
 }
 

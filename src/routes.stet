@@ -7,12 +7,14 @@ import ./breakdown
 import ./checks
 import ./cooled
 import ./intakes
+import ./notes
 import ./offers
 import ./outcomes
 import ./outlooks
 import ./patterns
 import ./people
 import ./practice
+import ./profile
 import ./reset
 import ./roster
 import ./state { database }
@@ -31,12 +33,14 @@ pub fn add(edit router: backend.Router) {
   checks.add_routes(edit router)
   cooled.add_routes(edit router)
   intakes.add_routes(edit router)
+  notes.add_routes(edit router)
   offers.add_routes(edit router)
   outcomes.add_routes(edit router)
   outlooks.add_routes(edit router)
   patterns.add_routes(edit router)
   people.add_routes(edit router)
   practice.add_routes(edit router)
+  profile.add_routes(edit router)
   reset.add_routes(edit router)
   roster.add_routes(edit router)
   backend.add_sign_out(edit router, database)

@@ -18,7 +18,8 @@ pub inline fn accounts_stay_theirs(before: State, after: State, tx: Tx) -> Bool 
 pub inline fn only_recruiters_keep_records(before: State, after: State, tx: Tx) -> Bool {
   is_recruiter(tx)
     or (after.intakes.all_changes(before.intakes, (_, _, _) => false)
-      and after.offers.all_changes(before.offers, (_, _, _) => false))
+      and after.offers.all_changes(before.offers, (_, _, _) => false)
+      and after.notes.all_changes(before.notes, (_, _, _) => false))
 }
 
 pub inline fn only_admins_set(before: State, after: State, tx: Tx) -> Bool {
@@ -40,6 +41,11 @@ pub inline fn only_holders_reply(before: State, after: State, tx: Tx) -> Bool {
       and before.accounts.get(tx.user_id)?.address == offer.address
       and reply?.owner == tx.user_id
   })
+}
+
+pub inline fn notes_stay_theirs(before: State, after: State, tx: Tx) -> Bool {
+  after.notes.all_old_rows(before.notes, note => note.owner == tx.user_id)
+    and after.notes.all_new_values(before.notes, note => note.owner, id => id == tx.user_id)
 }
 
 pub inline fn only_open_checks_change(before: State, after: State, tx: Tx) -> Bool {
@@ -73,7 +79,12 @@ pub inline fn have_offers(before: State, after: State) -> Bool {
     before.replies,
     ((id, _), _, reply) => reply is none or after.offers.has(id),
   )
+    and after.notes.all_changes(
+      before.notes,
+      ((id, _), _, note) => note is none or after.offers.has(id),
+    )
     and after.offers.all_changes(before.offers, (id, _, _) => {
-      after.offers.has(id) or after.replies.count_under(id) == 0
+      after.offers.has(id)
+        or (after.replies.count_under(id) == 0 and after.notes.count_under(id) == 0)
     })
 }

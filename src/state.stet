@@ -22,6 +22,12 @@ pub fn Account.new(name: UserName, email: Str) -> Account {
   Account { name, address: email.lower_ascii() }
 }
 
+pub data AccountIndexes { address: store.Index<Text> }
+
+pub AccountIndexes is store.Indexes<Text, Account> {
+  fn add_keys(edit self, _id: Text, account: Account) { @address.add(account.address) }
+}
+
 pub type IntakeName = Text
   where not it.is_blank() and it.char_count() <= 80, "Enter a name of up to 80 characters."
 
@@ -66,13 +72,22 @@ pub type Comment = Text where it.char_count() <= 500, "Keep it to 500 characters
 
 pub data Reply { answer: Answer, reason: Reason?, comment: Comment, at: Moment }
 
+pub type NoteText = Text
+  where not it.is_blank() and it.char_count() <= 2_000, "Write a note of up to 2,000 characters."
+
+pub data Note { text: NoteText, at: Moment }
+
 pub type State {
-  pub accounts: store.Table<Text, Account> = store.Table(),                            // by user id
+  // by id
+  pub accounts: store.Table<Text, Account, store.InMemory, AccountIndexes> = store.Table(),
   pub intakes: store.Table<Text, Intake> = store.Table(),                              // by id
   pub offers: store.Table<Text, Offer, store.InMemory, OfferIndexes> = store.Table(),  // by id
 
   // By offer and month. Each is owned by the account that wrote it.
   pub replies: store.Table<(Text, YearMonth), Private<Reply>> = store.Table(),
+
+  // By offer and id. Each is owned by the recruiter who wrote it.
+  pub notes: store.Table<(Text, Text), Private<Note>> = store.Table(),
 
   pub min_cases: MinCases = 10,   // A pattern with fewer past cases is unknown.
   pub is_practice: Bool = false,  // If so, every intake is made up.
@@ -100,7 +115,15 @@ pub State is saved_state.Stored {
   // nothing is saved.
   fn rules(before: State, after: State, edit tx: saved_state.Tx) {
     // A new table won't compile until it's listed here, so that it isn't left without a rule.
-    State { accounts: _, intakes: _, offers: _, replies: _, min_cases: _, is_practice: _ } = after
+    State {
+      accounts: _,
+      intakes: _,
+      offers: _,
+      replies: _,
+      notes: _,
+      min_cases: _,
+      is_practice: _,
+    } = after
 
     kept_accounts = tx.keeps_rule(
       "an account keeps its address, and only a recruiter can set up someone else's",
@@ -131,6 +154,12 @@ pub State is saved_state.Stored {
       tx.keeps_rule("nobody answers for someone else", rules.only_holders_reply(before, after, tx))
     proved require kept_own_replies
 
+    kept_own_notes = tx.keeps_rule(
+      "only its author writes or deletes a note",
+      rules.notes_stay_theirs(before, after, tx),
+    )
+    proved require kept_own_notes
+
     kept_past_replies = tx.keeps_rule(
       "only an open check can be answered, and no reply is removed",
       rules.only_open_checks_change(before, after, tx),
@@ -147,6 +176,6 @@ pub State is saved_state.Stored {
   // These hold of all the rows, so a new release also tests them on those that it starts with.
   fn invariants(before: State, after: State, edit checks: saved_state.Checks) {
     checks.guard_rule("every offer belongs to an intake", rules.offers_have_intakes(before, after))
-    checks.guard_rule("every reply belongs to an offer", rules.have_offers(before, after))
+    checks.guard_rule("every reply and note belongs to an offer", rules.have_offers(before, after))
   }
 }

@@ -123,7 +123,23 @@ test "practice starts and ends with no intakes, and only by an admin" {
   })
 }
 
-test "every reply belongs to an offer" {
+fn put_note(edit db: State, owner: Str, offer_id: Str = "ashas") {
+  db.notes.put((offer_id, "1"), Private(owner, Note { text: "Called", at: Moment.epoch() }))
+}
+
+test "only its author writes or deletes a note, and they're a recruiter" {
+  expect is_allowed("riya", db => put_note(edit db, "riya"))
+  expect not is_allowed("riya", db => put_note(edit db, "admin"))
+  expect not is_allowed("asha", db => put_note(edit db, "asha"))
+
+  var noted = sample_state()
+  put_note(edit noted, "riya")
+  expect is_allowed("riya", before: noted, db => db.notes.clear())
+  expect not is_allowed("admin", before: noted, db => db.notes.clear())
+}
+
+test "every reply and note belongs to an offer" {
+  expect not is_allowed("riya", db => put_note(edit db, "riya", offer_id: "nobodys"))
   practice = State { ..sample_state(), is_practice: true }
   expect not is_allowed("admin", before: practice, db => {
     db.offers.clear()

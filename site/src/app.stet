@@ -10,6 +10,7 @@ import ./home_screen
 import ./intake_screen
 import ./patterns_screen
 import ./people_screen
+import ./profile_screen
 import ./reset_screens
 import ./sign_in { SignInForm }
 

@@ -26,7 +26,7 @@ view CooledScreen(
     <hgroup>
       <h1>"Cooled"</h1>
       <p>
-        "Graduates who've given a colder answer than before, or have just gone quiet. Their offers stand."
+        "Graduates who've given a colder answer than before, or have just gone quiet. Open one, and add a note once you've spoken."
       </p>
     </hgroup>
   </header>
@@ -37,6 +37,10 @@ view CooledScreen(
 
 fn columns() -> List<data_table.Column> {
   colder = Response.all[1..].map(it => FilterOption { value: it.name, label: it.label })
+  follow_ups = [
+    FilterOption { value: "to_do", label: "To do" },
+    FilterOption { value: "done", label: "Done" },
+  ]
   [
     data_table.column("graduate.name", "Name", also_shows: ["graduate.address"]),
     data_table.column("intake", "Intake", filter: true),
@@ -45,6 +49,7 @@ fn columns() -> List<data_table.Column> {
       "comment",
     ]),
     data_table.column("graduate.chance", "Joining rate", searchable: false),
+    data_table.column("follow_up", "Follow-up", options: follow_ups, searchable: false),
   ]
 }
 
@@ -54,7 +59,11 @@ view CooledCell(row: Cooled, field: Text) {
     "intake" => "{row.intake}"
     "responses" => <Trail trail={row.graduate.trail}/>
     "latest" => <Change row={row}/>
-    else => <Chance graduate={row.graduate}/>
+    "graduate.chance" => <Chance graduate={row.graduate}/>
+    else => match row.follow_up {
+      :to_do => <span class="status warning">"To do"</span>
+      :done => <span class="status success">"Done"</span>
+    }
   }
 }
 

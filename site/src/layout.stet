@@ -54,7 +54,7 @@ view RecruiterNav() {
   task live { await Server.follow_changes() }
 
   <nav>
-    <a href="/" aria-current={if @section is "" | "intakes" { "page" }}>
+    <a href="/" aria-current={if @section is "" | "intakes" | "offers" { "page" }}>
       <Icon name={icons.chart_column}/>
       "Forecast"
     </a>

@@ -34,7 +34,9 @@ pub view Trail(trail: [MonthResponse]) {
 }
 
 pub view Person(graduate: Graduate) {
-  <div class="person"><b>{graduate.name}</b><small>{graduate.address}</small></div>
+  <div class="person">
+    <a href="/offers/{graduate.id}"><b>{graduate.name}</b></a><small>{graduate.address}</small>
+  </div>
 }
 
 // The share of earlier graduates who joined after the same two responses.

@@ -1,0 +1,40 @@
+// All that recruiters know about one graduate.
+import server/backend { Now, Staff }
+import ../share/india
+import ./access
+import ./account
+import ./checks { Entry }
+import ./holders
+import ./intakes { Heading }
+import ./roster { Graduate }
+import ./state { State }
+
+pub data ShownNote { key id: Text, author: Text, text: Text, at: Moment, is_mine: Bool }
+
+// The history and the notes have the newest first.
+pub data Profile {
+  graduate: Graduate,
+  intake: Heading,
+  has_account: Bool,
+  history: List<Entry>,
+  notes: List<ShownNote>,
+}
+
+export query of_offer(staff: Staff, db: State, now: Now, id: Text) -> Profile {
+  today = india.date(now)
+  holder = holders.one(db, staff, id, today)
+  intake = access.intake(db, staff, holder.offer.intake_id)
+  Profile {
+    graduate: Graduate(holder, holders.learn_rates(db, staff, today)),
+    intake: Heading(holder.offer.intake_id, intake, today),
+    has_account: db.accounts.count_by(it => it.address, holder.offer.address) > 0,
+    history: checks.history(holder.offer, intake, holder.replies, today),
+    notes: access.notes_on(db, staff, id).reversed().map(signed => ShownNote {
+      id: signed.id,
+      author: account.name_of(db, signed.author_id),
+      text: signed.note.text,
+      at: signed.note.at,
+      is_mine: signed.author_id == staff.id,
+    }),
+  }
+}

@@ -33,8 +33,8 @@ Replies:
 
 Offers:
 - Silence never withdraws my offer. Time passing changes no offer, nobody can record an outcome
-  before the joining date, and an offer can be deleted only in its first week, before any reply or
-  outcome.
+  before the joining date, and an offer can be deleted only in its first week, before any reply,
+  note or outcome.
 - An address holds at most one offer, and every offer belongs to an intake.
 - A joining date can't move once an outcome has been recorded for it.
 

@@ -11,7 +11,12 @@ import ./state { College, Offer, State, UserName }
 // Who an offer is made to.
 pub data Contact { name: UserName, email: Email, college: College }
 
-fn Contact.address(self) -> Text { "{@email}".lower_ascii() }
+pub fn Contact.new(offer: Offer) -> Contact {
+  email = Email.read(offer.address) else panic("it was read as an address before it was saved")
+  Contact { name: offer.name, email, college: offer.college }
+}
+
+pub fn Contact.address(self) -> Text { "{@email}".lower_ascii() }
 
 export mutation add(
   staff: Staff,
@@ -51,7 +56,7 @@ fn check_takes_offers(db: State, staff: Staff, intake_id: Str, today: Date) {
 }
 
 // Returns why this address can't be given an offer, or none if it can.
-fn clash_with(db: State, contact: Contact) -> Text? {
+pub fn clash_with(db: State, contact: Contact) -> Text? {
   (_, other) = try db.offers.find(it => it.address, contact.address())
   "{other.name} already has an offer at {other.address}."
 }

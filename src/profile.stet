@@ -4,8 +4,10 @@ import ../share/india
 import ./access
 import ./account
 import ./checks { Entry }
+import ./corrections
 import ./holders
 import ./intakes { Heading }
+import ./offers { Contact }
 import ./roster { Graduate }
 import ./state { State }
 
@@ -14,7 +16,9 @@ pub data ShownNote { key id: Text, author: Text, text: Text, at: Moment, is_mine
 // The history and the notes have the newest first.
 pub data Profile {
   graduate: Graduate,
+  contact: Contact,
   intake: Heading,
+  may_delete: Bool,
   has_account: Bool,
   history: List<Entry>,
   notes: List<ShownNote>,
@@ -27,6 +31,8 @@ export query of_offer(staff: Staff, db: State, now: Now, id: Text) -> Profile {
   Profile {
     graduate: Graduate(holder, holders.learn_rates(db, staff, today)),
     intake: Heading(holder.offer.intake_id, intake, today),
+    contact: Contact(holder.offer),
+    may_delete: corrections.why_not_delete(db, id, holder.offer, today) is none,
     has_account: db.accounts.count_by(it => it.address, holder.offer.address) > 0,
     history: checks.history(holder.offer, intake, holder.replies, today),
     notes: access.notes_on(db, staff, id).reversed().map(signed => ShownNote {

@@ -6,6 +6,7 @@ import ./account_mail
 import ./breakdown
 import ./checks
 import ./cooled
+import ./corrections
 import ./intakes
 import ./notes
 import ./offers
@@ -32,6 +33,7 @@ pub fn add(edit router: backend.Router) {
   breakdown.add_routes(edit router)
   checks.add_routes(edit router)
   cooled.add_routes(edit router)
+  corrections.add_routes(edit router)
   intakes.add_routes(edit router)
   notes.add_routes(edit router)
   offers.add_routes(edit router)

@@ -1,6 +1,7 @@
 // The rules about how saved rows may change. Each compares the State before and after a change,
 // and state.stet applies them all to every change. state.tests breaks each one on purpose.
 // They are inline because the prover can then follow each row through a mutation's loops.
+import time
 import server/saved_state { Tx }
 import ../share/india
 import ./roles { Role }
@@ -59,11 +60,28 @@ pub inline fn only_open_checks_change(before: State, after: State, tx: Tx) -> Bo
 }
 
 pub inline fn outcomes_wait_for_the_day(before: State, after: State, tx: Tx) -> Bool {
-  after.offers.all_changes(before.offers, (_, _, changed) => {
-    offer = changed else return true
+  after.offers.all_changes(before.offers, (_, was, now) => {
+    offer = now else return true
     offer.outcome is none
+      or (was?.outcome == offer.outcome and was?.intake_id == offer.intake_id)
       or (before.intakes.get(offer.intake_id) is some(intake)
         and intake.starts_on <= india.date(tx.now))
+  })
+}
+
+pub inline fn offers_stand(before: State, after: State, tx: Tx) -> Bool {
+  after.offers.all_changes(before.offers, (id, was, now) => {
+    offer = was else return true
+    if now is some(kept) { return kept.added_on == offer.added_on }
+    time.days_between(offer.added_on, india.date(tx.now)) < 7
+      and before.replies.count_under(id) == 0
+      and offer.outcome is none
+  })
+}
+
+pub inline fn replies_fix_the_address(before: State, after: State) -> Bool {
+  after.offers.all_changes(before.offers, (id, was, now) => {
+    was is none or was?.address == now?.address or before.replies.count_under(id) == 0
   })
 }
 

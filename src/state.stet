@@ -171,6 +171,18 @@ pub State is saved_state.Stored {
       rules.outcomes_wait_for_the_day(before, after, tx),
     )
     proved require kept_outcomes
+
+    kept_offers = tx.keeps_rule(
+      "an offer is only deleted in its first week, before any reply or outcome",
+      rules.offers_stand(before, after, tx),
+    )
+    proved require kept_offers
+
+    kept_holders = tx.keeps_rule(
+      "an offer that has a reply keeps its address",
+      rules.replies_fix_the_address(before, after),
+    )
+    proved require kept_holders
   }
 
   // These hold of all the rows, so a new release also tests them on those that it starts with.

@@ -147,3 +147,21 @@ test "every reply and note belongs to an offer" {
     db.is_practice = false
   })
 }
+
+test "an offer is only deleted in its first week, before any reply or outcome" {
+  var silent = sample_state()
+  silent.replies.clear()
+  expect is_allowed("riya", on_day: "2027-02-07", before: silent, db => db.offers.clear())
+  expect not is_allowed("riya", on_day: "2027-02-08", before: silent, db => db.offers.clear())
+  expect not is_allowed("riya", on_day: "2027-02-07", db => erase(edit db))
+
+  made_new = Offer { ..offer_to("asha"), added_on: day("2027-03-10") }
+  expect not is_allowed("riya", before: silent, db => db.offers.put("ashas", made_new))
+  silent.offers.put("ashas", Offer { ..offer_to("asha"), outcome: :joined })
+  expect not is_allowed("riya", on_day: "2027-02-07", before: silent, db => db.offers.clear())
+}
+
+test "an offer that has a reply keeps its address" {
+  expect is_allowed("riya", db => db.offers.put("ashas", Offer { ..offer_to("asha"), name: "A" }))
+  expect not is_allowed("admin", db => db.offers.put("ashas", offer_to("bala")))
+}

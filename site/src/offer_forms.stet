@@ -77,7 +77,7 @@ view AddListForm(intake_id: Text, on.close) {
   </form>
 }
 
-view ContactFields(edit contact: Draft<Contact>) {
+pub view ContactFields(edit contact: Draft<Contact>) {
   <Field label="Name" value={edit @contact.name} autocomplete="off" required/>
   <Field label="Email" type="email" value={edit @contact.email} autocomplete="off" required/>
   <Field label="College" value={edit @contact.college}/>

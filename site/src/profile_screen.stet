@@ -6,6 +6,7 @@ import ../../src/notes
 import ../../src/profile { Profile, ShownNote }
 import ./intake_header { when }
 import ./layout { Shell }
+import ./offer_actions { OfferActions }
 import ./parts { Chance, History, OutcomeBadge }
 
 view ProfileScreen(id: Text) at "/offers/{id}" in Shell {
@@ -21,6 +22,7 @@ view ProfileScreen(id: Text) at "/offers/{id}" in Shell {
         if not @graduate.college.is_blank() { " · {@graduate.college}" }
       </p>
     </hgroup>
+    <OfferActions person={@person}/>
   </header>
   if not @person.has_account and @person.history.all(it => it.said is none) {
     <p class="alert">

@@ -1,0 +1,58 @@
+// Putting right an offer that was entered wrongly.
+import calls { Edit, Seen }
+import time { Date }
+import server/backend { Staff, Tx }
+import ../share/india
+import ./access
+import ./offers { Contact }
+import ./responses { fair_days }
+import ./state { Offer, State }
+
+export mutation edit_contact(
+  staff: Staff,
+  edit db: State,
+  id: Text,
+  change: Edit<Contact>,
+) -> Contact {
+  saved = access.offer(db, staff, id)
+  contact = change.over(Contact(saved))
+  address = contact.address()
+  if address != saved.address {
+    if db.replies.count_under(id) > 0 {
+      fail calls.invalid(
+        "{saved.name} has replied from this address, so it can't be changed.",
+        field: "email",
+      )
+    }
+
+    if offers.clash_with(db, contact) is some(why) { fail calls.invalid(why, field: "email") }
+  }
+
+  corrected = Offer { ..saved, name: contact.name, address, college: contact.college }
+  db.offers.put(id, corrected)
+  Contact(corrected)
+}
+
+// Deleting is for a mistake that's noticed at once. It ends before anyone can have been silent, so
+// that it can't be used to drop those who don't answer.
+pub fn why_not_delete(db: State, id: Str, offer: Offer, today: Date) -> Str? {
+  if time.days_between(offer.added_on, today) >= fair_days {
+    return "An offer can only be deleted in its first week. This one stands until the joining date."
+  }
+
+  has_history =
+    db.replies.count_under(id) > 0 or db.notes.count_under(id) > 0 or offer.outcome is not none
+  if has_history {
+    "This offer has a reply, a note or an outcome, so it can't be deleted."
+  } else {
+    none
+  }
+}
+
+export mutation delete(staff: Staff, edit db: State, edit tx: Tx, id: Text, seen: Seen<Contact>) {
+  if not db.offers.has(id) { return }
+  offer = access.offer(db, staff, id)
+  if why_not_delete(db, id, offer, india.date(tx.now)) is some(why) { fail calls.invalid(why) }
+  seen.check_unchanged(Contact(offer))
+  db.offers.remove(id)
+}

@@ -1,0 +1,66 @@
+import calls { ExportCall }
+import test_tabs
+import server/scenarios
+import ./account { joined, signed_in }
+import ./checks
+import ./helpers { add_graduate, add_intake, add_offer, admin, contact, go_to, says }
+import ./main { play }
+
+with scenarios
+
+fn changing(id: Str, from: Str, to: Str) -> ExportCall<Contact> {
+  Server.corrections.edit_contact(id, Edit.of(contact(from), contact(to)))
+}
+
+fn deleting(id: Str, name: Str) -> ExportCall<()> {
+  Server.corrections.delete(id, Seen.of(contact(name)))
+}
+
+test "a mistyped address is corrected, and the offer goes with it" with test_tabs {
+  play(() => {
+    id = add_graduate(add_intake("July", "2027-07-05"), "ahsa")
+    tab = admin().open_tab("/offers/{id}")
+    tab.click("Edit details")
+    tab.type("Name", "Asha Rao")
+    tab.type("Email", "Asha@example.com")
+    tab.click("Save")
+    expect tab.is_visible("Asha Rao") and tab.is_visible("asha@example.com")
+    expect joined("asha").send(Server.checks.mine()) is not none
+    expect signed_in("ahsa").send(Server.checks.mine()) is none
+  })
+}
+
+test "an address isn't changed after a reply, to one that's taken, or from a screen that's behind" {
+  play(() => {
+    july = add_intake("July", "2027-07-05")
+    (asha, bala) = (add_graduate(july, "asha"), add_offer(july, "bala"))
+    says("asha", :wavering)
+    expect admin().send(changing(asha, "asha", "mal")) fails e and e.message.contains("has replied")
+    expect admin().send(changing(bala, "bala", "asha")) fails e
+      and e.message.contains("already has")
+    _ = admin().send(changing(bala, "bala", "balan"))
+    expect admin().send(changing(bala, "bala", "baala")) fails e and e.code == "changed_elsewhere"
+    expect admin().send(deleting(bala, "bala")) fails e and e.code == "changed_elsewhere"
+  })
+}
+
+test "an offer is deleted only in its first week, and before any reply" with test_tabs {
+  play(() => {
+    july = add_intake("July", "2027-07-05")
+    (asha, bala, dev) =
+      (add_graduate(july, "asha"), add_offer(july, "bala"), add_offer(july, "dev"))
+    says("asha", :certain)
+    expect admin().send(deleting(asha, "asha")) fails e and e.message.contains("has a reply")
+
+    go_to("2027-03-07")
+    tab = admin().open_tab("/offers/{bala}")
+    tab.click("Delete offer")
+    tab.click("Delete")
+    expect tab.is_visible("asha") and tab.is_visible("dev") and not tab.is_visible("bala")
+
+    go_to("2027-03-08")
+    tab.click("dev")
+    expect not tab.is_visible("Delete offer")
+    expect admin().send(deleting(dev, "dev")) fails e and e.message.contains("first week")
+  })
+}

@@ -13,7 +13,9 @@ pub fn Plan.new(intake: Intake) -> Plan {
   Plan { name: intake.name, starts_on: intake.starts_on, seats: intake.seats }
 }
 
-fn Plan.to_intake(self) -> Intake { Intake { name: @name, starts_on: @starts_on, seats: @seats } }
+pub fn Plan.to_intake(self) -> Intake {
+  Intake { name: @name, starts_on: @starts_on, seats: @seats }
+}
 
 pub data Heading { id: Text, plan: Plan, days_to_go: Int }
 
@@ -23,6 +25,11 @@ pub fn Heading.new(id: Str, intake: Intake, today: Date) -> Heading {
 
 export query heading(staff: Staff, db: State, now: Now, id: Text) -> Heading {
   Heading(id, access.intake(db, staff, id), india.date(now))
+}
+
+export query upcoming(staff: Staff, db: State, now: Now) -> List<Heading> {
+  all = access.intakes(db, staff).map(((id, intake)) => Heading(id, intake, india.date(now)))
+  all.filter(it => it.days_to_go > 0)
 }
 
 export mutation add(_: Staff, edit db: State, edit tx: Tx, plan: Plan) -> Text {

@@ -48,7 +48,7 @@ export mutation add_list(
   lines.size
 }
 
-fn check_takes_offers(db: State, staff: Staff, intake_id: Str, today: Date) {
+pub fn check_takes_offers(db: State, staff: Staff, intake_id: Str, today: Date) {
   intake = access.intake(db, staff, intake_id)
   if intake.starts_on <= today {
     fail calls.invalid("{intake.name} has already started, so nobody can be added to it.")

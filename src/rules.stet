@@ -69,6 +69,15 @@ pub inline fn outcomes_wait_for_the_day(before: State, after: State, tx: Tx) -> 
   })
 }
 
+pub inline fn dates_stay_true(before: State, after: State, tx: Tx) -> Bool {
+  after.intakes.all_changes(before.intakes, (id, was, now) => {
+    intake = now else return true
+    was?.starts_on == intake.starts_on
+      or (intake.starts_on >= india.date(tx.now)
+        and (was is none or before.offers.count_by(it => it.recorded, id) == 0))
+  })
+}
+
 pub inline fn offers_stand(before: State, after: State, tx: Tx) -> Bool {
   after.offers.all_changes(before.offers, (id, was, now) => {
     offer = was else return true

@@ -46,7 +46,14 @@ pub data Offer {
   college: College,
   added_on: Date,
   outcome: Outcome? = none,
+
+  // If the checks stopped at a joining date that was then put off, these are the times in which
+  // they ran before, and the day that they last started again.
+  earlier_spells: List<Spell> = [],
+  resumed_on: Date? = none,
 }
+
+pub fn Offer.asked_from(self) -> Date { @resumed_on else @added_on }
 
 // Its holder's responses, the oldest first.
 pub fn Offer.trail(
@@ -55,15 +62,21 @@ pub fn Offer.trail(
   replies: Map<YearMonth, Reply>,
   today: Date,
 ) -> List<MonthResponse> {
-  spells = [Spell { from: @added_on, until: intake.starts_on }]
+  spells = @earlier_spells + [Spell { from: @asked_from(), until: intake.starts_on }]
   responses.trail(spells, Map.of(replies.keys(), month => (month, replies[month].answer)), today)
 }
 
-pub data OfferIndexes { intake: store.Index<Text>, address: store.Index<Text> }
+// `recorded` finds an intake's offers that have an outcome.
+pub data OfferIndexes {
+  intake: store.Index<Text>,
+  recorded: store.Index<Text>,
+  address: store.Index<Text>,
+}
 
 pub OfferIndexes is store.Indexes<Text, Offer> {
   fn add_keys(edit self, _id: Text, offer: Offer) {
     @intake.add(offer.intake_id)
+    if offer.outcome is not none { @recorded.add(offer.intake_id) }
     @address.add_unique(offer.address)
   }
 }
@@ -171,6 +184,12 @@ pub State is saved_state.Stored {
       rules.outcomes_wait_for_the_day(before, after, tx),
     )
     proved require kept_outcomes
+
+    kept_dates = tx.keeps_rule(
+      "a joining date doesn't move into the past, or after an outcome",
+      rules.dates_stay_true(before, after, tx),
+    )
+    proved require kept_dates
 
     kept_offers = tx.keeps_rule(
       "an offer is only deleted in its first week, before any reply or outcome",

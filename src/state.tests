@@ -165,3 +165,16 @@ test "an offer that has a reply keeps its address" {
   expect is_allowed("riya", db => db.offers.put("ashas", Offer { ..offer_to("asha"), name: "A" }))
   expect not is_allowed("admin", db => db.offers.put("ashas", offer_to("bala")))
 }
+
+fn move_july(edit db: State, to: Str) {
+  db.intakes.put("july", Intake { name: "July", starts_on: day(to), seats: 10 })
+}
+
+test "a joining date doesn't move into the past, or after an outcome" {
+  expect is_allowed("riya", db => move_july(edit db, "2027-03-10"))
+  expect not is_allowed("riya", db => move_july(edit db, "2027-03-09"))
+
+  var closed = sample_state()
+  closed.offers.put("ashas", Offer { ..offer_to("asha"), outcome: :joined })
+  expect not is_allowed("riya", before: closed, db => move_july(edit db, "2027-12-01"))
+}

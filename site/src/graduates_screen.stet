@@ -45,7 +45,7 @@ view GraduatesScreen(
     toasts.show("Saved for {shown.size.with_noun("graduate", "graduates")}.", kind: :success)
   }
 
-  <IntakeHeader heading={@heading}/>
+  <IntakeHeader heading={@heading} is_empty={@graduates.is_empty()}/>
   if @has_started and @awaited > 0 {
     <p class="alert warning">
       "{@awaited.with_noun("outcome is", "outcomes are")} still to be recorded. Tick the graduates, and say whether they joined."

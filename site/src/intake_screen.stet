@@ -9,7 +9,10 @@ import ./layout { Shell }
 view IntakeScreen(id: Text) at "/intakes/{id}" in Shell {
   live details = await Server.breakdown.of_intake(id)
 
-  <IntakeHeader heading={@details.outlook.heading}/>
+  <IntakeHeader
+    heading={@details.outlook.heading}
+    is_empty={@details.outlook.forecast.offers == 0}
+  />
   <div class="card stack summary">
     <Headline outlook={@details.outlook}/>
     <div><ForecastBar outlook={@details.outlook}/></div>

@@ -1,17 +1,22 @@
 // What a recruiter can do to one offer.
 import calls
 import editing { Draft }
+import locale
 import router
 import widgets/dialog
 import ../../src/corrections
+import ../../src/intakes
 import ../../src/offers { Contact }
 import ../../src/profile { Profile }
+import ../../src/rescheduling
 import ./offer_forms { ContactFields }
 
 pub view OfferActions(person: Profile) {
   live id = person.graduate.id
   live decision = calls.deciding_on(person.contact)
+  live placement = calls.deciding_on(person.intake.id)
   var is_editing = false
+  var is_moving = false
 
   fn delete() {
     question = "Delete {person.contact.name}'s offer?"
@@ -27,8 +32,19 @@ pub view OfferActions(person: Profile) {
     if person.may_delete {
       <button class="ghost danger" on.click={await delete()}>"Delete offer"</button>
     }
+    if person.graduate.outcome is none { <button on.click={@is_moving = true}>"Move"</button> }
     <button on.click={@is_editing = true}>"Edit details"</button>
   </div>
+  if @is_moving {
+    <MoveDialog
+      from={person.intake.id}
+      on.close={@is_moving = false}
+      on.move={
+        await Server.rescheduling.move(@id, @placement.seen, value)
+        @is_moving = false
+      }
+    />
+  }
   if @is_editing {
     <ContactDialog id={@id} contact={person.contact} on.close={@is_editing = false}/>
   }
@@ -51,6 +67,38 @@ view ContactDialog(id: Text, contact: Contact, on.close) {
       <footer>
         <button type="button" on.click={on.close()}>"Cancel"</button>
         <button class="primary">"Save"</button>
+      </footer>
+    </form>
+  </dialog.Dialog>
+}
+
+view MoveDialog(from: Text, on.move: Text, on.close) {
+  live upcoming = Server.intakes.upcoming()
+  live others = (@upcoming else []).filter(it => it.id != from)
+
+  fn choose(intake_id: Text) { await on.move(intake_id) }
+
+  <dialog.Dialog aria-label="Move to another intake" on.close={on.close()}>
+    <form on.submit={await choose(form)}>
+      <h2>"Move to another intake"</h2>
+      if @upcoming is not none and @others.is_empty() {
+        <p>"No other intake is still to come. Add one first."</p>
+      } else {
+        <label>
+          "Intake"
+          <select name="intake_id" required>
+            for other in @others key other.id {
+              <option value={other.id}>
+                "{other.plan.name} ({locale.date(other.plan.starts_on)})"
+              </option>
+            }
+          </select>
+        </label>
+        <p class="muted">"They keep their replies, and are asked each month until the new date."</p>
+      }
+      <footer>
+        <button type="button" on.click={on.close()}>"Cancel"</button>
+        <button class="primary" disabled={@others.is_empty()}>"Move offer"</button>
       </footer>
     </form>
   </dialog.Dialog>

@@ -1,0 +1,76 @@
+// Changing when graduates join, for a whole intake or for one of them.
+import calls { Edit, Seen }
+import time { Date }
+import server/backend { Staff, Tx }
+import ../share/india
+import ./access
+import ./intakes { Plan }
+import ./offers
+import ./responses { Spell }
+import ./state { Offer, State }
+
+export mutation edit_plan(
+  staff: Staff,
+  edit db: State,
+  edit tx: Tx,
+  id: Text,
+  change: Edit<Plan>,
+) -> Plan {
+  (saved, today) = (access.intake(db, staff, id), india.date(tx.now))
+  plan = change.over(Plan(saved))
+  if plan.starts_on != saved.starts_on {
+    if db.offers.count_by(it => it.recorded, id) > 0 {
+      fail calls.invalid(
+        "Outcomes have been recorded for this date. Move the others to a later intake instead.",
+        field: "starts_on",
+      )
+    }
+
+    if plan.starts_on < today {
+      fail calls.invalid("The new date can't be in the past.", field: "starts_on")
+    }
+
+    for (offer_id, offer) in access.offers_in(db, staff, id) {
+      db.offers.put(offer_id, asked_again(offer, saved.starts_on, today))
+    }
+  }
+
+  db.intakes.put(id, plan.to_intake())
+  plan
+}
+
+// `from` is the id of the intake that the recruiter saw this offer in.
+export mutation move(
+  staff: Staff,
+  edit db: State,
+  edit tx: Tx,
+  id: Text,
+  from: Seen<Text>,
+  to: Text,
+) {
+  (offer, today) = (access.offer(db, staff, id), india.date(tx.now))
+  from.check_unchanged(offer.intake_id, message: "Someone else has just moved {offer.name}.")
+  if offer.outcome is not none {
+    fail calls.invalid("{offer.name}'s outcome has been recorded. Clear it before moving them.")
+  }
+
+  offers.check_takes_offers(db, staff, to, today)
+  old_date = access.intake(db, staff, offer.intake_id).starts_on
+  db.offers.put(id, Offer { ..asked_again(offer, old_date, today), intake_id: to })
+}
+
+// If the checks had stopped at the old joining date, they start again today. Otherwise the months
+// in between, when nobody could answer, would be read as silence.
+fn asked_again(offer: Offer, old_date: Date, today: Date) -> Offer {
+  if today < old_date { return offer }
+  ended = Spell { from: offer.asked_from(), until: old_date }
+  Offer { ..offer, earlier_spells: offer.earlier_spells + [ended], resumed_on: today }
+}
+
+export mutation delete_intake(_: Staff, edit db: State, id: Text) {
+  if db.offers.count_by(it => it.intake, id) > 0 {
+    fail calls.invalid("This intake has graduates. Move them to another before deleting it.")
+  }
+
+  db.intakes.remove(id)
+}

@@ -1,0 +1,97 @@
+import calls { ExportCall }
+import test_tabs { css }
+import server/scenarios
+import ../share/answers { Response }
+import ./account { signed_in }
+import ./checks
+import ./helpers { add_graduate, add_intake, add_offer, admin, day, go_to, recording, says }
+import ./main { play }
+
+with scenarios
+
+fn setting_date(id: Str, date: Str) -> ExportCall<Plan> {
+  plan = admin().send(Server.intakes.heading(id)).plan
+  Server.rescheduling.edit_plan(id, Edit.of(plan, Plan { ..plan, starts_on: day(date) }))
+}
+
+// Asha's responses, the newest first, each after its month's number.
+fn ashas_history() -> List<(Int, Response)> {
+  offer = signed_in("asha").send(Server.checks.mine()) else panic("she has an offer")
+  offer.history.map(entry => (Int(entry.month.month), entry.response))
+}
+
+test "putting off a date that has passed reopens the checks, and makes nobody silent" {
+  play(() => {
+    april = add_intake("April", "2027-04-01")
+    asha = add_graduate(april, "asha")
+    says("asha", :certain)
+    go_to("2027-07-10")
+    if each(true, false) {
+      _ = admin().send(setting_date(april, "2027-12-01"))
+    } else {
+      admin()
+        .send(Server.rescheduling.move(asha, Seen.of(april), add_intake("Later", "2027-12-01")))
+    }
+
+    expect ashas_history() == [(3, :certain)]
+    go_to("2027-08-10")
+    says("asha", :wavering)
+    expect ashas_history() == [(8, :wavering), (7, :silent), (3, :certain)]
+  })
+}
+
+test "putting off a date that's still to come keeps the silences so far" {
+  play(() => {
+    july = add_intake("July", "2027-07-05")
+    _ = add_graduate(july, "asha")
+    go_to("2027-04-28")
+    _ = admin().send(setting_date(july, "2027-12-01"))
+    go_to("2027-05-01")
+    expect ashas_history() == [(4, :silent), (3, :silent)]
+  })
+}
+
+test "a date doesn't move into the past, or after an outcome, and nor does that offer" {
+  play(() => {
+    (april, july) = (add_intake("April", "2027-04-01"), add_intake("July", "2027-07-05"))
+    (asha, bala) = (add_offer(april, "asha"), add_offer(july, "bala"))
+    expect admin().send(setting_date(april, "2027-02-28")) fails e and e.message.contains("past")
+    go_to("2027-04-01")
+    admin().send(recording([asha], :joined))
+    expect admin().send(setting_date(april, "2027-06-01")) fails e
+      and e.message.contains("Outcomes have been recorded")
+    expect admin().send(Server.rescheduling.move(asha, Seen.of(april), july)) fails e
+      and e.message.contains("outcome has been recorded")
+    expect admin().send(Server.rescheduling.move(bala, Seen.of(july), april)) fails e
+      and e.message.contains("already started")
+    expect admin().send(Server.rescheduling.move(bala, Seen.of(april), july)) fails e
+      and e.message == "Someone else has just moved bala."
+    expect admin().send(Server.rescheduling.delete_intake(july)) fails e
+      and e.message.contains("has graduates")
+  })
+}
+
+test "a recruiter edits an intake, moves its graduate, and deletes it" with test_tabs {
+  play(() => {
+    (july, _) = (add_intake("July", "2027-07-05"), add_intake("August", "2027-08-02"))
+    asha = add_offer(july, "asha")
+    tab = admin().open_tab("/intakes/{july}")
+    tab.click("Edit intake")
+    tab.type("Joining date", "2027-03-11")
+    tab.type("Seats to fill", "1")
+    tab.click("Save")
+    expect tab.is_visible("Starts on Mar 11, 2027, in 10 days · 1 seat")
+
+    tab.visit("/offers/{asha}")
+    tab.click("Move")
+    expect tab.texts(css("option")) == ["August (Aug 2, 2027)"]
+    tab.click("Move offer")
+    expect tab.is_visible("August") and tab.is_visible("Starts on Aug 2, 2027, in 154 days")
+
+    tab.visit("/intakes/{july}")
+    tab.click("Edit intake")
+    tab.click("Delete intake")
+    tab.click("Delete")
+    expect tab.texts(css(".intake-card h2")) == ["August"]
+  })
+}

@@ -5,12 +5,14 @@ import server/backend { Staff, Tx }
 import ../share/india
 import ./access
 import ./offers { Contact }
+import ./reminders
 import ./responses { fair_days }
 import ./state { Offer, State }
 
 export mutation edit_contact(
   staff: Staff,
   edit db: State,
+  edit tx: Tx,
   id: Text,
   change: Edit<Contact>,
 ) -> Contact {
@@ -26,6 +28,7 @@ export mutation edit_contact(
     }
 
     if offers.clash_with(db, contact) is some(why) { fail calls.invalid(why, field: "email") }
+    reminders.queue(db, edit tx, id)
   }
 
   corrected = Offer { ..saved, name: contact.name, address, college: contact.college }

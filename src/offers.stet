@@ -6,6 +6,7 @@ import server/backend { Staff, Tx }
 import ../share/india
 import ./access
 import ./pasted_list
+import ./reminders
 import ./state { College, Offer, State, UserName }
 
 // Who an offer is made to.
@@ -72,5 +73,6 @@ fn insert(edit db: State, edit tx: Tx, intake_id: Str, contact: Contact) -> Text
   }
 
   db.offers.insert(id, offer)
+  reminders.queue(db, edit tx, id)
   id
 }

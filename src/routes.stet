@@ -16,6 +16,7 @@ import ./patterns
 import ./people
 import ./practice
 import ./profile
+import ./reminders
 import ./rescheduling
 import ./reset
 import ./roster
@@ -50,6 +51,8 @@ pub fn add(edit router: backend.Router) {
   backend.add_sign_out(edit router, database)
   router.background(() => account_mail.send_codes(database))
   router.background(() => account_mail.send_links(database))
+  router.background(() => reminders.queue_rounds())
+  router.background(() => reminders.send_queued())
 }
 
 // Says who sent each request.

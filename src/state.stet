@@ -104,6 +104,7 @@ pub type State {
 
   pub min_cases: MinCases = 10,   // A pattern with fewer past cases is unknown.
   pub is_practice: Bool = false,  // If so, every intake is made up.
+  pub last_round: Date? = none,   // of reminders
 }
 
 pub State is store.Tables
@@ -136,6 +137,7 @@ pub State is saved_state.Stored {
       notes: _,
       min_cases: _,
       is_practice: _,
+      last_round: _,
     } = after
 
     kept_accounts = tx.keeps_rule(

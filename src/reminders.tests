@@ -1,0 +1,74 @@
+import calls { Edit }
+import server/scenarios { Checkpoint, checkpoint, kill, last_as_reply, start, wait }
+import ./corrections
+import ./helpers { add_graduate, add_intake, add_offer, admin, contact, go_to, says }
+import ./main { play }
+import ./practice
+
+with scenarios
+
+// Moves to that day, and returns how many mails Asha and Bala then get.
+fn mails_on(date: Str) -> List<Int> {
+  since = checkpoint()
+  go_to(date)
+  wait(30s)
+  ["asha", "bala"].map(name => count_to(name, since))
+}
+
+fn count_to(name: Str, since: Checkpoint) -> Int {
+  since.outgoing_calls("MAIL {name}@example.com").size
+}
+
+test "a graduate is mailed when they're added, and at a corrected address" {
+  play(() => {
+    since = checkpoint()
+    id = add_offer(add_intake("July", "2027-07-05"), "ahsa")
+    wait(30s)
+    _ = admin().send(Server.corrections.edit_contact(id, Edit.of(contact("ahsa"), contact("asha"))))
+    wait(30s)
+    expect count_to("ahsa", since) == 1 and count_to("asha", since) == 1
+    body = last_as_reply(since.outgoing_calls("MAIL asha@")).body
+    expect body.contains("5 July 2027") and body.contains("https://app.example")
+  })
+}
+
+test "reminders go out twice a month, to those who have a check to answer" {
+  play(() => {
+    july = add_intake("July", "2027-07-05")
+    _ = (add_graduate(july, "asha"), add_offer(july, "bala"))
+    says("asha", :certain)
+    wait(30s)
+    expect mails_on("2027-03-19") == [0, 0]
+    expect mails_on("2027-03-20") == [0, 1]
+    expect mails_on("2027-03-21") == [0, 0]
+    expect mails_on("2027-04-01") == [1, 1]
+    expect mails_on("2027-07-20") == [0, 0]
+  })
+}
+
+test "a round that the server was down for is made once, when it's back" {
+  play(() => {
+    _ = add_offer(add_intake("July", "2027-07-05"), "asha")
+    wait(30s)
+    since = checkpoint()
+    kill()
+    go_to("2027-04-03")
+    start([])
+    wait(30s)
+    kill()
+    start([])
+    expect mails_on("2027-04-04") == [0, 0] and count_to("asha", since) == 1
+  })
+}
+
+test "practice mails nobody" {
+  set_time_limit(2m)
+  play(() => {
+    since = checkpoint()
+    admin().send(Server.practice.start())
+    _ = add_offer(add_intake("July", "2027-07-05"), "asha")
+    go_to("2027-04-01")
+    wait(30s)
+    expect since.outgoing_calls("MAIL ").is_empty()
+  })
+}

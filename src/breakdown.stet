@@ -4,7 +4,7 @@ import server/backend { Now, Staff }
 import ../share/answers { Reason, Response }
 import ../share/india
 import ./access
-import ./forecast
+import ./forecast { Hindsight }
 import ./holders { Holder }
 import ./intakes { Heading }
 import ./outlooks { Outlook }
@@ -25,6 +25,7 @@ pub data Breakdown {
   groups: List<Group>,
   months: List<MonthCounts>,
   reasons: List<ReasonCount>,
+  hindsight: Hindsight?,
 }
 
 export query of_intake(staff: Staff, db: State, now: Now, id: Text) -> Breakdown {
@@ -40,7 +41,16 @@ export query of_intake(staff: Staff, db: State, now: Now, id: Text) -> Breakdown
     }),
     months: count_by_month(people),
     reasons: count_reasons(people),
+    hindsight: look_back(db, staff, heading, people),
   }
+}
+
+// An intake's own outcomes are left out of the rates that it's judged by.
+fn look_back(db: State, staff: Staff, heading: Heading, people: [Holder]) -> Hindsight? {
+  if heading.days_to_go > 0 { return none }
+  known_then = holders.learn_rates(db, staff, try heading.plan.starts_on.plus_days(-1))
+  found = forecast.hindsight(people.map(it => it.standing()), known_then)
+  if found.people > 0 { found } else { none }
 }
 
 fn count_by_month(people: [Holder]) -> List<MonthCounts> {

@@ -74,3 +74,22 @@ test "only the reason in each person's newest reply is counted" with test_tabs {
     expect tab.texts(css(".reasons b")) == ["2", "1"]
   })
 }
+
+// By September, all but Indu end with two silences, for which May's rate was 20%. September's own
+// outcomes would make it 8 of 13.
+test "a finished intake is compared with what the earlier ones foretold" with test_tabs {
+  play(() => {
+    told = story.tell()
+    expect admin_tab_at(told.may).count(css(".hindsight")) == 0
+    helpers.go_to("2027-08-15")
+    says("indu", :withdrawing)
+    helpers.go_to("2027-09-06")
+    arrivals = ["asha", "bala", "chitra", "dev", "esha", "farid", "gita"]
+    admin().send(helpers.recording(arrivals.map(name => told.offers[name]), :joined))
+    admin().send(helpers.recording([told.offers["hari"], told.offers["indu"]], :did_not_join))
+    tab = admin_tab_at(told.september)
+    expect tab.has_text(css(".hindsight"), "expected 2 of the 8 graduates")
+    expect tab.has_text(css(".hindsight"), "In fact 7 of them joined.")
+    expect tab.texts(css(".summary .legend li")) == ["7 joined", "2 didn't join", "5 seats"]
+  })
+}

@@ -79,6 +79,24 @@ pub fn by_pattern(people: [Standing]) -> Map<Pattern, Int> {
   groups
 }
 
+// How a forecast would have done, for the people whom it could count and whose outcome is known.
+pub data Hindsight { people: Int, expected: Int, joined: Int }
+
+pub fn hindsight(people: [Standing], known_then: Rates) -> Hindsight {
+  judged = people.filter(it => {
+    it.outcome is not none
+      and it.pattern is some(pattern)
+      and known_then.chance(pattern) is not none
+  })
+
+  as_they_stood = judged.map(it => Standing { pattern: it.pattern, outcome: none })
+  Hindsight {
+    people: judged.size,
+    expected: of(as_they_stood, known_then).expected,
+    joined: judged.count(it => it.outcome == some(:joined)),
+  }
+}
+
 pub data Range { low: Int, high: Int }
 
 // Nine results in ten fall within this many standard deviations of a normal distribution's mean.

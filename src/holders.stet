@@ -19,7 +19,7 @@ pub fn Holder.standing(self) -> Standing {
 
 pub fn Holder.newest_reply(self) -> Reply? { @replies.get(try @replies.keys().max()) }
 
-// Only an intake that has started can have outcomes, so the others aren't read.
+// Learns from the intakes that had started by that day, since no other had outcomes.
 pub fn learn_rates(db: State, staff: Staff, today: Date) -> Rates {
   started = access.intakes(db, staff).filter(((_, intake)) => intake.starts_on <= today)
   people = started.flat_map(((id, _)) => in_intake(db, staff, id, today).map(it => it.standing()))

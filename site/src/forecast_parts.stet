@@ -10,11 +10,19 @@ pub fn expected(total: Forecast) -> Int? {
   if total.offers == kept_out(total) { none } else { heads.whole(total.expected) }
 }
 
+// Whether every outcome is recorded, which leaves nothing to forecast.
+pub fn is_settled(total: Forecast) -> Bool {
+  total.offers > 0 and total.joined + total.did_not_join == total.offers
+}
+
 pub view Headline(outlook: Outlook) {
   live seats = outlook.heading.plan.seats
 
   <div class="headline">
-    if expected(outlook.forecast) is some(count) {
+    if is_settled(outlook.forecast) {
+      <b>{outlook.forecast.joined.with_commas()}</b>
+      <span>"joined, of {outlook.forecast.offers.with_commas()} who held offers"</span>
+    } else if expected(outlook.forecast) is some(count) {
       <b>{count.with_commas()}</b>
       <span class="two-lines">
         <span>"expected to join"</span>
@@ -57,9 +65,14 @@ pub view ForecastBar(outlook: Outlook) {
     <div class="seats" style.left="{percent_of(seats, full)}%"></div>
   </div>
   <ul class="legend">
-    <li><i class="coming"></i>"{coming} expected"</li>
-    <li><i class="unsure"></i>"{unsure} kept out"</li>
-    <li><i class="not-coming"></i>"{not_coming} not expected"</li>
+    if is_settled(total) {
+      <li><i class="coming"></i>"{coming} joined"</li>
+      <li><i class="not-coming"></i>"{not_coming} didn't join"</li>
+    } else {
+      <li><i class="coming"></i>"{coming} expected"</li>
+      <li><i class="unsure"></i>"{unsure} kept out"</li>
+      <li><i class="not-coming"></i>"{not_coming} not expected"</li>
+    }
     <li><i class="seats"></i>{seats.with_noun("seat", "seats")}</li>
   </ul>
 }

@@ -1,7 +1,8 @@
 // One intake's forecast, and how it was worked out.
+import ../../share/heads
 import ../../src/breakdown { Breakdown }
 import ./charts { MonthChart, ReasonChart }
-import ./forecast_parts { ForecastBar, Headline }
+import ./forecast_parts { ForecastBar, Headline, is_settled }
 import ./group_table { GroupTable }
 import ./intake_header { IntakeHeader }
 import ./layout { Shell }
@@ -16,13 +17,22 @@ view IntakeScreen(id: Text) at "/intakes/{id}" in Shell {
   <div class="card stack summary">
     <Headline outlook={@details.outlook}/>
     <div><ForecastBar outlook={@details.outlook}/></div>
+    if @details.hindsight is some(past) {
+      <p class="hindsight">
+        <b>"How the method did. "</b>
+        "Going only by earlier intakes, it would have expected {heads.whole(past.expected)} of the {past.people} graduates whom it could count. In fact {past.joined} of them joined."
+      </p>
+    }
     if @details.outlook.heading.days_to_go > 60 and @details.outlook.forecast.counted > 0 {
       <p class="muted">
         "The rates come from earlier graduates' final two responses. These graduates still have months in which to change their minds, so the forecast may be too hopeful."
       </p>
     }
   </div>
-  if @details.outlook.forecast.offers > 0 { <Workings details={@details}/> }
+  if @details.outlook.forecast.offers > 0 {
+    if not is_settled(@details.outlook.forecast) { <Workings details={@details}/> }
+    <Trends details={@details}/>
+  }
 }
 
 view Workings(details: Breakdown) {
@@ -60,6 +70,9 @@ view Workings(details: Breakdown) {
       }
     </section>
   </div>
+}
+
+view Trends(details: Breakdown) {
   <div class="two-columns">
     <section class="stack">
       <h2>"Month by month"</h2>

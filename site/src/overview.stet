@@ -157,7 +157,11 @@ view Started(outlooks: List<Outlook>) {
       <data_table.Table table={@table} label="Intakes that have started">
         view cell(row, field) {
           match field {
-            "name" => <a class="row-link" href="/intakes/{row.id}/graduates">{row.name}</a>
+            "name" => if row.to_record == 0 {
+              <a class="row-link" href="/intakes/{row.id}">{row.name}</a>
+            } else {
+              <a class="row-link" href="/intakes/{row.id}/graduates">{row.name}</a>
+            }
             "started" => "{locale.date(row.started)}"
             "to_record" => if row.to_record == 0 {
               <span class="muted">"All recorded"</span>

@@ -1,3 +1,4 @@
+import test_tabs
 import server/access_test { Customer }
 import server/scenarios { anonymous }
 import server/two_worlds
@@ -64,6 +65,24 @@ test "a graduate can't tell what recruiters have noted about them" with scenario
       () => admin.post_call(Server.notes.add(id, "I doubt that she'll come")),
     )
     asha.send(answering(asha, :wavering))
+  })
+}
+
+test "a graduate who opens a recruiter's address is refused, and sent nothing"
+    with scenarios, test_tabs {
+  play(() => {
+    july = add_intake("July", "2027-07-05")
+    id = add_graduate(july, "bala")
+    path = each(
+      "/cooled",
+      "/patterns",
+      "/people",
+      "/intakes/{july}",
+      "/intakes/{july}/graduates",
+      "/offers/{id}",
+    )
+    tab = joined("asha").open_tab(path)
+    expect tab.is_visible("Go to the home page") and not tab.received_text().contains("bala@")
   })
 }
 

@@ -99,6 +99,33 @@ test "a graduate answers, changes their mind, and sees their own history" with t
   })
 }
 
+test "a page that's left open past midnight moves on to the new month's check" with test_tabs {
+  play(() => {
+    _ = add_graduate(add_intake("July", "2027-07-05"), "asha")
+    go_to("2027-03-31")
+    tab = signed_in("asha").open_tab("/")
+    tab.click("Certain")
+    go_to("2027-04-01")
+    tab.click("Send my answer")
+    expect tab.has_text(css("body"), "That month's check has closed.")
+    expect tab.is_visible("This check is open until Apr 30.")
+    tab.click("Certain")
+    tab.click("Send my answer")
+    expect responses_of("asha") == [:certain, :silent]
+  })
+}
+
+test "an answer is saved once, even if the server crashes or its disk fails" {
+  play(() => {
+    _ = add_graduate(add_intake("July", "2027-07-05"), "asha")
+    asha = signed_in("asha").with_header("idempotency-key", "march")
+    call = answering(signed_in("asha"), :wavering)
+    _ = simulate(() => asha.post_call(call))
+    asha.send(call)
+    expect responses_of("asha") == [:wavering]
+  })
+}
+
 test "an answer is saved, whatever the network does" with test_tabs {
   play(() => {
     _ = add_graduate(add_intake("July", "2027-07-05"), "asha")

@@ -7,7 +7,7 @@
 
 /* Each response has a color, which whatever is inside it reads as --tone. */
 .is-certain { --tone: light-dark(#157f5b, #4cc79a) }
-.is-wavering { --tone: light-dark(#b86e00, #f0b24a) }
+.is-wavering { --tone: light-dark(#a86200, #f0b24a) }
 .is-silent { --tone: light-dark(#717589, #9a9eb3) }
 .is-withdrawing { --tone: light-dark(#c2364b, #f4808f) }
 .mark {
@@ -66,7 +66,7 @@ fieldset[name=code] { display: contents }
 /* Tables of people */
 .person, .two-lines { display: grid; line-height: 1.35 }
 :is(.person, .two-lines) small { color: var(--muted-foreground) }
-.person a { color: inherit; text-decoration: none }
+.person a { width: fit-content; text-decoration: none }
 .person a:hover { text-decoration: underline }
 .trail { display: inline-flex; gap: 3px; vertical-align: middle }
 .change { max-width: 22rem; overflow-wrap: anywhere }
@@ -133,13 +133,13 @@ fieldset[name=code] { display: contents }
 .intake-card .legend { display: grid; grid-template-columns: 1fr 1fr }
 .first-steps { padding: 0; list-style: none }
 .first-steps li { margin: 0 }
-.first-steps svg { width: 2rem; height: 2rem; margin-bottom: 0.75rem; color: var(--primary-text) }
+.first-steps svg { width: 2rem; height: 2rem; color: var(--primary-text) }
 .intake-card { position: relative; align-content: start }
 .intake-card:hover { border-color: var(--primary) }
 .intake-card h2 { margin: 0; overflow-wrap: anywhere }
 .intake-card h2 a { color: inherit; text-decoration: none }
 .intake-card h2 a::after { content: ""; position: absolute; inset: 0; z-index: 1 }
-.intake-card footer { padding-top: 0.75rem; border-top: 1px solid var(--border); font-size: 0.8125rem }
+.intake-card footer { margin: 0; padding-top: 0.75rem; border-top: 1px solid var(--border); font-size: 0.8125rem }
 .hindsight { max-width: none; padding-top: 1rem; border-top: 1px solid var(--border) }
 .headline { display: flex; align-items: center; gap: 0.75rem; min-height: 3rem }
 .headline > b { font-size: 3rem; line-height: 1; letter-spacing: -0.03em; color: var(--primary-text) }
@@ -147,11 +147,18 @@ fieldset[name=code] { display: contents }
 .forecast-bar .seats { position: absolute; inset-block: -0.3rem; translate: -50%; outline: 1px solid var(--card) }
 .coming { background: var(--primary) }
 .unsure { background: repeating-linear-gradient(135deg, var(--input) 0 1.5px, transparent 1.5px 4.5px) }
-.not-coming { background: color-mix(in srgb, var(--primary) 16%, var(--card)) }
+.not-coming { background: light-dark(#dfe0f2, #34364f) }
 .seats, .legend i.seats { width: 3px; border-radius: 2px; background: #e08a00 }
 .legend { display: flex; flex-wrap: wrap; gap: 0.25rem 1rem; margin: 0; padding: 0; list-style: none; font-size: 0.8125rem; color: var(--muted-foreground) }
 .legend li { display: flex; align-items: center; gap: 0.35rem; margin: 0 }
 .legend i { width: 0.7rem; height: 0.7rem; border-radius: 2px }
+
+/* On a phone, a pattern's two marks stand for its name, which leaves room for its figures. */
+.pattern-label { margin-inline-start: 0.5rem }
+@media (width < 40rem) {
+  .pattern-label { display: inline-block; width: 0; margin: 0; overflow: hidden; vertical-align: middle }
+  .groups :is(th, td) { padding-inline: 0.25rem }
+}
 
 /* Charts */
 .month-chart { display: flex; gap: 0.5rem; text-align: center; color: var(--muted-foreground) }

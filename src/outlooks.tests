@@ -16,7 +16,7 @@ test "the first screen has each forecast, and follows a new reply" with test_tab
     expect tab.is_visible("for 25 seats") and tab.is_visible("2 answered this month")
     expect tab.texts(css(".intake-card h2")) == ["September", "December"]
     expect tab.texts(css(".headline b")) == ["3", "No forecast yet"]
-    expect tab.is_visible("Up to 2 short") and tab.is_visible("likely 1 to 5")
+    expect tab.is_visible("May be 2 short") and tab.is_visible("likely 1 to 5")
     expect tab.texts(css(".legend li"))[..4]
       == ["3 expected", "3 kept out", "3 not expected", "5 seats"]
     expect tab.texts(css("tbody td"))[..5] == ["May", "May 3, 2027", "8", "15", "7"]
@@ -24,7 +24,7 @@ test "the first screen has each forecast, and follows a new reply" with test_tab
 
     // Each has a pattern with no past cases now, which leaves 1.48.
     for name in ["asha", "bala"] { says(name, :withdrawing) }
-    expect becomes_true(15s, () => tab.is_visible("Up to 4 short"))
+    expect becomes_true(15s, () => tab.is_visible("May be 4 short"))
     expect tab.texts(css(".legend li"))[..3] == ["1 expected", "5 kept out", "3 not expected"]
     expect tab.is_visible("4 of 9 have answered this month") and tab.is_visible("4 cooled")
     bar = ".intake-card:first-child .forecast-bar"

@@ -32,7 +32,7 @@ pub view Headline(outlook: Outlook) {
         <span class="badge success end">"On course"</span>
       } else {
         // Those who are kept out may fill some of the gap.
-        hedge = if kept_out(outlook.forecast) > 0 { "Up to " } else { "" }
+        hedge = if kept_out(outlook.forecast) > 0 { "May be " } else { "" }
         <span class="badge warning end">"{hedge}{@seats - count} short"</span>
       }
     } else {

@@ -24,13 +24,13 @@ fn Row.new(group: Group) -> Row {
 
 fn columns(is_known: Bool) -> List<data_table.Column> {
   var all: List<data_table.Column> = [
-    data_table.column("label", "Last two responses"),
+    data_table.column("label", "Pattern"),
     data_table.column("people", "People"),
-    data_table.column("cases", "Past cases"),
+    data_table.column("cases", "Cases"),
   ]
 
   if is_known {
-    all += [data_table.column("chance", "Joined"), data_table.column("expected", "Expected")]
+    all += [data_table.column("chance", "Rate"), data_table.column("expected", "Expected")]
   }
 
   all
@@ -45,6 +45,8 @@ pub view GroupTable(intake_id: Text, label: Str, groups: List<Group>, is_known: 
   <data_table.Table
     table={@table}
     label={label}
+    class="groups"
+    cards={false}
     empty={
       if is_known { "Nobody is forecast by their pattern." } else { "Nobody's pattern is unknown." }
     }
@@ -66,6 +68,6 @@ view PatternLink(intake_id: Text, pattern: Pattern) {
 
   <a class="row-link" href="/intakes/{intake_id}/graduates?filter={filter}">
     <span class="trail"><Mark response={pattern.earlier}/><Mark response={pattern.latest}/></span>
-    " {pattern.label()}"
+    <span class="pattern-label">{pattern.label()}</span>
   </a>
 }

@@ -42,6 +42,9 @@ view Workings(details: Breakdown) {
   <div class="two-columns">
     <section class="stack">
       <h2>"In the forecast"</h2>
+      <p class="muted">
+        "Each group is expected to join at the rate of the past cases with its pattern."
+      </p>
       if @total.joined + @total.did_not_join > 0 {
         <p>
           "{@total.joined} joined and {@total.did_not_join} didn't, which is counted as it stands."

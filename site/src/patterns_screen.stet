@@ -19,7 +19,7 @@ view PatternsScreen() at "/patterns" in Shell {
     <hgroup>
       <h1>"Patterns"</h1>
       <p>
-        "The share who joined after each pair of last responses, from {@cases.with_noun("recorded outcome", "recorded outcomes")}."
+        "The share who joined after each pair of last responses, from {@cases.with_noun("recorded outcome", "recorded outcomes")}. The row is the earlier response, and the column is the latest."
       </p>
     </hgroup>
   </header>

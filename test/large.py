@@ -1,0 +1,65 @@
+#!/usr/bin/env python3
+"""Pastes ten lists of the largest size into the built server, and reads each screen's data back."""
+import json, os, subprocess, tempfile, time, urllib.request, uuid
+from datetime import date, timedelta
+
+LISTS, PEOPLE = 10, 1000
+
+site = os.environ["URL"]
+browser = urllib.request.build_opener(
+    urllib.request.ProxyHandler({}), urllib.request.HTTPCookieProcessor()
+)
+
+
+def call(export, **arguments):
+    headers = {
+        "content-type": "application/json",
+        "origin": site,
+        "idempotency-key": str(uuid.uuid4()),
+    }
+    body = json.dumps(arguments, ensure_ascii=False).encode()
+    request = urllib.request.Request(f"{site}/_calls/{export}", body, headers)
+    with browser.open(request, timeout=30) as reply:
+        return json.loads(reply.read() or "null")
+
+
+def wait_until_up():
+    for _ in range(300):
+        try:
+            return browser.open(f"{site}/healthz", timeout=5).close()
+        except OSError:
+            time.sleep(0.1)
+    raise SystemExit("the server didn't start")
+
+
+def longest_line(number):
+    return f"{'अ' * 100}\tgraduate{number}@example.com\t{'क' * 120}"
+
+
+def check():
+    call("account/sign_in", email="admin@example.com", password="a-long-password")
+    plan = {"name": "Large", "starts_on": str(date.today() + timedelta(days=200)), "seats": 8000}
+    intake = call("intakes/add", plan=plan)
+    for first in range(0, LISTS * PEOPLE, PEOPLE):
+        lines = "\n".join(longest_line(first + n) for n in range(PEOPLE))
+        assert call("offers/add_list", intake_id=intake, list=lines) == PEOPLE
+
+    assert len(call("roster/graduates", intake_id=intake)) == LISTS * PEOPLE
+    assert call("outlooks/all")[0]["forecast"]["too_new"] == LISTS * PEOPLE
+    assert call("breakdown/of_intake", id=intake)["groups"] == []
+    assert call("cooled/list") == []
+
+
+with tempfile.TemporaryDirectory() as folder:
+    settings = {
+        "DATA": f"{folder}/data",
+        "ADMIN_EMAIL": "admin@example.com",
+        "ADMIN_PASSWORD": "a-long-password",
+    }
+    server = subprocess.Popen([os.environ["PROGRAM"]], env=os.environ | settings)
+    try:
+        wait_until_up()
+        check()
+    finally:
+        server.terminate()
+        server.wait()

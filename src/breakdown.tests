@@ -40,6 +40,8 @@ test "an intake shows its groups, and lists the unknown ones apart" with test_ta
     expect tab.is_visible(role(:img, "March 2027: 4 certain, 2 wavering, 2 silent, 0 withdrawing"))
     expect tab.is_visible(role(:img, "May 2027: 1 certain, 1 wavering, 0 silent, 0 withdrawing"))
     expect tab.texts(css(".pile div")) == ["4", "2", "2", "5", "3", "1", "1"]
+    may_certain = css(".month-chart > :last-child .is-certain")
+    expect tab.attribute(may_certain, "style")?.contains("12.5%") == true
 
     tab.click("Certain → Certain")
     expect tab.texts(css(".person b")) == ["asha", "bala", "chitra"]
@@ -72,6 +74,7 @@ test "only the reason in each person's newest reply is counted" with test_tabs {
     tab = admin_tab_at(told.september)
     expect tab.texts(css(".reasons span")) == ["The pay or the role", "The location"]
     expect tab.texts(css(".reasons b")) == ["2", "1"]
+    expect tab.attribute(css(".reasons li:last-child div"), "style")?.contains(" 50") == true
   })
 }
 

@@ -76,3 +76,14 @@ test "a recruiter sees each trail, and records, corrects and clears outcomes" wi
     expect tab.texts(css(".person b")) == ["asha", "bala"]
   })
 }
+
+test "a long trail shows its last six months" with test_tabs {
+  play(() => {
+    december = add_intake("December", "2027-12-06")
+    _ = add_offer(december, "asha")
+    go_to("2027-11-01")
+    tab = admin().open_tab("/intakes/{december}/graduates")
+    expect tab.attribute(css(".trail .mark:first-child"), "aria-label") == "May 2027: Silent"
+    expect tab.attribute(css(".trail .mark:last-child"), "aria-label") == "October 2027: Silent"
+  })
+}

@@ -1,6 +1,6 @@
 import test_tabs { becomes_true, css }
 import server/scenarios
-import ./helpers { add_intake, add_offer, admin, says }
+import ./helpers { add_intake, add_offer, admin, go_to, recording, says }
 import ./main { play }
 import ./story
 
@@ -41,5 +41,18 @@ test "a new firm is told how to begin, and then that nothing is known yet" with 
     _ = add_intake("July", "2027-07-05")
     tab = admin().open_tab("/")
     expect tab.is_visible("Unknown") and tab.is_visible("Nobody holds an offer.")
+  })
+}
+
+test "on its joining date an intake has started, and its outcomes count at once" with test_tabs {
+  play(() => {
+    may = add_intake("May", "2027-05-03")
+    ids = ["asha", "bala"].map(name => add_offer(may, name))
+    go_to("2027-05-03")
+    admin().send(recording(ids, :joined))
+    tab = admin().open_tab("/")
+    expect tab.is_visible("No intake is still to come.") and tab.is_visible("All recorded")
+    tab.click("Patterns")
+    expect tab.is_visible("2 cases")
   })
 }

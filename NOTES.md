@@ -48,17 +48,23 @@ The forecast:
 ## Other rules
 - Days and months are India's (UTC+5:30).
 - A graduate creates their own account, with the address on their offer. Capitals don't matter.
+- An offer's address can be corrected until its first reply, and the offer goes to whoever has the
+  new one. A recruiter's own account shows the forecast, and not a check.
+- An intake can be deleted once it has no offers, and nobody can be added to one that has started.
+- A note can be deleted only by its author, and can't be edited.
 - An unanswered month is silence only if its check was open to that person for at least 7 days.
   An offer added on the 28th isn't silent for that month, though an answer would count.
 - A reply can be changed until its month ends, and only the last one is kept.
 - Someone has **cooled** if their latest response is an answer that's colder than the answer they
   gave before it, or is silence straight after "certain" or "wavering". Accepting the offer stands
   for a first "certain". They leave the list on their joining date.
-- Someone who has cooled is **followed up** once a recruiter has written a note since then.
+- The **follow-up** of someone who has cooled is done once a recruiter has written a note since then.
 - A new joining date can't be in the past. If it has passed and is then put off, or an offer is
   moved to a later intake, the checks start again, and the time in between isn't silence.
+  Graduates see the new date on their screen and in their next reminder, and get no other mail.
 - An outcome can be corrected or cleared. Once it's recorded, that person counts in their intake's
   forecast as what they did.
+- The first screen's total is the sum of the whole numbers shown for each intake.
 - A pasted list is added whole or not at all, and has at most 1,000 people.
 - A graduate is mailed when their offer is added or its address is corrected, and on the 1st and
   the 20th of each month unless they've answered.

@@ -27,7 +27,6 @@ pub fn learn(people: [Standing], min_cases: MinCases) -> Rates {
 
   var rates = Rates { tallies: Map(), min_cases }
   for done, person in people {
-    invariant rates.min_cases == min_cases
     invariant every pattern: Pattern {
       rates.tally(pattern).cases
           == people[..done].count(it => it.pattern == pattern and it.outcome is not none)

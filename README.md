@@ -34,7 +34,7 @@ Of the method, given each person's responses and outcome:
 - Someone who was certain or wavering, and whose next response is colder or silence, has cooled. Someone whose latest response is "certain" hasn't.
 
 ## What's only tested
-- That a graduate sees nobody else's replies, and no note or forecast. The compiler checks that only two functions can open a reply or a note, one for its owner and one for recruiters. Tests then call every route as an outsider.
+- That a graduate sees nobody else's replies, and no note or forecast. The compiler checks that only two functions can open a reply or a note, one for its owner and one for recruiters. Tests then make every query as an outsider, with a secret and without it, and compare the replies.
 - That the changes which should be allowed are, and that the right date in India is used.
 - Which months count as silence, gathering people's responses for the method, the rest of the cooled list, and the comparison of a finished intake with its forecast.
 - The likely range. It's meant to hold about nine results in ten if graduates behave as earlier ones did. Its arithmetic is tested, and that promise isn't.

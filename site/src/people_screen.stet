@@ -78,6 +78,7 @@ view PersonMenu(person: Person, is_admin: Bool) {
 
 view InviteDialog(is_admin: Bool, on.close) {
   <dialog.Dialog aria-label="Invite someone" on.close={on.close()}>
+    // allow(unchecked-edit): this only adds someone, and its role is just a suggestion.
     <form
       on.submit={
         await Server.people.invite(form)

@@ -1,6 +1,6 @@
 import test_tabs { becomes_true, css }
 import server/scenarios
-import ./helpers { admin, go_to, says }
+import ./helpers { add_graduate, add_intake, admin, go_to, says }
 import ./main { play }
 import ./story
 
@@ -22,5 +22,16 @@ test "the list has those who've cooled and are still to join, the coldest first"
 
     go_to("2027-09-06")
     expect admin().open_tab("/cooled").is_visible("Nobody's answers have cooled.")
+  })
+}
+
+test "someone who has cooled is listed on the eve of their joining date, and not on the day" {
+  play(() => {
+    _ = add_graduate(add_intake("March", "2027-03-20"), "asha")
+    says("asha", :withdrawing)
+    go_to("2027-03-19")
+    expect admin().send(Server.cooled.list()).map(it => it.graduate.name) == ["asha"]
+    go_to("2027-03-20")
+    expect admin().send(Server.cooled.list()).is_empty()
   })
 }

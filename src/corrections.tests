@@ -3,8 +3,11 @@ import test_tabs
 import server/scenarios
 import ./account { joined, signed_in }
 import ./checks
-import ./helpers { add_graduate, add_intake, add_offer, admin, contact, go_to, says }
+import ./helpers {
+  add_graduate, add_intake, add_offer, admin, contact, go_to, recording, says, setting_date,
+}
 import ./main { play }
+import ./profile
 
 with scenarios
 
@@ -27,6 +30,23 @@ test "a mistyped address is corrected, and the offer goes with it" with test_tab
     expect tab.is_visible("Asha Rao") and tab.is_visible("asha@example.com")
     expect joined("asha").send(Server.checks.mine()) is not none
     expect signed_in("ahsa").send(Server.checks.mine()) is none
+  })
+}
+
+test "correcting a name or an address keeps the outcome, and the months that were asked" {
+  play(() => {
+    april = add_intake("April", "2027-04-01")
+    id = add_offer(april, "asha")
+    go_to("2027-06-10")
+    _ = admin().send(setting_date(april, "2027-08-01"))
+    go_to("2027-08-01")
+    admin().send(recording([id], :joined))
+
+    corrected = each(Contact { ..contact("asha"), name: "Asha Rao" }, contact("aasha"))
+    _ = admin().send(Server.corrections.edit_contact(id, Edit.of(contact("asha"), corrected)))
+    shown = admin().send(Server.profile.of_offer(id))
+    expect shown.contact == corrected and shown.graduate.outcome == some(:joined)
+    expect shown.history.map(entry => Int(entry.month.month)) == [7, 6, 3]
   })
 }
 

@@ -1,14 +1,15 @@
 // What the scenes share. A scene starts on 1 March 2027.
-import calls { ExportCall, Seen }
+import calls { Edit, ExportCall, Seen }
 import email { Email }
 import time { Date }
 import server/scenarios { TestClient, checkpoint, move_clock }
 import ./account { joined, signed_in }
-import ../share/answers { Answer, Outcome }
+import ../share/answers { Answer, Outcome, Response }
 import ./checks { Said }
 import ./intakes { Plan }
 import ./offers { Contact }
 import ./outcomes { ShownOutcome }
+import ./rescheduling
 
 pub fn day(text: Str) -> Date { Date.parse(text) else panic("{text} isn't a date") }
 
@@ -54,4 +55,16 @@ pub fn add_graduate(intake_id: Str, name: Str) -> Text {
 // The call that records the first outcome of each of these offers.
 pub fn recording(ids: [Text], outcome: Outcome) -> ExportCall<()> {
   Server.outcomes.record(ids.map(id => ShownOutcome { id, outcome: none }), outcome)
+}
+
+// The call that gives an intake another joining date.
+pub fn setting_date(id: Str, date: Str) -> ExportCall<Plan> {
+  plan = admin().send(Server.intakes.heading(id)).plan
+  Server.rescheduling.edit_plan(id, Edit.of(plan, Plan { ..plan, starts_on: day(date) }))
+}
+
+// A graduate's responses, the newest first, each after its month's number.
+pub fn history_of(name: Str) -> List<(Int, Response)> {
+  offer = signed_in(name).send(Server.checks.mine()) else panic("they have no offer")
+  offer.history.map(entry => (Int(entry.month.month), entry.response))
 }

@@ -1,24 +1,12 @@
-import calls { ExportCall }
 import test_tabs { css }
 import server/scenarios
 import ../share/answers { Response }
-import ./account { signed_in }
-import ./checks
-import ./helpers { add_graduate, add_intake, add_offer, admin, day, go_to, recording, says }
+import ./helpers {
+  add_graduate, add_intake, add_offer, admin, go_to, history_of, recording, says, setting_date,
+}
 import ./main { play }
 
 with scenarios
-
-fn setting_date(id: Str, date: Str) -> ExportCall<Plan> {
-  plan = admin().send(Server.intakes.heading(id)).plan
-  Server.rescheduling.edit_plan(id, Edit.of(plan, Plan { ..plan, starts_on: day(date) }))
-}
-
-// Asha's responses, the newest first, each after its month's number.
-fn ashas_history() -> List<(Int, Response)> {
-  offer = signed_in("asha").send(Server.checks.mine()) else panic("she has an offer")
-  offer.history.map(entry => (Int(entry.month.month), entry.response))
-}
 
 test "putting off a date that has passed reopens the checks, and makes nobody silent" {
   play(() => {
@@ -33,10 +21,23 @@ test "putting off a date that has passed reopens the checks, and makes nobody si
         .send(Server.rescheduling.move(asha, Seen.of(april), add_intake("Later", "2027-12-01")))
     }
 
-    expect ashas_history() == [(3, :certain)]
+    expect history_of("asha") == [(3, :certain)]
     go_to("2027-08-10")
     says("asha", :wavering)
-    expect ashas_history() == [(8, :wavering), (7, :silent), (3, :certain)]
+    expect history_of("asha") == [(8, :wavering), (7, :silent), (3, :certain)]
+  })
+}
+
+test "a date that passes and is put off twice keeps each silence, and neither gap becomes one" {
+  play(() => {
+    may = add_intake("May", "2027-05-01")
+    _ = add_graduate(may, "asha")
+    go_to("2027-07-10")
+    _ = admin().send(setting_date(may, "2027-09-01"))
+    go_to("2027-11-10")
+    _ = admin().send(setting_date(may, "2028-02-01"))
+    go_to("2027-12-01")
+    expect history_of("asha") == [11, 8, 7, 4, 3].map(month => (month, Response.silent))
   })
 }
 
@@ -47,7 +48,7 @@ test "putting off a date that's still to come keeps the silences so far" {
     go_to("2027-04-28")
     _ = admin().send(setting_date(july, "2027-12-01"))
     go_to("2027-05-01")
-    expect ashas_history() == [(4, :silent), (3, :silent)]
+    expect history_of("asha") == [(4, :silent), (3, :silent)]
   })
 }
 

@@ -30,9 +30,7 @@ export mutation edit_plan(
       fail calls.invalid("The new date can't be in the past.", field: "starts_on")
     }
 
-    for (offer_id, offer) in access.offers_in(db, staff, id) {
-      db.offers.put(offer_id, asked_again(offer, saved.starts_on, today))
-    }
+    ask_all_again(edit db, id, saved.starts_on, today)
   }
 
   db.intakes.put(id, plan.to_intake())
@@ -57,6 +55,29 @@ export mutation move(
   offers.check_takes_offers(db, staff, to, today)
   old_date = access.intake(db, staff, offer.intake_id).starts_on
   db.offers.put(id, Offer { ..asked_again(offer, old_date, today), intake_id: to })
+}
+
+fn ask_all_again(edit db: State, intake_id: Str, old_date: Date, today: Date) {
+  claim identical(db, State { ..old db, offers: db.offers })
+  claim every id: Text {
+    db.offers.row(id) == (old db).offers.row(id).map(offer => {
+      if offer.intake_id == intake_id { asked_again(offer, old_date, today) } else { offer }
+    })
+  }
+
+  ids = db.offers.all_with_key(it => it.intake, intake_id).keys()
+  prove every id: Text { ids.has(id) == (db.offers.row(id)?.intake_id == intake_id) }
+  for done, id in ids {
+    invariant every other: Text {
+      db.offers.row(other) == (old db).offers.row(other).map(offer => {
+        if ids[..done].has(other) { asked_again(offer, old_date, today) } else { offer }
+      })
+    }
+
+    prove not ids[..done].has(id)
+    offer = db.offers.get(id) else panic("it's in the index")
+    db.offers.put(id, asked_again(offer, old_date, today))
+  }
 }
 
 // If the checks had stopped at the old joining date, they start again today. Otherwise the months

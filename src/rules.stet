@@ -1,11 +1,11 @@
 // The rules about how saved rows may change. Each compares the State before and after a change,
 // and state.stet applies them all to every change. state.tests breaks each one on purpose.
 // They are inline because the prover can then follow each row through a mutation's loops.
-import time
+import time { Date }
 import server/saved_state { Tx }
 import ../share/india
 import ./roles { Role }
-import ./state { State }
+import ./state { Offer, State }
 
 fn is_recruiter(tx: Tx) -> Bool { tx.role >= Role.recruiter.rank() }
 
@@ -75,6 +75,51 @@ pub inline fn dates_stay_true(before: State, after: State, tx: Tx) -> Bool {
     was?.starts_on == intake.starts_on
       or (intake.starts_on >= india.date(tx.now)
         and (was is none or before.offers.count_by(it => it.recorded, id) == 0))
+  })
+}
+
+pub inline fn offers_begin_today(before: State, after: State, tx: Tx) -> Bool {
+  after.offers.all_changes(before.offers, (_, was, now) => {
+    (none, some(offer)) = (was, now) else return true
+    offer.added_on == india.date(tx.now)
+      and offer.earlier_spells.is_empty()
+      and offer.resumed_on is none
+      and after.intakes.get(offer.intake_id) is some(intake)
+      and india.date(tx.now) < intake.starts_on
+  })
+}
+
+// Whether someone was asked on the same days until today, as their offer and its joining date were
+// and as they are now. Either those days are left alone, or the checks start again today.
+pub fn has_same_past(was: Offer, old_date: Date, now: Offer, new_date: Date, today: Date) -> Bool {
+  is_left_alone = now.earlier_spells == was.earlier_spells
+    and now.asked_from() == was.asked_from()
+    and (new_date == old_date or (today <= old_date and today <= new_date))
+  starts_again =
+    old_date <= today and now.earlier_spells == was.spells(old_date) and now.resumed_on == today
+  is_left_alone or starts_again
+}
+
+// An offer that's new or gone has no past to keep, and one with no intake breaks an invariant.
+inline fn keeps_its_past(before: State, after: State, offer_id: Str, tx: Tx) -> Bool {
+  (some(was), some(now)) = (before.offers.get(offer_id), after.offers.get(offer_id)) else return true
+  old_intake = before.intakes.get(was.intake_id) else return true
+  new_intake = after.intakes.get(now.intake_id) else return true
+  has_same_past(was, old_intake.starts_on, now, new_intake.starts_on, india.date(tx.now))
+}
+
+pub inline fn offers_keep_their_past(before: State, after: State, tx: Tx) -> Bool {
+  after.offers.all_changes(before.offers, (id, _, _) => keeps_its_past(before, after, id, tx))
+}
+
+// The last spell ends on the intake's date, so it can be changed without touching the offer.
+pub inline fn intakes_keep_their_past(before: State, after: State, tx: Tx) -> Bool {
+  after.intakes.all_changes(before.intakes, (id, was, now) => {
+    was is none
+      or was?.starts_on == now?.starts_on
+      or before.offers.all_with_key(it => it.intake, id).keys().all(offer_id => {
+        keeps_its_past(before, after, offer_id, tx)
+      })
   })
 }
 

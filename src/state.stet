@@ -55,6 +55,11 @@ pub data Offer {
 
 pub fn Offer.asked_from(self) -> Date { @resumed_on else @added_on }
 
+// The times in which its holder is asked, if they're to join on that day.
+pub fn Offer.spells(self, starts_on: Date) -> List<Spell> {
+  @earlier_spells + [Spell { from: @asked_from(), until: starts_on }]
+}
+
 // Its holder's responses, the oldest first.
 pub fn Offer.trail(
   self,
@@ -62,8 +67,8 @@ pub fn Offer.trail(
   replies: Map<YearMonth, Reply>,
   today: Date,
 ) -> List<MonthResponse> {
-  spells = @earlier_spells + [Spell { from: @asked_from(), until: intake.starts_on }]
-  responses.trail(spells, Map.of(replies.keys(), month => (month, replies[month].answer)), today)
+  given = Map.of(replies.keys(), month => (month, replies[month].answer))
+  responses.trail(@spells(intake.starts_on), given, today)
 }
 
 // `recorded` finds an intake's offers that have an outcome.
@@ -192,6 +197,24 @@ pub State is saved_state.Stored {
       rules.dates_stay_true(before, after, tx),
     )
     proved require kept_dates
+
+    kept_new_offers = tx.keeps_rule(
+      "a new offer is asked from today, for an intake that's still to come",
+      rules.offers_begin_today(before, after, tx),
+    )
+    proved require kept_new_offers
+
+    kept_offers_past = tx.keeps_rule(
+      "changing an offer doesn't change the days on which it has been asked",
+      rules.offers_keep_their_past(before, after, tx),
+    )
+    proved require kept_offers_past
+
+    kept_intakes_past = tx.keeps_rule(
+      "changing a joining date doesn't change the days on which anyone has been asked",
+      rules.intakes_keep_their_past(before, after, tx),
+    )
+    proved require kept_intakes_past
 
     kept_offers = tx.keeps_rule(
       "an offer is only deleted in its first week, before any reply or outcome",

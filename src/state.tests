@@ -62,13 +62,21 @@ test "only recruiters change intakes" {
 }
 
 test "only recruiters change offers" {
-  expect is_allowed("riya", db => db.offers.put("balas", offer_to("bala")))
-  expect not is_allowed(each("bala", ""), db => db.offers.put("balas", offer_to("bala")))
+  expect is_allowed("riya", db => db.offers.put("balas", new_offer()))
+  expect not is_allowed(each("bala", ""), db => db.offers.put("balas", new_offer()))
 }
 
+// An offer that's made on the day of the change.
+fn new_offer() -> Offer { Offer { ..offer_to("bala"), added_on: day("2027-03-10") } }
+
 test "every offer belongs to an intake" {
-  stray = Offer { ..offer_to("bala"), intake_id: "never" }
-  expect not is_allowed("riya", db => db.offers.put("balas", stray))
+  stray = Offer { ..offer_to("asha"), intake_id: "never" }
+  expect not is_allowed("riya", db => db.offers.put("ashas", stray))
+  expect not is_allowed("riya", db => db.offers.put("balas", Offer {
+    ..new_offer(),
+    intake_id: "never",
+  }))
+
   expect not is_allowed("riya", db => db.intakes.remove("july"))
 }
 
@@ -177,4 +185,80 @@ test "a joining date doesn't move into the past, or after an outcome" {
   var closed = sample_state()
   closed.offers.put("ashas", Offer { ..offer_to("asha"), outcome: :joined })
   expect not is_allowed("riya", before: closed, db => move_july(edit db, "2027-12-01"))
+}
+
+fn spell(from: Str, until: Str) -> Spell { Spell { from: day(from), until: day(until) } }
+
+test "a new offer is asked from today, for an intake that's still to come" {
+  with_a_past = each(
+    Offer { ..new_offer(), added_on: day("2027-03-09") },
+    Offer { ..new_offer(), added_on: day("2027-03-11") },
+    Offer { ..new_offer(), resumed_on: day("2027-01-01") },
+    Offer { ..new_offer(), earlier_spells: [spell("2027-01-01", "2027-02-01")] },
+  )
+  expect not is_allowed("riya", db => db.offers.put("balas", with_a_past))
+
+  for (date, is_in_time) in [("2027-07-04", true), ("2027-07-05", false)] {
+    late = Offer { ..new_offer(), added_on: day(date) }
+    expect is_allowed("riya", on_day: date, db => db.offers.put("balas", late)) == is_in_time
+  }
+}
+
+// Asha's offer, with these earlier spells and its checks resumed on that day.
+fn resumed(on_day: Str, earlier_spells: [Spell]) -> Offer {
+  Offer { ..offer_to("asha"), earlier_spells, resumed_on: day(on_day) }
+}
+
+// Asha was asked in February, and has been again since May.
+fn put_off_once() -> State {
+  var state = sample_state()
+  state.offers.put("ashas", resumed("2027-05-01", [spell("2027-02-01", "2027-03-01")]))
+  state
+}
+
+test "changing an offer doesn't change the days on which it has been asked" {
+  february = spell("2027-02-01", "2027-03-01")
+  rewritten = each(
+    offer_to("asha"),
+    Offer { ..offer_to("asha"), earlier_spells: [february] },
+    resumed("2027-05-01", []),
+    resumed("2027-05-01", [spell("2027-02-01", "2027-04-01")]),
+    resumed("2027-06-10", [february]),
+    resumed("2027-06-10", [february, spell("2027-05-01", "2027-07-05")]),
+  )
+
+  expect not is_allowed("admin", on_day: "2027-06-10", before: put_off_once(), db => {
+    db.offers.put("ashas", rewritten)
+  })
+}
+
+// Whether Asha's offer may become this on 10 September, as she's given a date in December.
+fn may_put_off(offer: Offer, is_moved: Bool) -> Bool {
+  is_allowed("riya", on_day: "2027-09-10", before: put_off_once(), db => {
+    intake_id = if is_moved { "december" } else { "july" }
+    db.intakes.put(intake_id, Intake { name: "Later", starts_on: day("2027-12-01"), seats: 10 })
+    db.offers.put("ashas", Offer { ..offer, intake_id })
+  })
+}
+
+test "a date that has passed is only put off with each spell kept, and the next begun today" {
+  (february, summer) = (spell("2027-02-01", "2027-03-01"), spell("2027-05-01", "2027-07-05"))
+  is_moved = each(true, false)
+  expect may_put_off(resumed("2027-09-10", [february, summer]), is_moved)
+
+  rewritten = each(
+    resumed("2027-05-01", [february]),
+    resumed("2027-09-10", [summer]),
+    resumed("2027-09-10", [february, spell("2027-02-01", "2027-07-05")]),
+    resumed("2027-09-10", [february, spell("2027-05-01", "2027-09-10")]),
+    resumed("2027-08-01", [february, summer]),
+  )
+  expect not may_put_off(rewritten, is_moved)
+}
+
+test "an offer isn't moved to an intake that has started, which would erase its silences" {
+  var state = sample_state()
+  state.intakes.put("march", Intake { name: "March", starts_on: day("2027-03-01"), seats: 10 })
+  moved = Offer { ..offer_to("asha"), intake_id: "march" }
+  expect not is_allowed("riya", before: state, db => db.offers.put("ashas", moved))
 }

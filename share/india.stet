@@ -5,7 +5,15 @@ import time { Date, YearMonth }
 // India's clocks don't change in summer.
 const ahead_of_utc = 330m
 
-pub fn date(moment: Moment) -> Date { time.date(moment + ahead_of_utc) }
+pub fn date(moment: Moment) -> Date {
+  // A date begins at 18:30 UTC on the day before it.
+  claim if 0 <= moment.ms() < time.max_millis - 86_400_000 {
+    begins = (result.day_number() - 1) * 86_400_000 + (18 * 60 + 30) * 60_000
+    begins <= moment.ms() < begins + 86_400_000
+  }
+
+  time.date(moment + ahead_of_utc)
+}
 
 // The moment at which the next month begins.
 pub fn end_of(month: YearMonth) -> Moment { month.last_day().start_of_day() + 24h - ahead_of_utc }

@@ -7,6 +7,7 @@ import ./access
 import ./intakes { Plan }
 import ./offers
 import ./responses { Spell }
+import ./rules
 import ./state { Offer, State }
 
 export mutation edit_plan(
@@ -31,6 +32,12 @@ export mutation edit_plan(
     }
 
     ask_all_again(edit db, id, saved.starts_on, today)
+    prove every offer_id: Text {
+      if (old db).offers.row(offer_id) is some(was) and was.intake_id == id {
+        db.offers.row(offer_id) is some(now) and now.intake_id == id
+          and rules.has_same_past(was, saved.starts_on, now, plan.starts_on, today)
+      }
+    }
   }
 
   db.intakes.put(id, plan.to_intake())

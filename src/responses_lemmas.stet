@@ -73,3 +73,17 @@ proof fn chance_is_in_range(month: YearMonth, spells: [Spell], today: Date) {
   is_in_month(spells[0].from, month)
   is_in_month(spells[spells.size - 1].until, month)
 }
+
+// Whether a month that's over had its chance depends only on the days before today.
+pub proof fn same_days_same_chance(month: YearMonth, a: [Spell], b: [Spell], today: Date) {
+  require month < today.year_month()
+  require every day: Int {
+    if day < today.day_number() { is_asked(a, day) == is_asked(b, day) }
+  }
+
+  claim had_its_chance(month, a, today) == had_its_chance(month, b, today)
+
+  is_in_month(today, month)
+  days = range_list(month.first_day().day_number(), month.last_day().day_number() + 1)
+  count_same(days, day => is_asked(a, day), day => is_asked(b, day))
+}

@@ -1,9 +1,11 @@
 // The rules about how saved rows may change. Each compares the State before and after a change,
 // and state.stet applies them all to every change. state.tests breaks each one on purpose.
 // They are inline because the prover can then follow each row through a mutation's loops.
-import time { Date }
+import time { Date, YearMonth }
 import server/saved_state { Tx }
+import ../share/answers { Answer }
 import ../share/india
+import ./responses { MonthResponse, are_in_order, is_asked }
 import ./roles { Role }
 import ./state { Offer, State }
 
@@ -95,14 +97,47 @@ pub fn has_same_past(was: Offer, old_date: Date, now: Offer, new_date: Date, tod
   is_left_alone = now.earlier_spells == was.earlier_spells
     and now.asked_from() == was.asked_from()
     and (new_date == old_date or (today <= old_date and today <= new_date))
-  starts_again =
-    old_date <= today and now.earlier_spells == was.spells(old_date) and now.resumed_on == today
+  starts_again = old_date <= today <= new_date
+    and now.earlier_spells == was.spells(old_date)
+    and now.resumed_on == today
   is_left_alone or starts_again
+}
+
+// No change that those rules allow makes me silent for a month that's over, or erases a silence.
+pub proof fn past_silences_stay(
+  was: Offer,
+  old_date: Date,
+  now: Offer,
+  new_date: Date,
+  today: Date,
+  given: Map<YearMonth, Answer>,
+  month: YearMonth,
+) {
+  require are_in_order(was.spells(old_date), today),
+    has_same_past(was, old_date, now, new_date, today)
+  claim are_in_order(now.spells(new_date), today)
+  claim if month < today.year_month() {
+    silence = MonthResponse { month, response: :silent }
+    responses.trail(now.spells(new_date), given, today).has(silence)
+      == responses.trail(was.spells(old_date), given, today).has(silence)
+  }
+
+  prove are_in_order(now.spells(new_date), today)
+  prove every day: Int {
+    if day < today.day_number() {
+      is_asked(now.spells(new_date), day) == is_asked(was.spells(old_date), day)
+    }
+  }
+
+  if month < today.year_month() {
+    responses.same_days_same_chance(month, was.spells(old_date), now.spells(new_date), today)
+  }
 }
 
 // An offer that's new or gone has no past to keep, and one with no intake breaks an invariant.
 inline fn keeps_its_past(before: State, after: State, offer_id: Str, tx: Tx) -> Bool {
-  (some(was), some(now)) = (before.offers.get(offer_id), after.offers.get(offer_id)) else return true
+  (some(was), some(now)) =
+    (before.offers.get(offer_id), after.offers.get(offer_id)) else return true
   old_intake = before.intakes.get(was.intake_id) else return true
   new_intake = after.intakes.get(now.intake_id) else return true
   has_same_past(was, old_intake.starts_on, now, new_intake.starts_on, india.date(tx.now))
@@ -115,12 +150,21 @@ pub inline fn offers_keep_their_past(before: State, after: State, tx: Tx) -> Boo
 // The last spell ends on the intake's date, so it can be changed without touching the offer.
 pub inline fn intakes_keep_their_past(before: State, after: State, tx: Tx) -> Bool {
   after.intakes.all_changes(before.intakes, (id, was, now) => {
-    was is none
-      or was?.starts_on == now?.starts_on
-      or before.offers.all_with_key(it => it.intake, id).keys().all(offer_id => {
-        keeps_its_past(before, after, offer_id, tx)
-      })
+    was is none or was?.starts_on == now?.starts_on or all_keep_their_past(before, after, id, tx)
   })
+}
+
+fn all_keep_their_past(before: State, after: State, intake_id: Str, tx: Tx) -> Bool {
+  claim result == every id: Text {
+    if before.offers.row(id)?.intake_id == intake_id { keeps_its_past(before, after, id, tx) }
+  }
+
+  ids = before.offers.all_with_key(it => it.intake, intake_id).keys()
+  prove every id: Text {
+    ids.has(id) == (before.offers.row(id)?.intake_id == intake_id)
+  }
+
+  ids.all(id => keeps_its_past(before, after, id, tx))
 }
 
 pub inline fn offers_stand(before: State, after: State, tx: Tx) -> Bool {

@@ -261,4 +261,12 @@ test "an offer isn't moved to an intake that has started, which would erase its 
   state.intakes.put("march", Intake { name: "March", starts_on: day("2027-03-01"), seats: 10 })
   moved = Offer { ..offer_to("asha"), intake_id: "march" }
   expect not is_allowed("riya", before: state, db => db.offers.put("ashas", moved))
+
+  late = Offer { ..resumed("2027-09-10", [spell("2027-02-01", "2027-07-05")]), intake_id: "march" }
+  expect not is_allowed(
+    "riya",
+    on_day: "2027-09-10",
+    before: state,
+    db => db.offers.put("ashas", late),
+  )
 }

@@ -47,8 +47,10 @@ pub inline fn only_holders_reply(before: State, after: State, tx: Tx) -> Bool {
 }
 
 pub inline fn notes_stay_theirs(before: State, after: State, tx: Tx) -> Bool {
-  after.notes.all_old_rows(before.notes, note => note.owner == tx.user_id)
-    and after.notes.all_new_values(before.notes, note => note.owner, id => id == tx.user_id)
+  after.notes.all_changes(before.notes, (_, was, now) => match (was, now) {
+    (none, some(note)) | (some(note), none) => note.owner == tx.user_id
+    else => false
+  })
 }
 
 pub inline fn only_open_checks_change(before: State, after: State, tx: Tx) -> Bool {
@@ -67,7 +69,15 @@ pub inline fn outcomes_wait_for_the_day(before: State, after: State, tx: Tx) -> 
     offer.outcome is none
       or (was?.outcome == offer.outcome and was?.intake_id == offer.intake_id)
       or (before.intakes.get(offer.intake_id) is some(intake)
-        and intake.starts_on <= india.date(tx.now))
+        and intake.starts_on <= india.date(tx.now)
+        and after.intakes.get(offer.intake_id)?.starts_on == intake.starts_on)
+  })
+}
+
+// An outcome is about one joining date, so it has to be cleared before its offer is moved.
+pub inline fn outcomes_stay_put(before: State, after: State) -> Bool {
+  after.offers.all_changes(before.offers, (_, was, now) => {
+    was?.outcome is none or now is none or was?.intake_id == now?.intake_id
   })
 }
 
@@ -173,6 +183,7 @@ pub inline fn offers_stand(before: State, after: State, tx: Tx) -> Bool {
     if now is some(kept) { return kept.added_on == offer.added_on }
     time.days_between(offer.added_on, india.date(tx.now)) < 7
       and before.replies.count_under(id) == 0
+      and before.notes.count_under(id) == 0
       and offer.outcome is none
   })
 }

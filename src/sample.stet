@@ -60,10 +60,21 @@ table comment_on(reason: Reason) -> Str {
   :personal     => "My father hasn't been well."
 }
 
+// Whether no offer has gone, and each reply that has changed has its offer.
+spec fn leaves_no_strays(before: State, after: State) -> Bool {
+  (every id: Text { if before.offers.row(id) is not none { after.offers.row(id) is not none } })
+    and every key: (Text, YearMonth) {
+      identical(after.replies.row(key), before.replies.row(key)) or after.offers.row(key.0) is not none
+    }
+}
+
 pub fn add_to(edit db: State, edit tx: Tx) {
+  claim leaves_no_strays(old db, db)
+
   var rng = random.new(2027), serial = 0
   today = india.date(tx.now)
   for batch in Batch.all {
+    invariant leaves_no_strays(old db, db)
     id = tx.new_id()
     intake = Intake {
       name: batch.title,
@@ -73,6 +84,8 @@ pub fn add_to(edit db: State, edit tx: Tx) {
 
     db.intakes.insert(id, intake)
     for number in 0..batch.offers {
+      invariant leaves_no_strays(old db, db)
+
       // A few offers for the intakes that are still to come were only made last week.
       is_late = batch.starts_in > 0 and number % 25 == 24
       added_on = days_from(today, if is_late { -6 } else { batch.offered_in })
@@ -98,10 +111,16 @@ fn make_offer(edit rng: Rng, serial: Int, intake_id: Str, added_on: Date) -> Off
 }
 
 fn add_graduate(edit db: State, edit tx: Tx, edit rng: Rng, take offer: Offer, intake: Intake) {
+  claim leaves_no_strays(old db, db)
+
   (id, today) = (tx.new_id(), india.date(tx.now))
   last_day = min(today, days_from(intake.starts_on, -1))
   var mood = Response.certain
   for month in offer.added_on.year_month().through(last_day.year_month()) {
+    invariant every key: (Text, YearMonth) {
+      key.0 == id or identical(db.replies.row(key), (old db).replies.row(key))
+    }
+
     mood = draw(edit rng, next_moods(mood))
     answered_on = max(offer.added_on, days_from(month.first_day(), rng.below(12)))
     answer = Answer.from_name(mood.name) else continue

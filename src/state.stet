@@ -175,7 +175,7 @@ pub State is saved_state.Stored {
     proved require kept_own_replies
 
     kept_own_notes = tx.keeps_rule(
-      "only its author writes or deletes a note",
+      "only its author writes or deletes a note, and nobody edits one",
       rules.notes_stay_theirs(before, after, tx),
     )
     proved require kept_own_notes
@@ -191,6 +191,12 @@ pub State is saved_state.Stored {
       rules.outcomes_wait_for_the_day(before, after, tx),
     )
     proved require kept_outcomes
+
+    kept_recorded_offers = tx.keeps_rule(
+      "an offer that has an outcome isn't moved",
+      rules.outcomes_stay_put(before, after),
+    )
+    proved require kept_recorded_offers
 
     kept_dates = tx.keeps_rule(
       "a joining date doesn't move into the past, or after an outcome",
@@ -217,7 +223,7 @@ pub State is saved_state.Stored {
     proved require kept_intakes_past
 
     kept_offers = tx.keeps_rule(
-      "an offer is only deleted in its first week, before any reply or outcome",
+      "an offer is only deleted in its first week, before any reply, note or outcome",
       rules.offers_stand(before, after, tx),
     )
     proved require kept_offers
@@ -231,7 +237,16 @@ pub State is saved_state.Stored {
 
   // These hold of all the rows, so a new release also tests them on those that it starts with.
   fn invariants(before: State, after: State, edit checks: saved_state.Checks) {
-    checks.guard_rule("every offer belongs to an intake", rules.offers_have_intakes(before, after))
-    checks.guard_rule("every reply and note belongs to an offer", rules.have_offers(before, after))
+    kept_intakes = checks.keeps_rule(
+      "every offer belongs to an intake",
+      rules.offers_have_intakes(before, after),
+    )
+    proved require kept_intakes
+
+    kept_offers = checks.keeps_rule(
+      "every reply and note belongs to an offer",
+      rules.have_offers(before, after),
+    )
+    proved require kept_offers
   }
 }

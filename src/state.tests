@@ -146,6 +146,13 @@ test "only its author writes or deletes a note, and they're a recruiter" {
   expect not is_allowed("admin", before: noted, db => db.notes.clear())
 }
 
+test "nobody edits a note, not even its author" {
+  var noted = sample_state()
+  put_note(edit noted, "riya")
+  reworded = Private("riya", Note { text: "Never called", at: Moment.epoch() })
+  expect not is_allowed("riya", before: noted, db => db.notes.put(("ashas", "1"), reworded))
+}
+
 test "every reply and note belongs to an offer" {
   expect not is_allowed("riya", db => put_note(edit db, "riya", offer_id: "nobodys"))
   practice = State { ..sample_state(), is_practice: true }
@@ -156,12 +163,19 @@ test "every reply and note belongs to an offer" {
   })
 }
 
-test "an offer is only deleted in its first week, before any reply or outcome" {
+test "an offer is only deleted in its first week, before any reply, note or outcome" {
   var silent = sample_state()
   silent.replies.clear()
   expect is_allowed("riya", on_day: "2027-02-07", before: silent, db => db.offers.clear())
   expect not is_allowed("riya", on_day: "2027-02-08", before: silent, db => db.offers.clear())
   expect not is_allowed("riya", on_day: "2027-02-07", db => erase(edit db))
+
+  var noted = copy silent
+  put_note(edit noted, "riya")
+  expect not is_allowed("riya", on_day: "2027-02-07", before: noted, db => {
+    db.notes.clear()
+    db.offers.clear()
+  })
 
   made_new = Offer { ..offer_to("asha"), added_on: day("2027-03-10") }
   expect not is_allowed("riya", before: silent, db => db.offers.put("ashas", made_new))
@@ -185,6 +199,29 @@ test "a joining date doesn't move into the past, or after an outcome" {
   var closed = sample_state()
   closed.offers.put("ashas", Offer { ..offer_to("asha"), outcome: :joined })
   expect not is_allowed("riya", before: closed, db => move_july(edit db, "2027-12-01"))
+}
+
+test "an outcome isn't recorded in the same change that puts its date off" {
+  put_off = resumed("2027-07-10", [spell("2027-02-01", "2027-07-05")])
+  outcome: Outcome? = each(none, some(Outcome.did_not_join))
+  is_saved = is_allowed("riya", on_day: "2027-07-10", db => {
+    move_july(edit db, "2027-12-01")
+    db.offers.put("ashas", Offer { ..put_off, outcome })
+  })
+
+  expect is_saved == (outcome is none)
+}
+
+test "an offer that has an outcome isn't moved" {
+  var state = sample_state()
+  state.intakes.put("pune", Intake { name: "Pune", starts_on: day("2027-07-05"), seats: 10 })
+  offer = Offer { ..offer_to("asha"), outcome: each(none, some(Outcome.joined)) }
+  state.offers.put("ashas", offer)
+  is_saved = is_allowed("riya", on_day: "2027-07-10", before: state, db => {
+    db.offers.put("ashas", Offer { ..offer, intake_id: "pune" })
+  })
+
+  expect is_saved == (offer.outcome is none)
 }
 
 fn spell(from: Str, until: Str) -> Spell { Spell { from: day(from), until: day(until) } }

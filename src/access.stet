@@ -10,6 +10,16 @@ import ./state { Intake, Note, Offer, Reply, State }
 
 // The offer that was made to the user's address, with its id.
 pub fn own_offer(db: State, user: User) -> (Text, Offer)? {
+  claim if result is some((id, offer)) {
+    db.offers.row(id) == offer and db.accounts.row(user.id)?.address == offer.address
+  }
+
+  claim if result is none {
+    every id: Text {
+      if db.offers.row(id) is some(offer) { db.accounts.row(user.id)?.address != offer.address }
+    }
+  }
+
   address = (try db.accounts.get(user.id)).address
   (id, offer) = try db.offers.find(it => it.address, address)
   if offer.address == address { (id, offer) } else { none }
@@ -20,10 +30,23 @@ pub fn own_intake(db: State, user: User) -> Intake? {
   db.intakes.get(offer.intake_id)
 }
 
+// What the user replied for that month, to the offer that they hold.
+pub spec fn own_reply(db: State, user: User, month: YearMonth) -> Reply? {
+  (offer_id, _) = try own_offer(db, user)
+  read_own(user, try db.replies.row((offer_id, month)))
+}
+
 pub fn own_replies(db: State, user: User) -> Map<YearMonth, Reply> {
+  claim every month: YearMonth { result.get(month) == own_reply(db, user, month) }
+
   var replies = Map<YearMonth, Reply>()
   (offer_id, _) = own_offer(db, user) else return replies
   for row in db.replies.all().under(offer_id) {
+    invariant every month: YearMonth {
+      replies.get(month)
+        == if _rest.rows_left().has((offer_id, month)) { none } else { own_reply(db, user, month) }
+    }
+
     if read_own(user, row.value()) is some(reply) { replies[row.key().1] = reply }
   }
 

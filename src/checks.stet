@@ -64,6 +64,31 @@ pub fn history(
 
 // `seen` keeps a page that's behind from answering the wrong month, or undoing a newer reply.
 export mutation answer(user: User, edit db: State, edit tx: Tx, seen: Seen<Check>, said: Said) {
+  spec day = india.date((old tx).now)
+  spec held = access.own_offer(old db, user)
+
+  // Until the joining date, nothing that someone has said or left unsaid gets their answer refused.
+  claim if held is some((_, offer)) and (old db).intakes.row(offer.intake_id) is some(theirs) {
+    succeeds
+      == (day < theirs.starts_on
+        and seen.value.month == day.year_month()
+        and seen.value.said
+          == access.own_reply(old db, user, day.year_month()).map(reply => Said(reply)))
+  }
+
+  // What they said is saved as this month's reply, and nothing else changes.
+  claim if succeeds {
+    held is some((id, _))
+      and identical(db, State { ..old db, replies: db.replies })
+      and db.replies.differs_only_at((old db).replies, (id, day.year_month()))
+      and db.replies.row((id, day.year_month())) == some(Private(tx.user_id, Reply {
+        answer: said.answer,
+        reason: if said.answer is :certain { none } else { said.reason },
+        comment: said.comment,
+        at: tx.now,
+      }))
+  }
+
   (offer_id, _) =
     access.own_offer(db, user) else fail calls.not_found("There's no offer for your email address.")
   intake = access.own_intake(db, user) else panic("every offer belongs to an intake")

@@ -16,6 +16,14 @@ export mutation edit_contact(
   id: Text,
   change: Edit<Contact>,
 ) -> Contact {
+  // Nothing changes but the name, the address and the college.
+  claim if succeeds {
+    db.differs_only_at_offer(old db, id)
+      and (old db).offers.row(id) is some(was)
+      and db.offers.row(id) is some(now)
+      and now == Offer { ..was, name: result.name, address: now.address, college: result.college }
+  }
+
   saved = access.offer(db, staff, id)
   contact = change.over(Contact(saved))
   address = contact.address()

@@ -17,7 +17,23 @@ export mutation record(
   offers: List<ShownOutcome>,
   outcome: Outcome?,
 ) {
-  for shown in offers {
+  // Each of these offers gets that outcome, and nothing else changes.
+  claim identical(db, State { ..old db, offers: db.offers })
+  claim if succeeds {
+    every id: Text {
+      db.offers.row(id) == (old db).offers.row(id).map(was => {
+        if offers.any(it => it.id == id) { Offer { ..was, outcome } } else { was }
+      })
+    }
+  }
+
+  for done, shown in offers {
+    invariant every id: Text {
+      db.offers.row(id) == (old db).offers.row(id).map(was => {
+        if offers[..done].any(it => it.id == id) { Offer { ..was, outcome } } else { was }
+      })
+    }
+
     offer = access.offer(db, staff, shown.id)
     if access.intake(db, staff, offer.intake_id).starts_on > india.date(tx.now) {
       fail calls.invalid("{offer.name}'s offer stands until their joining date. Record it then.")

@@ -10,6 +10,12 @@ import ./responses { Spell }
 import ./rules
 import ./state { Offer, State }
 
+// Whether two offers differ only in their spells, which rules.stet looks after.
+spec fn is_only_asked_anew(before: Offer?, after: Offer?) -> Bool {
+  (some(was), some(now)) = (before, after) else return before == after
+  now == Offer { ..was, earlier_spells: now.earlier_spells, resumed_on: now.resumed_on }
+}
+
 export mutation edit_plan(
   staff: Staff,
   edit db: State,
@@ -17,6 +23,16 @@ export mutation edit_plan(
   id: Text,
   change: Edit<Plan>,
 ) -> Plan {
+  // The plan is saved, and no offer changes but for when it's asked.
+  claim if succeeds {
+    db.intakes.differs_only_at((old db).intakes, id)
+      and db.intakes.row(id) is some(intake)
+      and Plan(intake) == result
+      and every offer_id: Text {
+        is_only_asked_anew((old db).offers.row(offer_id), db.offers.row(offer_id))
+      }
+  }
+
   (saved, today) = (access.intake(db, staff, id), india.date(tx.now))
   plan = change.over(Plan(saved))
   if plan.starts_on != saved.starts_on {
@@ -34,7 +50,8 @@ export mutation edit_plan(
     ask_all_again(edit db, id, saved.starts_on, today)
     prove every offer_id: Text {
       if (old db).offers.row(offer_id) is some(was) and was.intake_id == id {
-        db.offers.row(offer_id) is some(now) and now.intake_id == id
+        db.offers.row(offer_id) is some(now)
+          and now.intake_id == id
           and rules.has_same_past(was, saved.starts_on, now, plan.starts_on, today)
       }
     }
@@ -53,6 +70,13 @@ export mutation move(
   from: Seen<Text>,
   to: Text,
 ) {
+  // The offer goes to that intake, and nothing else changes but for when it's asked.
+  claim if succeeds {
+    db.differs_only_at_offer(old db, id)
+      and (old db).offers.row(id) is some(was)
+      and is_only_asked_anew(Offer { ..was, intake_id: to }, db.offers.row(id))
+  }
+
   (offer, today) = (access.offer(db, staff, id), india.date(tx.now))
   from.check_unchanged(offer.intake_id, message: "Someone else has just moved {offer.name}.")
   if offer.outcome is not none {

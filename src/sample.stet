@@ -62,9 +62,12 @@ table comment_on(reason: Reason) -> Str {
 
 // Whether no offer has gone, and each reply that has changed has its offer.
 spec fn leaves_no_strays(before: State, after: State) -> Bool {
-  (every id: Text { if before.offers.row(id) is not none { after.offers.row(id) is not none } })
+  (every id: Text {
+    if before.offers.row(id) is not none { after.offers.row(id) is not none }
+  })
     and every key: (Text, YearMonth) {
-      identical(after.replies.row(key), before.replies.row(key)) or after.offers.row(key.0) is not none
+      identical(after.replies.row(key), before.replies.row(key))
+        or after.offers.row(key.0) is not none
     }
 }
 
@@ -75,6 +78,7 @@ pub fn add_to(edit db: State, edit tx: Tx) {
   today = india.date(tx.now)
   for batch in Batch.all {
     invariant leaves_no_strays(old db, db)
+
     id = tx.new_id()
     intake = Intake {
       name: batch.title,

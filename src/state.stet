@@ -114,6 +114,11 @@ pub type State {
 
 pub State is store.Tables
 
+// Whether this is `was`, apart from perhaps one offer.
+pub spec fn State.differs_only_at_offer(self, was: State, id: Str) -> Bool {
+  @offers.differs_only_at(was.offers, id) and identical(self, State { ..was, offers: @offers })
+}
+
 pub const database = saved_state.Database<State>.new()
 
 // Users sign in with an email address that they've shown is theirs. Their session is in a cookie.

@@ -30,24 +30,25 @@ pub fn own_intake(db: State, user: User) -> Intake? {
   db.intakes.get(offer.intake_id)
 }
 
-// What the user replied for that month, to the offer that they hold.
-pub spec fn own_reply(db: State, user: User, month: YearMonth) -> Reply? {
-  (offer_id, _) = try own_offer(db, user)
-  read_own(user, try db.replies.row((offer_id, month)))
+// What the user replied to that offer in that month.
+pub fn own_reply(db: State, user: User, offer_id: Str, month: YearMonth) -> Reply? {
+  read_own(user, try db.replies.get((offer_id, month)))
 }
 
-pub fn own_replies(db: State, user: User) -> Map<YearMonth, Reply> {
-  claim every month: YearMonth { result.get(month) == own_reply(db, user, month) }
+// This looks up each month, since privacy.stet's proof can't follow a walk of the table.
+pub fn own_replies(
+  db: State,
+  user: User,
+  offer_id: Str,
+  months: [YearMonth],
+) -> Map<YearMonth, Reply> {
+  by_month(months.map(month => (month, own_reply(db, user, offer_id, month))))
+}
 
+fn by_month(found: [(YearMonth, Reply?)]) -> Map<YearMonth, Reply> {
   var replies = Map<YearMonth, Reply>()
-  (offer_id, _) = own_offer(db, user) else return replies
-  for row in db.replies.all().under(offer_id) {
-    invariant every month: YearMonth {
-      replies.get(month)
-        == if _rest.rows_left().has((offer_id, month)) { none } else { own_reply(db, user, month) }
-    }
-
-    if read_own(user, row.value()) is some(reply) { replies[row.key().1] = reply }
+  for (month, reply) in found {
+    if reply is some(given) { replies[month] = given }
   }
 
   replies

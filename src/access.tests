@@ -1,9 +1,12 @@
+import calls { Edit, Seen }
 import test_tabs
 import server/access_test { Customer }
 import server/scenarios { anonymous }
 import server/two_worlds
 import ./account { joined, signed_in }
-import ./helpers { add_graduate, add_intake, add_offer, answering }
+import ./helpers { add_graduate, add_intake, add_offer, answering, contact, go_to, setting_date }
+import ./corrections
+import ./rescheduling
 import ./main { play }
 import ./people { invited }
 import ./offers
@@ -54,6 +57,31 @@ test "no other graduate can tell what someone has answered" with scenarios {
   })
 }
 
+// Asha's offer was first made to Mal's address by mistake, and she's then moved to Bala's intake.
+test "nobody can tell a reply from silence months later, nor after a move or a new address"
+    with scenarios {
+  set_time_limit(5m)
+  two_worlds.run(play, worlds => {
+    (april, july) = (add_intake("April", "2027-04-20"), add_intake("July", "2027-07-05"))
+    (id, _, _) = (add_graduate(april, "mal"), add_graduate(july, "bala"), joined("asha"))
+    _ = signed_in("admin")
+      .send(Server.corrections.edit_contact(id, Edit.of(contact("mal"), contact("asha"))))
+    go_to("2027-04-19")
+
+    // A session lasts 30 days, so these reach the end of the scene.
+    (asha, bala, mal) = (signed_in("asha"), signed_in("bala"), signed_in("mal"))
+    withdrawing = answering(asha, :withdrawing, "I have another offer")
+    _ = worlds.secretly(owner: asha, outsiders: [bala, mal], () => asha.post_call(withdrawing))
+    expect mal.send(withdrawing) fails e and e.kind is :not_found
+    bala.send(withdrawing)
+
+    go_to("2027-05-10")
+    signed_in("admin").send(Server.rescheduling.move(id, Seen.of(april), july))
+    _ = signed_in("admin").send(setting_date(july, "2027-08-02"))
+    bala.send(answering(bala, :wavering))
+  })
+}
+
 test "a graduate can't tell what recruiters have noted about them" with scenarios {
   set_time_limit(5m)
   two_worlds.run(play, worlds => {
@@ -87,9 +115,11 @@ test "a graduate who opens a recruiter's address is refused, and sent nothing"
 }
 
 // List what a lower role may use after `except`, so that a route that's added later is refused too.
+// Before you add one here that reads the firm's records, add it to the proof in privacy.stet.
 const only_for_recruiters = """
-  /_calls/* except /_calls/account/* /_calls/checks/* /_calls/reset/* /_calls/session
-  /_calls/sign_out
+  /_calls/* except /_calls/account/me /_calls/checks/mine /_calls/checks/answer
+  /_calls/account/join /_calls/account/sign_in /_calls/account/change_password
+  /_calls/reset/send_link /_calls/reset/set_password /_calls/session /_calls/sign_out
   """
 
 const only_for_admins = """

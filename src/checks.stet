@@ -31,21 +31,23 @@ pub data MyOffer {
 
 // Returns none if no offer has been made to the user's address.
 export query mine(user: User, db: State, now: Now) -> MyOffer? {
-  (_, offer) = try access.own_offer(db, user)
+  (id, offer) = try access.own_offer(db, user)
   intake = try access.own_intake(db, user)
-  (replies, today) = (access.own_replies(db, user), india.date(now))
+  today = india.date(now)
+  months = offer.added_on.year_month().through(today.year_month())
+  check = check_on(db, user, id, today)
   MyOffer {
     intake_name: intake.name,
     starts_on: intake.starts_on,
     days_to_go: time.days_between(today, intake.starts_on),
-    check: if today < intake.starts_on { check_on(today, replies) } else { none },
-    history: history(offer, intake, replies, today),
+    check: if today < intake.starts_on { check } else { none },
+    history: history(offer, intake, access.own_replies(db, user, id, months), today),
   }
 }
 
-fn check_on(today: Date, replies: Map<YearMonth, Reply>) -> Check {
+fn check_on(db: State, user: User, offer_id: Str, today: Date) -> Check {
   month = today.year_month()
-  Check { month, said: replies.get(month).map(reply => Said(reply)) }
+  Check { month, said: access.own_reply(db, user, offer_id, month).map(reply => Said(reply)) }
 }
 
 // Someone's responses, the newest first.
@@ -68,12 +70,8 @@ export mutation answer(user: User, edit db: State, edit tx: Tx, seen: Seen<Check
   spec held = access.own_offer(old db, user)
 
   // Until the joining date, nothing that someone has said or left unsaid gets their answer refused.
-  claim if held is some((_, offer)) and (old db).intakes.row(offer.intake_id) is some(theirs) {
-    succeeds
-      == (day < theirs.starts_on
-        and seen.value.month == day.year_month()
-        and seen.value.said
-          == access.own_reply(old db, user, day.year_month()).map(reply => Said(reply)))
+  claim if held is some((id, offer)) and (old db).intakes.row(offer.intake_id) is some(theirs) {
+    succeeds == (day < theirs.starts_on and seen.value == check_on(old db, user, id, day))
   }
 
   // What they said is saved as this month's reply, and nothing else changes.
@@ -102,7 +100,7 @@ export mutation answer(user: User, edit db: State, edit tx: Tx, seen: Seen<Check
   }
 
   seen.check_unchanged(
-    check_on(today, access.own_replies(db, user)),
+    check_on(db, user, offer_id, today),
     message: "You've answered on another device meanwhile. Send this again to replace that.",
   )
 

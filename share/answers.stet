@@ -30,6 +30,8 @@ pub table Answer.response(self) -> Response {
 pub data Pattern { earlier: Response, latest: Response }
 
 pub fn all_patterns() -> List<Pattern> {
+  claim every pattern: Pattern { result.count(it => it == pattern) == 1 }
+
   Response.all.flat_map(earlier => Response.all.map(latest => Pattern { earlier, latest }))
 }
 

@@ -2,17 +2,15 @@
 import time { YearMonth }
 import server/backend { Now, Staff }
 import ../share/answers { Reason, Response }
+import ../share/heads { one_head }
 import ../share/india
 import ./access
 import ./forecast { Hindsight }
+import ./groups { Group }
 import ./holders { Holder }
 import ./intakes { Heading }
 import ./outlooks { Outlook }
-import ./patterns { PatternRate }
 import ./state { State }
-
-// The people in the intake who have one pattern, and whose outcome is still to come.
-pub data Group { rate: PatternRate, people: Int }
 
 // `counts` has a number for each of `Response.all`.
 pub data MonthCounts { key month: YearMonth, counts: List<Int> }
@@ -29,16 +27,29 @@ pub data Breakdown {
 }
 
 export query of_intake(staff: Staff, db: State, now: Now, id: Text) -> Breakdown {
+  // Someone who adds up the workings gets the forecast above them, and the unknown patterns have
+  // just the people whom it keeps out as unknown.
+  claim if succeeds {
+    total = result.outlook.forecast
+    total.expected == total.joined * one_head + groups.expected_of(result.groups)
+      and total.counted == groups.counted_of(result.groups)
+      and total.unknown == groups.unknown_of(result.groups)
+  }
+
+  // A group is unknown exactly when it shows fewer cases than the screen says that it needs.
+  claim if succeeds {
+    every group in result.groups {
+      (group.rate.chance is none) == (group.rate.cases < result.min_cases)
+    }
+  }
+
   today = india.date(now)
   heading = Heading(id, access.intake(db, staff, id), today)
   (people, known) = (holders.in_intake(db, staff, id, today), holders.learn_rates(db, staff, today))
-  sizes = forecast.by_pattern(people.map(it => it.standing()))
   Breakdown {
     outlook: Outlook(heading, people, known, today),
     min_cases: known.min_cases,
-    groups: answers.all_patterns().filter_map(pattern => {
-      Group { rate: PatternRate(known, pattern), people: try sizes.get(pattern) }
-    }),
+    groups: groups.of(people.map(it => it.standing()), known),
     months: count_by_month(people),
     reasons: count_reasons(people),
     hindsight: look_back(db, staff, heading, people),

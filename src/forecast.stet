@@ -16,7 +16,7 @@ pub data Forecast {
 }
 
 // What the brief says that one person adds to a forecast.
-spec fn share_of(known: Rates, person: Standing) -> Int {
+pub spec fn share_of(known: Rates, person: Standing) -> Int {
   match (person.outcome, person.pattern) {
     (some(:joined), _) => one_head
     (none, some(pattern)) => known.chance(pattern) else 0
@@ -24,7 +24,13 @@ spec fn share_of(known: Rates, person: Standing) -> Int {
   }
 }
 
-spec fn is_unknown(known: Rates, person: Standing) -> Bool {
+pub spec fn is_counted(known: Rates, person: Standing) -> Bool {
+  person.outcome is none
+    and person.pattern is some(pattern)
+    and known.tally(pattern).cases >= known.min_cases
+}
+
+pub spec fn is_unknown(known: Rates, person: Standing) -> Bool {
   person.outcome is none
     and person.pattern is some(pattern)
     and known.tally(pattern).cases < known.min_cases
@@ -32,6 +38,7 @@ spec fn is_unknown(known: Rates, person: Standing) -> Bool {
 
 pub fn of(people: [Standing], known: Rates) -> Forecast {
   claim result.expected == people.sum(it => share_of(known, it))
+  claim result.counted == people.count(it => is_counted(known, it))
   claim result.unknown == people.count(it => is_unknown(known, it))
   claim result.too_new == people.count(it => it.outcome is none and it.pattern is none)
   claim result.joined == people.count(it => it.outcome == some(:joined))
@@ -69,6 +76,11 @@ pub fn of(people: [Standing], known: Rates) -> Forecast {
 
 // How many people have each pattern, of those whose outcome is still to come.
 pub fn by_pattern(people: [Standing]) -> Map<Pattern, Int> {
+  claim every pattern: Pattern {
+    size = people.count(it => it.outcome is none and it.pattern == pattern)
+    result.get(pattern) == if size == 0 { none } else { some(size) }
+  }
+
   var groups = Map<Pattern, Int>()
   for person in people {
     if person.outcome is none and person.pattern is some(pattern) {

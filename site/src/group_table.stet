@@ -3,7 +3,7 @@ import fields
 import extra/data_table { Query }
 import ../../share/answers { Pattern }
 import ../../share/heads
-import ../../src/breakdown { Group }
+import ../../src/groups { Group }
 import ./parts { Mark }
 
 // `chance` and `expected` are in millionths, and none for a pattern that's unknown.

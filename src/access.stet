@@ -66,6 +66,8 @@ pub fn read_own<T>(user: User, stored: Private<T>) -> read T? {
 
 // Every intake with its id, the earliest first.
 pub fn intakes(db: State, _staff: Staff) -> List<(Text, Intake)> {
+  claim is_permutation(result, db.intakes.entries())
+
   db.intakes.all().to_list().sorted_by(((_, intake)) => intake.starts_on)
 }
 
@@ -82,9 +84,24 @@ pub fn offer(db: State, _staff: Staff, id: Str) -> Offer {
   db.offers.get(id) else fail calls.not_found("There's no such offer. It may have been deleted.")
 }
 
+pub spec fn saved_reply(db: State, staff: Staff, offer_id: Text, month: YearMonth) -> Reply? {
+  read_any(staff, try db.replies.row((offer_id, month)))
+}
+
 pub fn replies_to(db: State, staff: Staff, offer_id: Str) -> Map<YearMonth, Reply> {
+  claim every month: YearMonth { result.get(month) == saved_reply(db, staff, offer_id, month) }
+
   var replies = Map<YearMonth, Reply>()
   for row in db.replies.all().under(offer_id) {
+    invariant every month: YearMonth {
+      replies.get(month)
+        == if _rest.rows_left().has((offer_id, month)) {
+          none
+        } else {
+          saved_reply(db, staff, offer_id, month)
+        }
+    }
+
     replies[row.key().1] = read_any(staff, row.value())
   }
 

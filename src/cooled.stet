@@ -27,6 +27,15 @@ pub Cooled is fields.Fields
 
 // Those who join soonest come first, and the coldest of them before the rest.
 export query list(staff: Staff, db: State, now: Now) -> List<Cooled> {
+  // Nobody is listed on their joining date, or after it.
+  claim if succeeds {
+    every listed in result {
+      db.offers.row(listed.graduate.id) is some(offer)
+        and db.intakes.row(offer.intake_id) is some(theirs)
+        and india.date(now) < theirs.starts_on
+    }
+  }
+
   today = india.date(now)
   known = holders.learn_rates(db, staff, today)
   upcoming = access.intakes(db, staff).filter(((_, intake)) => today < intake.starts_on)

@@ -27,6 +27,17 @@ pub fn learn_rates(db: State, staff: Staff, today: Date) -> Rates {
 }
 
 pub fn in_intake(db: State, staff: Staff, intake_id: Str, today: Date) -> List<Holder> {
+  // It has each of the intake's offers once, as it's saved, and no other.
+  claim if succeeds {
+    result.all_distinct(it => it.id)
+      and (every holder in result {
+        db.offers.row(holder.id) == holder.offer and holder.offer.intake_id == intake_id
+      })
+      and every id: Text {
+        if db.offers.row(id)?.intake_id == intake_id { result.any(it => it.id == id) }
+      }
+  }
+
   intake = access.intake(db, staff, intake_id)
   access.offers_in(db, staff, intake_id)
     .map(((id, offer)) => load(db, staff, id, offer, intake, today))

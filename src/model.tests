@@ -1,0 +1,274 @@
+// Plays generated histories on the real server and on a plain model, and compares what graduates
+// and recruiters are shown. The model is written from NOTES.md, and calls none of the method. It
+// has no spells: as each day ends, it writes down who could answer on it.
+import calls { Edit, ExportCall, Seen }
+import time { Date, YearMonth }
+import server/scenarios { kill, start }
+import ../share/answers { Answer, Outcome, Pattern, Response }
+import ./account { joined, signed_in }
+import ./breakdown
+import ./checks { Check, Said }
+import ./cooled
+import ./corrections
+import ./helpers { add_intake, add_offer, admin, contact, day, go_to, setting_date }
+import ./main { play }
+import ./offers { Contact }
+import ./outcomes { ShownOutcome }
+import ./patterns
+import ./rescheduling
+import ./roster
+
+type Who = asha | bala | chitra | dev | esha
+type Batch = first | second
+
+// These straddle the seven days that silence takes, and the end of a month.
+table Span    | days: Int {
+  none_at_all | 0
+  a_day       | 1
+  six_days    | 6
+  a_week      | 7
+  a_month     | 30
+  two_months  | 61
+}
+
+type Step =
+  | pass(Span)
+  | reach_date(Batch)
+  | say(Who, Answer)
+  | all_say(Answer)
+  | set_date(Batch, Span)
+  | move(Who, Batch)
+  | record(Who, Outcome?)
+  | record_all(Batch)
+  | rename(Who)
+  | restart
+
+type Steps = List<Step> where it.size <= 16
+
+// ## The model
+
+const min_cases = 3
+
+data Person {
+  id: Text,
+  name: Text,
+  batch: Batch,
+  open_days: List<Date> = [],
+  said: Map<YearMonth, Answer> = Map(),
+  outcome: Outcome? = none,
+}
+
+// `intake_ids` and `dates` are by Batch, and `people` by Who.
+data Firm { today: Date, intake_ids: List<Text>, dates: List<Date>, people: List<Person> }
+
+fn later(date: Date, days: Int) -> Date { date.plus_days(days) else panic("that's a date") }
+
+fn Firm.is_to_come(self, batch: Batch) -> Bool { @today < @dates[Int(batch)] }
+
+fn Firm.responses(self, person: Person) -> List<(YearMonth, Response)> {
+  day("2027-03-01").year_month().through(@today.year_month()).filter_map(month => {
+    if person.said.get(month) is some(answer) {
+      return (month, try Response.from_name(answer.name))
+    }
+
+    is_open = month == @today.year_month() and @is_to_come(person.batch)
+    days = person.open_days.count(it => it.year_month() == month)
+    if days >= 7 and not is_open { (month, Response.silent) } else { none }
+  })
+}
+
+fn Firm.pattern(self, person: Person) -> Pattern? {
+  [.., (_, earlier), (_, latest)] = @responses(person) else return none
+  Pattern { earlier, latest }
+}
+
+// In millionths, rounded up.
+fn Firm.chance(self, pattern: Pattern) -> Int? {
+  cases = @people.filter(it => it.outcome is not none and @pattern(it) == pattern)
+  if cases.size < min_cases { return none }
+  (cases.count(it => it.outcome == some(:joined)) * 1_000_000).ceil_div(cases.size)
+}
+
+fn Firm.has_cooled(self, person: Person) -> Bool {
+  if not @is_to_come(person.batch) { return false }
+  responses = @responses(person).map(it => it.1)
+  if responses is [.., :silent] { return responses is [.., :certain | :wavering, _] }
+  given = [Response.certain] + responses.filter(it => it is not :silent)
+  given is [.., :certain, :wavering | :withdrawing] | [.., :wavering, :withdrawing]
+}
+
+// ## Taking a step in both
+
+// Sends a call, and expects it to be accepted or else politely refused. Returns `is_allowed`.
+fn tries<T: Owned>(name: Str, call: ExportCall<T>, is_allowed: Bool) -> Bool {
+  if is_allowed {
+    _ = signed_in(name).send(call)
+  } else {
+    expect signed_in(name).send(call) fails e and e.kind is :invalid
+  }
+
+  is_allowed
+}
+
+fn Firm.pass(edit self, days: Int) {
+  for _ in 0..days {
+    for i in 0..@people.size {
+      if @is_to_come(@people[i].batch) { @people[i].open_days.push(@today) }
+    }
+
+    @today = later(@today, 1)
+  }
+
+  if days > 0 { go_to("{@today}") }
+}
+
+fn Firm.say(edit self, who: Who, answer: Answer) {
+  (person, month) = (@people[Int(who)], @today.year_month())
+  seen = Check {
+    month,
+    said: person.said.get(month).map(it => Said { answer: it, reason: none, comment: "" }),
+  }
+
+  call = Server.checks.answer(Seen.of(seen), Said { answer, reason: none, comment: "" })
+  if tries(who.name, call, @is_to_come(person.batch)) { @people[Int(who)].said[month] = answer }
+}
+
+fn Firm.record(edit self, who: Who, outcome: Outcome?) {
+  person = @people[Int(who)]
+  call = Server.outcomes.record([ShownOutcome { id: person.id, outcome: person.outcome }], outcome)
+  if tries("admin", call, not @is_to_come(person.batch)) { @people[Int(who)].outcome = outcome }
+}
+
+fn Firm.take_step(edit self, step: Step) {
+  match step {
+    :pass(span) => @pass(span.days)
+    :reach_date(batch) => @pass(max(0, time.days_between(@today, @dates[Int(batch)])))
+    :say(who, answer) => @say(who, answer)
+    :all_say(answer) => for who in Who.all { @say(who, answer) }
+    :set_date(batch, span) => {
+      date = later(@today, span.days)
+      is_free =
+        date == @dates[Int(batch)] or @people.all(it => it.batch != batch or it.outcome is none)
+      if tries("admin", setting_date(@intake_ids[Int(batch)], "{date}"), is_free) {
+        @dates[Int(batch)] = date
+      }
+    }
+    :move(who, batch) => {
+      person = @people[Int(who)]
+      from = Seen.of(@intake_ids[Int(person.batch)])
+      call = Server.rescheduling.move(person.id, from, @intake_ids[Int(batch)])
+      if tries("admin", call, person.outcome is none and @is_to_come(batch)) {
+        @people[Int(who)].batch = batch
+      }
+    }
+    :record(who, outcome) => @record(who, outcome)
+    :record_all(batch) => for who in Who.all {
+      if @people[Int(who)].batch == batch {
+        @record(who, if who is :bala { :did_not_join } else { :joined })
+      }
+    }
+    :rename(who) => {
+      edit person = @people[Int(who)]
+      was = Contact { ..contact(who.name), name: person.name }
+      person.name += "a"
+      _ = admin().send(Server.corrections.edit_contact(person.id, Edit.of(was, Contact {
+        ..was,
+        name: person.name,
+      })))
+    }
+    :restart => {
+      kill()
+      start([])
+    }
+  }
+}
+
+// ## Comparing them
+
+fn Firm.check_recruiters_screens(self) {
+  recruiter = admin()
+  listed = recruiter.send(Server.cooled.list()).map(it => it.graduate.id)
+  expect listed.sorted() == @people.filter(it => @has_cooled(it)).map(it => it.id).sorted()
+
+  for batch in Batch.all {
+    (id, people) = (@intake_ids[Int(batch)], @people.filter(it => it.batch == batch))
+    shown = recruiter.send(Server.roster.graduates(id))
+    expect shown.map(it => (it.name, it.outcome)) == people.map(it => (it.name, it.outcome))
+    expect shown.map(it => it.trail.map(entry => (entry.month, entry.response)))
+      == people.map(it => @responses(it))
+
+    to_come = people.filter(it => it.outcome is none).filter_map(it => @pattern(it))
+    arrived = people.count(it => it.outcome == some(:joined))
+    outlook = recruiter.send(Server.breakdown.of_intake(id)).outlook
+    expect outlook.forecast.expected == arrived * 1_000_000 + to_come.sum(it => @chance(it) else 0)
+    expect outlook.forecast.unknown == to_come.count(it => @chance(it) is none)
+    if @is_to_come(batch) { expect outlook.cooled == people.count(it => @has_cooled(it)) }
+  }
+}
+
+fn Firm.check_graduates_screens(self) {
+  for who in Who.all {
+    person = @people[Int(who)]
+    offer = signed_in(who.name).send(Server.checks.mine()) else panic("no offer is ever withdrawn")
+    expect offer.history.reversed().map(it => (it.month, it.response)) == @responses(person)
+    expect (offer.check is not none) == @is_to_come(person.batch)
+  }
+}
+
+fn compare(steps: [Step]) {
+  _ = admin().send(Server.patterns.set_min_cases(Edit.of(10, min_cases)))
+  dates: List<Text> = ["2027-04-08", "2027-06-01"]
+  var firm = Firm {
+    today: day("2027-03-01"),
+    intake_ids: dates.map(date => add_intake(date, date)),
+    dates: dates.map(date => day(date)),
+    people: [],
+  }
+
+  // The first batch has just enough people to teach a rate.
+  for who in Who.all {
+    batch: Batch = if Int(who) < min_cases { :first } else { :second }
+    _ = joined(who.name)
+    firm.people.push(Person {
+      id: add_offer(firm.intake_ids[Int(batch)], who.name),
+      name: who.name,
+      batch,
+    })
+  }
+
+  for step in steps {
+    firm.take_step(step)
+    firm.check_recruiters_screens()
+  }
+
+  firm.check_graduates_screens()
+}
+
+test "the server agrees with a plain model" (steps: Steps) with scenarios {
+  set_time_limit(5m)
+  play(() => compare(steps))
+}
+
+// Generated steps seldom get this far.
+test "it still does once dates are put off again and again, and a rate is learned" with scenarios {
+  play(() => compare([
+    :all_say(:certain),
+    :pass(:two_months),
+    :set_date(:first, :a_month),
+    :say(:dev, :wavering),
+    :pass(:two_months),
+    :set_date(:second, :six_days),
+    :set_date(:first, :two_months),
+    :pass(:a_week),
+    :move(:esha, :first),
+    :set_date(:second, :two_months),
+    :reach_date(:first),
+    :record_all(:first),
+    :rename(:asha),
+    :record(:esha, none),
+    :pass(:a_month),
+    :move(:esha, :second),
+    :restart,
+    :record(:asha, none),
+  ]))
+}

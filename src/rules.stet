@@ -18,6 +18,14 @@ pub inline fn accounts_stay_theirs(before: State, after: State, tx: Tx) -> Bool 
   })
 }
 
+// An offer goes to the account that has its address, so that has to be the one they sign in with.
+pub inline fn new_accounts_match_logins(before: State, after: State, tx: Tx) -> Bool {
+  after.accounts.all_changes(before.accounts, (id, was, now) => {
+    (none, some(account)) = (was, now) else return true
+    tx.members.get(id) is some(member) and member.name.lower_ascii() == account.address
+  })
+}
+
 pub inline fn only_recruiters_keep_records(before: State, after: State, tx: Tx) -> Bool {
   is_recruiter(tx)
     or (after.intakes.all_changes(before.intakes, (_, _, _) => false)

@@ -156,6 +156,12 @@ pub State is saved_state.Stored {
     )
     proved require kept_accounts
 
+    // This one is only checked, since it's the members library that saves a login.
+    tx.guard_rule(
+      "a new account has the address that it signs in with",
+      rules.new_accounts_match_logins(before, after, tx),
+    )
+
     kept_records = tx.keeps_rule(
       "only recruiters change the records",
       rules.only_recruiters_keep_records(before, after, tx),

@@ -55,6 +55,11 @@ test "an account keeps its address, and only a recruiter can set up someone else
   expect not is_allowed(each("bala", "admin"), db => db.accounts.put("bala", renamed))
 }
 
+test "a new account can't claim an address that it doesn't sign in with" {
+  impostor = Account("Asha", "asha@example.com")
+  expect not is_allowed(each("mal", "riya", "admin"), db => db.accounts.put("mal", impostor))
+}
+
 test "only recruiters change intakes" {
   august = Intake { name: "August", starts_on: day("2027-08-02"), seats: 5 }
   expect is_allowed("riya", db => db.intakes.put("august", august))

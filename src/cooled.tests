@@ -1,6 +1,9 @@
+import calls { Seen }
 import test_tabs { becomes_true, css }
 import server/scenarios
-import ./helpers { add_graduate, add_intake, admin, go_to, says }
+import ./account { signed_in }
+import ./checks { Check, Said }
+import ./helpers { add_graduate, add_intake, admin, day, go_to, says }
 import ./main { play }
 import ./story
 
@@ -33,5 +36,21 @@ test "someone who has cooled is listed on the eve of their joining date, and not
     expect admin().send(Server.cooled.list()).map(it => it.graduate.name) == ["asha"]
     go_to("2027-03-20")
     expect admin().send(Server.cooled.list()).is_empty()
+  })
+}
+
+test "silence is listed without the reason or the comment from the reply before it" {
+  play(() => {
+    _ = add_graduate(add_intake("July", "2027-07-05"), "asha")
+    seen = Seen.of(Check { month: day("2027-03-01").year_month(), said: none })
+    said = Said { answer: :wavering, reason: :pay, comment: "It's low" }
+    signed_in("asha").send(Server.checks.answer(seen, said))
+    expect admin().send(Server.cooled.list()) is [listed]
+      and (listed.reason, listed.comment) == (said.reason, said.comment)
+    go_to("2027-05-01")
+    expect admin().send(Server.cooled.list()) is [listed]
+      and listed.latest is :silent
+      and listed.reason is none
+      and listed.comment == ""
   })
 }

@@ -7,6 +7,7 @@ import ./helpers {
   add_graduate, add_intake, add_offer, admin, contact, go_to, recording, says, setting_date,
 }
 import ./main { play }
+import ./notes
 import ./profile
 
 with scenarios
@@ -82,5 +83,18 @@ test "an offer is deleted only in its first week, and before any reply" with tes
     tab.click("dev")
     expect not tab.is_visible("Delete offer")
     expect admin().send(deleting(dev, "dev")) fails e and e.message.contains("first week")
+  })
+}
+
+test "nor is one deleted once it has a note or an outcome" {
+  play(() => {
+    march = add_intake("March", "2027-03-03")
+    (asha, bala) = (add_offer(march, "asha"), add_offer(march, "bala"))
+    admin().send(Server.notes.add(asha, "Called her"))
+    go_to("2027-03-03")
+    admin().send(recording([bala], :did_not_join))
+    for call in [deleting(asha, "asha"), deleting(bala, "bala")] {
+      expect admin().send(call) fails e and e.message.contains("a note or an outcome")
+    }
   })
 }

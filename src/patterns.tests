@@ -25,9 +25,12 @@ test "the grid has each pattern's rate, and follows the number of cases needed" 
     expect tab.texts(css(".known small")) == ["3 of 4", "1 of 3", "1 of 5"]
     expect tab.is_visible("2 cases") and tab.has_text(css("hgroup"), "14 recorded outcomes")
 
-    tab.type("Cases needed", "2")
-    tab.click("Save")
-    expect tab.is_visible("Choose a number from 3 to 500.")
+    for number in ["2", "501"] {
+      tab.type("Cases needed", number)
+      tab.click("Save")
+      expect tab.is_visible("Choose a number from 3 to 500.")
+    }
+
     tab.type("Cases needed", "4")
     tab.click("Save")
     expect tab.texts(css(".known b")) == ["75%", "20%"]

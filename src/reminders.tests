@@ -46,6 +46,15 @@ test "reminders go out twice a month, to those who have a check to answer" {
   })
 }
 
+test "nobody is reminded on their joining date, when it's too late to answer" {
+  play(() => {
+    _ = add_offer(add_intake("Pune", "2027-03-20"), "asha")
+    _ = add_offer(add_intake("Kochi", "2027-03-21"), "bala")
+    wait(30s)
+    expect mails_on("2027-03-20") == [0, 1]
+  })
+}
+
 test "a round that the server was down for is made once, when it's back" {
   play(() => {
     _ = add_offer(add_intake("July", "2027-07-05"), "asha")

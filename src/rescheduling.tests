@@ -52,6 +52,17 @@ test "putting off a date that's still to come keeps the silences so far" {
   })
 }
 
+test "a date can be brought forward to today, which closes this month's check" {
+  play(() => {
+    july = add_intake("July", "2027-07-05")
+    _ = add_graduate(july, "asha")
+    go_to("2027-04-08")
+    expect history_of("asha") == [(3, :silent)]
+    _ = admin().send(setting_date(july, "2027-04-08"))
+    expect history_of("asha") == [(4, :silent), (3, :silent)]
+  })
+}
+
 test "a date doesn't move into the past, or after an outcome, and nor does that offer" {
   play(() => {
     (april, july) = (add_intake("April", "2027-04-01"), add_intake("July", "2027-07-05"))

@@ -1,7 +1,7 @@
 #!/usr/bin/env python3
-"""Pastes ten lists of the largest size into the built server, and reads each screen's data back."""
+"""Pastes ten lists of the largest size into the built server, reads them back, and puts them off."""
 import json, os, subprocess, tempfile, time, urllib.request, uuid
-from datetime import date, timedelta
+from datetime import date, datetime, timedelta, timezone
 
 LISTS, PEOPLE = 10, 1000
 
@@ -48,6 +48,14 @@ def check():
     assert call("outlooks/all")[0]["forecast"]["too_new"] == LISTS * PEOPLE
     assert call("breakdown/of_intake", id=intake)["groups"] == []
     assert call("cooled/list") == []
+
+    # The rules look at every offer in an intake whose date changes. Once that date has come,
+    # putting it off also rewrites each of them. Just before midnight in India, this takes tomorrow.
+    today = (datetime.now(timezone(timedelta(minutes=330))) + timedelta(minutes=1)).date()
+    for starts_on in (today, today + timedelta(days=300)):
+        moved = plan | {"starts_on": str(starts_on)}
+        plan = call("rescheduling/edit_plan", id=intake, change={"was": plan, "now": moved})
+        assert plan == moved
 
 
 with tempfile.TemporaryDirectory() as folder:

@@ -12,6 +12,11 @@ The brief leaves these open. Each says what the app does for now.
   too new and kept out of the forecast.
 - **Does answering "withdrawing" end the offer?** No. The graduate is still asked each month and
   can change their mind. The forecast uses what others did after saying the same.
+- **Has someone cooled if their very first check goes unanswered?** No. Accepting the offer stands
+  for a "certain" only when a first answer is compared with it. So someone who never replies is
+  forecast as silent, but is never on the cooled list.
+- **Is a month silence if the offer had a mistyped address?** Yes. The months stay with the offer
+  when its address is corrected, though the right person couldn't have answered in them.
 - **Can the firm revoke an offer?** Not here. After its first week, an offer stays until the
   joining date, and is then recorded as joined or not.
 
@@ -36,13 +41,16 @@ Offers:
   before the joining date, and an offer can be deleted only in its first week, before any reply,
   note or outcome.
 - An address holds at most one offer, and every offer belongs to an intake.
-- A joining date can't move once an outcome has been recorded for it.
+- A joining date can't move once an outcome has been recorded for it, and nor can that offer.
+- Nothing that a recruiter does changes the days on which my offer has been asked, so it can't add
+  or erase a silence in a month that's over.
 
 The forecast:
 - People are grouped by their last two responses, in order, and silence is a response.
 - A month that I can still answer isn't silence.
 - A pattern's joining rate uses only people whose outcome is recorded.
 - A pattern with too few past cases is listed as unknown, and adds nothing to the forecast.
+- An intake's workings add up to its forecast.
 - Made-up people never feed a real forecast, and ending practice never erases real data.
 
 ## Other rules
@@ -56,8 +64,8 @@ The forecast:
   An offer added on the 28th isn't silent for that month, though an answer would count.
 - A reply can be changed until its month ends, and only the last one is kept.
 - Someone has **cooled** if their latest response is an answer that's colder than the answer they
-  gave before it, or is silence straight after "certain" or "wavering". Accepting the offer stands
-  for a first "certain". They leave the list on their joining date.
+  gave before it, or is silence straight after "certain" or "wavering". A first answer is compared
+  with "certain". They leave the list on their joining date.
 - The **follow-up** of someone who has cooled is done once a recruiter has written a note since then.
 - A new joining date can't be in the past. If it has passed and is then put off, or an offer is
   moved to a later intake, the checks start again, and the time in between isn't silence.

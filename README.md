@@ -19,28 +19,43 @@ Open http://127.0.0.1:8081, sign in, and press **Start practice** to see it with
     stet test --scripts   # runs the tests, and tries the built server. It needs Chromium and Python 3
     stet accept           # records the stored types, after they change
 
-In src/, start with state.stet and rules.stet for the data, and access.stet for who sees it. responses.stet, rates.stet, forecast.stet and cooling.stet are the method, as pure functions. The page starts in site/src/app.stet.
+In src/, start with state.stet and rules.stet for the data, and access.stet for who sees it. responses.stet, rates.stet, forecast.stet, groups.stet and cooling.stet are the method, as pure functions, and the files that end in _lemmas only hold proofs. The page starts in site/src/app.stet.
 
 ## What's proved
-No change to the saved data breaks these rules, apart from the admin's one that starts or ends practice. Real intakes can't be there when practice starts, and none of its intakes are left when it ends.
-- Only the account with an offer's address writes its replies, and only for the current month, before the joining date. No reply is removed, and an offer that has one keeps its address.
-- Only recruiters change intakes, offers and notes, so no background job can close an offer. No outcome is recorded before the joining date, and no offer is deleted after its first week.
-- A joining date doesn't move into the past, or once it has outcomes.
+The proofs take the word of Stet's store and sign-in, and say nothing of a call that panics.
 
-Of the method, given each person's responses and outcome:
-- A month with no reply is never read as an answer, and one that can still be answered isn't read as silence.
+**Privacy** (privacy.stet). What a graduate is sent about their account and their offer, and whether and why their answer is refused, depends only on their own account, offer, intake and replies, the time, and whether practice is on. Nobody else's offer, reply or outcome makes any difference to it, and nor does any note. This covers `account.me`, `checks.mine` and `checks.answer`. It doesn't cover signing in, mail, or how long a reply takes.
+
+**Saved data** (rules.stet). No change breaks these rules, apart from the admin's one that starts or ends practice. Real intakes can't be there when practice starts, and none of its intakes are left when it ends.
+- Only the account with an offer's address writes its replies, and only for the current month in India, before the joining date. No reply is removed, and an offer that has one keeps its address.
+- Only recruiters change intakes, offers and notes, so no background job can close an offer. No outcome is recorded before the joining date, and no offer is deleted after its first week, or with a reply, a note or an outcome.
+- A joining date doesn't move into the past, or once it has outcomes, and an offer that has one isn't moved.
+- A new offer is asked from that day, for an intake that's still to come. After that, no change to it or to a joining date alters the days on which it has been asked, and so none adds or erases a silence in a month that's over.
+- A note is never edited, and only its author deletes it.
+
+Every change, even that of practice, leaves each offer with its intake, and each reply and note with its offer. Those two are the only rules that are also tested on the rows that an earlier release saved.
+
+**What a request saves.**
+- A holder's answer is accepted exactly when their joining date is still to come and their page shows the check as it stands, however long they've been silent. It's saved as they gave it, less any reason with "certain".
+- Correcting an offer changes only its name, address and college. Recording an outcome changes only the outcomes of the offers that were named. A move or a new date changes nothing else about an offer but when it's asked.
+
+**The method,** given the times in which each person was asked, their replies and their outcome:
+- Someone's responses have each month at most once, in order, with the answer that they gave. A month is silence exactly when it has no answer, could be answered on at least seven days, and can't be any more. That takes it that those times are in order, which the rules keep unless the server's clock is set back past midnight.
 - A pattern is the last two responses, in order. Its rate counts exactly the people with that pattern whose outcome is recorded, and it's unknown exactly when they're too few.
 - A forecast is those who've joined, plus the rate of each person with a known pattern whose outcome is still to come. Everyone else adds nothing, and nobody is lost or counted twice.
-- Someone who was certain or wavering, and whose next response is colder or silence, has cooled. Someone whose latest response is "certain" hasn't.
+- In what the server sends for an intake, the known groups and those who've joined add up to its forecast, and the unknown groups to the number that it calls unknown. Each pattern that someone has is there once.
+- Someone has cooled exactly when NOTES.md says so, and nobody is on the list on or after their joining date.
+
+## What's checked as it runs
+The store refuses a change that gives an address a second offer, or a new account any address but the one that it signs in with. The compiler checks that only two functions can open a reply or a note, one for its owner and one for recruiters.
 
 ## What's only tested
-- That a graduate sees nobody else's replies, and no note or forecast. The compiler checks that only two functions can open a reply or a note, one for its owner and one for recruiters. Tests then make every query as an outsider, with a secret and without it, and compare the replies.
-- That the changes which should be allowed are, and that the right date in India is used.
-- Which months count as silence, gathering people's responses for the method, the rest of the cooled list, and the comparison of a finished intake with its forecast.
+- That a graduate is refused every export but those three and the ones for signing in, and that signing in tells them nothing. access.tests tries each export with each role, and plays scenes with a secret and without it. It can't make up a call that sets a password by a link. A new export is refused to graduates there until it's listed, and has to be added to privacy.stet by hand.
+- Handing the saved rows to the method. Finding an intake's offers and an offer's replies is proved, but not that each screen is given the right ones, that the rates learn from every intake that has started, or that the cooled list misses nobody. model.tests compares those, and a graduate's own history, with a plain model over generated histories.
+- That recruiters' changes which should be allowed are, and that a correction or a plan is saved as it was typed.
+- Follow-ups, the order of lists, the charts' counts, and the comparison of a finished intake with its forecast.
 - The likely range. It's meant to hold about nine results in ten if graduates behave as earlier ones did. Its arithmetic is tested, and that promise isn't.
-- Pasted lists, mail, and everything on the page.
-
-That every offer has its intake, and every reply and note its offer, is checked on every change.
+- Roles, pasted lists, mail, and everything on the page, including its rounding and the rows of the workings.
 
 Forecasts are worked out afresh for each request. With 19,000 offers, the slowest screen's data took 0.1 s in a trial, and the server used about 110 MB.
 

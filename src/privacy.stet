@@ -40,11 +40,13 @@ fn sent<T, E>(call: fn() -> T fails E) -> Sent<T, E> {
   :reply(call() catch failure { return :refusal(failure) })
 }
 
+// Each query sends the user the same from either firm.
 pub fn queries_show_only_their_own(a: State, b: State, user: User, now: Now) -> ProofOnly<Bool>
     fails nothing {
   proved require look_alike(a, b, user)
   claim result
 
+  // These steps show that each firm finds the same offer, and the same replies to it.
   (own_a, own_b) = (access.own_offer(a, user), access.own_offer(b, user))
   prove identical(own_a, own_b)
   if own_a is some((id, offer)) {

@@ -48,6 +48,8 @@ export mutation edit_plan(
     }
 
     ask_all_again(edit db, id, saved.starts_on, today)
+
+    // The proof of `rules.intakes_keep_their_past` needs this.
     prove every offer_id: Text {
       if (old db).offers.row(offer_id) is some(was) and was.intake_id == id {
         db.offers.row(offer_id) is some(now)
@@ -88,6 +90,7 @@ export mutation move(
   db.offers.put(id, Offer { ..asked_again(offer, old_date, today), intake_id: to })
 }
 
+// Asks each of an intake's offers again, and touches no other.
 fn ask_all_again(edit db: State, intake_id: Str, old_date: Date, today: Date) {
   claim identical(db, State { ..old db, offers: db.offers })
   claim every id: Text {

@@ -121,7 +121,7 @@ pub fn has_same_past(was: Offer, old_date: Date, now: Offer, new_date: Date, tod
   is_left_alone or starts_again
 }
 
-// No change that those rules allow makes me silent for a month that's over, or erases a silence.
+// A change that keeps the same past never makes me silent for a month that's over, or erases one.
 pub proof fn past_silences_stay(
   was: Offer,
   old_date: Date,

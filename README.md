@@ -43,7 +43,7 @@ Every change, even that of practice, leaves each offer with its intake, and each
 - Someone's responses have each month at most once, in order, with the answer that they gave. A month is silence exactly when it has no answer, could be answered on at least seven days, and can't be any more. That takes it that those times are in order, which the rules keep unless the server's clock is set back past midnight.
 - A pattern is the last two responses, in order. Its rate counts exactly the people with that pattern whose outcome is recorded, and it's unknown exactly when they're too few.
 - A forecast is those who've joined, plus the rate of each person with a known pattern whose outcome is still to come. Everyone else adds nothing, and nobody is lost or counted twice.
-- In what the server sends for an intake, the known groups and those who've joined add up to its forecast, and the unknown groups to the number that it calls unknown. Each pattern that someone has is there once.
+- In what the server sends for an intake, the known groups and those who've joined add up to its forecast, and the unknown groups to the number that it calls unknown. Those whose outcome is still to come are in one group for each pattern.
 - Someone has cooled exactly when NOTES.md says so, and nobody is on the list on or after their joining date.
 
 ## What's checked as it runs

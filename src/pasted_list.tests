@@ -28,3 +28,8 @@ test "a list has at most 1,000 people" {
   expect read("Asha,a@x.in\n".repeat(1_000)).size == 1_000
   expect summary("Asha,a@x.in\n".repeat(1_001)) == "Paste at most 1,000 graduates at a time."
 }
+
+test "ditto marks aren't taken for quotation marks round the next graduate" {
+  expect summary("Asha,a@x.in,VIT\nBala,b@x.in,\"\nChitra,c@x.in,\"\nDev,d@x.in,NIT")
+    .starts_with("Line 2: Check its quotation marks")
+}

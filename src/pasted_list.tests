@@ -33,3 +33,35 @@ test "ditto marks aren't taken for quotation marks round the next graduate" {
   expect summary("Asha,a@x.in,VIT\nBala,b@x.in,\"\nChitra,c@x.in,\"\nDev,d@x.in,NIT")
     .starts_with("Line 2: Check its quotation marks")
 }
+
+// The ways in which a cell may be written. The first two are sound.
+table Quoting  | before: Str | after: Str {
+  plain        | ""          | ""
+  quoted       | "\""        | "\""
+  left_open    | "\""        | ""
+  never_opened | ""          | "\""
+}
+
+fn Quoting.around(self, cell: Str) -> Text { "{@before}{cell}{@after}" }
+
+data Typed { name: Quoting, college: Quoting }
+
+fn any_line() -> Typed {
+  Typed { name: Quoting.all[each(0..4)], college: Quoting.all[each(0..4)] }
+}
+
+test "however it's quoted, a list is read with everyone as they were typed, or else refused" {
+  typed = [any_line(), any_line()]
+  (gap, ending) = (each(",", "\t"), each("\n", "\r\n"))
+  var text = "", everyone = List<Text>()
+  for i, line in typed {
+    text.add("{line.name.around("Asha")}{gap}a{i}@x.in{gap}{line.college.around("VIT")}{ending}")
+    everyone.push("{i + 1} Asha|a{i}@x.in|VIT")
+  }
+
+  if typed.all(it => it.name is :plain | :quoted and it.college is :plain | :quoted) {
+    expect summary(text) == everyone.join("; ")
+  } else {
+    expect summary(text).ends_with("Nobody was added.")
+  }
+}

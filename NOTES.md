@@ -73,7 +73,7 @@ The forecast:
 - An outcome can be corrected or cleared. Once it's recorded, that person counts in their intake's
   forecast as what they did.
 - The first screen's total is the sum of the whole numbers shown for each intake.
-- A pasted list is added whole or not at all, and has at most 1,000 people.
+- A pasted list is added whole or not at all, and has at most 1,000 people, each on one line.
 - A graduate is mailed when their offer is added or its address is corrected, and on the 1st and
   the 20th of each month unless they've answered.
 - **Practice** fills an empty app with made-up graduates. It mails nobody about an offer, and

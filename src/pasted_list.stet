@@ -15,6 +15,11 @@ pub fn read(text: Str) -> List<Line> {
   var reader = csv.reader(text, if text.has('\t') { '\t' } else { ',' })
   var lines = List<Line>()
   while reader.next() catch e { fail refusal(e.line, "Check its quotation marks.") } {
+    // Two stray quotation marks, such as dittos, would make one cell of everyone between them.
+    if reader.row.any(cell => cell.has('\n')) {
+      fail refusal(reader.line, "Check its quotation marks, and keep each graduate to one line.")
+    }
+
     cells = reader.row.map(cell => Text(unicode.trim(cell)))
     if cells.all(cell => cell.is_empty()) or (lines.is_empty() and is_heading(cells)) { continue }
     if lines.size == max_people {

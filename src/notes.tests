@@ -54,6 +54,17 @@ test "only a note since someone cooled is a follow-up" with test_tabs {
   })
 }
 
+test "thanking a recruiter for their call doesn't undo the follow-up" with test_tabs {
+  play(() => {
+    asha = add_graduate(add_intake("July", "2027-07-05"), "asha")
+    says("asha", :wavering)
+    admin().send(Server.notes.add(asha, "Called her"))
+    go_to("2027-03-02")
+    says("asha", :wavering, "Thank you for calling")
+    expect follow_ups() == ["Done"]
+  })
+}
+
 test "only its author can delete a note, and only recruiters can write one" with test_tabs {
   play(() => {
     asha = add_offer(add_intake("July", "2027-07-05"), "asha")

@@ -1,5 +1,7 @@
 import test_tabs { BrowserTab, css }
-import server/scenarios
+import server/scenarios { wait }
+import ../share/answers { Answer }
+import ./cooled
 import ./helpers { add_graduate, add_intake, add_offer, admin, go_to, says }
 import ./main { play }
 import ./people { invited }
@@ -62,6 +64,34 @@ test "thanking a recruiter for their call doesn't undo the follow-up" with test_
     go_to("2027-03-02")
     says("asha", :wavering, "Thank you for calling")
     expect follow_ups() == ["Done"]
+  })
+}
+
+// Asha answers three times in one month, with a note after the first or the second.
+test "a follow-up stays done until an answer gets colder" {
+  set_time_limit(2m)
+  play(() => {
+    asha = add_graduate(add_intake("July", "2027-07-05"), "asha")
+    noted_after = each(0, 1)
+    var previous = Answer.certain, is_done = false
+    for turn in 0..3 {
+      answer = Answer.all[each(0..3)]
+      says("asha", answer, "Reply {turn}")
+      if (previous, answer) is (:certain, :wavering | :withdrawing) | (:wavering, :withdrawing) {
+        is_done = false
+      }
+
+      wait(1s)
+      if turn == noted_after {
+        admin().send(Server.notes.add(asha, "Called her"))
+        is_done = true
+        wait(1s)
+      }
+
+      listed = admin().send(Server.cooled.list()).map(it => it.follow_up is :done)
+      expect if answer is :certain { listed.is_empty() } else { listed == [is_done] }
+      previous = answer
+    }
   })
 }
 

@@ -67,6 +67,7 @@ The forecast:
   gave before it, or is silence straight after "certain" or "wavering". A first answer is compared
   with "certain". They leave the list on their joining date.
 - The **follow-up** of someone who has cooled is done once a recruiter has written a note since then.
+  Changing that month's reply makes it due again only if the answer gets colder.
 - A new joining date can't be in the past. If it has passed and is then put off, or an offer is
   moved to a later intake, the checks start again, and the time in between isn't silence.
   Graduates see the new date on their screen and in their next reminder, and get no other mail.

@@ -26,6 +26,10 @@ pub table Answer.response(self) -> Response {
   :withdrawing => :withdrawing
 }
 
+pub fn Answer.is_colder_than(self, other: Answer) -> Bool {
+  Int(@response()) > Int(other.response())
+}
+
 // Someone's last two responses.
 pub data Pattern { earlier: Response, latest: Response }
 

@@ -83,7 +83,7 @@ export mutation answer(user: User, edit db: State, edit tx: Tx, seen: Seen<Check
         answer: said.answer,
         reason: if said.answer is :certain { none } else { said.reason },
         comment: said.comment,
-        at: tx.now,
+        at: stands_since(access.own_reply(old db, user, id, day.year_month()), said.answer, tx.now),
       }))
   }
 
@@ -105,6 +105,13 @@ export mutation answer(user: User, edit db: State, edit tx: Tx, seen: Seen<Check
   )
 
   reason = if said.answer is :certain { none } else { said.reason }
-  reply = Reply { answer: said.answer, reason, comment: said.comment, at: tx.now }
+  at = stands_since(access.own_reply(db, user, offer_id, today.year_month()), said.answer, tx.now)
+  reply = Reply { answer: said.answer, reason, comment: said.comment, at }
   db.replies.put((offer_id, today.year_month()), Private(tx.user_id, reply))
+}
+
+// A follow-up is a note since this time, so an answer that's no colder doesn't ask for another.
+fn stands_since(replaced: Reply?, new_answer: Answer, now: Moment) -> Moment {
+  earlier = replaced else return now
+  if new_answer.is_colder_than(earlier.answer) { now } else { earlier.at }
 }

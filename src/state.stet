@@ -88,6 +88,7 @@ pub OfferIndexes is store.Indexes<Text, Offer> {
 
 pub type Comment = Text where it.char_count() <= 500, "Keep it to 500 characters."
 
+// `at` is when they first answered that month, or last changed to a colder answer.
 pub data Reply { answer: Answer, reason: Reason?, comment: Comment, at: Moment }
 
 pub type NoteText = Text

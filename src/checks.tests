@@ -115,6 +115,20 @@ test "a page that's left open past midnight moves on to the new month's check" w
   })
 }
 
+test "someone who's told to send their answer again still has it to send" with test_tabs {
+  play(() => {
+    _ = add_graduate(add_intake("July", "2027-07-05"), "asha")
+    tab = signed_in("asha").open_tab("/")
+    says("asha", :certain)
+    tab.click("Withdrawing")
+    tab.click("Send my answer")
+    expect tab.has_text(css("body"), "Send this again to replace that.")
+    expect not tab.is_visible("Thank you. You said that you're certain.")
+    tab.click("Send my answer")
+    expect tab.is_visible("Thank you. You said that you're withdrawing.")
+  })
+}
+
 test "an answer is saved once, even if the server crashes or its disk fails" {
   play(() => {
     _ = add_graduate(add_intake("July", "2027-07-05"), "asha")

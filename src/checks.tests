@@ -129,6 +129,32 @@ test "someone who's told to send their answer again still has it to send" with t
   })
 }
 
+test "whatever another device has said, sending again saves just what the form had" with test_tabs {
+  play(() => {
+    _ = add_graduate(add_intake("July", "2027-07-05"), "asha")
+    (asha, has_answered) = (signed_in("asha"), each(false, true))
+    if has_answered { says("asha", :certain) }
+    tab = asha.open_tab("/")
+    if has_answered { tab.click("Change my answer") }
+
+    var typed = Said { answer: each(:wavering, :withdrawing), reason: none, comment: "" }
+    tab.click(typed.answer.response().label)
+    if each(false, true) {
+      typed = Said { ..typed, reason: :studies, comment: "From my laptop" }
+      tab.type("The main reason (optional)", "studies")
+      tab.type(css("textarea"), typed.comment)
+    }
+
+    check = asha.send(Server.checks.mine())?.check else panic("no check is open")
+    elsewhere = Said { answer: each(:certain, :wavering), reason: :pay, comment: "From my phone" }
+    asha.send(Server.checks.answer(Seen.of(check), elsewhere))
+    tab.click("Send my answer")
+    expect responses_of("asha") == [elsewhere.answer.response()]
+    tab.click("Send my answer")
+    expect asha.send(Server.checks.mine())?.check?.said == typed
+  })
+}
+
 test "an answer is saved once, even if the server crashes or its disk fails" {
   play(() => {
     _ = add_graduate(add_intake("July", "2027-07-05"), "asha")

@@ -84,6 +84,8 @@ view OpenCheck(check: Check, closes_on: time.Date) {
       deadline={@deadline}
       on.cancel={@is_changing = false}
       on.send={
+        // This keeps the form there if a refusal brings another device's answer with it.
+        @is_changing = true
         await Server.checks.answer(@decision.seen, value)
         @is_changing = false
       }
@@ -93,6 +95,7 @@ view OpenCheck(check: Check, closes_on: time.Date) {
 
 view AnswerForm(saved: Said?, deadline: Str, on.send: Said, on.cancel) {
   var chosen: Answer? = saved?.answer
+  var opened_with = saved  // so that another device's words don't fill an untouched field
 
   // A reply is private, and this may be a college's shared computer.
   // allow(unchecked-edit): the reply is sent with a Seen of the check, which refuses a stale one.
@@ -119,7 +122,7 @@ view AnswerForm(saved: Said?, deadline: Str, on.send: Said, on.cancel) {
     </fieldset>
     <label hidden={@chosen is none or @chosen == :certain}>
       "The main reason (optional)"
-      <select name="reason" value={saved?.reason?.name else ""}>
+      <select name="reason" value={@opened_with?.reason?.name else ""}>
         <option value="">"I'd rather not say"</option>
         for reason in Reason.all { <option value={reason.name}>{reason.label}</option> }
       </select>
@@ -127,7 +130,7 @@ view AnswerForm(saved: Said?, deadline: Str, on.send: Said, on.cancel) {
     <div>
       <label>
         "Anything that you'd like us to know? (optional)"
-        <textarea name="comment" value={saved?.comment else ""}></textarea>
+        <textarea name="comment" value={@opened_with?.comment else ""}></textarea>
       </label>
     </div>
     <div class="row">

@@ -71,3 +71,15 @@ test "a pasted list is added whole or not at all" with test_tabs {
     expect tab.is_visible("Added 2 graduates.") and tab.texts(css(".person b")) == ["Asha", "Bala"]
   })
 }
+
+test "a pasted list is still there after a look at the other tab" with test_tabs {
+  play(() => {
+    tab = admin().open_tab("/intakes/{add_intake("July", "2027-07-05")}/graduates")
+    tab.click("Add graduates")
+    tab.click("Paste a list")
+    tab.type(css("textarea"), "Bala, b@x.in")
+    tab.click("One graduate")
+    tab.click("Paste a list")
+    expect tab.value(css("textarea")) == "Bala, b@x.in"
+  })
+}

@@ -83,3 +83,26 @@ test "a pasted list is still there after a look at the other tab" with test_tabs
     expect tab.value(css("textarea")) == "Bala, b@x.in"
   })
 }
+
+test "each tab of the dialog adds just what was typed in it, however often they're changed"
+    with test_tabs {
+  play(() => {
+    july = add_intake("July", "2027-07-05")
+    tab = admin().open_tab("/intakes/{july}/graduates")
+    tab.click("Add graduates")
+    tab.type("Name", "Asha")
+    tab.type("Email", "a@x.in")
+    tab.type("College", "VIT")
+    tab.click("Paste a list")
+    tab.type(css("textarea"), "Bala, b@x.in, NIT")
+    tab.click("One graduate")
+
+    is_list = each(false, true)
+    if is_list { tab.click("Paste a list") }
+    expect tab.is_visible("Add all") == is_list and tab.is_visible("Add") != is_list
+    tab.click(if is_list { "Add all" } else { "Add" })
+    added = admin().send(Server.roster.graduates(july))
+    expect added.map(it => "{it.name} {it.address} {it.college}")
+      == [if is_list { "Bala b@x.in NIT" } else { "Asha a@x.in VIT" }]
+  })
+}

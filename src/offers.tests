@@ -1,5 +1,5 @@
 import tasks
-import test_tabs { css }
+import test_tabs { css, role }
 import server/scenarios { kill, start }
 import ./account { joined }
 import ./helpers { add_intake, add_offer, admin, contact, go_to }
@@ -99,7 +99,7 @@ test "each tab of the dialog adds just what was typed in it, however often they'
 
     is_list = each(false, true)
     if is_list { tab.click("Paste a list") }
-    expect tab.is_visible("Add all") == is_list and tab.is_visible("Add") != is_list
+    expect tab.is_visible("Add all") == is_list and tab.is_visible(role(:button, "Add")) != is_list
     tab.click(if is_list { "Add all" } else { "Add" })
     added = admin().send(Server.roster.graduates(july))
     expect added.map(it => "{it.name} {it.address} {it.college}")

@@ -20,10 +20,9 @@ pub view AddOffersDialog(intake_id: Text, on.close) {
       view label(choice) { {choice.label} }
     </tabs.Tabs>
     <tabs.Panel id="way">
-      match @way {
-        :one => <AddOneForm intake_id={intake_id} on.close={on.close()}/>
-        :list => <AddListForm intake_id={intake_id} on.close={on.close()}/>
-      }
+      // Both are always drawn, so that each keeps what has been typed in it.
+      <div hidden={@way != :one}><AddOneForm intake_id={intake_id} on.close={on.close()}/></div>
+      <div hidden={@way != :list}><AddListForm intake_id={intake_id} on.close={on.close()}/></div>
     </tabs.Panel>
   </dialog.Dialog>
 }

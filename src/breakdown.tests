@@ -96,3 +96,15 @@ test "a finished intake is compared with what the earlier ones foretold" with te
     expect tab.texts(css(".summary .legend li")) == ["7 joined", "2 didn't join", "5 seats"]
   })
 }
+
+test "one no-show doesn't make a forecast of nobody, when the rest are unknown" with test_tabs {
+  play(() => {
+    may = helpers.add_intake("May", "2027-05-03")
+    ids = ["asha", "bala", "dev"].map(name => helpers.add_offer(may, name))
+    helpers.go_to("2027-05-03")
+    admin().send(helpers.recording(ids[..1], :did_not_join))
+    expect admin_tab_at(may).texts(css(".headline b")) == ["No forecast yet"]
+    admin().send(helpers.recording(ids[1..], :did_not_join))
+    expect admin_tab_at(may).texts(css(".headline > *")) == ["0", "joined, of 3 who held offers"]
+  })
+}

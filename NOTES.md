@@ -73,6 +73,8 @@ The forecast:
   Graduates see the new date on their screen and in their next reminder, and get no other mail.
 - An outcome can be corrected or cleared. Once it's recorded, that person counts in their intake's
   forecast as what they did.
+- An intake has "no forecast yet" while nobody has joined and nobody still to come has a known
+  pattern, however many no-shows are recorded.
 - The first screen's total is the sum of the whole numbers shown for each intake.
 - A pasted list is added whole or not at all, and has at most 1,000 people, each on one line.
 - A graduate is mailed when their offer is added or its address is corrected, and on the 1st and

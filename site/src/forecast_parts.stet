@@ -7,21 +7,17 @@ pub fn kept_out(total: Forecast) -> Int { total.unknown + total.too_new }
 
 // Returns none if nobody can be forecast, which isn't the same as expecting nobody.
 pub fn expected(total: Forecast) -> Int? {
-  // forecast.of claims this of every forecast.
-  spec adds_up = total.offers
-    == total.joined + total.did_not_join + total.counted + total.unknown + total.too_new
-
   // Those who are kept out are never passed off as a forecast that nobody will come.
-  claim if adds_up and total.unknown + total.too_new > 0 and result == some(0) {
+  claim if total.unknown + total.too_new > 0 and result == some(0) {
     total.counted != 0 or total.joined != 0
   }
 
   // Nor is a forecast withheld that has anyone in it.
-  claim if adds_up and total.did_not_join >= 0 and total.counted + total.joined > 0 {
+  claim if total.counted + total.joined > 0 {
     result == some(heads.whole(total.expected))
   }
 
-  if total.offers == kept_out(total) { none } else { heads.whole(total.expected) }
+  if total.counted + total.joined == 0 { none } else { heads.whole(total.expected) }
 }
 
 // Whether every outcome is recorded, which leaves nothing to forecast.

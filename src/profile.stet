@@ -1,5 +1,8 @@
 // All that recruiters know about one graduate.
+import time { Date }
 import server/backend { Now, Staff }
+import server/http { Request }
+import server/members { Members }
 import ../share/india
 import ./access
 import ./account
@@ -9,7 +12,7 @@ import ./holders
 import ./intakes { Heading }
 import ./offers { Contact }
 import ./roster { Graduate }
-import ./state { State }
+import ./state { database, State }
 
 pub data ShownNote { key id: Text, author: Text, text: Text, at: Moment, is_mine: Bool }
 
@@ -24,8 +27,12 @@ pub data Profile {
   notes: List<ShownNote>,
 }
 
-export query of_offer(staff: Staff, db: State, now: Now, id: Text) -> Profile {
-  today = india.date(now)
+export query of_offer(staff: Staff, request: Request, now: Now, id: Text) -> Profile {
+  logins = database.members()
+  database.read(request, db => describe(db, logins, staff, id, india.date(now)))
+}
+
+fn describe(db: State, logins: Members, staff: Staff, id: Str, today: Date) -> Profile {
   holder = holders.one(db, staff, id, today)
   intake = access.intake(db, staff, holder.offer.intake_id)
   Profile {
@@ -33,7 +40,7 @@ export query of_offer(staff: Staff, db: State, now: Now, id: Text) -> Profile {
     intake: Heading(holder.offer.intake_id, intake, today),
     contact: Contact(holder.offer),
     may_delete: corrections.why_not_delete(db, id, holder.offer, today) is none,
-    has_account: db.accounts.count_by(it => it.address, holder.offer.address) > 0,
+    has_account: has_account(db, logins, holder.offer.address),
     history: checks.history(holder.offer, intake, holder.replies, today),
     notes: access.notes_on(db, staff, id).reversed().map(signed => ShownNote {
       id: signed.id,
@@ -43,4 +50,10 @@ export query of_offer(staff: Staff, db: State, now: Now, id: Text) -> Profile {
       is_mine: signed.author_id == staff.id,
     }),
   }
+}
+
+// An invitation saves an account too, but says nothing about its address until it's accepted.
+fn has_account(db: State, logins: Members, address: Str) -> Bool {
+  ids = db.accounts.all_with_key(it => it.address, address).keys()
+  ids.any(id => logins.get(id)?.invited == false)
 }

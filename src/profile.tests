@@ -1,7 +1,7 @@
-import test_tabs { css }
+import test_tabs { becomes_true, css }
 import server/scenarios { anonymous }
 import ./account { joined }
-import ./helpers { add_intake, add_offer, admin }
+import ./helpers { add_intake, add_offer, admin, says }
 import ./main { play }
 import ./people { id_of, invited }
 
@@ -13,6 +13,17 @@ test "inviting a mistyped address doesn't hide the warning about it" with test_t
     admin().send(Server.people.invite("Asha", "ahsa@example.com", :graduate))
     expect admin().open_tab("/offers/{id}").texts(css(".alert"))
       == ["Nobody has created an account with this address yet. Check that it's right."]
+  })
+}
+
+test "an open profile follows a new account and a new reply" with test_tabs {
+  play(() => {
+    id = add_offer(add_intake("July", "2027-07-05"), "asha")
+    tab = admin().open_tab("/offers/{id}")
+    _ = invited("asha")
+    expect becomes_true(15s, () => tab.count(css(".alert")) == 0)
+    says("asha", :wavering)
+    expect becomes_true(15s, () => tab.texts(css(".history b")) == ["Wavering"])
   })
 }
 

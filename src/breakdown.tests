@@ -108,3 +108,14 @@ test "one no-show doesn't make a forecast of nobody, when the rest are unknown" 
     expect admin_tab_at(may).texts(css(".headline > *")) == ["0", "joined, of 3 who held offers"]
   })
 }
+
+test "a month's counts can be read with only a keyboard" with test_tabs {
+  play(() => {
+    tab = admin_tab_at(story.tell().september)
+    tab.press_in("Wavering → Certain", "tab")
+    expect tab.is_focused(css(".month-chart > :first-child"))
+    test_tabs.wait(1s)
+    expect tab.texts(role(:tooltip))
+      == ["March 2027: 4 certain, 2 wavering, 2 silent, 0 withdrawing"]
+  })
+}

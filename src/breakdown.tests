@@ -119,3 +119,25 @@ test "a month's counts can be read with only a keyboard" with test_tabs {
       == ["March 2027: 4 certain, 2 wavering, 2 silent, 0 withdrawing"]
   })
 }
+
+// A trail's marks are left out, since the name beside them leads to the same facts in words.
+test "on each of a recruiter's screens, whatever has a tooltip can take the focus" with test_tabs {
+  set_time_limit(2m)
+  play(() => {
+    told = story.tell()
+    (tab, intake, offer) = (admin().open_tab("/"), told.september, told.offers["dev"])
+    paths: List<Text> = [
+      "/",
+      "/cooled",
+      "/patterns",
+      "/people",
+      "/intakes/{intake}",
+      "/intakes/{intake}/graduates",
+      "/offers/{offer}",
+    ]
+    for path in paths {
+      tab.visit(path)
+      expect tab.count(css(`[data-tip]:not(a, button, [tabindex="0"], .trail .mark)`)) == 0
+    }
+  })
+}

@@ -12,7 +12,7 @@ pub view MonthChart(months: [MonthCounts]) {
 
   <div class="month-chart">
     for entry in shown {
-      <div role="img" aria-label={describe(entry)} data-tip={describe(entry)}>
+      <div role="img" tabindex="0" aria-label={describe(entry)} data-tip={describe(entry)}>
         <div class="pile">
           for i, response in Response.all if entry.counts[i] > 0 key response {
             height = percent_of(entry.counts[i], tallest)

@@ -272,3 +272,18 @@ test "it still does once dates are put off again and again, and a rate is learne
     :record(:asha, none),
   ]))
 }
+
+test "and years later, no rate or reply has been forgotten" with scenarios {
+  set_time_limit(2m)
+  var steps: List<Step> = [
+    :all_say(:certain), :pass(:two_months), :set_date(:first, :two_months), :reach_date(:first),
+    :record_all(:first),
+  ]
+
+  // The second batch is put off for two years, and is forecast by the first's two silences.
+  for _ in 0..12 {
+    steps += [:pass(:two_months), :set_date(:second, :two_months)]
+  }
+
+  play(() => compare(steps))
+}

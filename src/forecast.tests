@@ -1,3 +1,4 @@
+import random { Rng }
 import ../share/answers { Outcome }
 
 const steady = Pattern { earlier: :certain, latest: :certain }
@@ -66,4 +67,27 @@ test "the range has the forecast in it, and stays among what can happen" (
   (total, range) = (of(group, known), likely_range(group, known))
   expect total.joined <= range.low <= heads.whole(total.expected) <= range.high
   expect range.high <= total.joined + total.counted
+}
+
+fn how_many_join(edit rng: Rng, people: Int, percent: Int) -> Int {
+  var joined = 0
+  for _ in 0..people {
+    if rng.below(100) < percent { joined += 1 }
+  }
+
+  joined
+}
+
+// Each made-up firm has a true rate, by which its past cases and its next hundred graduates join.
+test "over many firms, the range holds about nine results in ten" {
+  cases = each(10, 200)
+  var rng = random.new(1), within = 0
+  for _ in 0..1_000 {
+    percent = rng.below(101)
+    known = rates.learn(past(steady, how_many_join(edit rng, cases, percent), cases), 10)
+    range = likely_range(several(100, steady), known)
+    if range.low <= how_many_join(edit rng, 100, percent) <= range.high { within += 1 }
+  }
+
+  expect 850 <= within <= 950
 }

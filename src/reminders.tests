@@ -1,5 +1,5 @@
 import calls { Edit }
-import server/scenarios { Checkpoint, checkpoint, kill, last_as_reply, start, wait }
+import server/scenarios { Checkpoint, checkpoint, kill, last_as_reply, set_peer, start, wait }
 import ./corrections
 import ./helpers { add_graduate, add_intake, add_offer, admin, contact, go_to, says }
 import ./main { play }
@@ -67,6 +67,20 @@ test "a round that the server was down for is made once, when it's back" {
     kill()
     start([])
     expect mails_on("2027-04-04") == [0, 0] and count_to("asha", since) == 1
+  })
+}
+
+test "a reminder outlasts a relay that's down, and a restart" {
+  play(() => {
+    set_peer("smtp", :down)
+    _ = add_offer(add_intake("July", "2027-07-05"), "asha")
+    wait(5m)
+    kill()
+    start([])
+    since = checkpoint()
+    set_peer("smtp", :ok)
+    wait(20m)
+    expect count_to("asha", since) == 1
   })
 }
 

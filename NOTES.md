@@ -1,8 +1,23 @@
 # Notes
 
 ## Open questions
-The brief leaves these open. Each says what the app does for now.
+The brief leaves these open. Each says what the app does for now. The first three can harm a
+graduate, so please decide them before real graduates use it.
 
+- **May a recruiter end an offer early?** There's no button for it, but there are two ways round
+  that. If its holder has never replied, its address can be changed at any time, and they then see
+  "There's no offer for your address yet". Or the offer can be moved to a new intake, whose date is
+  brought forward to today, and recorded as "didn't join". The graduate isn't mailed about either.
+  After the first week, both could need an admin instead.
+- **Is a month silence if the graduate couldn't answer, or wasn't told that they could?** Yes, and
+  it counts toward rates and the cooled list. That happens while the offer has a mistyped address,
+  and while their account is disabled. It also happens when a date that has passed is put off just
+  after the 20th, since the checks start again and no mail comes until the 1st. Instead, such months
+  could be left out, and graduates could be mailed when their checks start again.
+- **What if the wrong person replies?** Whoever has the address on an offer can reply, even a
+  stranger at a mistyped one, or a recruiter who has entered their own. The offer can then never be
+  corrected or deleted. The right graduate can be given a second one, but both are forecast.
+  Instead, an admin could be allowed to void an offer and its replies.
 - **Which two responses make a past case?** A person's last two before their joining date, so each
   person counts once. Someone who is certain twice with six months to go is therefore given the
   rate of those who were certain twice at the very end. A forecast far ahead may be too hopeful,
@@ -14,11 +29,10 @@ The brief leaves these open. Each says what the app does for now.
   can change their mind. The forecast uses what others did after saying the same.
 - **Has someone cooled if their very first check goes unanswered?** No. Accepting the offer stands
   for a "certain" only when a first answer is compared with it. So someone who never replies is
-  forecast as silent, but is never on the cooled list.
-- **Is a month silence if the offer had a mistyped address?** Yes. The months stay with the offer
-  when its address is corrected, though the right person couldn't have answered in them.
-- **Can the firm revoke an offer?** Not here. After its first week, an offer stays until the
-  joining date, and is then recorded as joined or not.
+  forecast as silent, but is never on the cooled list. Instead, their first silence could list them.
+- **Does someone stay on the cooled list until they're followed up?** No. Only their latest response
+  counts. Someone who says "withdrawing" on the 31st and again on the 1st is listed for one night,
+  and may never be called. Instead, they could stay until there's a note or a warmer answer.
 
 ## Rules that always hold
 Who may see and do what:
@@ -51,16 +65,18 @@ The forecast:
 - A pattern's joining rate uses only people whose outcome is recorded.
 - A pattern with too few past cases is listed as unknown, and adds nothing to the forecast.
 - An intake's workings add up to its forecast.
-- Made-up people never feed a real forecast, and ending practice never erases real data.
+- Made-up people never feed a real forecast, and practice can't start while there's a real intake.
 
 ## Other rules
 - Days and months are India's (UTC+5:30).
 - A graduate creates their own account, with the address on their offer. Capitals don't matter.
 - An offer's address can be corrected until its first reply, and the offer goes to whoever has the
   new one. A recruiter's own account shows the forecast, and not a check.
+- A graduate's profile warns that their address may be wrong until someone has created an account
+  with it, or has accepted an invitation to it.
 - An intake can be deleted once it has no offers, and nobody can be added to one that has started.
 - A note can be deleted only by its author, and can't be edited.
-- An unanswered month is silence only if its check was open to that person for at least 7 days.
+- An unanswered month is silence only if that offer's check was open for at least 7 days.
   An offer added on the 28th isn't silent for that month, though an answer would count.
 - A reply can be changed until its month ends, and only the last one is kept.
 - Someone has **cooled** if their latest response is an answer that's colder than the answer they

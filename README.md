@@ -28,7 +28,7 @@ The proofs take the word of Stet's store and sign-in, and say nothing of a call 
 
 **Saved data** (rules.stet). No change breaks these rules, apart from the admin's one that starts or ends practice. Real intakes can't be there when practice starts, and none of its intakes are left when it ends.
 - Only the account with an offer's address writes its replies, and only for the current month in India, before the joining date. No reply is removed, and an offer that has one keeps its address.
-- Only recruiters change intakes, offers and notes, so no background job can close an offer. No outcome is recorded before the joining date, and no offer is deleted after its first week, or with a reply, a note or an outcome.
+- Only recruiters change intakes, offers and notes, so no background job can close an offer. No outcome is recorded before the joining date, and no offer is deleted after its first week, or with a reply, a note or an outcome. That doesn't stop a recruiter from bringing a date forward to today, or giving an offer with no reply to another address (see NOTES.md).
 - A joining date doesn't move into the past, or once it has outcomes, and an offer that has one isn't moved.
 - A new offer is asked from that day, for an intake that's still to come. After that, no change to it or to a joining date alters the days on which it has been asked, and so none adds or erases a silence in a month that's over.
 - A note is never edited, and only its author deletes it.
@@ -40,10 +40,11 @@ Every change, even that of practice, leaves each offer with its intake, and each
 - Correcting an offer changes only its name, address and college. Recording an outcome changes only the outcomes of the offers that were named. A move or a new date changes nothing else about an offer but when it's asked.
 
 **The method,** given the times in which each person was asked, their replies and their outcome:
-- Someone's responses have each month at most once, in order, with the answer that they gave. A month is silence exactly when it has no answer, could be answered on at least seven days, and can't be any more. That takes it that those times are in order, which the rules keep unless the server's clock is set back past midnight.
+- Someone's responses have each month at most once, in order, with the answer that they gave. A month is silence exactly when it has no answer, its check was open on at least seven days, and it has closed. Whether they could sign in on those days, or had been mailed, makes no difference. That takes it that those times are in order, which the rules keep unless the server's clock is set back past midnight.
 - A pattern is the last two responses, in order. Its rate counts exactly the people with that pattern whose outcome is recorded, and it's unknown exactly when they're too few.
 - A forecast is those who've joined, plus the rate of each person with a known pattern whose outcome is still to come. Everyone else adds nothing, and nobody is lost or counted twice.
 - In what the server sends for an intake, the known groups and those who've joined add up to its forecast, and the unknown groups to the number that it calls unknown. Those whose outcome is still to come are in one group for each pattern.
+- The number for the page's headline is the forecast, rounded, whenever anyone has joined or has a known pattern. It's never 0 just because people are kept out.
 - Someone has cooled exactly when NOTES.md says so, and nobody is on the list on or after their joining date.
 
 ## What's checked as it runs
@@ -51,13 +52,13 @@ The store refuses a change that gives an address a second offer, or a new accoun
 
 ## What's only tested
 - That a graduate is refused every export but those three and the ones for signing in, and that signing in tells them nothing. access.tests tries each export with each role, and plays scenes with a secret and without it. It can't make up a call that sets a password by a link. A new export is refused to graduates there until it's listed, and has to be added to privacy.stet by hand.
-- Handing the saved rows to the method. Finding an intake's offers and an offer's replies is proved, but not that each screen is given the right ones, that the rates learn from every intake that has started, or that the cooled list misses nobody. model.tests compares those, and a graduate's own history, with a plain model over generated histories.
+- Handing the saved rows to the method. Finding an intake's offers and an offer's replies is proved, but not that each screen is given the right ones, that the rates learn from every intake that has started, or that the cooled list misses nobody. model.tests compares those, and a graduate's own history, with a plain model over generated histories, and over one of two years.
 - That recruiters' changes which should be allowed are, and that a correction or a plan is saved as it was typed.
-- Follow-ups, the order of lists, the charts' counts, and the comparison of a finished intake with its forecast.
-- The likely range. It's meant to hold about nine results in ten if graduates behave as earlier ones did. Its arithmetic is tested, and that promise isn't.
+- Follow-ups and the time of a reply that they go by, the order of lists, the charts' counts, and the comparison of a finished intake with its forecast.
+- The likely range. It's meant to hold about nine results in ten if graduates behave as earlier ones did. That's tested on average, over made-up firms with one pattern and 10 or 200 past cases. At a given rate it can hold fewer, such as seven in ten with only three cases. It leaves out those who are kept out.
 - Roles, pasted lists, mail, and everything on the page, including its rounding and the rows of the workings.
 
-Forecasts are worked out afresh for each request. With 19,000 offers, the slowest screen's data took 0.1 s in a trial, and the server used about 110 MB.
+Forecasts are worked out afresh for each request. With 45,000 offers and their replies, the slowest screen's data took 0.2 s in a trial, and the server used about 160 MB.
 
 ## Parts of the page
 Its tables are extra/data_table, apart from the grid of patterns, which is a fixed four by four with headings on both sides and nothing to sort. An intake's Summary and Graduates are links and not widgets/tabs, since each has an address. Lists are pasted, so there's no use for uploads, and the few intakes fit in a plain select, without a combobox. Stet has no part for charts, so the bars are drawn with CSS.

@@ -13,9 +13,7 @@ pub fn expected(total: Forecast) -> Int? {
   }
 
   // Nor is a forecast withheld that has anyone in it.
-  claim if total.counted + total.joined > 0 {
-    result == some(heads.whole(total.expected))
-  }
+  claim if total.counted + total.joined > 0 { result == some(heads.whole(total.expected)) }
 
   if total.counted + total.joined == 0 { none } else { heads.whole(total.expected) }
 }

@@ -15,9 +15,9 @@ graduate, so please decide them before real graduates use it.
   after the 20th, since the checks start again and no mail comes until the 1st. Instead, such months
   could be left out, and graduates could be mailed when their checks start again.
 - **What if the wrong person replies?** Whoever has the address on an offer can reply, even a
-  stranger at a mistyped one, or a recruiter who has entered their own. The offer can then never be
-  corrected or deleted. The right graduate can be given a second one, but both are forecast.
-  Instead, an admin could be allowed to void an offer and its replies.
+  stranger at a mistyped one, or a recruiter who has entered their own. The offer then keeps that
+  address, and can't be deleted. The right graduate can be given a second one, but both are
+  forecast. Instead, an admin could be allowed to void an offer and its replies.
 - **Which two responses make a past case?** A person's last two before their joining date, so each
   person counts once. Someone who is certain twice with six months to go is therefore given the
   rate of those who were certain twice at the very end. A forecast far ahead may be too hopeful,

@@ -8,6 +8,7 @@ import ./helpers {
 }
 import ./main { play }
 import ./notes
+import ./people { invited }
 import ./profile
 
 with scenarios
@@ -62,6 +63,24 @@ test "an address isn't changed after a reply, to one that's taken, or from a scr
     _ = admin().send(changing(bala, "bala", "balan"))
     expect admin().send(changing(bala, "bala", "baala")) fails e and e.code == "changed_elsewhere"
     expect admin().send(deleting(bala, "bala")) fails e and e.code == "changed_elsewhere"
+  })
+}
+
+test "an address is edited only in the first week, and a name or a college at any time" {
+  play(() => {
+    id = add_graduate(add_intake("September", "2027-09-01"), "ahsa")
+    (riya, _) = invited("riya", :recruiter)
+    go_to("2027-03-07")
+    _ = riya.send(changing(id, "ahsa", "asha"))
+
+    go_to(each("2027-03-08", "2027-06-10"))
+    recruiter = signed_in(each("riya", "admin"))
+    expect recruiter.send(changing(id, "asha", "mal")) fails e
+      and e.message.contains("An admin can reissue")
+    renamed = Contact { ..contact("asha"), name: "Asha Rao", college: "VIT Vellore" }
+    change = Edit.of(contact("asha"), renamed)
+    expect recruiter.send(Server.corrections.edit_contact(id, change)) == renamed
+    expect joined("asha").send(Server.checks.mine()) is not none
   })
 }
 

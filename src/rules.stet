@@ -185,20 +185,24 @@ fn all_keep_their_past(before: State, after: State, intake_id: Str, tx: Tx) -> B
   ids.all(id => keeps_its_past(before, after, id, tx))
 }
 
+inline fn is_new_and_unanswered(db: State, id: Str, offer: Offer, tx: Tx) -> Bool {
+  time.days_between(offer.added_on, india.date(tx.now)) < 7 and db.replies.count_under(id) == 0
+}
+
 pub inline fn offers_stand(before: State, after: State, tx: Tx) -> Bool {
   after.offers.all_changes(before.offers, (id, was, now) => {
     offer = was else return true
     if now is some(kept) { return kept.added_on == offer.added_on }
-    time.days_between(offer.added_on, india.date(tx.now)) < 7
-      and before.replies.count_under(id) == 0
+    is_new_and_unanswered(before, id, offer, tx)
       and before.notes.count_under(id) == 0
       and offer.outcome is none
   })
 }
 
-pub inline fn replies_fix_the_address(before: State, after: State) -> Bool {
+pub inline fn offers_keep_their_address(before: State, after: State, tx: Tx) -> Bool {
   after.offers.all_changes(before.offers, (id, was, now) => {
-    was is none or was?.address == now?.address or before.replies.count_under(id) == 0
+    offer = was else return true
+    now?.address == offer.address or is_new_and_unanswered(before, id, offer, tx)
   })
 }
 

@@ -241,8 +241,8 @@ pub State is saved_state.Stored {
     proved require kept_offers
 
     kept_holders = tx.keeps_rule(
-      "an offer that has a reply keeps its address",
-      rules.replies_fix_the_address(before, after),
+      "after its first week or a reply, an offer keeps its address",
+      rules.offers_keep_their_address(before, after, tx),
     )
     proved require kept_holders
   }

@@ -188,9 +188,17 @@ test "an offer is only deleted in its first week, before any reply, note or outc
   expect not is_allowed("riya", on_day: "2027-02-07", before: silent, db => db.offers.clear())
 }
 
-test "an offer that has a reply keeps its address" {
+test "after its first week or a reply, an offer keeps its address" {
   expect is_allowed("riya", db => db.offers.put("ashas", Offer { ..offer_to("asha"), name: "A" }))
-  expect not is_allowed("admin", db => db.offers.put("ashas", offer_to("bala")))
+
+  var state = sample_state()
+  (has_reply, on_day) = (each(true, false), each("2027-02-07", "2027-02-08", "2027-03-10"))
+  if not has_reply { state.replies.clear() }
+  is_saved = is_allowed(each("riya", "admin"), on_day: on_day, before: state, db => {
+    db.offers.put("ashas", offer_to("bala"))
+  })
+
+  expect is_saved == (on_day == "2027-02-07" and not has_reply)
 }
 
 fn move_july(edit db: State, to: Str) {

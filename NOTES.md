@@ -48,12 +48,12 @@ Replies:
 - Nobody answers for me. Only the account with the offer's address can reply to it.
 - I can answer only this month's check, and only before my joining date.
 - What I said in an earlier month is never changed or removed.
-- Once I've replied, my offer can't be handed to another address.
 
 Offers:
 - Silence never withdraws my offer. Time passing changes no offer, nobody can record an outcome
   before the joining date, and an offer can be deleted only in its first week, before any reply,
   note or outcome.
+- After its first week or a reply, my offer doesn't leave my address.
 - An address holds at most one offer, and every offer belongs to an intake.
 - A joining date can't move once an outcome has been recorded for it, and nor can that offer.
 - Nothing that a recruiter does changes the days on which my offer has been asked, so it can't add
@@ -70,8 +70,8 @@ The forecast:
 ## Other rules
 - Days and months are India's (UTC+5:30).
 - A graduate creates their own account, with the address on their offer. Capitals don't matter.
-- An offer's address can be corrected until its first reply, and the offer goes to whoever has the
-  new one. A recruiter's own account shows the forecast, and not a check.
+- An offer's address can be edited only in its first week, before any reply, and the offer goes to
+  whoever has the new one. A recruiter's own account shows the forecast, and not a check.
 - A graduate's profile warns that their address may be wrong until someone has created an account
   with it, or has accepted an invitation to it.
 - An intake can be deleted once it has no offers, and nobody can be added to one that has started.

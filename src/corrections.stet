@@ -28,9 +28,9 @@ export mutation edit_contact(
   contact = change.over(Contact(saved))
   address = contact.address()
   if address != saved.address {
-    if db.replies.count_under(id) > 0 {
+    if why_not_readdress(db, id, saved, india.date(tx.now)) is some(why) {
       fail calls.invalid(
-        "{saved.name} has replied from this address, so it can't be changed.",
+        "{why} An admin can reissue the offer instead, before its joining date.",
         field: "email",
       )
     }
@@ -44,10 +44,26 @@ export mutation edit_contact(
   Contact(corrected)
 }
 
-// Deleting is for a mistake that's noticed at once. It ends before anyone can have been silent, so
-// that it can't be used to drop those who don't answer.
+// A new address or a deletion is for a mistake that's noticed at once. That time ends before anyone
+// can have been silent, so that neither can be used to drop those who don't answer.
+fn is_in_first_week(offer: Offer, today: Date) -> Bool {
+  time.days_between(offer.added_on, today) < fair_days
+}
+
+fn why_not_readdress(db: State, id: Str, offer: Offer, today: Date) -> Str? {
+  if not is_in_first_week(offer, today) {
+    return "An address can only be edited in the offer's first week."
+  }
+
+  if db.replies.count_under(id) > 0 {
+    "Someone has replied to this offer, so its address can't be edited."
+  } else {
+    none
+  }
+}
+
 pub fn why_not_delete(db: State, id: Str, offer: Offer, today: Date) -> Str? {
-  if time.days_between(offer.added_on, today) >= fair_days {
+  if not is_in_first_week(offer, today) {
     return "An offer can only be deleted in its first week. This one stands until the joining date."
   }
 

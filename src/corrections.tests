@@ -35,7 +35,7 @@ test "a mistyped address is corrected, and the offer goes with it" with test_tab
   })
 }
 
-test "correcting a name or an address keeps the outcome, and the months that were asked" {
+test "correcting a name or a college keeps the outcome, and the months that were asked" {
   play(() => {
     april = add_intake("April", "2027-04-01")
     id = add_offer(april, "asha")
@@ -44,8 +44,9 @@ test "correcting a name or an address keeps the outcome, and the months that wer
     go_to("2027-08-01")
     admin().send(recording([id], :joined))
 
-    corrected = each(Contact { ..contact("asha"), name: "Asha Rao" }, contact("aasha"))
-    _ = admin().send(Server.corrections.edit_contact(id, Edit.of(contact("asha"), corrected)))
+    was = contact("asha")
+    corrected = each(Contact { ..was, name: "Asha Rao" }, Contact { ..was, college: "VIT" })
+    _ = admin().send(Server.corrections.edit_contact(id, Edit.of(was, corrected)))
     shown = admin().send(Server.profile.of_offer(id))
     expect shown.contact == corrected and shown.graduate.outcome == some(:joined)
     expect shown.history.map(entry => Int(entry.month.month)) == [7, 6, 3]
@@ -57,7 +58,9 @@ test "an address isn't changed after a reply, to one that's taken, or from a scr
     july = add_intake("July", "2027-07-05")
     (asha, bala) = (add_graduate(july, "asha"), add_offer(july, "bala"))
     says("asha", :wavering)
-    expect admin().send(changing(asha, "asha", "mal")) fails e and e.message.contains("has replied")
+    expect admin().send(changing(asha, "asha", "mal")) fails e
+      and e.message.contains("has replied")
+      and e.message.contains("An admin can reissue")
     expect admin().send(changing(bala, "bala", "asha")) fails e
       and e.message.contains("already has")
     _ = admin().send(changing(bala, "bala", "balan"))

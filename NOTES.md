@@ -40,24 +40,26 @@ Who may see and do what:
   replies, no forecast, no rate and no recruiter's note.
 - A **recruiter** sees every offer, reply and forecast. Only recruiters add or change intakes,
   offers, outcomes and notes.
-- An **admin** is a recruiter who also gives out roles, says how many cases are enough, and starts
-  and ends practice.
+- An **admin** is a recruiter who also gives out roles, reissues offers, says how many cases are
+  enough, and starts and ends practice.
 - A visitor sees only the sign-in form, and an account whose address holds no offer sees no data.
 
 Replies:
 - Nobody answers for me. Only the account with the offer's address can reply to it.
 - I can answer only this month's check, and only before my joining date.
-- What I said in an earlier month is never changed or removed.
+- What I said in an earlier month is never changed or erased. A reissue sets it aside as it was.
+- I never see, and am never forecast by, what was said or left unsaid before an offer was reissued
+  to me.
 
 Offers:
 - Silence never withdraws my offer. Time passing changes no offer, nobody can record an outcome
   before the joining date, and an offer can be deleted only in its first week, before any reply,
   note or outcome.
-- After its first week or a reply, my offer doesn't leave my address.
+- After its first week or a reply, my offer leaves my address only by an admin's recorded reissue.
 - An address holds at most one offer, and every offer belongs to an intake.
 - A joining date can't move once an outcome has been recorded for it, and nor can that offer.
-- Nothing that a recruiter does changes the days on which my offer has been asked, so it can't add
-  or erase a silence in a month that's over.
+- While an offer is mine, nothing that a recruiter does changes the days on which it has been
+  asked, so it can't add or erase a silence in a month that's over.
 
 The forecast:
 - People are grouped by their last two responses, in order, and silence is a response.
@@ -72,6 +74,13 @@ The forecast:
 - A graduate creates their own account, with the address on their offer. Capitals don't matter.
 - An offer's address can be edited only in its first week, before any reply, and the offer goes to
   whoever has the new one. A recruiter's own account shows the forecast, and not a check.
+- An admin can **reissue** an offer before its joining date, to an address that holds none, with a
+  reason of up to 500 characters. It keeps its name, college, intake and notes, and is counted once.
+  Its holder is asked from that day, with no responses yet.
+- A reissue sets aside every earlier reply and silence, this month's too. They feed no pattern,
+  rate, chart or list, and no graduate sees them, even if the offer comes back to the same address.
+- A reissue neither renews nor ends an offer's first week, and a reply that's set aside still rules
+  out deleting the offer or editing its address. An offer that's deleted takes its reissues with it.
 - A graduate's profile warns that their address may be wrong until someone has created an account
   with it, or has accepted an invitation to it.
 - An intake can be deleted once it has no offers, and nobody can be added to one that has started.

@@ -123,7 +123,7 @@ const only_for_recruiters = """
   """
 
 const only_for_admins = """
-  /_calls/patterns/set_min_cases /_calls/practice/*
+  /_calls/patterns/set_min_cases /_calls/practice/* /_calls/reissues/*
   /_calls/people/* except /_calls/people/list /_calls/people/invite /_calls/people/withdraw
   /_calls/people/set_disabled
   """

@@ -50,12 +50,17 @@ fn is_in_first_week(offer: Offer, today: Date) -> Bool {
   time.days_between(offer.added_on, today) < fair_days
 }
 
+// One that has been set aside still counts.
+fn has_reply(db: State, id: Str) -> Bool {
+  db.replies.count_under(id) > 0 or db.set_aside.count_under(id) > 0
+}
+
 fn why_not_readdress(db: State, id: Str, offer: Offer, today: Date) -> Str? {
   if not is_in_first_week(offer, today) {
     return "An address can only be edited in the offer's first week."
   }
 
-  if db.replies.count_under(id) > 0 {
+  if has_reply(db, id) {
     "Someone has replied to this offer, so its address can't be edited."
   } else {
     none
@@ -67,8 +72,7 @@ pub fn why_not_delete(db: State, id: Str, offer: Offer, today: Date) -> Str? {
     return "An offer can only be deleted in its first week. This one stands until the joining date."
   }
 
-  has_history =
-    db.replies.count_under(id) > 0 or db.notes.count_under(id) > 0 or offer.outcome is not none
+  has_history = has_reply(db, id) or db.notes.count_under(id) > 0 or offer.outcome is not none
   if has_history {
     "This offer has a reply, a note or an outcome, so it can't be deleted."
   } else {
@@ -81,5 +85,6 @@ export mutation delete(staff: Staff, edit db: State, edit tx: Tx, id: Text, seen
   offer = access.offer(db, staff, id)
   if why_not_delete(db, id, offer, india.date(tx.now)) is some(why) { fail calls.invalid(why) }
   seen.check_unchanged(Contact(offer))
+  _ = db.reissues.remove_range(:under(id))
   db.offers.remove(id)
 }

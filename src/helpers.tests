@@ -9,6 +9,8 @@ import ./checks { Said }
 import ./intakes { Plan }
 import ./offers { Contact }
 import ./outcomes { ShownOutcome }
+import ./profile
+import ./reissues
 import ./rescheduling
 
 pub fn day(text: Str) -> Date { Date.parse(text) else panic("{text} isn't a date") }
@@ -61,6 +63,12 @@ pub fn recording(ids: [Text], outcome: Outcome) -> ExportCall<()> {
 pub fn setting_date(id: Str, date: Str) -> ExportCall<Plan> {
   plan = admin().send(Server.intakes.heading(id)).plan
   Server.rescheduling.edit_plan(id, Edit.of(plan, Plan { ..plan, starts_on: day(date) }))
+}
+
+// The call that reissues an offer to that person's address.
+pub fn reissuing(id: Str, to: Str, reason: Str = "Typo") -> ExportCall<()> {
+  seen = Seen.of(admin().send(Server.profile.of_offer(id)).contact)
+  Server.reissues.add(id, seen, contact(to).email, reason)
 }
 
 // A graduate's responses, the newest first, each after its month's number.

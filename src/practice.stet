@@ -25,6 +25,8 @@ export mutation end(_: Staff, edit db: State, edit tx: Tx) {
     fail calls.invalid("Practice has already ended, so nothing was erased.")
   }
 
+  db.set_aside.clear()
+  db.reissues.clear()
   db.notes.clear()
   db.replies.clear()
   db.offers.clear()

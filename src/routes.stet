@@ -16,6 +16,7 @@ import ./patterns
 import ./people
 import ./practice
 import ./profile
+import ./reissues
 import ./reminders
 import ./rescheduling
 import ./reset
@@ -45,6 +46,7 @@ pub fn add(edit router: backend.Router) {
   people.add_routes(edit router)
   practice.add_routes(edit router)
   profile.add_routes(edit router)
+  reissues.add_routes(edit router)
   rescheduling.add_routes(edit router)
   reset.add_routes(edit router)
   roster.add_routes(edit router)

@@ -47,10 +47,11 @@ pub inline fn practice_stays_apart(before: State, after: State) -> Bool {
 }
 
 pub inline fn only_holders_reply(before: State, after: State, tx: Tx) -> Bool {
-  after.replies.all_changes(before.replies, ((offer_id, _), _, reply) => {
+  after.replies.all_changes(before.replies, ((offer_id, _), _, now) => {
+    reply = now else return true
     before.offers.get(offer_id) is some(offer)
       and before.accounts.get(tx.user_id)?.address == offer.address
-      and reply?.owner == tx.user_id
+      and reply.owner == tx.user_id
   })
 }
 
@@ -63,8 +64,8 @@ pub inline fn notes_stay_theirs(before: State, after: State, tx: Tx) -> Bool {
 
 pub inline fn only_open_checks_change(before: State, after: State, tx: Tx) -> Bool {
   after.replies.all_changes(before.replies, ((offer_id, month), _, reply) => {
-    reply is not none
-      and month == india.date(tx.now).year_month()
+    if reply is none { return true }
+    month == india.date(tx.now).year_month()
       and before.offers.get(offer_id) is some(offer)
       and before.intakes.get(offer.intake_id) is some(intake)
       and india.date(tx.now) < intake.starts_on
@@ -104,6 +105,7 @@ pub inline fn offers_begin_today(before: State, after: State, tx: Tx) -> Bool {
     offer.added_on == india.date(tx.now)
       and offer.earlier_spells.is_empty()
       and offer.resumed_on is none
+      and offer.times_reissued == 0
       and after.intakes.get(offer.intake_id) is some(intake)
       and india.date(tx.now) < intake.starts_on
   })
@@ -162,7 +164,9 @@ inline fn keeps_its_past(before: State, after: State, offer_id: Str, tx: Tx) -> 
 }
 
 pub inline fn offers_keep_their_past(before: State, after: State, tx: Tx) -> Bool {
-  after.offers.all_changes(before.offers, (id, _, _) => keeps_its_past(before, after, id, tx))
+  after.offers.all_changes(before.offers, (id, _, _) => {
+    is_reissued(before, after, id) or keeps_its_past(before, after, id, tx)
+  })
 }
 
 // The last spell ends on the intake's date, so it can be changed without touching the offer.
@@ -186,7 +190,9 @@ fn all_keep_their_past(before: State, after: State, intake_id: Str, tx: Tx) -> B
 }
 
 inline fn is_new_and_unanswered(db: State, id: Str, offer: Offer, tx: Tx) -> Bool {
-  time.days_between(offer.added_on, india.date(tx.now)) < 7 and db.replies.count_under(id) == 0
+  time.days_between(offer.added_on, india.date(tx.now)) < 7
+    and db.replies.count_under(id) == 0
+    and db.set_aside.count_under(id) == 0
 }
 
 pub inline fn offers_stand(before: State, after: State, tx: Tx) -> Bool {
@@ -202,8 +208,75 @@ pub inline fn offers_stand(before: State, after: State, tx: Tx) -> Bool {
 pub inline fn offers_keep_their_address(before: State, after: State, tx: Tx) -> Bool {
   after.offers.all_changes(before.offers, (id, was, now) => {
     offer = was else return true
-    now?.address == offer.address or is_new_and_unanswered(before, id, offer, tx)
+    now?.address == offer.address
+      or is_new_and_unanswered(before, id, offer, tx)
+      or is_reissued(before, after, id)
   })
+}
+
+// Whether this change reissues that offer. The three rules below say all that then has to hold.
+inline fn is_reissued(before: State, after: State, id: Str) -> Bool {
+  before.offers.get(id) is some(was)
+    and after.offers.get(id) is some(now)
+    and now.times_reissued != was.times_reissued
+}
+
+pub inline fn reissues_start_afresh(before: State, after: State, tx: Tx) -> Bool {
+  after.offers.all_changes(before.offers, (id, was, now) => {
+    if not is_reissued(before, after, id) { return true }
+    (some(offer), some(reissued)) = (was, now) else return true
+    afresh = Offer {
+      ..offer,
+      address: reissued.address,
+      earlier_spells: [],
+      resumed_on: india.date(tx.now),
+      times_reissued: offer.times_reissued + 1,
+    }
+
+    tx.role >= Role.admin.rank()
+      and before.intakes.get(offer.intake_id) is some(intake)
+      and india.date(tx.now) < intake.starts_on
+      and reissued.address != offer.address
+      and reissued == afresh
+      and after.replies.count_under(id) == 0
+  })
+}
+
+// Whether this change makes that offer's reissue with that number.
+inline fn makes_reissue(before: State, after: State, id: Str, number: Int) -> Bool {
+  is_reissued(before, after, id) and after.offers.get(id)?.times_reissued == number
+}
+
+pub inline fn reissues_are_recorded(before: State, after: State, tx: Tx) -> Bool {
+  after.offers.all_changes(before.offers, (id, was, now) => {
+    if not is_reissued(before, after, id) { return true }
+    now is some(offer)
+      and after.reissues.get((id, offer.times_reissued)) is some(record)
+      and record.admin_id == tx.user_id
+      and record.at == tx.now
+      and was?.address == record.old_address
+  })
+    and after.reissues.all_changes(before.reissues, ((id, number), was, now) => {
+      if was is none {
+        makes_reissue(before, after, id, number)
+      } else {
+        now is none and not after.offers.has(id)
+      }
+    })
+}
+
+pub inline fn replies_are_only_set_aside(before: State, after: State) -> Bool {
+  after.replies.all_changes(before.replies, ((id, month), was, now) => {
+    now is not none
+      or (is_reissued(before, after, id)
+        and after.offers.get(id) is some(offer)
+        and after.set_aside.get((id, offer.times_reissued, month)) == was)
+  })
+    and after.set_aside.all_changes(before.set_aside, ((id, number, month), was, now) => {
+      was is none
+        and makes_reissue(before, after, id, number)
+        and now == before.replies.get((id, month))
+    })
 }
 
 pub inline fn offers_have_intakes(before: State, after: State) -> Bool {
@@ -222,8 +295,19 @@ pub inline fn have_offers(before: State, after: State) -> Bool {
       before.notes,
       ((id, _), _, note) => note is none or after.offers.has(id),
     )
+    and after.reissues.all_changes(
+      before.reissues,
+      ((id, _), _, record) => record is none or after.offers.has(id),
+    )
+    and after.set_aside.all_changes(
+      before.set_aside,
+      ((id, _, _), _, reply) => reply is none or after.offers.has(id),
+    )
     and after.offers.all_changes(before.offers, (id, _, _) => {
       after.offers.has(id)
-        or (after.replies.count_under(id) == 0 and after.notes.count_under(id) == 0)
+        or (after.replies.count_under(id) == 0
+          and after.notes.count_under(id) == 0
+          and after.reissues.count_under(id) == 0
+          and after.set_aside.count_under(id) == 0)
     })
 }

@@ -48,9 +48,11 @@ pub data Offer {
   outcome: Outcome? = none,
 
   // If the checks stopped at a joining date that was then put off, these are the times in which
-  // they ran before, and the day that they last started again.
+  // they ran before, and the day that they last started again. A reissue starts them again too,
+  // with no earlier spells.
   earlier_spells: List<Spell> = [],
   resumed_on: Date? = none,
+  times_reissued: Int = 0,
 }
 
 pub fn Offer.asked_from(self) -> Date { @resumed_on else @added_on }
@@ -96,6 +98,11 @@ pub type NoteText = Text
 
 pub data Note { text: NoteText, at: Moment }
 
+pub type ReissueReason = Text
+  where not it.is_blank() and it.char_count() <= 500, "Give a reason of up to 500 characters."
+
+pub data Reissue { admin_id: Text, at: Moment, reason: ReissueReason, old_address: Text }
+
 pub type State {
   // by id
   pub accounts: store.Table<Text, Account, store.InMemory, AccountIndexes> = store.Table(),
@@ -107,6 +114,12 @@ pub type State {
 
   // By offer and id. Each is owned by the recruiter who wrote it.
   pub notes: store.Table<(Text, Text), Private<Note>> = store.Table(),
+
+  // By offer and number. An offer's first reissue is 1.
+  pub reissues: store.Table<(Text, Int), Reissue> = store.Table(),
+
+  // The replies that each reissue took out of `replies`, by its key and their month.
+  pub set_aside: store.Table<(Text, Int, YearMonth), Private<Reply>> = store.Table(),
 
   pub min_cases: MinCases = 10,   // A pattern with fewer past cases is unknown.
   pub is_practice: Bool = false,  // If so, every intake is made up.
@@ -146,6 +159,8 @@ pub State is saved_state.Stored {
       offers: _,
       replies: _,
       notes: _,
+      reissues: _,
+      set_aside: _,
       min_cases: _,
       is_practice: _,
       last_round: _,
@@ -193,7 +208,7 @@ pub State is saved_state.Stored {
     proved require kept_own_notes
 
     kept_past_replies = tx.keeps_rule(
-      "only an open check can be answered, and no reply is removed",
+      "only an open check can be answered",
       rules.only_open_checks_change(before, after, tx),
     )
     proved require kept_past_replies
@@ -223,7 +238,7 @@ pub State is saved_state.Stored {
     proved require kept_new_offers
 
     kept_offers_past = tx.keeps_rule(
-      "changing an offer doesn't change the days on which it has been asked",
+      "only a reissue changes the days on which an offer has been asked",
       rules.offers_keep_their_past(before, after, tx),
     )
     proved require kept_offers_past
@@ -241,10 +256,28 @@ pub State is saved_state.Stored {
     proved require kept_offers
 
     kept_holders = tx.keeps_rule(
-      "after its first week or a reply, an offer keeps its address",
+      "after its first week or a reply, only a reissue changes an offer's address",
       rules.offers_keep_their_address(before, after, tx),
     )
     proved require kept_holders
+
+    kept_reissues = tx.keeps_rule(
+      "only an admin reissues an offer, before its joining date, and it starts afresh",
+      rules.reissues_start_afresh(before, after, tx),
+    )
+    proved require kept_reissues
+
+    kept_reissue_records = tx.keeps_rule(
+      "each reissue is recorded, and that record stays as long as its offer",
+      rules.reissues_are_recorded(before, after, tx),
+    )
+    proved require kept_reissue_records
+
+    kept_replies = tx.keeps_rule(
+      "a reply is only removed to be set aside by a reissue, and that's for good",
+      rules.replies_are_only_set_aside(before, after),
+    )
+    proved require kept_replies
   }
 
   // These hold of all the rows, so a new release also tests them on those that it starts with.
@@ -256,7 +289,7 @@ pub State is saved_state.Stored {
     proved require kept_intakes
 
     kept_offers = checks.keeps_rule(
-      "every reply and note belongs to an offer",
+      "every reply, note and reissue belongs to an offer",
       rules.have_offers(before, after),
     )
     proved require kept_offers

@@ -13,8 +13,11 @@ fn sample_state() -> State {
 
 // Saves a reply to Asha's offer, for a month of 2027.
 fn put_reply(edit db: State, owner: Str, month: Int, answer: Answer = :wavering) {
-  reply = Reply { answer, reason: none, comment: "", at: Moment.epoch() }
-  db.replies.put(("ashas", YearMonth { year: 2027, month }), Private(owner, reply))
+  db.replies.put(("ashas", YearMonth { year: 2027, month }), Private(owner, a_reply(answer)))
+}
+
+fn a_reply(answer: Answer) -> Reply {
+  Reply { answer, reason: none, comment: "", at: Moment.epoch() }
 }
 
 fn offer_to(name: Str) -> Offer {
@@ -244,6 +247,7 @@ test "a new offer is asked from today, for an intake that's still to come" {
     Offer { ..new_offer(), added_on: day("2027-03-09") },
     Offer { ..new_offer(), added_on: day("2027-03-11") },
     Offer { ..new_offer(), resumed_on: day("2027-01-01") },
+    Offer { ..new_offer(), times_reissued: 1 },
     Offer { ..new_offer(), earlier_spells: [spell("2027-01-01", "2027-02-01")] },
   )
   expect not is_allowed("riya", db => db.offers.put("balas", with_a_past))
@@ -319,4 +323,94 @@ test "an offer isn't moved to an intake that has started, which would erase its 
     before: state,
     db => db.offers.put("ashas", late),
   )
+}
+
+// ## Reissues
+
+// The month of the one reply in `sample_state`.
+const reply_month = YearMonth { year: 2027, month: 2 }
+
+// Reissues Asha's offer to Bala, just as the rules want it done.
+fn reissue(edit db: State, by: Str = "admin", on_day: Str = "2027-03-10") {
+  at = day(on_day).start_of_day()
+  record = Reissue { admin_id: by, at, reason: "Typo", old_address: "asha@example.com" }
+  db.reissues.put(("ashas", 1), record)
+  if db.replies.get(("ashas", reply_month)) is some(reply) {
+    db.set_aside.put(("ashas", 1, reply_month), reply)
+  }
+
+  db.replies.clear()
+  offer = Offer { ..resumed(on_day, []), address: "bala@example.com", times_reissued: 1 }
+  db.offers.put("ashas", offer)
+}
+
+test "only an admin reissues an offer, and only before its joining date" {
+  (by, on_day) = (each("admin", "riya", "asha"), each("2027-07-04", "2027-07-05"))
+  is_saved = is_allowed(by, on_day: on_day, db => reissue(edit db, by: by, on_day: on_day))
+  expect is_saved == (by == "admin" and on_day == "2027-07-04")
+}
+
+test "a reissued offer is asked afresh at a new address, and nothing else about it changes" {
+  expect not is_allowed("admin", db => {
+    reissue(edit db)
+    _ = db.offers.update("ashas", offer => match each(0..6) {
+      0 => offer.address = "asha@example.com"
+      1 => offer.resumed_on = none
+      2 => offer.earlier_spells = [spell("2027-02-01", "2027-03-10")]
+      3 => offer.added_on = day("2027-03-10")
+      4 => offer.name = "Bala"
+      else => offer.times_reissued = 0
+    })
+  })
+}
+
+test "a reissue is recorded truly, and no record is made up" {
+  expect not is_allowed("admin", db => {
+    reissue(edit db)
+    record = db.reissues.get(("ashas", 1)) else panic("it was just saved")
+    match each(0..5) {
+      0 => db.reissues.clear()
+      1 => db.reissues.put(("ashas", 1), Reissue { ..record, admin_id: "riya" })
+      2 => db.reissues.put(("ashas", 1), Reissue { ..record, at: Moment.epoch() })
+      3 => db.reissues.put(("ashas", 1), Reissue { ..record, old_address: "mal@example.com" })
+      else => db.reissues.put(("ashas", 2), record)
+    }
+  })
+}
+
+test "a reissue sets every reply aside, as it was" {
+  expect not is_allowed("admin", db => {
+    reissue(edit db)
+    reply = db.set_aside.get(("ashas", 1, reply_month)) else panic("it was just saved")
+    match each(0..4) {
+      0 => db.set_aside.clear()
+      1 => db.set_aside.put(("ashas", 1, YearMonth { year: 2027, month: 1 }), reply)
+      2 => db.set_aside.put(("ashas", 1, reply_month), Private("asha", a_reply(:withdrawing)))
+      else => {
+        db.set_aside.clear()
+        db.replies.put(("ashas", reply_month), reply)
+      }
+    }
+  })
+}
+
+test "a reissue's record and its replies stay, and still rule out an edit of the address" {
+  var reissued = sample_state()
+  reissue(edit reissued, on_day: "2027-02-03")
+  expect not is_allowed("admin", on_day: "2027-02-04", before: reissued, db => match each(0..4) {
+    0 => db.reissues.clear()
+    1 => db.set_aside.clear()
+    2 => _ = db.reissues.update(("ashas", 1), record => { record.reason = "Another" })
+    else => _ = db.offers.update("ashas", offer => { offer.address = "mal@example.com" })
+  })
+}
+
+test "a reissue's record, and what it set aside, belong to an offer" {
+  var practice = State { ..sample_state(), is_practice: true }
+  reissue(edit practice)
+  expect not is_allowed("admin", before: practice, db => {
+    erase(edit db)
+    if each(true, false) { db.reissues.clear() } else { db.set_aside.clear() }
+    db.is_practice = false
+  })
 }

@@ -1,0 +1,158 @@
+import calls { Edit }
+import server/scenarios { kill, start, stored_rows }
+import ./account { joined, signed_in }
+import ./breakdown
+import ./checks
+import ./cooled
+import ./corrections
+import ./helpers {
+  add_graduate, add_intake, add_offer, admin, contact, go_to, history_of, reissuing, says,
+  setting_date,
+}
+import ./main { play }
+import ./notes
+import ./people { invited }
+import ./profile
+
+with scenarios
+
+fn september() -> Text { add_intake("September", "2027-09-01") }
+
+// Asha's offer went to a stranger, who replied twice. This ends on 10 June, and returns its id.
+fn mistype(intake_id: Str) -> Text {
+  id = add_graduate(intake_id, "ahsa")
+  _ = joined("asha")
+  says("ahsa", :withdrawing, "Who is this?")
+  go_to("2027-06-02")
+  says("ahsa", :withdrawing, "Stop mailing me")
+  go_to("2027-06-10")
+  id
+}
+
+// Expects that the offer can neither be deleted nor have its address edited.
+fn expect_settled(id: Str) {
+  shown = admin().send(Server.profile.of_offer(id)).contact
+  readdressed = Edit.of(shown, Contact { ..shown, email: contact("mal").email })
+  expect admin().send(Server.corrections.edit_contact(id, readdressed)) fails e
+    and e.message.contains("An admin can reissue")
+  expect admin().send(Server.corrections.delete(id, Seen.of(shown))) fails e and e.kind is :invalid
+}
+
+test "a reissued offer starts afresh with its new holder, and is counted once" {
+  play(() => {
+    intake_id = september()
+    id = mistype(intake_id)
+    admin().send(Server.notes.add(id, "This isn't her"))
+    admin().send(reissuing(id, "asha"))
+    kill()
+    start([])
+
+    expect signed_in("ahsa").send(Server.checks.mine()) is none
+    expect signed_in("asha").send(Server.checks.mine()) is some(hers)
+      and hers.check is some(check)
+      and (Int(check.month.month), check.said) == (6, none)
+      and hers.history.is_empty()
+
+    summary = admin().send(Server.breakdown.of_intake(intake_id))
+    (outlook, total) = (summary.outlook, summary.outlook.forecast)
+    expect (total.offers, total.too_new, outlook.answered, outlook.cooled) == (1, 1, 0, 0)
+    expect summary.months.is_empty() and admin().send(Server.cooled.list()).is_empty()
+    expect_settled(id)
+
+    says("asha", :certain)
+    go_to("2027-07-02")
+    says("asha", :certain)
+    shown = admin().send(Server.profile.of_offer(id))
+    expect shown.graduate.pattern == "Certain → Certain" and shown.history.size == 2
+    expect shown.contact == Contact { ..contact("ahsa"), email: contact("asha").email }
+    expect shown.intake.id == intake_id and shown.notes.map(it => it.text) == ["This isn't her"]
+  })
+}
+
+test "a new holder is only silent for a month in which they had seven days" {
+  play(() => {
+    id = add_offer(september(), "ahsa")
+    (_, date) = (joined("asha"), each("2027-06-24", "2027-06-25"))
+    go_to(date)
+    admin().send(reissuing(id, "asha"))
+    go_to("2027-07-01")
+    expect history_of("asha") == if date == "2027-06-24" { [(6, :silent)] } else { [] }
+  })
+}
+
+test "silences from before a date was put off are set aside too" {
+  play(() => {
+    may = add_intake("May", "2027-05-01")
+    (id, _) = (add_offer(may, "ahsa"), joined("asha"))
+    go_to("2027-06-01")
+    _ = admin().send(setting_date(may, "2027-09-01"))
+    go_to("2027-07-10")
+    admin().send(reissuing(id, "asha"))
+    expect history_of("asha").is_empty()
+  })
+}
+
+test "the old address is free, and never sees its replies again" {
+  play(() => {
+    intake_id = september()
+    id = mistype(intake_id)
+    admin().send(reissuing(id, "asha"))
+    if each(true, false) {
+      _ = add_offer(intake_id, "ahsa")
+    } else {
+      admin().send(reissuing(id, "ahsa"))
+    }
+
+    expect history_of("ahsa").is_empty()
+  })
+}
+
+test "a reissue takes an admin, a reason, a free address and a date that's still to come" {
+  play(() => {
+    intake_id = september()
+    (id, _) = (add_graduate(intake_id, "asha"), add_offer(intake_id, "bala"))
+    (riya, _) = invited("riya", :recruiter)
+    for user in [riya, signed_in("asha")] {
+      expect user.send(reissuing(id, "mal")) fails e and e.kind is :forbidden
+    }
+
+    expect ["", " \n", "क".repeat(501)].all(reason => ReissueReason.of(reason) is none)
+    expect admin().send(reissuing(id, "ASHA")) fails e and e.message.contains("already at")
+    expect admin().send(reissuing(id, "Bala")) fails e and e.message.contains("already has")
+    go_to("2027-08-31")
+    admin().send(reissuing(id, "aasha", "क".repeat(500)))
+    go_to("2027-09-01")
+    expect admin().send(reissuing(id, "mal")) fails e and e.message.contains("date has come")
+  })
+}
+
+test "of two admins who reissue an offer at once, the second is told" {
+  play(() => {
+    id = add_offer(september(), "ahsa")
+    (first, second) = (reissuing(id, "asha"), reissuing(id, "aasha"))
+    admin().send(first)
+    expect admin().send(second) fails e and e.code == "changed_elsewhere"
+  })
+}
+
+test "a reissue in the first week neither lengthens that week, nor undoes a reply's ending it" {
+  play(() => {
+    id = add_graduate(september(), "ahsa")
+    has_reply = each(true, false)
+    if has_reply { says("ahsa", :certain) }
+    go_to("2027-03-05")
+    admin().send(reissuing(id, "asha"))
+    if not has_reply { go_to("2027-03-08") }
+    expect_settled(id)
+  })
+}
+
+test "with no reply, an offer that's reissued in its first week can still be deleted in it" {
+  play(() => {
+    id = add_offer(september(), "ahsa")
+    admin().send(reissuing(id, "asha"))
+    shown = admin().send(Server.profile.of_offer(id)).contact
+    admin().send(Server.corrections.delete(id, Seen.of(shown)))
+    expect stored_rows("offers").is_empty() and stored_rows("reissues").is_empty()
+  })
+}

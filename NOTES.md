@@ -102,7 +102,8 @@ The forecast:
   pattern, however many no-shows are recorded.
 - The first screen's total is the sum of the whole numbers shown for each intake.
 - A pasted list is added whole or not at all, and has at most 1,000 people, each on one line.
-- A graduate is mailed when their offer is added or its address is corrected, and on the 1st and
-  the 20th of each month unless they've answered.
+- A graduate is mailed when their offer is added, corrected or reissued to their address, and on the
+  1st and the 20th of each month unless they've answered, or their checks started that day.
+- The address that a reissue leaves is mailed that it happened, but not the new address or the reason.
 - **Practice** fills an empty app with made-up graduates. It mails nobody about an offer, and
   ending it erases every intake, including those that were added meanwhile.

@@ -2,7 +2,7 @@
 import calls { Edit, ExportCall, Seen }
 import email { Email }
 import time { Date }
-import server/scenarios { TestClient, checkpoint, move_clock }
+import server/scenarios { Checkpoint, TestClient, checkpoint, move_clock, wait }
 import ./account { joined, signed_in }
 import ../share/answers { Answer, Outcome, Response }
 import ./checks { Said }
@@ -75,4 +75,15 @@ pub fn reissuing(id: Str, to: Str, reason: Str = "Typo") -> ExportCall<()> {
 pub fn history_of(name: Str) -> List<(Int, Response)> {
   offer = signed_in(name).send(Server.checks.mine()) else panic("they have no offer")
   offer.history.map(entry => (Int(entry.month.month), entry.response))
+}
+
+// Lets the mail that's waiting go out, so that what comes after this checkpoint is new.
+pub fn after_mail() -> Checkpoint {
+  wait(30s)
+  checkpoint()
+}
+
+// Each mail to that person since then, with its headers.
+pub fn mails_to(name: Str, since: Checkpoint) -> List<Text> {
+  since.outgoing_calls("MAIL {name}@example.com").map(call => call.body)
 }

@@ -5,7 +5,9 @@ import time { YearMonth }
 import server/backend { Staff, Tx }
 import ../share/india
 import ./access
+import ./notices
 import ./offers { Contact }
+import ./reminders
 import ./responses
 import ./roles
 import ./state { Offer, Reissue, ReissueReason, State }
@@ -61,6 +63,9 @@ export mutation add(
     resumed_on: today,
     times_reissued: number,
   })
+
+  reminders.queue(db, edit tx, id)
+  notices.queue_reissued(db, edit tx, offer.address)
 }
 
 // Whether just those replies have been moved to `set_aside`, under that number.

@@ -39,8 +39,8 @@ fn queue_round(edit db: State, edit tx: Tx) {
   for id in db.offers.all().keys() {
     (offer, _) = awaiting_answer(db, id, today) else continue
 
-    // Someone who was added since the round began has had their mail.
-    if offer.added_on < round and Reminders {}.count_for(tx, id) == 0 { queue(db, edit tx, id) }
+    // Someone whose checks have started since the round began has had their mail.
+    if offer.asked_from() < round and Reminders {}.count_for(tx, id) == 0 { queue(db, edit tx, id) }
   }
 }
 
@@ -63,13 +63,19 @@ pub fn send_queued() {
 fn send(mailer: Mailer, site_url: Href, offer_id: Str) {
   today = india.date(Clock.now())
   (offer, intake) = awaiting_answer(database.state(), offer_id, today) else return
-  address = smtp.Address.parse_international(offer.address)
+  subject = "Are you still planning to join? ({zone.format("%B", today.start_of_day())})"
+  deliver(mailer, offer.address, subject, letter(offer, intake, site_url))
+}
+
+// Call this in a job, which is tried again if it fails.
+pub fn deliver(mailer: Mailer, to: Str, subject: Str, text: Str) {
+  address = smtp.Address.parse_international(to)
     else fail jobs.give_up(error.other("an offer's address can't be mailed"))
   message = smtp.Mail {
     sender: smtp.Mailbox { name: "", address: mailer.sender },
     to: [smtp.Mailbox { name: "", address }],
-    subject: "Are you still planning to join? ({zone.format("%B", today.start_of_day())})",
-    text: letter(offer, intake, site_url),
+    subject,
+    text,
   }
 
   with mail.Transport = mailer.relay { jobs.require_sent(mail.try_send("", message)) }

@@ -1,7 +1,9 @@
 import calls { Edit }
-import server/scenarios { Checkpoint, checkpoint, kill, last_as_reply, set_peer, start, wait }
+import server/scenarios {
+  Checkpoint, checkpoint, kill, last_as_reply, move_clock, set_peer, start, wait,
+}
 import ./corrections
-import ./helpers { add_graduate, add_intake, add_offer, admin, contact, go_to, says }
+import ./helpers { add_graduate, add_intake, add_offer, admin, contact, go_to, reissuing, says }
 import ./main { play }
 import ./practice
 
@@ -70,6 +72,19 @@ test "a round that the server was down for is made once, when it's back" {
   })
 }
 
+test "a round doesn't repeat the mail for an offer that was reissued that morning" {
+  play(() => {
+    id = add_offer(add_intake("July", "2027-07-05"), "bala")
+    _ = mails_on("2027-03-19")
+    move_clock(20h)
+    since = checkpoint()
+    admin().send(reissuing(id, "asha"))
+    wait(30s)
+    expect mails_on("2027-03-20") == [0, 0] and count_to("asha", since) == 1
+    expect mails_on("2027-04-01") == [1, 0]
+  })
+}
+
 test "a reminder outlasts a relay that's down, and a restart" {
   play(() => {
     set_peer("smtp", :down)
@@ -89,7 +104,8 @@ test "practice mails nobody" {
   play(() => {
     since = checkpoint()
     admin().send(Server.practice.start())
-    _ = add_offer(add_intake("July", "2027-07-05"), "asha")
+    id = add_offer(add_intake("July", "2027-07-05"), "asha")
+    admin().send(reissuing(id, "bala"))
     go_to("2027-04-01")
     wait(30s)
     expect since.outgoing_calls("MAIL ").is_empty()

@@ -9,6 +9,7 @@ import ./cooled
 import ./corrections
 import ./intakes
 import ./notes
+import ./notices
 import ./offers
 import ./outcomes
 import ./outlooks
@@ -55,6 +56,7 @@ pub fn add(edit router: backend.Router) {
   router.background(() => account_mail.send_links(database))
   router.background(() => reminders.queue_rounds())
   router.background(() => reminders.send_queued())
+  router.background(() => notices.send_reissued())
 }
 
 // Says who sent each request.

@@ -1,0 +1,40 @@
+import server/scenarios { kill, set_peer, start, wait }
+import ./helpers { add_graduate, add_intake, admin, after_mail, go_to, mails_to, reissuing, says }
+import ./main { play }
+
+with scenarios
+
+test "a reissue is mailed to both addresses, and the old one learns no more than that" {
+  play(() => {
+    id = add_graduate(add_intake("September", "2027-09-01"), "ahsa")
+    go_to("2027-06-10")
+    says("ahsa", :withdrawing)
+    since = after_mail()
+    admin().send(reissuing(id, "asha", "Typo"))
+    wait(30s)
+    expect mails_to("asha", since) is [welcome]
+      and welcome.contains("Your joining date is 1 September 2027.")
+      and welcome.contains("Create an account")
+    expect mails_to("ahsa", since) is [notice]
+      and notice.contains("has been reissued")
+      and not notice.contains("asha")
+      and not notice.contains("Typo")
+  })
+}
+
+test "each old address is told, though the relay was down and the server restarted" {
+  play(() => {
+    id = add_graduate(add_intake("September", "2027-09-01"), "ahsa")
+    _ = after_mail()
+    set_peer("smtp", :down)
+    for name in ["aasha", "asha"] { admin().send(reissuing(id, name)) }
+    kill()
+    start([])
+    since = after_mail()
+    set_peer("smtp", :ok)
+    wait(20m)
+    for name in ["ahsa", "aasha"] {
+      expect mails_to(name, since) is [notice] and notice.contains("has been reissued")
+    }
+  })
+}

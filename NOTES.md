@@ -79,6 +79,7 @@ The forecast:
   Its holder is asked from that day, with no responses yet.
 - A reissue sets aside every earlier reply and silence, this month's too. They feed no pattern,
   rate, chart or list, and no graduate sees them, even if the offer comes back to the same address.
+- A profile shows recruiters each reissue: who, when, why, the old address and the replies set aside.
 - A reissue neither renews nor ends an offer's first week, and a reply that's set aside still rules
   out deleting the offer or editing its address. An offer that's deleted takes its reissues with it.
 - A graduate's profile warns that their address may be wrong until someone has created an account

@@ -176,3 +176,6 @@ fieldset[name=code] { display: contents }
 .notes { margin: 0; padding: 0; list-style: none }
 .notes li { display: flex; align-items: start; justify-content: space-between; gap: 0.5rem; padding-block: 0.7rem; border-top: 1px solid var(--border) }
 .notes span { white-space: pre-line; overflow-wrap: anywhere }
+.reissue { overflow-wrap: anywhere }
+.reissue h3 { margin: 0 }
+.reissue > p { white-space: pre-line }

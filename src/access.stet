@@ -4,7 +4,7 @@ import calls
 import time { YearMonth }
 import server/backend { Staff, User }
 import server/private_rows { Private }
-import ./state { Intake, Note, Offer, Reply, State }
+import ./state { Intake, Note, Offer, Reissue, Reply, State }
 
 // ## For a graduate
 
@@ -115,6 +115,23 @@ pub fn notes_on(db: State, staff: Staff, offer_id: Str) -> List<SignedNote> {
   db.notes.all().under(offer_id).to_list().map((((_, id), stored)) => {
     SignedNote { id, author_id: stored.owner, note: read_any(staff, stored) }
   })
+}
+
+// An offer's reissues with their numbers, the oldest first.
+pub fn reissues_of(db: State, _staff: Staff, offer_id: Str) -> List<(Int, Reissue)> {
+  db.reissues.all().under(offer_id).map(row => (row.key().1, row.value()))
+}
+
+// The replies that one of those set aside, the oldest first.
+pub fn set_aside_by(
+  db: State,
+  staff: Staff,
+  offer_id: Str,
+  number: Int,
+) -> List<(YearMonth, Reply)> {
+  db.set_aside.all()
+    .under((offer_id, number))
+    .map(row => (row.key().2, read_any(staff, row.value())))
 }
 
 pub fn read_any<T>(_staff: Staff, stored: Private<T>) -> read T {

@@ -4,7 +4,9 @@ import server/access_test { Customer }
 import server/scenarios { anonymous }
 import server/two_worlds
 import ./account { joined, signed_in }
-import ./helpers { add_graduate, add_intake, add_offer, answering, contact, go_to, setting_date }
+import ./helpers {
+  add_graduate, add_intake, add_offer, answering, contact, go_to, reissuing, setting_date,
+}
 import ./corrections
 import ./rescheduling
 import ./main { play }
@@ -93,6 +95,23 @@ test "a graduate can't tell what recruiters have noted about them" with scenario
       () => admin.post_call(Server.notes.add(id, "I doubt that she'll come")),
     )
     asha.send(answering(asha, :wavering))
+  })
+}
+
+test "a new holder can't tell what was said, or left unsaid, before a reissue" with scenarios {
+  set_time_limit(5m)
+  two_worlds.run(play, worlds => {
+    (id, _) = (add_graduate(add_intake("July", "2027-07-05"), "mal"), joined("asha"))
+    go_to("2027-03-31")
+    (admin, asha, mal) = (signed_in("admin"), signed_in("asha"), signed_in("mal"))
+    withdrawing = answering(mal, :withdrawing, "Who is this?")
+
+    // The admin is the owner, since Mal can't read his reply by the end.
+    _ = worlds.secretly(owner: admin, outsiders: [asha], () => mal.post_call(withdrawing))
+    go_to("2027-04-10")
+    admin.send(reissuing(id, "asha"))
+    asha.send(answering(asha, :wavering))
+    expect asha.send(reissuing(id, "mal")) fails e and e.kind is :forbidden
   })
 }
 

@@ -18,10 +18,17 @@ test "an admin starts practice, and ending it leaves nothing behind" with test_t
     tab.click(css("tbody tr:first-child .person a"))
     tab.type("New note", "Called")
     tab.click("Add note")
+    tab.click("Reissue")
+    tab.type("New email", "asha@example.com")
+    tab.type("Reason", "Typo")
+    tab.click("Reissue offer")
+    expect not stored_rows("set_aside").is_empty()
     tab.click("End practice")
     tab.click("Erase it all")
     expect tab.is_visible("Add an intake") and not tab.is_visible("This is practice.")
-    expect ["intakes", "offers", "replies", "notes"].all(table => stored_rows(table).is_empty())
+    expect ["intakes", "offers", "replies", "notes", "reissues", "set_aside"].all(
+      table => stored_rows(table).is_empty()
+    )
   })
 }
 

@@ -1,4 +1,5 @@
 import calls { Edit }
+import test_tabs { css }
 import server/scenarios { kill, start, stored_rows }
 import ./account { joined, signed_in }
 import ./breakdown
@@ -66,6 +67,9 @@ test "a reissued offer starts afresh with its new holder, and is counted once" {
     expect shown.graduate.pattern == "Certain → Certain" and shown.history.size == 2
     expect shown.contact == Contact { ..contact("ahsa"), email: contact("asha").email }
     expect shown.intake.id == intake_id and shown.notes.map(it => it.text) == ["This isn't her"]
+    expect shown.reissues is [reissue]
+      and reissue.set_aside.map(it => (Int(it.month.month), it.response))
+        == [(6, :withdrawing), (3, :withdrawing)]
   })
 }
 
@@ -154,5 +158,40 @@ test "with no reply, an offer that's reissued in its first week can still be del
     shown = admin().send(Server.profile.of_offer(id)).contact
     admin().send(Server.corrections.delete(id, Seen.of(shown)))
     expect stored_rows("offers").is_empty() and stored_rows("reissues").is_empty()
+  })
+}
+
+// ## Through the page
+
+test "an admin reissues an offer, and recruiters see each time that was done" with test_tabs {
+  play(() => {
+    _ = invited("riya", :recruiter)
+    id = mistype(september())
+    tab = admin().open_tab("/offers/{id}")
+    tab.click("Reissue")
+    tab.type("New email", "Asha@example.com")
+    tab.type("Reason", " ")
+    tab.click("Reissue offer")
+    expect tab.has_text(css("dialog"), "Give a reason of up to 500 characters.")
+    tab.type("Reason", "Typo")
+    tab.click("Reissue offer")
+    expect tab.is_visible("asha@example.com") and tab.is_visible("There are no responses yet.")
+
+    says("asha", :certain, "Use my new address")
+    go_to("2027-06-20")
+    admin().send(reissuing(id, "rao", "She asked"))
+    riya = signed_in("riya").open_tab("/offers/{id}")
+    expect riya.texts(css(".reissue h3"))
+      == ["Reissued from asha@example.com", "Reissued from ahsa@example.com"]
+    expect riya.texts(css(".reissue h3 + small"))
+      == ["Admin · Jun 20, 2027", "Admin · Jun 10, 2027"]
+    expect riya.texts(css(".reissue > p:not(.muted)")) == ["She asked", "Typo"]
+    expect riya.texts(css(".reissue:last-child blockquote")) == ["Stop mailing me", "Who is this?"]
+    expect riya.texts(css(".history b")) == ["Certain", "Withdrawing", "Withdrawing"]
+    expect riya.texts(css(".history small")) == ["June 2027", "June 2027", "March 2027"]
+    expect not riya.is_visible("Reissue")
+
+    go_to("2027-09-01")
+    expect not admin().open_tab("/offers/{id}").is_visible("Reissue")
   })
 }

@@ -8,7 +8,9 @@ import ../../src/corrections
 import ../../src/intakes
 import ../../src/offers { Contact }
 import ../../src/profile { Profile }
+import ../../src/reissues
 import ../../src/rescheduling
+import ./layout { Field }
 import ./offer_forms { ContactFields }
 
 pub view OfferActions(person: Profile) {
@@ -17,6 +19,7 @@ pub view OfferActions(person: Profile) {
   live placement = calls.deciding_on(person.intake.id)
   var is_editing = false
   var is_moving = false
+  var is_reissuing = false
 
   fn delete() {
     question = "Delete {person.contact.name}'s offer?"
@@ -32,6 +35,7 @@ pub view OfferActions(person: Profile) {
     if person.may_delete {
       <button class="ghost danger" on.click={await delete()}>"Delete offer"</button>
     }
+    if person.may_reissue { <button on.click={@is_reissuing = true}>"Reissue"</button> }
     if person.graduate.outcome is none { <button on.click={@is_moving = true}>"Move"</button> }
     <button on.click={@is_editing = true}>"Edit details"</button>
   </div>
@@ -44,6 +48,9 @@ pub view OfferActions(person: Profile) {
         @is_moving = false
       }
     />
+  }
+  if @is_reissuing {
+    <ReissueDialog id={@id} contact={person.contact} on.close={@is_reissuing = false}/>
   }
   if @is_editing {
     <ContactDialog id={@id} contact={person.contact} on.close={@is_editing = false}/>
@@ -67,6 +74,35 @@ view ContactDialog(id: Text, contact: Contact, on.close) {
       <footer>
         <button type="button" on.click={on.close()}>"Cancel"</button>
         <button class="primary">"Save"</button>
+      </footer>
+    </form>
+  </dialog.Dialog>
+}
+
+view ReissueDialog(id: Text, contact: Contact, on.close) {
+  live decision = calls.deciding_on(contact)
+
+  <dialog.Dialog aria-label="Reissue this offer" on.close={on.close()}>
+    <form
+      on.submit={
+        await Server.reissues.add(id, @decision.seen, form)
+        await on.close()
+      }
+    >
+      <h2>"Reissue this offer"</h2>
+      <p class="reissue">
+        "The offer leaves {contact.email}, and both addresses are mailed. Every reply and silence so far is set aside for good."
+      </p>
+      <Field label="New email" name="email" type="email" autocomplete="off" required/>
+      <div>
+        <label>
+          "Reason"
+          <textarea name="reason" placeholder="Only recruiters see this." required></textarea>
+        </label>
+      </div>
+      <footer>
+        <button type="button" on.click={on.close()}>"Cancel"</button>
+        <button class="primary">"Reissue offer"</button>
       </footer>
     </form>
   </dialog.Dialog>

@@ -3,7 +3,7 @@ import icons { Icon }
 import locale
 import widgets/dialog
 import ../../src/notes
-import ../../src/profile { Profile, ShownNote }
+import ../../src/profile { Profile, ShownNote, ShownReissue }
 import ./intake_header { when }
 import ./layout { Shell }
 import ./offer_actions { OfferActions }
@@ -35,6 +35,7 @@ view ProfileScreen(id: Text) at "/offers/{id}" in Shell {
       <h2>"Responses"</h2>
       if @person.history.is_empty() { <p class="empty">"There are no responses yet."</p> }
       <History entries={@person.history} silence="Silent"/>
+      for reissue in @person.reissues { <ReissueCard reissue={reissue}/> }
     </section>
     <section class="stack">
       <h2>"Recruiters' notes"</h2>
@@ -77,6 +78,22 @@ view Facts(person: Profile) {
       </div>
     }
   </dl>
+}
+
+view ReissueCard(reissue: ShownReissue) {
+  <article class="card stack reissue">
+    <div class="two-lines">
+      <h3>"Reissued from {reissue.old_address}"</h3>
+      <small>"{reissue.admin} · {locale.moment_date(reissue.at)}"</small>
+    </div>
+    <p>{reissue.reason}</p>
+    if reissue.set_aside.is_empty() {
+      <p class="muted">"There were no replies to set aside."</p>
+    } else {
+      <p class="muted">"These replies were set aside. They count for nothing, and no graduate sees them."</p>
+      <History entries={reissue.set_aside} silence="Silent"/>
+    }
+  </article>
 }
 
 view NewNoteForm(offer_id: Text) {

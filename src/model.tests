@@ -10,11 +10,12 @@ import ./breakdown
 import ./checks { Check, Said }
 import ./cooled
 import ./corrections
-import ./helpers { add_intake, add_offer, admin, contact, day, go_to, setting_date }
+import ./helpers { add_intake, add_offer, admin, contact, day, go_to, reissuing, setting_date }
 import ./main { play }
 import ./offers { Contact }
 import ./outcomes { ShownOutcome }
 import ./patterns
+import ./profile
 import ./rescheduling
 import ./roster
 
@@ -41,6 +42,8 @@ type Step =
   | record(Who, Outcome?)
   | record_all(Batch)
   | rename(Who)
+  | edit_address(Who)
+  | reissue(Who)
   | restart
 
 type Steps = List<Step> where it.size <= 16
@@ -49,14 +52,19 @@ type Steps = List<Step> where it.size <= 16
 
 const min_cases = 3
 
+// `login` is their address, up to the @. `set_aside` has what had been said before each reissue.
 data Person {
   id: Text,
   name: Text,
+  login: Text,
   batch: Batch,
   open_days: List<Date> = [],
   said: Map<YearMonth, Answer> = Map(),
+  set_aside: List<Map<YearMonth, Answer>> = [],
   outcome: Outcome? = none,
 }
+
+fn Person.contact(self) -> Contact { Contact { ..contact(@login), name: @name } }
 
 // `intake_ids` and `dates` are by Batch, and `people` by Who.
 data Firm { today: Date, intake_ids: List<Text>, dates: List<Date>, people: List<Person> }
@@ -130,13 +138,34 @@ fn Firm.say(edit self, who: Who, answer: Answer) {
   }
 
   call = Server.checks.answer(Seen.of(seen), Said { answer, reason: none, comment: "" })
-  if tries(who.name, call, @is_to_come(person.batch)) { @people[Int(who)].said[month] = answer }
+  if tries(person.login, call, @is_to_come(person.batch)) { @people[Int(who)].said[month] = answer }
 }
 
 fn Firm.record(edit self, who: Who, outcome: Outcome?) {
   person = @people[Int(who)]
   call = Server.outcomes.record([ShownOutcome { id: person.id, outcome: person.outcome }], outcome)
   if tries("admin", call, not @is_to_come(person.batch)) { @people[Int(who)].outcome = outcome }
+}
+
+fn Firm.edit_address(edit self, who: Who) {
+  was = @people[Int(who)]
+  now = Person { ..was, login: "{was.login}x" }
+  call = Server.corrections.edit_contact(was.id, Edit.of(was.contact(), now.contact()))
+  is_unanswered = was.said.size == 0 and was.set_aside.all(it => it.size == 0)
+  if tries("admin", call, @today <= day("2027-03-07") and is_unanswered) { @hand_over(who, now) }
+}
+
+fn Firm.reissue(edit self, who: Who) {
+  was = @people[Int(who)]
+  set_aside = was.set_aside + [was.said]
+  now = Person { ..was, login: "{was.login}x", open_days: [], said: Map(), set_aside }
+  if tries("admin", reissuing(was.id, now.login), @is_to_come(was.batch)) { @hand_over(who, now) }
+}
+
+fn Firm.hand_over(edit self, who: Who, holder: Person) {
+  expect signed_in(@people[Int(who)].login).send(Server.checks.mine()) is none
+  _ = joined(holder.login)
+  @people[Int(who)] = holder
 }
 
 fn Firm.take_step(edit self, step: Step) {
@@ -169,13 +198,12 @@ fn Firm.take_step(edit self, step: Step) {
     }
     :rename(who) => {
       edit person = @people[Int(who)]
-      was = Contact { ..contact(who.name), name: person.name }
+      was = person.contact()
       person.name += "a"
-      _ = admin().send(Server.corrections.edit_contact(person.id, Edit.of(was, Contact {
-        ..was,
-        name: person.name,
-      })))
+      _ = admin().send(Server.corrections.edit_contact(person.id, Edit.of(was, person.contact())))
     }
+    :edit_address(who) => @edit_address(who)
+    :reissue(who) => @reissue(who)
     :restart => {
       kill()
       start([])
@@ -206,10 +234,19 @@ fn Firm.check_recruiters_screens(self) {
   }
 }
 
+fn Firm.check_reissues(self) {
+  for person in @people {
+    shown = admin().send(Server.profile.of_offer(person.id)).reissues.reversed()
+    expect shown.map(it => Map.of(it.set_aside, entry => (entry.month, entry.response.name)))
+      == person.set_aside.map(said => Map.of(said.keys(), month => (month, said[month].name)))
+  }
+}
+
 fn Firm.check_graduates_screens(self) {
   for who in Who.all {
     person = @people[Int(who)]
-    offer = signed_in(who.name).send(Server.checks.mine()) else panic("no offer is ever withdrawn")
+    offer =
+      signed_in(person.login).send(Server.checks.mine()) else panic("no offer is ever withdrawn")
     expect offer.history.reversed().map(it => (it.month, it.response)) == @responses(person)
     expect (offer.check is not none) == @is_to_come(person.batch)
   }
@@ -232,6 +269,7 @@ fn compare(steps: [Step]) {
     firm.people.push(Person {
       id: add_offer(firm.intake_ids[Int(batch)], who.name),
       name: who.name,
+      login: who.name,
       batch,
     })
   }
@@ -241,6 +279,7 @@ fn compare(steps: [Step]) {
     firm.check_recruiters_screens()
   }
 
+  firm.check_reissues()
   firm.check_graduates_screens()
 }
 
@@ -270,6 +309,25 @@ test "it still does once dates are put off again and again, and a rate is learne
     :move(:esha, :second),
     :restart,
     :record(:asha, none),
+  ]))
+}
+
+test "and when offers that were reissued are put off, and go on to teach a rate" with scenarios {
+  play(() => compare([
+    :edit_address(:asha),
+    :all_say(:withdrawing),
+    :reissue(:bala),
+    :edit_address(:bala),
+    :pass(:two_months),
+    :reissue(:asha),
+    :set_date(:first, :two_months),
+    :all_say(:wavering),
+    :reissue(:asha),
+    :reissue(:bala),
+    :reissue(:dev),
+    :reach_date(:first),
+    :record_all(:first),
+    :set_date(:second, :a_month),
   ]))
 }
 

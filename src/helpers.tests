@@ -65,6 +65,15 @@ pub fn setting_date(id: Str, date: Str) -> ExportCall<Plan> {
   Server.rescheduling.edit_plan(id, Edit.of(plan, Plan { ..plan, starts_on: day(date) }))
 }
 
+// Gives an offer another joining date, by a move to a new intake or else by editing its own.
+pub fn reschedule(id: Str, intake_id: Str, date: Str, is_moved: Bool) {
+  if is_moved {
+    admin().send(Server.rescheduling.move(id, Seen.of(intake_id), add_intake("Another", date)))
+  } else {
+    _ = admin().send(setting_date(intake_id, date))
+  }
+}
+
 // The call that reissues an offer to that person's address.
 pub fn reissuing(id: Str, to: Str, reason: Str = "Typo") -> ExportCall<()> {
   seen = Seen.of(admin().send(Server.profile.of_offer(id)).contact)

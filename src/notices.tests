@@ -1,5 +1,7 @@
 import server/scenarios { kill, set_peer, start, wait }
-import ./helpers { add_graduate, add_intake, admin, after_mail, go_to, mails_to, reissuing, says }
+import ./helpers {
+  add_graduate, add_intake, admin, after_mail, go_to, mails_to, reissuing, reschedule, says,
+}
 import ./main { play }
 
 with scenarios
@@ -36,5 +38,22 @@ test "each old address is told, though the relay was down and the server restart
     for name in ["ahsa", "aasha"] {
       expect mails_to(name, since) is [notice] and notice.contains("has been reissued")
     }
+  })
+}
+
+test "a new joining date is mailed, with a request to answer only if there's a check to answer" {
+  play(() => {
+    september = add_intake("September", "2027-09-01")
+    bala = add_graduate(september, "bala")
+    go_to("2027-06-10")
+    has_answered = each(true, false)
+    if has_answered { says("bala", :certain) }
+    since = after_mail()
+    (date, in_words) = each(("2027-06-24", "24 June 2027"), ("2027-12-06", "6 December 2027"))
+    reschedule(bala, september, date, each(true, false))
+    wait(30s)
+    expect mails_to("bala", since) is [notice]
+      and notice.contains("Your joining date is now {in_words}.")
+      and notice.contains("Please answer this month's check") == (not has_answered)
   })
 }

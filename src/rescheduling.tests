@@ -1,8 +1,11 @@
 import test_tabs { css }
 import server/scenarios
 import ../share/answers { Response }
+import ./account { signed_in }
+import ./checks
 import ./helpers {
-  add_graduate, add_intake, add_offer, admin, go_to, history_of, recording, says, setting_date,
+  add_graduate, add_intake, add_offer, admin, day, go_to, history_of, recording, reschedule, says,
+  setting_date,
 }
 import ./main { play }
 
@@ -62,6 +65,22 @@ test "a date can be brought forward to today, which closes this month's check" {
     expect history_of("asha") == [(4, :silent), (3, :silent)]
   })
 }
+
+test "a joining date is only brought forward to 14 days away or more" {
+  play(() => {
+    september = add_intake("September", "2027-09-01")
+    bala = add_graduate(september, "bala")
+    go_to("2027-06-10")
+    (is_moved, date) = (each(true, false), each("2027-06-11", "2027-06-23"))
+    expect reschedule(bala, september, date, is_moved) fails e
+      and e.message.contains("24 June 2027")
+    expect joining_date("bala") == day("2027-09-01")
+    reschedule(bala, september, "2027-06-24", is_moved)
+    expect joining_date("bala") == day("2027-06-24")
+  })
+}
+
+fn joining_date(name: Str) -> Date? { signed_in(name).send(Server.checks.mine())?.starts_on }
 
 test "a date doesn't move into the past, or after an outcome, and nor does that offer" {
   play(() => {

@@ -3,14 +3,17 @@
 // has no spells: as each day ends, it writes down who could answer on it.
 import calls { Edit, ExportCall, Seen }
 import time { Date, YearMonth }
-import server/scenarios { kill, start }
+import zone
+import server/scenarios { Checkpoint, kill, start, wait }
 import ../share/answers { Answer, Outcome, Pattern, Response }
 import ./account { joined, signed_in }
 import ./breakdown
 import ./checks { Check, Said }
 import ./cooled
 import ./corrections
-import ./helpers { add_intake, add_offer, admin, contact, day, go_to, reissuing, setting_date }
+import ./helpers {
+  add_intake, add_offer, admin, after_mail, contact, day, go_to, mails_to, reissuing, setting_date,
+}
 import ./main { play }
 import ./offers { Contact }
 import ./outcomes { ShownOutcome }
@@ -22,14 +25,16 @@ import ./roster
 type Who = asha | bala | chitra | dev | esha
 type Batch = first | second
 
-// These straddle the seven days that silence takes, and the end of a month.
-table Span    | days: Int {
-  none_at_all | 0
-  a_day       | 1
-  six_days    | 6
-  a_week      | 7
-  a_month     | 30
-  two_months  | 61
+// These straddle the seven days that silence takes, the 14 days of notice, and the end of a month.
+table Span      | days: Int {
+  none_at_all   | 0
+  a_day         | 1
+  six_days      | 6
+  a_week        | 7
+  thirteen_days | 13
+  a_fortnight   | 14
+  a_month       | 30
+  two_months    | 61
 }
 
 type Step =
@@ -72,6 +77,16 @@ data Firm { today: Date, intake_ids: List<Text>, dates: List<Date>, people: List
 fn later(date: Date, days: Int) -> Date { date.plus_days(days) else panic("that's a date") }
 
 fn Firm.is_to_come(self, batch: Batch) -> Bool { @today < @dates[Int(batch)] }
+
+fn Firm.date_of(self, person: Person) -> Date { @dates[Int(person.batch)] }
+
+fn Firm.is_too_sudden(self, person: Person, date: Date) -> Bool {
+  date < @date_of(person) and date < later(@today, 14)
+}
+
+fn Firm.has_check_to_answer(self, person: Person) -> Bool {
+  @is_to_come(person.batch) and not person.said.has(@today.year_month())
+}
 
 fn Firm.responses(self, person: Person) -> List<(YearMonth, Response)> {
   day("2027-03-01").year_month().through(@today.year_month()).filter_map(month => {
@@ -176,8 +191,10 @@ fn Firm.take_step(edit self, step: Step) {
     :all_say(answer) => for who in Who.all { @say(who, answer) }
     :set_date(batch, span) => {
       date = later(@today, span.days)
-      is_free =
-        date == @dates[Int(batch)] or @people.all(it => it.batch != batch or it.outcome is none)
+      is_free = date == @dates[Int(batch)]
+        or @people
+          .filter(it => it.batch == batch)
+          .all(it => it.outcome is none and not @is_too_sudden(it, date))
       if tries("admin", setting_date(@intake_ids[Int(batch)], "{date}"), is_free) {
         @dates[Int(batch)] = date
       }
@@ -186,7 +203,8 @@ fn Firm.take_step(edit self, step: Step) {
       person = @people[Int(who)]
       from = Seen.of(@intake_ids[Int(person.batch)])
       call = Server.rescheduling.move(person.id, from, @intake_ids[Int(batch)])
-      if tries("admin", call, person.outcome is none and @is_to_come(batch)) {
+      is_fair = @is_to_come(batch) and not @is_too_sudden(person, @dates[Int(batch)])
+      if tries("admin", call, person.outcome is none and is_fair) {
         @people[Int(who)].batch = batch
       }
     }
@@ -234,6 +252,21 @@ fn Firm.check_recruiters_screens(self) {
   }
 }
 
+// `before` is the firm as it was at that checkpoint, a step ago.
+fn Firm.check_mail(self, before: Firm, since: Checkpoint) {
+  wait(30s)
+  for i, person in @people {
+    notices = mails_to(person.login, since).filter(it => it.contains("Your joining date is now"))
+    if @date_of(person) == before.date_of(before.people[i]) {
+      expect notices.is_empty()
+    } else {
+      expect notices is [notice]
+        and notice.contains(zone.format("now %-d %B %Y", @date_of(person).start_of_day()))
+        and notice.contains("Please answer") == @has_check_to_answer(person)
+    }
+  }
+}
+
 fn Firm.check_reissues(self) {
   for person in @people {
     shown = admin().send(Server.profile.of_offer(person.id)).reissues.reversed()
@@ -275,7 +308,9 @@ fn compare(steps: [Step]) {
   }
 
   for step in steps {
+    (before, since) = (copy firm, after_mail())
     firm.take_step(step)
+    firm.check_mail(before, since)
     firm.check_recruiters_screens()
   }
 
@@ -309,6 +344,24 @@ test "it still does once dates are put off again and again, and a rate is learne
     :move(:esha, :second),
     :restart,
     :record(:asha, none),
+  ]))
+}
+
+test "and when dates are brought forward, or changed at short notice" with scenarios {
+  play(() => compare([
+    :say(:asha, :certain),
+    :set_date(:first, :thirteen_days),
+    :set_date(:first, :a_fortnight),
+    :move(:dev, :first),
+    :pass(:a_day),
+    :move(:esha, :first),
+    :move(:dev, :second),
+    :pass(:a_week),
+    :set_date(:first, :a_day),
+    :set_date(:first, :six_days),
+    :set_date(:first, :a_week),
+    :pass(:a_fortnight),
+    :set_date(:first, :none_at_all),
   ]))
 }
 

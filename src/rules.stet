@@ -99,6 +99,25 @@ pub inline fn dates_stay_true(before: State, after: State, tx: Tx) -> Bool {
   })
 }
 
+inline fn gives_notice(old_date: Date?, new_date: Date?, tx: Tx) -> Bool {
+  (some(was), some(now)) = (old_date, new_date) else return true
+  now >= was or time.days_between(india.date(tx.now), now) >= 14
+}
+
+inline fn joining_date(db: State, offer: Offer?) -> Date? {
+  db.intakes.get((try offer).intake_id)?.starts_on
+}
+
+// Someone's date can change with their offer, or with its intake.
+pub inline fn dates_give_notice(before: State, after: State, tx: Tx) -> Bool {
+  after.offers.all_changes(before.offers, (_, was, now) => {
+    gives_notice(joining_date(before, was), joining_date(after, now), tx)
+  })
+    and after.intakes.all_changes(before.intakes, (id, was, now) => {
+      gives_notice(was?.starts_on, now?.starts_on, tx) or before.offers.count_by(it => it.intake, id) == 0
+    })
+}
+
 pub inline fn offers_begin_today(before: State, after: State, tx: Tx) -> Bool {
   after.offers.all_changes(before.offers, (_, was, now) => {
     (none, some(offer)) = (was, now) else return true

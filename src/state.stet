@@ -231,6 +231,12 @@ pub State is saved_state.Stored {
     )
     proved require kept_dates
 
+    kept_notice = tx.keeps_rule(
+      "nobody's joining date is brought forward to less than 14 days away",
+      rules.dates_give_notice(before, after, tx),
+    )
+    proved require kept_notice
+
     kept_new_offers = tx.keeps_rule(
       "a new offer is asked from today, for an intake that's still to come",
       rules.offers_begin_today(before, after, tx),

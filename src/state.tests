@@ -209,12 +209,34 @@ fn move_july(edit db: State, to: Str) {
 }
 
 test "a joining date doesn't move into the past, or after an outcome" {
-  expect is_allowed("riya", db => move_july(edit db, "2027-03-10"))
-  expect not is_allowed("riya", db => move_july(edit db, "2027-03-09"))
+  empty = State { intakes: sample_state().intakes }
+  expect is_allowed("riya", before: empty, db => move_july(edit db, "2027-03-10"))
+  expect not is_allowed(
+    "riya",
+    before: each(empty, sample_state()),
+    db => move_july(edit db, "2027-03-09"),
+  )
 
   var closed = sample_state()
   closed.offers.put("ashas", Offer { ..offer_to("asha"), outcome: :joined })
   expect not is_allowed("riya", before: closed, db => move_july(edit db, "2027-12-01"))
+}
+
+// Whether Asha, who's to join on 5 July, may be given that date instead.
+fn may_join_on(date: Str, on_day: Str, is_moved: Bool) -> Bool {
+  is_allowed("admin", on_day: on_day, db => {
+    intake_id = if is_moved { "another" } else { "july" }
+    db.intakes.put(intake_id, Intake { name: "New", starts_on: day(date), seats: 10 })
+    db.offers.put("ashas", Offer { ..offer_to("asha"), intake_id })
+  })
+}
+
+test "nobody's joining date is brought forward to less than 14 days away" {
+  is_moved = each(true, false)
+  expect may_join_on("2027-06-24", "2027-06-10", is_moved)
+  expect not may_join_on(each("2027-06-10", "2027-06-23"), "2027-06-10", is_moved)
+  expect may_join_on(each("2027-07-05", "2027-07-06"), "2027-07-01", is_moved)
+  expect not may_join_on("2027-07-04", "2027-07-01", is_moved)
 }
 
 test "an outcome isn't recorded in the same change that puts its date off" {
@@ -316,7 +338,10 @@ test "an offer isn't moved to an intake that has started, which would erase its 
   moved = Offer { ..offer_to("asha"), intake_id: "march" }
   expect not is_allowed("riya", before: state, db => db.offers.put("ashas", moved))
 
-  late = Offer { ..resumed("2027-09-10", [spell("2027-02-01", "2027-07-05")]), intake_id: "march" }
+  // August is later than her own date, so no notice is due for that.
+  state.intakes.put("august", Intake { name: "August", starts_on: day("2027-08-02"), seats: 10 })
+  intake_id = each("march", "august")
+  late = Offer { ..resumed("2027-09-10", [spell("2027-02-01", "2027-07-05")]), intake_id }
   expect not is_allowed(
     "riya",
     on_day: "2027-09-10",

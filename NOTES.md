@@ -57,6 +57,7 @@ Offers:
   note or outcome.
 - After its first week or a reply, my offer leaves my address only by an admin's recorded reissue.
 - An address holds at most one offer, and every offer belongs to an intake.
+- My joining date is never brought forward to less than 14 days away.
 - A joining date can't move once an outcome has been recorded for it, and nor can that offer.
 - While an offer is mine, nothing that a recruiter does changes the days on which it has been
   asked, so it can't add or erase a silence in a month that's over.
@@ -96,7 +97,11 @@ The forecast:
   Changing that month's reply makes it due again only if the answer gets colder.
 - A new joining date can't be in the past. If it has passed and is then put off, or an offer is
   moved to a later intake, the checks start again, and the time in between isn't silence.
-  Graduates see the new date on their screen and in their next reminder, and get no other mail.
+- A new date or a move that makes anyone's date earlier is refused, even for an admin, unless it's
+  at least 14 days after today. An intake with no offers is exempt. The refusal names the earliest
+  day allowed, which for a date that's already nearer is that date, or today if it has passed.
+- A graduate is mailed whenever their joining date changes, even if they've answered, and is asked to
+  answer if their check is open and unanswered. A mail that's held up gives the date as it then is.
 - An outcome can be corrected or cleared. Once it's recorded, that person counts in their intake's
   forecast as what they did.
 - An intake has "no forecast yet" while nobody has joined and nobody still to come has a known

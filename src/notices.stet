@@ -1,9 +1,12 @@
 // The mail that tells someone what a recruiter has done to their offer.
 import server/backend { Tx }
 import server/jobs
+import ../share/india
 import ./mail_settings { Mailer }
 import ./reminders
 import ./state { database, State }
+
+// ## A reissue
 
 // Each job holds the old address and nothing else, so the mail can't give the new one away.
 data Reissued {}
@@ -31,3 +34,33 @@ const reissued_letter = """
   If that offer was yours and you didn't expect this, please ask your recruiter.
 
   """
+
+// ## A new joining date
+
+// Each job holds an offer's id, so a mail that's held up has the date as it then stands.
+data NewDates {}
+
+NewDates is jobs.Queue { name = "new_dates" }
+
+pub fn queue_new_date(db: State, edit tx: Tx, offer_id: Str) {
+  if not db.is_practice { NewDates {}.add(edit tx, offer_id, offer_id) }
+}
+
+// This runs until the server stops.
+pub fn send_new_dates() {
+  (mailer, site_url) = (mail_settings.mailer(), mail_settings.site_url()) catch _ { return }
+  NewDates {}.run_calls(database, :one_peer, job => send_new_date(mailer, site_url, job.value))
+}
+
+fn send_new_date(mailer: Mailer, site_url: Href, offer_id: Str) {
+  db = database.state()
+  offer = db.offers.get(offer_id) else return
+  intake = db.intakes.get(offer.intake_id) else panic("every offer belongs to an intake")
+  var text =
+    "Hello {offer.name},\n\nYour joining date is now {reminders.in_words(intake.starts_on)}.\n"
+  if reminders.awaiting_answer(db, offer_id, india.date(Clock.now())) is not none {
+    text.add("\nPlease answer this month's check. {reminders.how_to_answer(site_url)}")
+  }
+
+  reminders.deliver(mailer, offer.address, "Your joining date has changed", text)
+}

@@ -1,8 +1,12 @@
+import calls { Edit }
 import server/scenarios { kill, set_peer, start, wait }
 import ./helpers {
-  add_graduate, add_intake, admin, after_mail, go_to, mails_to, reissuing, reschedule, says,
+  add_graduate, add_intake, add_offer, admin, after_mail, go_to, mails_to, reissuing, reschedule,
+  says, setting_date,
 }
+import ./intakes { Plan }
 import ./main { play }
+import ./rescheduling
 
 with scenarios
 
@@ -55,5 +59,35 @@ test "a new joining date is mailed, with a request to answer only if there's a c
     expect mails_to("bala", since) is [notice]
       and notice.contains("Your joining date is now {in_words}.")
       and notice.contains("Please answer this month's check") == (not has_answered)
+  })
+}
+
+test "a change that leaves someone's date alone doesn't mail them" {
+  play(() => {
+    (september, july) = (add_intake("September", "2027-09-01"), add_intake("July", "2027-07-05"))
+    bala = add_graduate(september, "bala")
+    since = after_mail()
+    plan = admin().send(Server.intakes.heading(september)).plan
+    renamed = Plan { ..plan, name: "Autumn", seats: 3 }
+    _ = admin().send(Server.rescheduling.edit_plan(september, Edit.of(plan, renamed)))
+    reschedule(bala, september, "2027-09-01", true)
+    _ = admin().send(setting_date(july, "2027-08-02"))
+    wait(30s)
+    expect since.outgoing_calls("MAIL ").is_empty()
+  })
+}
+
+test "a mail that's held up has the date as it stands, and outlasts a restart" {
+  play(() => {
+    september = add_intake("September", "2027-09-01")
+    _ = (add_offer(september, "bala"), after_mail())
+    set_peer("smtp", :down)
+    for date in ["2027-07-05", "2027-12-06"] { _ = admin().send(setting_date(september, date)) }
+    kill()
+    start([])
+    since = after_mail()
+    set_peer("smtp", :ok)
+    wait(20m)
+    expect mails_to("bala", since).map(it => it.contains("is now 6 December 2027.")) == [true, true]
   })
 }

@@ -45,7 +45,7 @@ fn queue_round(edit db: State, edit tx: Tx) {
 }
 
 // Returns none if the offer has no open check, or its holder has answered.
-fn awaiting_answer(db: State, offer_id: Str, today: Date) -> (Offer, Intake)? {
+pub fn awaiting_answer(db: State, offer_id: Str, today: Date) -> (Offer, Intake)? {
   offer = try db.offers.get(offer_id)
   intake = try db.intakes.get(offer.intake_id)
   if today >= intake.starts_on or db.replies.has((offer_id, today.year_month())) { return none }
@@ -81,11 +81,20 @@ pub fn deliver(mailer: Mailer, to: Str, subject: Str, text: Str) {
   with mail.Transport = mailer.relay { jobs.require_sent(mail.try_send("", message)) }
 }
 
+pub fn in_words(date: Date) -> Text { zone.format("%-d %B %Y", date.start_of_day()) }
+
 fn letter(offer: Offer, intake: Intake, site_url: Href) -> Text {
   """
     Hello {offer.name},
 
-    Your joining date is {zone.format("%-d %B %Y", intake.starts_on.start_of_day())}. Each month until then, we ask whether you're certain, wavering or withdrawing. It takes a few seconds:
+    Your joining date is {in_words(intake.starts_on)}. Each month until then, we ask whether you're certain, wavering or withdrawing. {how_to_answer(site_url)}
+    """
+}
+
+// This ends any mail that asks for an answer.
+pub fn how_to_answer(site_url: Href) -> Text {
+  """
+    It takes a few seconds:
 
     {site_url}
 

@@ -3,7 +3,9 @@ import server/scenarios {
   Checkpoint, checkpoint, kill, last_as_reply, move_clock, set_peer, start, wait,
 }
 import ./corrections
-import ./helpers { add_graduate, add_intake, add_offer, admin, contact, go_to, reissuing, says }
+import ./helpers {
+  add_graduate, add_intake, add_offer, admin, contact, go_to, reissuing, reschedule, says,
+}
 import ./main { play }
 import ./practice
 
@@ -104,8 +106,10 @@ test "practice mails nobody" {
   play(() => {
     since = checkpoint()
     admin().send(Server.practice.start())
-    id = add_offer(add_intake("July", "2027-07-05"), "asha")
+    july = add_intake("July", "2027-07-05")
+    id = add_offer(july, "asha")
     admin().send(reissuing(id, "bala"))
+    reschedule(id, july, "2027-08-02", false)
     go_to("2027-04-01")
     wait(30s)
     expect since.outgoing_calls("MAIL ").is_empty()

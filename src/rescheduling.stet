@@ -5,10 +5,14 @@ import server/backend { Staff, Tx }
 import ../share/india
 import ./access
 import ./intakes { Plan }
+import ./notices
 import ./offers
+import ./reminders
 import ./responses { Spell }
 import ./rules
 import ./state { Offer, State }
+
+const notice_days = 14
 
 // Whether two offers differ only in their spells, which rules.stet looks after.
 spec fn is_only_asked_anew(before: Offer?, after: Offer?) -> Bool {
@@ -43,10 +47,13 @@ export mutation edit_plan(
       )
     }
 
-    if plan.starts_on < today {
-      fail calls.invalid("The new date can't be in the past.", field: "starts_on")
+    offer_ids = db.offers.all_with_key(it => it.intake, id).keys()
+    earliest = if offer_ids.is_empty() { today } else { earliest_day(saved.starts_on, today) }
+    if why_too_early(plan.starts_on, earliest, today) is some(why) {
+      fail calls.invalid(why, field: "starts_on")
     }
 
+    for offer_id in offer_ids { notices.queue_new_date(db, edit tx, offer_id) }
     ask_all_again(edit db, id, saved.starts_on, today)
 
     // The proof of `rules.intakes_keep_their_past` needs this.
@@ -87,7 +94,31 @@ export mutation move(
 
   offers.check_takes_offers(db, staff, to, today)
   old_date = access.intake(db, staff, offer.intake_id).starts_on
+  new_date = access.intake(db, staff, to).starts_on
+  if why_too_early(new_date, earliest_day(old_date, today), today) is some(why) {
+    fail calls.invalid(why)
+  }
+
+  if new_date != old_date { notices.queue_new_date(db, edit tx, id) }
   db.offers.put(id, Offer { ..asked_again(offer, old_date, today), intake_id: to })
+}
+
+// The earliest date that can be given to someone who was to join on `old_date`. One that's already
+// nearer than the notice can only be put off.
+fn earliest_day(old_date: Date, today: Date) -> Date {
+  with_notice = today.plus_days(notice_days) else panic("that's a date")
+  max(today, min(old_date, with_notice))
+}
+
+fn why_too_early(date: Date, earliest: Date, today: Date) -> Text? {
+  if date >= earliest { return none }
+  why: Text = if date < today {
+    "The new date can't be in the past."
+  } else {
+    "Nobody's joining date can be brought forward to less than {notice_days} days away."
+  }
+
+  "{why} The earliest day allowed is {reminders.in_words(earliest)}."
 }
 
 // Asks each of an intake's offers again, and touches no other.

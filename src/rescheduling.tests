@@ -55,13 +55,15 @@ test "putting off a date that's still to come keeps the silences so far" {
   })
 }
 
-test "a date can be brought forward to today, which closes this month's check" {
+test "a date that's brought forward closes that month's check when it comes" {
   play(() => {
     july = add_intake("July", "2027-07-05")
     _ = add_graduate(july, "asha")
-    go_to("2027-04-08")
-    expect history_of("asha") == [(3, :silent)]
+    go_to("2027-03-25")
     _ = admin().send(setting_date(july, "2027-04-08"))
+    go_to("2027-04-07")
+    expect history_of("asha") == [(3, :silent)]
+    go_to("2027-04-08")
     expect history_of("asha") == [(4, :silent), (3, :silent)]
   })
 }
@@ -77,6 +79,33 @@ test "a joining date is only brought forward to 14 days away or more" {
     expect joining_date("bala") == day("2027-09-01")
     reschedule(bala, september, "2027-06-24", is_moved)
     expect joining_date("bala") == day("2027-06-24")
+  })
+}
+
+test "a refusal names the earliest day, even for a date that's near or has passed" {
+  play(() => {
+    july = add_intake("July", "2027-07-05")
+    _ = add_offer(july, "bala")
+    (today, date, earliest, in_words) = each(
+      ("2027-06-10", "2027-06-09", "2027-06-24", "24 June 2027"),
+      ("2027-07-01", "2027-07-04", "2027-07-05", "5 July 2027"),
+      ("2027-07-10", "2027-07-04", "2027-07-10", "10 July 2027"),
+    )
+    go_to(today)
+    expect admin().send(setting_date(july, date)) fails e
+      and e.message.ends_with("The earliest day allowed is {in_words}.")
+    _ = admin().send(setting_date(july, earliest))
+  })
+}
+
+test "an intake with no offers needs no notice" {
+  play(() => {
+    september = add_intake("September", "2027-09-01")
+    go_to("2027-06-10")
+    date = each("2027-06-10", "2027-06-11")
+    expect admin().send(setting_date(september, date)).starts_on == day(date)
+    expect admin().send(setting_date(september, "2027-06-09")) fails e
+      and e.message.contains("past")
   })
 }
 
@@ -111,7 +140,10 @@ test "a recruiter edits an intake, moves its graduate, and deletes it" with test
     tab.type("Joining date", "2027-03-11")
     tab.type("Seats to fill", "1")
     tab.click("Save")
-    expect tab.is_visible("Starts on Mar 11, 2027, in 10 days · 1 seat")
+    expect tab.has_text(css("dialog"), "The earliest day allowed is 15 March 2027.")
+    tab.type("Joining date", "2027-03-15")
+    tab.click("Save")
+    expect tab.is_visible("Starts on Mar 15, 2027, in 14 days · 1 seat")
 
     tab.visit("/offers/{asha}")
     tab.click("Move")

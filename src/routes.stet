@@ -57,6 +57,7 @@ pub fn add(edit router: backend.Router) {
   router.background(() => reminders.queue_rounds())
   router.background(() => reminders.send_queued())
   router.background(() => notices.send_reissued())
+  router.background(() => notices.send_new_dates())
 }
 
 // Says who sent each request.

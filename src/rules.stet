@@ -114,7 +114,8 @@ pub inline fn dates_give_notice(before: State, after: State, tx: Tx) -> Bool {
     gives_notice(joining_date(before, was), joining_date(after, now), tx)
   })
     and after.intakes.all_changes(before.intakes, (id, was, now) => {
-      gives_notice(was?.starts_on, now?.starts_on, tx) or before.offers.count_by(it => it.intake, id) == 0
+      gives_notice(was?.starts_on, now?.starts_on, tx)
+        or before.offers.count_by(it => it.intake, id) == 0
     })
 }
 

@@ -1,7 +1,7 @@
 #!/usr/bin/env python3
 """Pastes ten lists of the largest size into the built server, reads them back, and puts them off."""
 import json, os, subprocess, tempfile, time, urllib.request, uuid
-from datetime import date, datetime, timedelta, timezone
+from datetime import date, timedelta
 
 LISTS, PEOPLE = 10, 1000
 
@@ -49,10 +49,8 @@ def check():
     assert call("breakdown/of_intake", id=intake)["groups"] == []
     assert call("cooled/list") == []
 
-    # The rules look at every offer in an intake whose date changes. Once that date has come,
-    # putting it off also rewrites each of them. Just before midnight in India, this takes tomorrow.
-    today = (datetime.now(timezone(timedelta(minutes=330))) + timedelta(minutes=1)).date()
-    for starts_on in (today, today + timedelta(days=300)):
+    # When an intake's date changes, the rules look at every offer in it, and each is queued a mail.
+    for starts_on in (date.today() + timedelta(days=days) for days in (20, 300)):
         moved = plan | {"starts_on": str(starts_on)}
         plan = call("rescheduling/edit_plan", id=intake, change={"was": plan, "now": moved})
         assert plan == moved

@@ -49,6 +49,7 @@ pub view EditIntakeDialog(id: Text, plan: Plan, may_delete: Bool, on.close) {
     >
       <h2>"Edit intake"</h2>
       <IntakeFields plan={edit @draft}/>
+      <p class="muted">"A new joining date is mailed to everyone in this intake."</p>
       <footer>
         if may_delete {
           <button type="button" class="ghost danger" on.click={await delete()}>

@@ -130,7 +130,9 @@ view MoveDialog(from: Text, on.move: Text, on.close) {
             }
           </select>
         </label>
-        <p class="muted">"They keep their replies, and are asked each month until the new date."</p>
+        <p class="muted">
+          "They keep their replies, are mailed the new date, and are asked each month until then."
+        </p>
       }
       <footer>
         <button type="button" on.click={on.close()}>"Cancel"</button>

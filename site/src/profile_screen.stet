@@ -90,7 +90,9 @@ view ReissueCard(reissue: ShownReissue) {
     if reissue.set_aside.is_empty() {
       <p class="muted">"There were no replies to set aside."</p>
     } else {
-      <p class="muted">"These replies were set aside. They count for nothing, and no graduate sees them."</p>
+      <p class="muted">
+        "These replies were set aside. They count for nothing, and no graduate sees them."
+      </p>
       <History entries={reissue.set_aside} silence="Silent"/>
     }
   </article>

@@ -1,9 +1,12 @@
 import calls { Seen }
 import test_tabs { becomes_true, css }
 import server/scenarios
+import ../share/answers { Answer }
 import ./account { signed_in }
 import ./checks { Check, Said }
-import ./helpers { add_graduate, add_intake, admin, day, go_to, says }
+import ./helpers { add_graduate, add_intake, add_offer, admin, day, go_to, says }
+import ./notes
+import ./outlooks
 import ./main { play }
 import ./story
 
@@ -52,5 +55,84 @@ test "silence is listed without the reason or the comment from the reply before 
       and listed.latest is :silent
       and listed.reason is none
       and listed.comment == ""
+  })
+}
+
+fn september() -> Text { add_intake("September", "2027-09-01") }
+
+fn says_because(name: Str, answer: Answer, reason: Reason, comment: Str = "") {
+  graduate = signed_in(name)
+  check = graduate.send(Server.checks.mine())?.check else panic("no check is open")
+  graduate.send(Server.checks.answer(Seen.of(check), Said { answer, reason, comment }))
+}
+
+// The list, which the one intake's count has to agree with.
+fn listed() -> List<Cooled> {
+  rows = admin().send(Server.cooled.list())
+  expect admin().send(Server.outlooks.all()).map(it => it.cooled) == [rows.size]
+  rows
+}
+
+fn follow_ups_on(date: Str) -> List<FollowUp> {
+  go_to(date)
+  listed().map(it => it.follow_up)
+}
+
+test "saying it again doesn't take someone off the list, but a note or a warmer answer does" {
+  play(() => {
+    chitra = add_graduate(september(), "chitra")
+    go_to("2027-03-31")
+    says_because("chitra", :withdrawing, :other_offer)
+    go_to("2027-04-01")
+    says_because("chitra", :withdrawing, :studies)
+    expect follow_ups_on("2027-04-02") == [:to_do]
+    expect listed() is [row]
+      and (row.latest, row.was) == (:withdrawing, :certain)
+      and row.reason == some(:studies)
+    if each(true, false) {
+      admin().send(Server.notes.add(chitra, "Called her"))
+    } else {
+      says("chitra", :wavering)
+    }
+
+    expect listed().is_empty()
+  })
+}
+
+test "someone who never answers is listed until there's a note, or their joining date" {
+  play(() => {
+    dev = add_offer(september(), "dev")
+    expect follow_ups_on("2027-03-31").is_empty()
+    expect follow_ups_on("2027-04-01") == [:to_do]
+    if each(true, false) {
+      expect follow_ups_on("2027-08-31") == [:to_do]
+      expect follow_ups_on("2027-09-01").is_empty()
+    } else {
+      go_to("2027-04-05")
+      admin().send(Server.notes.add(dev, "Left a message"))
+      expect follow_ups_on("2027-04-05") == [:done] and follow_ups_on("2027-04-30") == [:done]
+      expect follow_ups_on("2027-05-01").is_empty()
+    }
+  })
+}
+
+test "an answer closes a silence, and leaves open the cooling before it" {
+  play(() => {
+    _ = add_graduate(september(), "esha")
+    says("esha", :certain)
+    go_to("2027-04-10")
+    says_because("esha", :wavering, :location)
+    expect follow_ups_on("2027-06-01") == [:to_do]
+    expect listed() is [silence]
+      and (silence.latest, silence.was) == (:silent, :wavering)
+      and silence.reason == some(:location)
+
+    go_to("2027-06-03")
+    says("esha", :wavering)
+    expect listed() is [row]
+      and (row.latest, row.was, row.follow_up) == (:wavering, :certain, :to_do)
+      and row.reason is none
+    says("esha", :certain)
+    expect listed().is_empty()
   })
 }

@@ -15,6 +15,7 @@ import ./helpers {
   add_intake, add_offer, admin, after_mail, contact, day, go_to, mails_to, reissuing, setting_date,
 }
 import ./main { play }
+import ./notes
 import ./offers { Contact }
 import ./outcomes { ShownOutcome }
 import ./patterns
@@ -49,6 +50,7 @@ type Step =
   | rename(Who)
   | edit_address(Who)
   | reissue(Who)
+  | note(Who)
   | restart
 
 type Steps = List<Step> where it.size <= 16
@@ -58,6 +60,7 @@ type Steps = List<Step> where it.size <= 16
 const min_cases = 3
 
 // `login` is their address, up to the @. `set_aside` has what had been said before each reissue.
+// `noted` has the months whose response has been followed by a note.
 data Person {
   id: Text,
   name: Text,
@@ -65,6 +68,7 @@ data Person {
   batch: Batch,
   open_days: List<Date> = [],
   said: Map<YearMonth, Answer> = Map(),
+  noted: List<YearMonth> = [],
   set_aside: List<Map<YearMonth, Answer>> = [],
   outcome: Outcome? = none,
 }
@@ -112,13 +116,38 @@ fn Firm.chance(self, pattern: Pattern) -> Int? {
   (cases.count(it => it.outcome == some(:joined)) * 1_000_000).ceil_div(cases.size)
 }
 
-fn Firm.has_cooled(self, person: Person) -> Bool {
-  if not @is_to_come(person.batch) { return false }
-  responses = @responses(person).map(it => it.1)
-  if responses is [.., :silent] { return responses is [.., :certain | :wavering, _] }
-  given = [Response.certain] + responses.filter(it => it is not :silent)
-  given is [.., :certain, :wavering | :withdrawing] | [.., :wavering, :withdrawing]
+// `comment` is from their newest reply.
+data Row { id: Text, was: Response, latest: Response, comment: Text, is_done: Bool }
+
+// This lives through someone's months, and keeps the coolings that are open.
+fn Firm.cooled_row(self, person: Person) -> Row? {
+  if not @is_to_come(person.batch) { return none }
+  comment = person.said.keys().max().map(month => comment_in(month)) else ""
+  var open = List<Row>(), current: Row? = none
+  var last_answer = Response.certain, last_response = Response.certain
+  for (month, latest) in @responses(person) {
+    was = if latest is :silent { last_response } else { last_answer }
+    last_response = latest
+    if latest is not :silent {
+      last_answer = latest
+      open.retain(
+        it => (it.latest, latest) is (:wavering, :wavering)
+          | (:wavering | :withdrawing, :withdrawing)
+      )
+    }
+
+    current = none
+    if was is :certain | :wavering and latest is not :certain and latest != was {
+      row = Row { id: person.id, was, latest, comment, is_done: person.noted.has(month) }
+      if not row.is_done { open.push(row) }
+      current = row
+    }
+  }
+
+  open.pop() else try current
 }
+
+fn comment_in(month: YearMonth) -> Text { "Written in {month}" }
 
 // ## Taking a step in both
 
@@ -147,13 +176,21 @@ fn Firm.pass(edit self, days: Int) {
 
 fn Firm.say(edit self, who: Who, answer: Answer) {
   (person, month) = (@people[Int(who)], @today.year_month())
-  seen = Check {
-    month,
-    said: person.said.get(month).map(it => Said { answer: it, reason: none, comment: "" }),
+  (earlier, comment) = (person.said.get(month), comment_in(month))
+  seen = Check { month, said: earlier.map(it => Said { answer: it, reason: none, comment }) }
+  call = Server.checks.answer(Seen.of(seen), Said { answer, reason: none, comment })
+  if not tries(person.login, call, @is_to_come(person.batch)) { return }
+  @people[Int(who)].said[month] = answer
+  if earlier is some(replaced) and Int(answer) > Int(replaced) {
+    @people[Int(who)].noted.retain(it => it != month)
   }
+}
 
-  call = Server.checks.answer(Seen.of(seen), Said { answer, reason: none, comment: "" })
-  if tries(person.login, call, @is_to_come(person.batch)) { @people[Int(who)].said[month] = answer }
+fn Firm.note(edit self, who: Who) {
+  (person, this_month) = (@people[Int(who)], @today.year_month())
+  admin().send(Server.notes.add(person.id, "Called"))
+  months = @responses(person).map(it => it.0)
+  @people[Int(who)].noted = months.filter(it => it < this_month or person.said.has(it))
 }
 
 fn Firm.record(edit self, who: Who, outcome: Outcome?) {
@@ -173,7 +210,7 @@ fn Firm.edit_address(edit self, who: Who) {
 fn Firm.reissue(edit self, who: Who) {
   was = @people[Int(who)]
   set_aside = was.set_aside + [was.said]
-  now = Person { ..was, login: "{was.login}x", open_days: [], said: Map(), set_aside }
+  now = Person { ..was, login: "{was.login}x", open_days: [], said: Map(), noted: [], set_aside }
   if tries("admin", reissuing(was.id, now.login), @is_to_come(was.batch)) { @hand_over(who, now) }
 }
 
@@ -222,6 +259,7 @@ fn Firm.take_step(edit self, step: Step) {
     }
     :edit_address(who) => @edit_address(who)
     :reissue(who) => @reissue(who)
+    :note(who) => @note(who)
     :restart => {
       kill()
       start([])
@@ -233,8 +271,16 @@ fn Firm.take_step(edit self, step: Step) {
 
 fn Firm.check_recruiters_screens(self) {
   recruiter = admin()
-  listed = recruiter.send(Server.cooled.list()).map(it => it.graduate.id)
-  expect listed.sorted() == @people.filter(it => @has_cooled(it)).map(it => it.id).sorted()
+  listed = recruiter.send(Server.cooled.list()).map(it => Row {
+    id: it.graduate.id,
+    was: it.was,
+    latest: it.latest,
+    comment: it.comment,
+    is_done: it.follow_up is :done,
+  })
+
+  expect listed.sorted_by(it => it.id[..])
+    == @people.filter_map(it => @cooled_row(it)).sorted_by(it => it.id[..])
 
   for batch in Batch.all {
     (id, people) = (@intake_ids[Int(batch)], @people.filter(it => it.batch == batch))
@@ -248,7 +294,9 @@ fn Firm.check_recruiters_screens(self) {
     outlook = recruiter.send(Server.breakdown.of_intake(id)).outlook
     expect outlook.forecast.expected == arrived * 1_000_000 + to_come.sum(it => @chance(it) else 0)
     expect outlook.forecast.unknown == to_come.count(it => @chance(it) is none)
-    if @is_to_come(batch) { expect outlook.cooled == people.count(it => @has_cooled(it)) }
+    if @is_to_come(batch) {
+      expect outlook.cooled == people.count(it => @cooled_row(it) is not none)
+    }
   }
 }
 
@@ -382,6 +430,22 @@ test "and when offers that were reissued are put off, and go on to teach a rate"
     :record_all(:first),
     :set_date(:second, :a_month),
   ]))
+}
+
+// Every 30 days, Asha gives an answer or none. There may be a note after one of those.
+test "and for whatever someone says, whenever they're followed up" (
+  months: [Answer?; 4],
+  noted_in: u8,
+) with scenarios {
+  set_time_limit(5m)
+  var steps: List<Step> = [:set_date(:first, :two_months)]
+  for i, said in months {
+    if said is some(answer) { steps.push(:say(:asha, answer)) }
+    if i == noted_in % 5 { steps.push(:note(:asha)) }
+    steps += [:pass(:a_month), :set_date(:first, :two_months)]
+  }
+
+  play(() => compare(steps))
 }
 
 test "and years later, no rate or reply has been forgotten" with scenarios {

@@ -90,11 +90,17 @@ The forecast:
 - An unanswered month is silence only if that offer's check was open for at least 7 days.
   An offer added on the 28th isn't silent for that month, though an answer would count.
 - A reply can be changed until its month ends, and only the last one is kept.
-- Someone has **cooled** if their latest response is an answer that's colder than the answer they
-  gave before it, or is silence straight after "certain" or "wavering". A first answer is compared
-  with "certain". They leave the list on their joining date.
-- The **follow-up** of someone who has cooled is done once a recruiter has written a note since then.
-  Changing that month's reply makes it due again only if the answer gets colder.
+- A **cooling** is an answer that's colder than the answer before it, or silence straight after
+  "certain" or "wavering". Accepting the offer stands for a first "certain", so a first response of
+  silence is one too.
+- A cooling is **open** until there's a note since it, or a later answer is warmer than it. Any answer
+  closes a silence. Deleting that note, or changing that answer back, opens it again.
+- A silence dates from the end of its month. Changing a month's reply makes its cooling new again
+  only if the answer gets colder.
+- Until their joining date, anyone with an open cooling is on the **cooled list** once, as To do, for
+  the newest of those. Anyone else is there as Done while their latest response is a cooling.
+- Either row has the cooling's month, and the reason and comment of their newest reply, or says that
+  they've never answered. An upcoming intake's count of the cooled is its rows of both kinds.
 - A new joining date can't be in the past. If it has passed and is then put off, or an offer is
   moved to a later intake, the checks start again, and the time in between isn't silence.
 - A new date or a move that makes anyone's date earlier is refused, even for an admin, unless it's

@@ -71,6 +71,7 @@ fieldset[name=code] { display: contents }
 .trail { display: inline-flex; gap: 3px; vertical-align: middle }
 .change { max-width: 22rem; overflow-wrap: anywhere }
 .change b { color: var(--tone) }
+.change .month { white-space: nowrap }
 .pasted-list { min-height: 10rem; max-height: 40dvh }
 
 /* A graduate's screen */

@@ -47,7 +47,7 @@ export query of_intake(staff: Staff, db: State, now: Now, id: Text) -> Breakdown
   heading = Heading(id, access.intake(db, staff, id), today)
   (people, known) = (holders.in_intake(db, staff, id, today), holders.learn_rates(db, staff, today))
   Breakdown {
-    outlook: Outlook(heading, people, known, today),
+    outlook: Outlook(db, staff, heading, people, known, today),
     min_cases: known.min_cases,
     groups: groups.of(people.map(it => it.standing()), known),
     months: count_by_month(people),

@@ -1,23 +1,26 @@
 // The list of graduates whose answers have cooled.
 import fields
+import time { YearMonth }
 import server/backend { Now, Staff }
 import ../share/answers { Reason, Response }
 import ../share/india
 import ./access
-import ./cooling
+import ./cooling { Cooling, FollowUp }
 import ./holders { Holder }
+import ./intakes { Heading }
 import ./rates { Rates }
 import ./roster { Graduate }
 import ./state { Intake, State }
 
-pub type FollowUp = to_do | done
-
-// The reason and the comment are from the latest response, so silence has neither.
+// `latest` is what they cooled to in `month`, and they may have responded since. The reason and the
+// comment are from their newest reply.
 pub data Cooled {
   graduate: Graduate,
   intake: Text,
+  month: YearMonth,
   was: Response,
   latest: Response,
+  has_answered: Bool,
   reason: Reason?,
   comment: Text,
   follow_up: FollowUp,
@@ -46,19 +49,33 @@ export query list(staff: Staff, db: State, now: Now) -> List<Cooled> {
   })
 }
 
+// How many of an intake's people are on that list.
+pub fn count(db: State, staff: Staff, heading: Heading, people: [Holder]) -> Int {
+  if heading.days_to_go <= 0 { return 0 }
+  people.count(holder => cooling_of(db, staff, holder) is not none)
+}
+
+// A silence dates from the end of its month.
+fn cooling_of(db: State, staff: Staff, holder: Holder) -> Cooling? {
+  notes = access.notes_on(db, staff, holder.id)
+  cooling.to_list(holder.trail, month => {
+    cooled_at = holder.replies.get(month)?.at else india.end_of(month)
+    notes.any(it => it.note.at >= cooled_at)
+  })
+}
+
 fn describe(db: State, staff: Staff, holder: Holder, intake: Intake, known: Rates) -> Cooled? {
-  was = try cooling.cooled_from(holder.trail)
-  latest = try holder.trail.last()
-  reply = holder.replies.get(latest.month)
-  cooled_at = reply?.at else india.end_of(latest.month)
-  is_followed_up = access.notes_on(db, staff, holder.id).any(it => it.note.at >= cooled_at)
+  shown = try cooling_of(db, staff, holder)
+  reply = holder.newest_reply()
   Cooled {
     graduate: Graduate(holder, known),
     intake: intake.name,
-    was,
-    latest: latest.response,
+    month: shown.month,
+    was: shown.was,
+    latest: shown.response,
+    has_answered: reply is not none,
     reason: reply?.reason,
     comment: reply?.comment else "",
-    follow_up: if is_followed_up { :done } else { :to_do },
+    follow_up: shown.follow_up,
   }
 }

@@ -17,13 +17,20 @@ test "the list has those who've cooled and are still to join, the coldest first"
     _ = story.tell()
     tab = admin().open_tab("/")
     tab.click("Cooled")
-    expect tab.texts(css(".person b")) == ["hari", "dev"]
-    expect tab.texts(css(".change b")) == ["Silent, was certain", "Wavering, was certain"]
+    expect tab.texts(css(".person b")) == ["farid", "gita", "hari", "dev"]
+    expect tab.texts(css(".change b")) == [
+      "Has never answered",
+      "Has never answered",
+      "Silent, was certain",
+      "Wavering, was certain",
+    ]
+    expect tab.texts(css(".change .month"))
+      == ["March 2027", "March 2027", "April 2027", "May 2027"]
     expect tab.is_visible("Unknown") and tab.is_visible("33%")
 
     says("hari", :certain)
     says("esha", :withdrawing, "I'm going abroad")
-    expect becomes_true(15s, () => tab.texts(css(".person b")) == ["esha", "dev"])
+    expect becomes_true(15s, () => tab.texts(css(".person b")) == ["esha", "farid", "gita", "dev"])
     expect tab.is_visible("“I'm going abroad”")
 
     go_to("2027-09-06")
@@ -42,7 +49,7 @@ test "someone who has cooled is listed on the eve of their joining date, and not
   })
 }
 
-test "silence is listed without the reason or the comment from the reply before it" {
+test "silence is listed with the reason and the comment from the reply before it" {
   play(() => {
     _ = add_graduate(add_intake("July", "2027-07-05"), "asha")
     seen = Seen.of(Check { month: day("2027-03-01").year_month(), said: none })
@@ -53,8 +60,7 @@ test "silence is listed without the reason or the comment from the reply before 
     go_to("2027-05-01")
     expect admin().send(Server.cooled.list()) is [listed]
       and listed.latest is :silent
-      and listed.reason is none
-      and listed.comment == ""
+      and (listed.reason, listed.comment) == (said.reason, said.comment)
   })
 }
 
@@ -67,15 +73,15 @@ fn says_because(name: Str, answer: Answer, reason: Reason, comment: Str = "") {
 }
 
 // The list, which the one intake's count has to agree with.
-fn listed() -> List<Cooled> {
-  rows = admin().send(Server.cooled.list())
-  expect admin().send(Server.outlooks.all()).map(it => it.cooled) == [rows.size]
-  rows
+fn rows() -> List<Cooled> {
+  listed = admin().send(Server.cooled.list())
+  expect admin().send(Server.outlooks.all()).map(it => it.cooled) == [listed.size]
+  listed
 }
 
 fn follow_ups_on(date: Str) -> List<FollowUp> {
   go_to(date)
-  listed().map(it => it.follow_up)
+  rows().map(it => it.follow_up)
 }
 
 test "saying it again doesn't take someone off the list, but a note or a warmer answer does" {
@@ -86,16 +92,16 @@ test "saying it again doesn't take someone off the list, but a note or a warmer 
     go_to("2027-04-01")
     says_because("chitra", :withdrawing, :studies)
     expect follow_ups_on("2027-04-02") == [:to_do]
-    expect listed() is [row]
+    expect rows() is [row]
       and (row.latest, row.was) == (:withdrawing, :certain)
-      and row.reason == some(:studies)
+      and (Int(row.month.month), row.reason) == (3, some(:studies))
     if each(true, false) {
       admin().send(Server.notes.add(chitra, "Called her"))
     } else {
       says("chitra", :wavering)
     }
 
-    expect listed().is_empty()
+    expect rows().is_empty()
   })
 }
 
@@ -104,6 +110,7 @@ test "someone who never answers is listed until there's a note, or their joining
     dev = add_offer(september(), "dev")
     expect follow_ups_on("2027-03-31").is_empty()
     expect follow_ups_on("2027-04-01") == [:to_do]
+    expect rows() is [row] and Int(row.month.month) == 3 and not row.has_answered
     if each(true, false) {
       expect follow_ups_on("2027-08-31") == [:to_do]
       expect follow_ups_on("2027-09-01").is_empty()
@@ -123,16 +130,16 @@ test "an answer closes a silence, and leaves open the cooling before it" {
     go_to("2027-04-10")
     says_because("esha", :wavering, :location)
     expect follow_ups_on("2027-06-01") == [:to_do]
-    expect listed() is [silence]
+    expect rows() is [silence]
       and (silence.latest, silence.was) == (:silent, :wavering)
-      and silence.reason == some(:location)
+      and (Int(silence.month.month), silence.reason) == (5, some(:location))
 
     go_to("2027-06-03")
     says("esha", :wavering)
-    expect listed() is [row]
+    expect rows() is [row]
       and (row.latest, row.was, row.follow_up) == (:wavering, :certain, :to_do)
-      and row.reason is none
+      and (Int(row.month.month), row.reason) == (4, none)
     says("esha", :certain)
-    expect listed().is_empty()
+    expect rows().is_empty()
   })
 }

@@ -16,7 +16,7 @@ test "a steady or a warmer response hasn't" {
   same = each(Response.certain, Response.wavering, Response.silent, Response.withdrawing)
   expect cooled([:certain, same, same]) is none
   expect cooled([:withdrawing, each(:silent, :wavering, :certain)]) is none
-  expect cooled([]) is none and cooled([:silent]) is none
+  expect cooled([]) is none and cooled([:silent, :silent]) is none
 }
 
 test "silence doesn't hide a colder answer, or make one" {
@@ -25,7 +25,7 @@ test "silence doesn't hide a colder answer, or make one" {
   expect cooled([:withdrawing, :silent, :withdrawing]) is none
 }
 
-test "a first answer has cooled unless it's certain" {
-  expect cooled([each(:wavering, :withdrawing)]) == :certain
+test "a first response has cooled unless it's certain" {
+  expect cooled([each(:wavering, :silent, :withdrawing)]) == :certain
   expect cooled([:silent, :withdrawing]) == :certain
 }

@@ -116,13 +116,20 @@ fn Firm.chance(self, pattern: Pattern) -> Int? {
   (cases.count(it => it.outcome == some(:joined)) * 1_000_000).ceil_div(cases.size)
 }
 
-// `comment` is from their newest reply.
-data Row { id: Text, was: Response, latest: Response, comment: Text, is_done: Bool }
+// `comment` is from their newest reply, and is none if they've never answered.
+data Row {
+  id: Text,
+  month: YearMonth,
+  was: Response,
+  latest: Response,
+  comment: Text?,
+  is_done: Bool,
+}
 
 // This lives through someone's months, and keeps the coolings that are open.
 fn Firm.cooled_row(self, person: Person) -> Row? {
   if not @is_to_come(person.batch) { return none }
-  comment = person.said.keys().max().map(month => comment_in(month)) else ""
+  comment = person.said.keys().max().map(month => comment_in(month))
   var open = List<Row>(), current: Row? = none
   var last_answer = Response.certain, last_response = Response.certain
   for (month, latest) in @responses(person) {
@@ -138,7 +145,7 @@ fn Firm.cooled_row(self, person: Person) -> Row? {
 
     current = none
     if was is :certain | :wavering and latest is not :certain and latest != was {
-      row = Row { id: person.id, was, latest, comment, is_done: person.noted.has(month) }
+      row = Row { id: person.id, month, was, latest, comment, is_done: person.noted.has(month) }
       if not row.is_done { open.push(row) }
       current = row
     }
@@ -273,9 +280,10 @@ fn Firm.check_recruiters_screens(self) {
   recruiter = admin()
   listed = recruiter.send(Server.cooled.list()).map(it => Row {
     id: it.graduate.id,
+    month: it.month,
     was: it.was,
     latest: it.latest,
-    comment: it.comment,
+    comment: if it.has_answered { it.comment } else { none },
     is_done: it.follow_up is :done,
   })
 

@@ -3,7 +3,7 @@ import time { Date }
 import server/backend { Now, Staff }
 import ../share/india
 import ./access
-import ./cooling
+import ./cooled
 import ./forecast { Forecast, Range }
 import ./holders { Holder }
 import ./intakes { Heading }
@@ -13,14 +13,21 @@ import ./state { State }
 // `answered` is how many have replied to this month's check.
 pub data Outlook { heading: Heading, forecast: Forecast, range: Range, answered: Int, cooled: Int }
 
-pub fn Outlook.new(heading: Heading, people: [Holder], known: Rates, today: Date) -> Outlook {
+pub fn Outlook.new(
+  db: State,
+  staff: Staff,
+  heading: Heading,
+  people: [Holder],
+  known: Rates,
+  today: Date,
+) -> Outlook {
   standings = people.map(it => it.standing())
   Outlook {
     heading,
     forecast: forecast.of(standings, known),
     range: forecast.likely_range(standings, known),
     answered: people.count(it => it.replies.has(today.year_month())),
-    cooled: people.count(it => cooling.cooled_from(it.trail) is not none),
+    cooled: cooled.count(db, staff, heading, people),
   }
 }
 
@@ -29,6 +36,7 @@ export query all(staff: Staff, db: State, now: Now) -> List<Outlook> {
   today = india.date(now)
   known = holders.learn_rates(db, staff, today)
   access.intakes(db, staff).map(((id, intake)) => {
-    Outlook(Heading(id, intake, today), holders.in_intake(db, staff, id, today), known, today)
+    people = holders.in_intake(db, staff, id, today)
+    Outlook(db, staff, Heading(id, intake, today), people, known, today)
   })
 }

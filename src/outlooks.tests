@@ -12,7 +12,7 @@ test "the first screen has each forecast, and follows a new reply" with test_tab
     _ = story.tell()
     _ = add_offer(add_intake("December", "2027-12-06", seats: 20), "jai")
     tab = admin().open_tab("/")
-    expect tab.texts(css(".stats dd:nth-of-type(1)")) == ["3", "10", "4", "2"]
+    expect tab.texts(css(".stats dd:nth-of-type(1)")) == ["3", "10", "4", "4"]
     expect tab.is_visible("for 25 seats") and tab.is_visible("2 answered this month")
     expect tab.texts(css(".intake-card h2")) == ["September", "December"]
     expect tab.texts(css(".headline b")) == ["3", "No forecast yet"]
@@ -26,7 +26,7 @@ test "the first screen has each forecast, and follows a new reply" with test_tab
     for name in ["asha", "bala"] { says(name, :withdrawing) }
     expect becomes_true(15s, () => tab.is_visible("May be 4 short"))
     expect tab.texts(css(".legend li"))[..3] == ["1 expected", "5 kept out", "3 not expected"]
-    expect tab.is_visible("4 of 9 have answered this month") and tab.is_visible("4 cooled")
+    expect tab.is_visible("4 of 9 have answered this month") and tab.is_visible("6 cooled")
     bar = ".intake-card:first-child .forecast-bar"
     expect tab.attribute(css("{bar} .coming"), "style")?.contains("11.1") == true
     expect tab.attribute(css("{bar} .unsure"), "style")?.contains("55.5") == true

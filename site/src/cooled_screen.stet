@@ -3,7 +3,7 @@ import extra/data_table { DataTable, FilterOption, Query }
 import ../../share/answers { Response }
 import ../../src/cooled { Cooled }
 import ./layout { Shell }
-import ./parts { Chance, Person, Trail }
+import ./parts { Chance, Person, Trail, month_and_year }
 
 view CooledScreen(
   edit search: Text = "",
@@ -26,7 +26,7 @@ view CooledScreen(
     <hgroup>
       <h1>"Cooled"</h1>
       <p>
-        "Graduates who've given a colder answer than before, or have just gone quiet. Open one, and add a note once you've spoken."
+        "Graduates who've given a colder answer than before, or have gone quiet. Each is to do until they warm up, or you open them and add a note."
       </p>
     </hgroup>
   </header>
@@ -45,7 +45,7 @@ fn columns() -> List<data_table.Column> {
     data_table.column("graduate.name", "Name", also_shows: ["graduate.address"]),
     data_table.column("intake", "Intake", filter: true),
     data_table.column("responses", "Responses", has_data: false),
-    data_table.column("latest", "Latest", options: colder, cell_class: "wrap", also_shows: [
+    data_table.column("latest", "Cooling", options: colder, cell_class: "wrap", also_shows: [
       "comment",
     ]),
     data_table.column("graduate.chance", "Joining rate", searchable: false),
@@ -70,7 +70,14 @@ view CooledCell(row: Cooled, field: Text) {
 view Change(row: Cooled) {
   <div class="two-lines change is-{row.latest.name}">
     <span>
-      <b>"{row.latest.label}, was {row.was.name}"</b>
+      <b>
+        if row.has_answered {
+          "{row.latest.label}, was {row.was.name}"
+        } else {
+          "Has never answered"
+        }
+      </b>
+      " · " <span class="month">{month_and_year(row.month)}</span>
       if row.reason is some(reason) { " · {reason.label}" }
     </span>
     if not row.comment.is_blank() { <small>"“{row.comment}”"</small> }

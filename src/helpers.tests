@@ -94,5 +94,5 @@ pub fn after_mail() -> Checkpoint {
 
 // Each mail to that person since then, with its headers.
 pub fn mails_to(name: Str, since: Checkpoint) -> List<Text> {
-  since.outgoing_calls("MAIL {name}@example.com").map(call => call.body)
+  since.outgoing_calls("MAIL {name}@example.com").map(call => call.text)
 }

@@ -311,9 +311,18 @@ fn Firm.check_recruiters_screens(self) {
 // `before` is the firm as it was at that checkpoint, a step ago.
 fn Firm.check_mail(self, before: Firm, since: Checkpoint) {
   wait(30s)
+  has_had_round = any days in 1..=time.days_between(before.today, @today) {
+    later(before.today, days).day is 1 | 20
+  }
+
   for i, person in @people {
-    notices = mails_to(person.login, since).filter(it => it.contains("Your joining date is now"))
-    if @date_of(person) == before.date_of(before.people[i]) {
+    (was, mails) = (before.people[i], mails_to(person.login, since))
+    is_reminded = (has_had_round or person.login != was.login) and @has_check_to_answer(person)
+    expect mails.count(it => it.contains("Are you still planning"))
+      == if is_reminded { 1 } else { 0 }
+
+    notices = mails.filter(it => it.contains("Your joining date is now"))
+    if @date_of(person) == before.date_of(was) {
       expect notices.is_empty()
     } else {
       expect notices is [notice]

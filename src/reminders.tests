@@ -4,7 +4,7 @@ import server/scenarios {
 }
 import ./corrections
 import ./helpers {
-  add_graduate, add_intake, add_offer, admin, contact, go_to, reissuing, reschedule, says,
+  add_graduate, add_intake, add_offer, admin, contact, go_to, mails_to, reissuing, reschedule, says,
 }
 import ./main { play }
 import ./practice
@@ -71,6 +71,25 @@ test "a round that the server was down for is made once, when it's back" {
     kill()
     start([])
     expect mails_on("2027-04-04") == [0, 0] and count_to("asha", since) == 1
+  })
+}
+
+test "when checks start again, so do reminders" {
+  play(() => {
+    june = add_intake("June", "2027-06-01")
+    id = add_offer(june, "asha")
+    wait(30s)
+    expect mails_on("2027-06-21") == [0, 0]
+    since = checkpoint()
+    reschedule(id, june, "2027-09-01", each(false, true))
+    wait(30s)
+    expect mails_to("asha", since) is [notice]
+      and notice.contains("1 September 2027")
+      and notice.contains("Please answer this month's check")
+    expect mails_on("2027-06-30") == [0, 0]
+    expect mails_on("2027-07-01") == [1, 0]
+    expect mails_on("2027-07-19") == [0, 0]
+    expect mails_on("2027-07-20") == [1, 0]
   })
 }
 

@@ -1,4 +1,5 @@
 import calls { Edit }
+import tasks
 import test_tabs { css }
 import server/scenarios { kill, start, stored_rows }
 import ./account { joined, signed_in }
@@ -7,8 +8,8 @@ import ./checks
 import ./cooled
 import ./corrections
 import ./helpers {
-  add_graduate, add_intake, add_offer, admin, contact, go_to, history_of, reissuing, says,
-  setting_date,
+  add_graduate, add_intake, add_offer, admin, answering, contact, go_to, history_of, reissuing,
+  says, setting_date,
 }
 import ./main { play }
 import ./notes
@@ -130,12 +131,31 @@ test "a reissue takes an admin, a reason, a free address and a date that's still
   })
 }
 
-test "of two admins who reissue an offer at once, the second is told" {
+test "a screen that's behind can't reissue an offer again" {
   play(() => {
     id = add_offer(september(), "ahsa")
     (first, second) = (reissuing(id, "asha"), reissuing(id, "aasha"))
     admin().send(first)
     expect admin().send(second) fails e and e.code == "changed_elsewhere"
+  })
+}
+
+test "if two reissues and an answer come at once, one reissue is made, and takes any answer" {
+  set_time_limit(2m)
+  play(() => {
+    id = add_graduate(september(), "ahsa")
+    stranger = signed_in("ahsa")
+    sent = [
+      admin().new_call(reissuing(id, "asha")),
+      admin().new_call(reissuing(id, "aasha")),
+      stranger.new_call(answering(stranger, :withdrawing)),
+    ]
+
+    were_saved = simulate(only: [], () => tasks.map_index(3, i => sent[i].send().status() == 200))
+    shown = admin().send(Server.profile.of_offer(id))
+    expect were_saved[0] != were_saved[1] and shown.history.is_empty()
+    expect shown.reissues is [reissue]
+      and reissue.set_aside.size == if were_saved[2] { 1 } else { 0 }
   })
 }
 

@@ -49,6 +49,11 @@ def check():
     assert call("breakdown/of_intake", id=intake)["groups"] == []
     assert call("cooled/list") == []
 
+    offer = call("roster/graduates", intake_id=intake)[0]["id"]
+    seen = call("profile/of_offer", id=offer)["contact"]
+    call("reissues/add", id=offer, seen=seen, email="new@example.com", reason="क" * 500)
+    assert call("profile/of_offer", id=offer)["reissues"][0]["old_address"] == seen["email"]
+
     # When an intake's date changes, the rules look at every offer in it, and each is queued a mail.
     for starts_on in (date.today() + timedelta(days=days) for days in (20, 300)):
         moved = plan | {"starts_on": str(starts_on)}

@@ -1,38 +1,9 @@
 # Notes
 
 ## Open questions
-The brief leaves these open. Each says what the app does for now. The first three can harm a
-graduate, so please decide them before real graduates use it.
-
-- **May a recruiter end an offer early?** There's no button for it, but there are two ways round
-  that. If its holder has never replied, its address can be changed at any time, and they then see
-  "There's no offer for your address yet". Or the offer can be moved to a new intake, whose date is
-  brought forward to today, and recorded as "didn't join". The graduate isn't mailed about either.
-  After the first week, both could need an admin instead.
-- **Is a month silence if the graduate couldn't answer, or wasn't told that they could?** Yes, and
-  it counts toward rates and the cooled list. That happens while the offer has a mistyped address,
-  and while their account is disabled. It also happens when a date that has passed is put off just
-  after the 20th, since the checks start again and no mail comes until the 1st. Instead, such months
-  could be left out, and graduates could be mailed when their checks start again.
-- **What if the wrong person replies?** Whoever has the address on an offer can reply, even a
-  stranger at a mistyped one, or a recruiter who has entered their own. The offer then keeps that
-  address, and can't be deleted. The right graduate can be given a second one, but both are
-  forecast. Instead, an admin could be allowed to void an offer and its replies.
-- **Which two responses make a past case?** A person's last two before their joining date, so each
-  person counts once. Someone who is certain twice with six months to go is therefore given the
-  rate of those who were certain twice at the very end. A forecast far ahead may be too hopeful,
-  and the screen says so.
-- **How few cases are too few?** Fewer than 10. An admin can set that from 3 to 500.
-- **What about someone who hasn't two responses yet?** They have no pattern, so they're listed as
-  too new and kept out of the forecast.
-- **Does answering "withdrawing" end the offer?** No. The graduate is still asked each month and
-  can change their mind. The forecast uses what others did after saying the same.
-- **Has someone cooled if their very first check goes unanswered?** No. Accepting the offer stands
-  for a "certain" only when a first answer is compared with it. So someone who never replies is
-  forecast as silent, but is never on the cooled list. Instead, their first silence could list them.
-- **Does someone stay on the cooled list until they're followed up?** No. Only their latest response
-  counts. Someone who says "withdrawing" on the 31st and again on the 1st is listed for one night,
-  and may never be called. Instead, they could stay until there's a note or a warmer answer.
+- **Should a reissue end an offer's first week?** For now it doesn't. So if nobody has replied, a
+  recruiter can still edit its address in what's left of that week, or delete the offer, and the
+  record of the reissue goes with it. Instead, a reissued offer could refuse both.
 
 ## Rules that always hold
 Who may see and do what:
@@ -81,14 +52,21 @@ The forecast:
 - A reissue sets aside every earlier reply and silence, this month's too. They feed no pattern,
   rate, chart or list, and no graduate sees them, even if the offer comes back to the same address.
 - A profile shows recruiters each reissue: who, when, why, the old address and the replies set aside.
-- A reissue neither renews nor ends an offer's first week, and a reply that's set aside still rules
-  out deleting the offer or editing its address. An offer that's deleted takes its reissues with it.
+- A reissued offer gets no new first week, and a reply that's set aside still rules out deleting the
+  offer or editing its address.
 - A graduate's profile warns that their address may be wrong until someone has created an account
   with it, or has accepted an invitation to it.
 - An intake can be deleted once it has no offers, and nobody can be added to one that has started.
 - A note can be deleted only by its author, and can't be edited.
 - An unanswered month is silence only if that offer's check was open for at least 7 days.
   An offer added on the 28th isn't silent for that month, though an answer would count.
+- Days under a disabled account, or before an address is corrected in the first week, count toward
+  silence like any others.
+- Answering "withdrawing" doesn't end an offer. Its holder is still asked, and can change their mind.
+- A past case is someone's last two responses before their joining date, so each person counts once.
+  A forecast far ahead may therefore be too hopeful, and the screen says so.
+- Fewer than 10 past cases are too few. An admin can set that from 3 to 500.
+- Someone who hasn't two responses yet is listed as too new, and kept out of the forecast.
 - A reply can be changed until its month ends, and only the last one is kept.
 - A **cooling** is an answer that's colder than the answer before it, or silence straight after
   "certain" or "wavering". Accepting the offer stands for a first "certain", so a first response of

@@ -2,11 +2,14 @@
 
 A monthly check for graduates who hold job offers, and a forecast of how many will arrive.
 
-- **Graduates** say each month whether they're certain, wavering or withdrawing. They see only their own replies, and are reminded by mail.
+- **Graduates** say each month whether they're certain, wavering or withdrawing. They see only their own replies, are reminded by mail, and are mailed if their joining date changes.
 - **Recruiters** paste in each intake's offers, and later record who joined. They see each intake's forecast and how it was worked out, and a list of those who've cooled, with notes on following them up.
+- **Admins** can reissue an offer that went to the wrong address, which sets aside its responses so far.
 - **The forecast** groups people by their last two responses, counting silence, and gives each group the joining rate of earlier graduates with the same pattern. A pattern with too few past cases is listed as unknown and kept out.
 
-NOTES.md has the rules, and the questions that the brief left open.
+Silence has one limit to know of. Days under a disabled account, or before an address is corrected in an offer's first week, still count toward it, though the graduate couldn't answer on them.
+
+NOTES.md has the rules, and any open question.
 
 ## Starting it
 It needs Node 22.15 or later.
@@ -24,20 +27,23 @@ In src/, start with state.stet and rules.stet for the data, and access.stet for 
 ## What's proved
 The proofs take the word of Stet's store and sign-in, and say nothing of a call that panics.
 
-**Privacy** (privacy.stet). What a graduate is sent about their account and their offer, and whether and why their answer is refused, depends only on their own account, offer, intake and replies, the time, and whether practice is on. Nobody else's offer, reply or outcome makes any difference to it, and nor does any note. This covers `account.me`, `checks.mine` and `checks.answer`. It doesn't cover signing in, mail, or how long a reply takes.
+**Privacy** (privacy.stet). What a graduate is sent about their account and their offer, and whether and why their answer is refused, depends only on their own account, offer, intake and replies, the time, and whether practice is on. Nobody else's offer, reply or outcome makes any difference to it, and nor does any note, any record of a reissue, or any reply that one set aside. This covers `account.me`, `checks.mine` and `checks.answer`. It doesn't cover signing in, mail, or how long a reply takes.
 
 **Saved data** (rules.stet). No change breaks these rules, apart from the admin's one that starts or ends practice. Real intakes can't be there when practice starts, and none of its intakes are left when it ends.
-- Only the account with an offer's address writes its replies, and only for the current month in India, before the joining date. No reply is removed, and an offer that has one keeps its address.
-- Only recruiters change intakes, offers and notes, so no background job can close an offer. No outcome is recorded before the joining date, and no offer is deleted after its first week, or with a reply, a note or an outcome. That doesn't stop a recruiter from bringing a date forward to today, or giving an offer with no reply to another address (see NOTES.md).
+- Only the account with an offer's address writes its replies, and only for the current month in India, before the joining date. No reply is removed, except that a reissue sets it aside as it was, and then it never changes.
+- Only recruiters change intakes, offers and notes, so no background job can close an offer. No outcome is recorded before the joining date, and no offer is deleted after its first week, or with a reply, a note or an outcome.
+- After its first week or a reply, an offer's address changes only by a reissue. Only an admin makes one, before the joining date, and it's recorded with who, when and the old address. That record stays as long as the offer. The offer is left with no replies and is asked only from that day, and it keeps its name, college, intake and the day that it was added.
+- Nobody's joining date is brought forward to less than 14 days away, whether by a new date or by a move.
 - A joining date doesn't move into the past, or once it has outcomes, and an offer that has one isn't moved.
-- A new offer is asked from that day, for an intake that's still to come. After that, no change to it or to a joining date alters the days on which it has been asked, and so none adds or erases a silence in a month that's over.
+- A new offer is asked from that day, for an intake that's still to come. After that, only a reissue alters the days on which it has been asked, so no other change to it or to a joining date adds or erases a silence in a month that's over.
 - A note is never edited, and only its author deletes it.
 
-Every change, even that of practice, leaves each offer with its intake, and each reply and note with its offer. Those two are the only rules that are also tested on the rows that an earlier release saved.
+Every change, even that of practice, leaves each offer with its intake, and each reply, note and reissue with its offer. Those two are the only rules that are also tested on the rows that an earlier release saved.
 
 **What a request saves.**
 - A holder's answer is accepted exactly when their joining date is still to come and their page shows the check as it stands, however long they've been silent. It's saved as they gave it, less any reason with "certain".
 - Correcting an offer changes only its name, address and college. Recording an outcome changes only the outcomes of the offers that were named. A move or a new date changes nothing else about an offer but when it's asked.
+- A reissue gives the offer to the address that was entered.
 
 **The method,** given the times in which each person was asked, their replies and their outcome:
 - Someone's responses have each month at most once, in order, with the answer that they gave. A month is silence exactly when it has no answer, its check was open on at least seven days, and it has closed. Whether they could sign in on those days, or had been mailed, makes no difference. That takes it that those times are in order, which the rules keep unless the server's clock is set back past midnight.
@@ -45,16 +51,16 @@ Every change, even that of practice, leaves each offer with its intake, and each
 - A forecast is those who've joined, plus the rate of each person with a known pattern whose outcome is still to come. Everyone else adds nothing, and nobody is lost or counted twice.
 - In what the server sends for an intake, the known groups and those who've joined add up to its forecast, and the unknown groups to the number that it calls unknown. Those whose outcome is still to come are in one group for each pattern.
 - The number for the page's headline is the forecast, rounded, whenever anyone has joined or has a known pattern. It's never 0 just because people are kept out.
-- Someone has cooled exactly when NOTES.md says so, and nobody is on the list on or after their joining date.
+- Given which of their responses have a note since, someone is to do, done or not listed exactly as NOTES.md says, and for the right cooling. With no note, anyone whose responses are all silence, or whose last answer was "withdrawing", is to do however long ago that was. Nobody is on the list on or after their joining date.
 
 ## What's checked as it runs
 The store refuses a change that gives an address a second offer, or a new account any address but the one that it signs in with. The compiler checks that only two functions can open a reply or a note, one for its owner and one for recruiters.
 
 ## What's only tested
 - That a graduate is refused every export but those three and the ones for signing in, and that signing in tells them nothing. access.tests tries each export with each role, and plays scenes with a secret and without it. It can't make up a call that sets a password by a link. A new export is refused to graduates there until it's listed, and has to be added to privacy.stet by hand.
-- Handing the saved rows to the method. Finding an intake's offers and an offer's replies is proved, but not that each screen is given the right ones, that the rates learn from every intake that has started, or that the cooled list misses nobody. model.tests compares those, and a graduate's own history, with a plain model over generated histories, and over one of two years.
-- That recruiters' changes which should be allowed are, and that a correction or a plan is saved as it was typed.
-- Follow-ups and the time of a reply that they go by, the order of lists, the charts' counts, and the comparison of a finished intake with its forecast.
+- Handing the saved rows to the method. Finding an intake's offers and an offer's replies is proved, but not that each screen is given the right ones, that the rates learn from every intake that has started, or that the cooled list misses nobody and agrees with each intake's count. model.tests compares those, a graduate's own history, the replies that a profile shows as set aside, and who is mailed, with a plain model over generated histories, and over one of two years.
+- That recruiters' changes which should be allowed are, and that a correction, a plan or a reissue's reason is saved as it was typed.
+- Whether a note came since a cooling, and the time of a reply that this goes by, the reason and comment in a cooled row, the day that a refused date names, the order of lists, the charts' counts, and the comparison of a finished intake with its forecast.
 - The likely range. It's meant to hold about nine results in ten if graduates behave as earlier ones did. That's tested on average, over made-up firms with one pattern and 10 or 200 past cases. At a given rate it can hold fewer, such as seven in ten with only three cases. It leaves out those who are kept out.
 - Roles, pasted lists, mail, and everything on the page, including its rounding and the rows of the workings.
 

@@ -64,7 +64,7 @@ The store refuses a change that gives an address a second offer, or a new accoun
 - The likely range. It's meant to hold about nine results in ten if graduates behave as earlier ones did. That's tested on average, over made-up firms with one pattern and 10 or 200 past cases. At a given rate it can hold fewer, such as seven in ten with only three cases. It leaves out those who are kept out.
 - Roles, pasted lists, mail, and everything on the page, including its rounding and the rows of the workings.
 
-Forecasts are worked out afresh for each request. With 45,000 offers and their replies, the slowest screen's data took 0.2 s in a trial, and the server used about 160 MB.
+Forecasts are worked out afresh for each request. With 45,000 offers and their replies, the slowest screen's data took under 0.3 s in a trial, and the server used up to 230 MB. Giving an intake of 45,000 a new date, and queueing their mail, took 1.2 s.
 
 ## Parts of the page
 Its tables are extra/data_table, apart from the grid of patterns, which is a fixed four by four with headings on both sides and nothing to sort. An intake's Summary and Graduates are links and not widgets/tabs, since each has an address. Lists are pasted, so there's no use for uploads, and the few intakes fit in a plain select, without a combobox. Stet has no part for charts, so the bars are drawn with CSS.

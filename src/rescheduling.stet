@@ -56,11 +56,14 @@ export mutation edit_plan(
     for offer_id in offer_ids { notices.queue_new_date(db, edit tx, offer_id) }
     ask_all_again(edit db, id, saved.starts_on, today)
 
-    // The proof of `rules.intakes_keep_their_past` needs this.
+    // The proof of `rules.intakes_keep_their_past` needs these.
+    prove every offer_id: Text {
+      db.offers.row(offer_id)?.intake_id == (old db).offers.row(offer_id)?.intake_id
+    }
+
     prove every offer_id: Text {
       if (old db).offers.row(offer_id) is some(was) and was.intake_id == id {
         db.offers.row(offer_id) is some(now)
-          and now.intake_id == id
           and rules.has_same_past(was, saved.starts_on, now, plan.starts_on, today)
       }
     }
@@ -106,6 +109,11 @@ export mutation move(
 // The earliest date that can be given to someone who was to join on `old_date`. One that's already
 // nearer than the notice can only be put off.
 fn earliest_day(old_date: Date, today: Date) -> Date {
+  claim every date: Date {
+    (date >= result)
+      == (date >= today and (date >= old_date or time.days_between(today, date) >= 14))
+  }
+
   with_notice = today.plus_days(notice_days) else panic("that's a date")
   max(today, min(old_date, with_notice))
 }

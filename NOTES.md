@@ -1,9 +1,9 @@
 # Notes
 
 ## Open questions
-- **Should a reissue end an offer's first week?** For now it doesn't. So if nobody has replied, a
-  recruiter can still edit its address in what's left of that week, or delete the offer, and the
-  record of the reissue goes with it. Instead, a reissued offer could refuse both.
+- **Which stage is the last row of the track record, for an intake that joins on the 1st?** That
+  month begins on its joining date, when its stage is final. For now the row has 0 months to go, like
+  any other joining month's, since it leaves out that month's responses and final cases don't.
 
 ## Rules that always hold
 Who may see and do what:
@@ -27,6 +27,7 @@ Offers:
   before the joining date, and an offer can be deleted only in its first week, before any reply,
   note or outcome.
 - After its first week or a reply, my offer leaves my address only by an admin's recorded reissue.
+- A reissue ends an offer's first week, so its record is never lost.
 - An address holds at most one offer, and every offer belongs to an intake.
 - My joining date is never brought forward to less than 14 days away.
 - A joining date can't move once an outcome has been recorded for it, and nor can that offer.
@@ -37,7 +38,12 @@ The forecast:
 - People are grouped by their last two responses, in order, and silence is a response.
 - A month that I can still answer isn't silence.
 - A pattern's joining rate uses only people whose outcome is recorded.
-- A pattern with too few past cases is listed as unknown, and adds nothing to the forecast.
+- A pattern with too few past cases at a stage is listed as unknown there, and adds nothing to the
+  forecast, however many it has at another.
+- A rate for some months to go never depends on what an earlier graduate said, or left unsaid, in
+  that month of theirs or later.
+- A row of the track record never uses a response for its month or a later one, and its rates never
+  use an intake that hadn't started before that month.
 - An intake's workings add up to its forecast.
 - Made-up people never feed a real forecast, and practice can't start while there's a real intake.
 
@@ -52,8 +58,8 @@ The forecast:
 - A reissue sets aside every earlier reply and silence, this month's too. They feed no pattern,
   rate, chart or list, and no graduate sees them, even if the offer comes back to the same address.
 - A profile shows recruiters each reissue: who, when, why, the old address and the replies set aside.
-- A reissued offer gets no new first week, and a reply that's set aside still rules out deleting the
-  offer or editing its address.
+- A reissued offer can't be deleted or have its address edited, even by an admin. Its name and
+  college can be edited, and it can be reissued again.
 - A graduate's profile warns that their address may be wrong until someone has created an account
   with it, or has accepted an invitation to it.
 - An intake can be deleted once it has no offers, and nobody can be added to one that has started.
@@ -63,9 +69,30 @@ The forecast:
 - Days under a disabled account, or before an address is corrected in the first week, count toward
   silence like any others.
 - Answering "withdrawing" doesn't end an offer. Its holder is still asked, and can change their mind.
-- A past case is someone's last two responses before their joining date, so each person counts once.
-  A forecast far ahead may therefore be too hopeful, and the screen says so.
-- Fewer than 10 past cases are too few. An admin can set that from 3 to 500.
+- An upcoming intake's **stage** is its months to go: its joining month less this month, whatever the
+  days. From its joining date, its stage is **final**.
+- A final case is someone's last two responses before their joining date. For N months to go, count
+  back N months from their own joining month, and take their last two responses before that month.
+  With fewer than two, they aren't a case at that stage. Each person counts once per stage.
+- People are grouped by their last two responses, including any answer this month. Wherever their
+  rate is used or shown, it's from their intake's stage as that is now.
+- Fewer than 10 past cases at a stage are too few. An admin can set that from 3 to 500.
+- An intake's summary names its stage, and links to it on the Patterns screen. If that stage has no
+  cases at all but a nearer one has, it says that there are no past cases this far ahead.
+- The Patterns screen opens on final, and offers every stage to the furthest that has a case or an
+  upcoming intake. An old link to a further one still opens it, with every pattern unknown.
+- An intake's **track record** is its forecast as each month began, oldest first. It runs from the
+  first month that began with anyone in it having two responses, whether or not they have an outcome,
+  to this month or its joining month, whichever is earlier. With no rows, there's no table.
+- A row takes each person's last two responses before that month, and leaves out anyone with fewer.
+  Its rates are for that month's stage, from the intakes whose joining date was before that month.
+- A row has the month, the months to go, how many were counted and unknown, and the number expected,
+  to a tenth. With nobody counted, it says "No forecast".
+- Once any of an intake's outcomes is recorded, its rows have only the people who have one, and also
+  say how many of those counted did join.
+- The track record is worked out from today's records and settings, so a move, a new date, a reissue
+  or a corrected outcome can change an old row. The screen says so.
+- "How the method did" goes by final cases, from the intakes that started before that one.
 - Someone who hasn't two responses yet is listed as too new, and kept out of the forecast.
 - A reply can be changed until its month ends, and only the last one is kept.
 - A **cooling** is an answer that's colder than the answer before it, or silence straight after
@@ -95,5 +122,6 @@ The forecast:
 - A graduate is mailed when their offer is added, corrected or reissued to their address, and on the
   1st and the 20th of each month unless they've answered, or their checks started that day.
 - The address that a reissue leaves is mailed that it happened, but not the new address or the reason.
-- **Practice** fills an empty app with made-up graduates. It mails nobody about an offer, and
-  ending it erases every intake, including those that were added meanwhile.
+- **Practice** fills an empty app with made-up graduates, and enough history to forecast each of its
+  upcoming intakes. It mails nobody about an offer, and ending it erases every intake, including
+  those that were added meanwhile.

@@ -50,12 +50,19 @@ fn is_in_first_week(offer: Offer, today: Date) -> Bool {
   time.days_between(offer.added_on, today) < fair_days
 }
 
+// A reissue ends that week early, so that its record is never lost.
+fn was_reissued(db: State, id: Str) -> Bool { db.reissues.count_under(id) > 0 }
+
 // One that has been set aside still counts.
 fn has_reply(db: State, id: Str) -> Bool {
   db.replies.count_under(id) > 0 or db.set_aside.count_under(id) > 0
 }
 
 fn why_not_readdress(db: State, id: Str, offer: Offer, today: Date) -> Str? {
+  if was_reissued(db, id) {
+    return "This offer has been reissued, so its address can't be edited."
+  }
+
   if not is_in_first_week(offer, today) {
     return "An address can only be edited in the offer's first week."
   }
@@ -68,6 +75,10 @@ fn why_not_readdress(db: State, id: Str, offer: Offer, today: Date) -> Str? {
 }
 
 pub fn why_not_delete(db: State, id: Str, offer: Offer, today: Date) -> Str? {
+  if was_reissued(db, id) {
+    return "This offer has been reissued, so it can't be deleted."
+  }
+
   if not is_in_first_week(offer, today) {
     return "An offer can only be deleted in its first week. This one stands until the joining date."
   }
@@ -85,6 +96,5 @@ export mutation delete(staff: Staff, edit db: State, edit tx: Tx, id: Text, seen
   offer = access.offer(db, staff, id)
   if why_not_delete(db, id, offer, india.date(tx.now)) is some(why) { fail calls.invalid(why) }
   seen.check_unchanged(Contact(offer))
-  _ = db.reissues.remove_range(:under(id))
   db.offers.remove(id)
 }

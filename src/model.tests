@@ -210,8 +210,8 @@ fn Firm.edit_address(edit self, who: Who) {
   was = @people[Int(who)]
   now = Person { ..was, login: "{was.login}x" }
   call = Server.corrections.edit_contact(was.id, Edit.of(was.contact(), now.contact()))
-  is_unanswered = was.said.size == 0 and was.set_aside.all(it => it.size == 0)
-  if tries("admin", call, @today <= day("2027-03-07") and is_unanswered) { @hand_over(who, now) }
+  is_untouched = was.said.size == 0 and was.set_aside.is_empty()
+  if tries("admin", call, @today <= day("2027-03-07") and is_untouched) { @hand_over(who, now) }
 }
 
 fn Firm.reissue(edit self, who: Who) {
@@ -433,6 +433,8 @@ test "and when dates are brought forward, or changed at short notice" with scena
 test "and when offers that were reissued are put off, and go on to teach a rate" with scenarios {
   play(() => compare([
     :edit_address(:asha),
+    :reissue(:chitra),
+    :edit_address(:chitra),
     :all_say(:withdrawing),
     :reissue(:bala),
     :edit_address(:bala),

@@ -32,12 +32,13 @@ fn mistype(intake_id: Str) -> Text {
 }
 
 // Expects that the offer can neither be deleted nor have its address edited.
-fn expect_settled(id: Str) {
+fn expect_settled(id: Str, by: Str = "admin") {
   shown = admin().send(Server.profile.of_offer(id)).contact
   readdressed = Edit.of(shown, Contact { ..shown, email: contact("mal").email })
-  expect admin().send(Server.corrections.edit_contact(id, readdressed)) fails e
+  expect signed_in(by).send(Server.corrections.edit_contact(id, readdressed)) fails e
     and e.message.contains("An admin can reissue")
-  expect admin().send(Server.corrections.delete(id, Seen.of(shown))) fails e and e.kind is :invalid
+  expect signed_in(by).send(Server.corrections.delete(id, Seen.of(shown))) fails e
+    and e.kind is :invalid
 }
 
 test "a reissued offer starts afresh with its new holder, and is counted once" {
@@ -171,13 +172,27 @@ test "a reissue in the first week neither lengthens that week, nor undoes a repl
   })
 }
 
-test "with no reply, an offer that's reissued in its first week can still be deleted in it" {
+test "a reissue ends the first week, though a name can be edited and it can be reissued again"
+    with test_tabs {
   play(() => {
-    id = add_offer(september(), "ahsa")
+    _ = invited("riya", :recruiter)
+    december = add_intake("December", "2027-12-15")
+    go_to("2027-08-02")
+    id = add_offer(december, "ahsa")
+    go_to("2027-08-03")
+    expect admin().open_tab("/offers/{id}").is_visible("Delete offer")
     admin().send(reissuing(id, "asha"))
-    shown = admin().send(Server.profile.of_offer(id)).contact
-    admin().send(Server.corrections.delete(id, Seen.of(shown)))
-    expect stored_rows("offers").is_empty() and stored_rows("reissues").is_empty()
+
+    go_to("2027-08-04")
+    for user in ["riya", "admin"] { expect_settled(id, by: user) }
+    tab = admin().open_tab("/offers/{id}")
+    expect not tab.is_visible("Delete offer")
+    tab.click("Edit details")
+    tab.type("Name", "Asha Rao")
+    tab.click("Save")
+    expect tab.texts(css("h1")) == ["Asha Rao"]
+    admin().send(reissuing(id, "rao"))
+    expect stored_rows("reissues").size == 2
   })
 }
 

@@ -209,8 +209,10 @@ fn all_keep_their_past(before: State, after: State, intake_id: Str, tx: Tx) -> B
   ids.all(id => keeps_its_past(before, after, id, tx))
 }
 
+// A reissue ends the first week.
 inline fn is_new_and_unanswered(db: State, id: Str, offer: Offer, tx: Tx) -> Bool {
   time.days_between(offer.added_on, india.date(tx.now)) < 7
+    and db.reissues.count_under(id) == 0
     and db.replies.count_under(id) == 0
     and db.set_aside.count_under(id) == 0
 }
@@ -276,12 +278,8 @@ pub inline fn reissues_are_recorded(before: State, after: State, tx: Tx) -> Bool
       and record.at == tx.now
       and was?.address == record.old_address
   })
-    and after.reissues.all_changes(before.reissues, ((id, number), was, now) => {
-      if was is none {
-        makes_reissue(before, after, id, number)
-      } else {
-        now is none and not after.offers.has(id)
-      }
+    and after.reissues.all_changes(before.reissues, ((id, number), was, _) => {
+      was is none and makes_reissue(before, after, id, number)
     })
 }
 

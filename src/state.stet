@@ -256,13 +256,13 @@ pub State is saved_state.Stored {
     proved require kept_intakes_past
 
     kept_offers = tx.keeps_rule(
-      "an offer is only deleted in its first week, before any reply, note or outcome",
+      "an offer is only deleted in its first week, before any reply, note, outcome or reissue",
       rules.offers_stand(before, after, tx),
     )
     proved require kept_offers
 
     kept_holders = tx.keeps_rule(
-      "after its first week or a reply, only a reissue changes an offer's address",
+      "after its first week, a reply or a reissue, only a reissue changes an offer's address",
       rules.offers_keep_their_address(before, after, tx),
     )
     proved require kept_holders
@@ -274,7 +274,7 @@ pub State is saved_state.Stored {
     proved require kept_reissues
 
     kept_reissue_records = tx.keeps_rule(
-      "each reissue is recorded, and that record stays as long as its offer",
+      "each reissue is recorded, and that record stays for good",
       rules.reissues_are_recorded(before, after, tx),
     )
     proved require kept_reissue_records

@@ -430,6 +430,20 @@ test "a reissue's record and its replies stay, and still rule out an edit of the
   })
 }
 
+test "a reissue ends the first week, even with no reply" {
+  var reissued = sample_state()
+  reissued.replies.clear()
+  reissue(edit reissued, on_day: "2027-02-03")
+  expect not is_allowed("admin", on_day: "2027-02-04", before: reissued, db => {
+    if each(true, false) {
+      db.reissues.clear()
+      db.offers.clear()
+    } else {
+      _ = db.offers.update("ashas", offer => { offer.address = "mal@example.com" })
+    }
+  })
+}
+
 test "a reissue's record, and what it set aside, belong to an offer" {
   var practice = State { ..sample_state(), is_practice: true }
   reissue(edit practice)

@@ -117,6 +117,7 @@ fieldset[name=code] { display: contents }
 .rate-grid .known b { font-size: 1.5rem }
 .rate-grid .strong { color: #fff }
 .rate-grid .unknown { border: 1px dashed var(--input); color: var(--muted-foreground) }
+.stage-picker { min-width: 11rem }
 .inline-form > button { align-self: end }
 .inline-form > div { flex: 0 1 9rem }
 @media (width < 40rem) {

@@ -4,6 +4,7 @@ import server/backend { Staff }
 import ./access
 import ./rates { Rates, Standing }
 import ./responses { MonthResponse }
+import ./stages { Past, Timeline }
 import ./state { Intake, Offer, Reply, State }
 
 pub data Holder {
@@ -19,11 +20,22 @@ pub fn Holder.standing(self) -> Standing {
 
 pub fn Holder.newest_reply(self) -> Reply? { @replies.get(try @replies.keys().max()) }
 
-// Learns from the intakes that had started by that day, since no other had outcomes.
-pub fn learn_rates(db: State, staff: Staff, today: Date) -> Rates {
+pub fn Holder.timeline(self, joins_on: Date) -> Timeline {
+  Timeline { trail: @trail, joins_on, outcome: @offer.outcome }
+}
+
+// Those whose intakes had started by that day, since no other had outcomes.
+pub fn past(db: State, staff: Staff, today: Date) -> Past {
   started = access.intakes(db, staff).filter(((_, intake)) => intake.starts_on <= today)
-  people = started.flat_map(((id, _)) => in_intake(db, staff, id, today).map(it => it.standing()))
-  rates.learn(people, db.min_cases)
+  people = started.flat_map(((id, intake)) => {
+    in_intake(db, staff, id, today).map(it => it.timeline(intake.starts_on))
+  })
+
+  Past { people, min_cases: db.min_cases }
+}
+
+pub fn learn_rates(db: State, staff: Staff, today: Date) -> Rates {
+  past(db, staff, today).rates_at(:final)
 }
 
 pub fn in_intake(db: State, staff: Staff, intake_id: Str, today: Date) -> List<Holder> {

@@ -167,3 +167,15 @@ pub fn last_two(responses: [MonthResponse]) -> Pattern? {
   [.., earlier, latest] = responses else return none
   Pattern { earlier: earlier.response, latest: latest.response }
 }
+
+// The pattern that someone had as that month began.
+pub fn last_two_before(responses: [MonthResponse], month: YearMonth) -> Pattern? {
+  claim result == last_two(responses.filter(it => it.month < month))
+
+  var earlier: Response? = none, latest: Response? = none
+  for entry in responses {
+    if entry.month < month { (earlier, latest) = (latest, some(entry.response)) }
+  }
+
+  Pattern { earlier: try earlier, latest: try latest }
+}

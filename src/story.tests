@@ -77,7 +77,7 @@ fn cast(intake_id: Str, part: Part) -> Text {
   add_graduate(intake_id, part.name)
 }
 
-table answer_for(letter: u8) -> Answer? {
+pub table answer_for(letter: u8) -> Answer? {
   'c'  => :certain
   'w'  => :wavering
   'x'  => :withdrawing

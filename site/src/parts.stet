@@ -7,8 +7,16 @@ import ../../share/heads
 import ../../src/checks { Entry }
 import ../../src/responses { MonthResponse }
 import ../../src/roster { Graduate }
+import ../../src/stages { Stage }
 
 pub fn month_and_year(month: YearMonth) -> Text { locale.date(month.first_day(), :month_and_year) }
+
+pub fn stage_name(stage: Stage) -> Text {
+  match stage {
+    :final => "Final"
+    :months_to_go(months) => "{months.with_noun("month", "months")} to go"
+  }
+}
 
 // Each response has a shape of its own, so that nobody has to tell them apart by color.
 pub view Mark(response: Response, ...span) {

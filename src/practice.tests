@@ -1,9 +1,12 @@
 import test_tabs { css }
 import server/scenarios { stored_rows }
 import ./helpers { add_intake, admin, go_to }
+import ./intakes
 import ./main { play }
 import ./outlooks
+import ./patterns
 import ./people { invited }
+import ./stages
 
 with scenarios
 
@@ -38,6 +41,21 @@ test "practice starts on any day" {
     go_to(each("2028-01-01", "2028-02-29"))
     admin().send(Server.practice.start())
     expect admin().send(Server.outlooks.all()).sum(it => it.forecast.offers) == 760
+  })
+}
+
+// An intake has the most months to go at the end of a month.
+test "practice has the history to forecast each of its upcoming intakes" {
+  set_time_limit(2m)
+  play(() => {
+    date = each("2027-03-01", "2027-03-15", "2027-03-31", "2028-01-31", "2028-02-29")
+    go_to(date)
+    admin().send(Server.practice.start())
+    for heading in admin().send(Server.intakes.upcoming()) {
+      stage = stages.of(heading.plan.starts_on, helpers.day(date))
+      rates = admin().send(Server.patterns.all(stage)).rates
+      expect rates.sum(it => if it.chance is none { 0 } else { it.cases }) > 300
+    }
   })
 }
 

@@ -8,11 +8,12 @@ import ../share/answers { Answer, Reason, Response }
 import ../share/india
 import ./state { Intake, Offer, Reply, State }
 
-// `starts_in` and `offered_in` are in days from today.
+// `starts_in` and `offered_in` are in days from today. The first three waited long enough to be cases
+// with as many months to go as the last can have.
 table Batch | title: Str              | seats: Int | offers: Int | starts_in: Int | offered_in: Int {
-  first     | "Bengaluru engineering" | 120        | 160         | -420           | -640
-  second    | "Hyderabad cloud"       | 90         | 130         | -270           | -480
-  third     | "Chennai engineering"   | 110        | 150         | -130           | -350
+  first     | "Bengaluru engineering" | 120        | 160         | -420           | -750
+  second    | "Hyderabad cloud"       | 90         | 130         | -270           | -600
+  third     | "Chennai engineering"   | 110        | 150         | -130           | -460
   fourth    | "Kochi quality"         | 35         | 48          | -3             | -200
   fifth     | "Pune engineering"      | 100        | 132         | 48             | -190
   sixth     | "Bengaluru data"        | 45         | 76          | 110            | -130

@@ -45,7 +45,8 @@ export query of_intake(staff: Staff, db: State, now: Now, id: Text) -> Breakdown
 
   today = india.date(now)
   heading = Heading(id, access.intake(db, staff, id), today)
-  (people, known) = (holders.in_intake(db, staff, id, today), holders.learn_rates(db, staff, today))
+  (people, past) = (holders.in_intake(db, staff, id, today), holders.past(db, staff, today))
+  known = past.rates_at(heading.stage)
   Breakdown {
     outlook: Outlook(db, staff, heading, people, known, today),
     min_cases: known.min_cases,
@@ -59,7 +60,7 @@ export query of_intake(staff: Staff, db: State, now: Now, id: Text) -> Breakdown
 // An intake's own outcomes are left out of the rates that it's judged by.
 fn look_back(db: State, staff: Staff, heading: Heading, people: [Holder]) -> Hindsight? {
   if heading.days_to_go > 0 { return none }
-  known_then = holders.learn_rates(db, staff, try heading.plan.starts_on.plus_days(-1))
+  known_then = holders.past(db, staff, try heading.plan.starts_on.plus_days(-1)).rates_at(:final)
   found = forecast.hindsight(people.map(it => it.standing()), known_then)
   if found.people > 0 { found } else { none }
 }

@@ -3,17 +3,11 @@ import test_tabs { BrowserTab, css, role }
 import server/scenarios
 import ./account { signed_in }
 import ./checks { Said }
-import ./helpers { admin, says }
+import ./helpers { admin, rows, says, setting_date }
 import ./main { play }
 import ./story
 
 with scenarios
-
-fn rows(tab: BrowserTab, table: Str, columns: Int) -> List<Text> {
-  tab.texts(css(`table[aria-label="` + table + `"] tbody td`))
-    .chunks(columns)
-    .map(it => it.join("|"))
-}
 
 fn wavers(name: Str, reason: Reason) {
   graduate = signed_in(name)
@@ -29,7 +23,7 @@ test "an intake shows its groups, and lists the unknown ones apart" with test_ta
   play(() => {
     told = story.tell()
     tab = admin().open_tab("/")
-    tab.click("September")
+    tab.click("Late May")
     expect rows(tab, "In the forecast", 5) == [
       "Certain → Certain|3|4|75%|2.3",
       "Silent → Silent|2|5|20%|0.4",
@@ -45,7 +39,7 @@ test "an intake shows its groups, and lists the unknown ones apart" with test_ta
 
     tab.click("Certain → Certain")
     expect tab.texts(css(".person b")) == ["asha", "bala", "chitra"]
-    tab.visit("/intakes/{told.september}/graduates")
+    tab.visit("/intakes/{told.late_may}/graduates")
     expect tab.texts(css("tbody td:last-child"))
       == ["75%", "75%", "75%", "33%", "Unknown", "20%", "20%", "Unknown", "Too new"]
   })
@@ -69,28 +63,30 @@ test "only the reason in each person's newest reply is counted" with test_tabs {
     wavers("bala", :pay)
     wavers("dev", :pay)
     wavers("esha", :studies)
+    _ = admin().send(setting_date(told.late_may, "2027-09-06"))
     helpers.go_to("2027-06-02")
     says("esha", :certain)
-    tab = admin_tab_at(told.september)
+    tab = admin_tab_at(told.late_may)
     expect tab.texts(css(".reasons span")) == ["The pay or the role", "The location"]
     expect tab.texts(css(".reasons b")) == ["2", "1"]
     expect tab.attribute(css(".reasons li:last-child div"), "style")?.contains(" 50") == true
   })
 }
 
-// By September, all but Indu end with two silences, for which May's rate was 20%. September's own
-// outcomes would make it 8 of 13.
+// Late May's intake is put off to September. By then, all but Indu end with two silences, for which
+// May's rate was 20%. Its own outcomes would make it 8 of 13.
 test "a finished intake is compared with what the earlier ones foretold" with test_tabs {
   play(() => {
     told = story.tell()
     expect admin_tab_at(told.may).count(css(".hindsight")) == 0
+    _ = admin().send(setting_date(told.late_may, "2027-09-06"))
     helpers.go_to("2027-08-15")
     says("indu", :withdrawing)
     helpers.go_to("2027-09-06")
     arrivals = ["asha", "bala", "chitra", "dev", "esha", "farid", "gita"]
     admin().send(helpers.recording(arrivals.map(name => told.offers[name]), :joined))
     admin().send(helpers.recording([told.offers["hari"], told.offers["indu"]], :did_not_join))
-    tab = admin_tab_at(told.september)
+    tab = admin_tab_at(told.late_may)
     expect tab.has_text(css(".hindsight"), "expected 2 of the 8 graduates")
     expect tab.has_text(css(".hindsight"), "In fact 7 of them joined.")
     expect tab.texts(css(".summary .legend li")) == ["7 joined", "2 didn't join", "5 seats"]
@@ -111,7 +107,7 @@ test "one no-show doesn't make a forecast of nobody, when the rest are unknown" 
 
 test "a month's counts can be read with only a keyboard" with test_tabs {
   play(() => {
-    tab = admin_tab_at(story.tell().september)
+    tab = admin_tab_at(story.tell().late_may)
     tab.press_in("Wavering → Certain", "tab")
     expect tab.is_focused(css(".month-chart > :first-child"))
     test_tabs.wait(1s)
@@ -125,7 +121,7 @@ test "on each of a recruiter's screens, whatever has a tooltip can take the focu
   set_time_limit(2m)
   play(() => {
     told = story.tell()
-    (tab, intake, offer) = (admin().open_tab("/"), told.september, told.offers["dev"])
+    (tab, intake, offer) = (admin().open_tab("/"), told.late_may, told.offers["dev"])
     paths: List<Text> = [
       "/",
       "/cooled",

@@ -10,6 +10,7 @@ import ./holders { Holder }
 import ./intakes { Heading }
 import ./rates { Rates }
 import ./roster { Graduate }
+import ./stages
 import ./state { Intake, State }
 
 // `latest` is what they cooled to in `month`, and they may have responded since. The reason and the
@@ -40,9 +41,11 @@ export query list(staff: Staff, db: State, now: Now) -> List<Cooled> {
   }
 
   today = india.date(now)
-  known = holders.learn_rates(db, staff, today)
   upcoming = access.intakes(db, staff).filter(((_, intake)) => today < intake.starts_on)
+  in_use = upcoming.map(((_, intake)) => stages.of(intake.starts_on, today))
+  by_stage = holders.past(db, staff, today).rates_at_each(in_use)
   upcoming.flat_map(((id, intake)) => {
+    known = by_stage[stages.of(intake.starts_on, today)]
     holders.in_intake(db, staff, id, today)
       .filter_map(holder => describe(db, staff, holder, intake, known))
       .sorted_by(it => -Int(it.latest))

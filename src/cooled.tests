@@ -33,7 +33,7 @@ test "the list has those who've cooled and are still to join, the coldest first"
     expect becomes_true(15s, () => tab.texts(css(".person b")) == ["esha", "farid", "gita", "dev"])
     expect tab.is_visible("“I'm going abroad”")
 
-    go_to("2027-09-06")
+    go_to("2027-05-31")
     expect admin().open_tab("/cooled").is_visible("Nobody's answers have cooled.")
   })
 }

@@ -1,6 +1,7 @@
 // What the scenes share. A scene starts on 1 March 2027.
 import calls { Edit, ExportCall, Seen }
 import email { Email }
+import test_tabs { BrowserTab, css }
 import time { Date }
 import server/scenarios { Checkpoint, TestClient, checkpoint, move_clock, wait }
 import ./account { joined, signed_in }
@@ -95,4 +96,11 @@ pub fn after_mail() -> Checkpoint {
 // Each mail to that person since then, with its headers.
 pub fn mails_to(name: Str, since: Checkpoint) -> List<Text> {
   since.outgoing_calls("MAIL {name}@example.com").map(call => call.text)
+}
+
+// The rows of the table with that label, each with a bar between its cells.
+pub fn rows(tab: BrowserTab, table: Str, columns: Int) -> List<Text> {
+  tab.texts(css(`table[aria-label="` + table + `"] tbody td`))
+    .chunks(columns)
+    .map(it => it.join("|"))
 }

@@ -45,7 +45,10 @@ pub data History {
 pub fn until(date: Str) -> History {
   _ = admin().send(Server.patterns.set_min_cases(Edit.of(10, 3)))
   var history = History { today: day("2027-03-01"), july: add_intake("July", "2027-07-15") }
-  for part in july { history.offers[part.name] = add_graduate(history.july, part.name) }
+  for part in july {
+    history.offers[part.name] = add_graduate(history.july, part.name)
+  }
+
   history.go_on_to(date)
   history
 }
@@ -61,7 +64,7 @@ pub fn History.add_steady(edit self, name: Str, starts_on: Str, people: [Text]) 
   id
 }
 
-pub fn decembers_people() -> List<Text> { ["meera"] + List.filled_by(19, i => "d{i + 2}") }
+fn decembers_people() -> List<Text> { ["meera"] + List.filled_by(19, i => "d{i + 2}") }
 
 pub fn History.go_on_to(edit self, date: Str) {
   while @today < day(date) {

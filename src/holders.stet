@@ -34,8 +34,9 @@ pub fn past(db: State, staff: Staff, today: Date) -> Past {
   Past { people, min_cases: db.min_cases }
 }
 
-pub fn learn_rates(db: State, staff: Staff, today: Date) -> Rates {
-  past(db, staff, today).rates_at(:final)
+// The rates for the graduates of that intake.
+pub fn learn_rates(db: State, staff: Staff, intake: Intake, today: Date) -> Rates {
+  past(db, staff, today).rates_at(stages.of(intake.starts_on, today))
 }
 
 pub fn in_intake(db: State, staff: Staff, intake_id: Str, today: Date) -> List<Holder> {

@@ -4,6 +4,7 @@ import time { Date }
 import server/backend { Now, Staff, Tx }
 import ../share/india
 import ./access
+import ./stages { Stage }
 import ./state { Intake, IntakeName, Seats, State }
 
 // What a recruiter sees and sets of an intake.
@@ -17,10 +18,15 @@ pub fn Plan.to_intake(self) -> Intake {
   Intake { name: @name, starts_on: @starts_on, seats: @seats }
 }
 
-pub data Heading { id: Text, plan: Plan, days_to_go: Int }
+pub data Heading { id: Text, plan: Plan, days_to_go: Int, stage: Stage }
 
 pub fn Heading.new(id: Str, intake: Intake, today: Date) -> Heading {
-  Heading { id, plan: Plan(intake), days_to_go: time.days_between(today, intake.starts_on) }
+  Heading {
+    id,
+    plan: Plan(intake),
+    days_to_go: time.days_between(today, intake.starts_on),
+    stage: stages.of(intake.starts_on, today),
+  }
 }
 
 export query heading(staff: Staff, db: State, now: Now, id: Text) -> Heading {

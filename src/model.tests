@@ -18,10 +18,12 @@ import ./main { play }
 import ./notes
 import ./offers { Contact }
 import ./outcomes { ShownOutcome }
+import ./outlooks
 import ./patterns
 import ./profile
 import ./rescheduling
 import ./roster
+import ./stages { Stage }
 
 type Who = asha | bala | chitra | dev | esha
 type Batch = first | second
@@ -109,11 +111,43 @@ fn Firm.pattern(self, person: Person) -> Pattern? {
   Pattern { earlier, latest }
 }
 
+// Months are numbered, so that they can be counted back.
+fn number_of(month: YearMonth) -> Int { Int(month.year) * 12 + month.month }
+
+fn month_of(date: Date) -> Int { number_of(date.year_month()) }
+
+fn Firm.pattern_before(self, person: Person, month: Int) -> Pattern? {
+  earlier_on = @responses(person).filter(it => number_of(it.0) < month)
+  [.., (_, earlier), (_, latest)] = earlier_on else return none
+  Pattern { earlier, latest }
+}
+
+fn Firm.stage(self, batch: Batch) -> Stage {
+  if not @is_to_come(batch) { return :final }
+  :months_to_go(month_of(@dates[Int(batch)]) - month_of(@today))
+}
+
+fn Firm.cases(self, pattern: Pattern, stage: Stage) -> List<Person> {
+  @people.filter(it => {
+    theirs = match stage {
+      :final => @pattern(it)
+      :months_to_go(months) => @pattern_before(it, month_of(@date_of(it)) - months)
+    }
+
+    it.outcome is not none and theirs == pattern
+  })
+}
+
+fn count_joined(people: [Person]) -> Int { people.count(it => it.outcome == some(:joined)) }
+
 // In millionths, rounded up.
-fn Firm.chance(self, pattern: Pattern) -> Int? {
-  cases = @people.filter(it => it.outcome is not none and @pattern(it) == pattern)
+fn rate_of(cases: [Person]) -> Int? {
   if cases.size < min_cases { return none }
-  (cases.count(it => it.outcome == some(:joined)) * 1_000_000).ceil_div(cases.size)
+  (count_joined(cases) * 1_000_000).ceil_div(cases.size)
+}
+
+fn Firm.chance(self, person: Person) -> Int? {
+  rate_of(@cases(try @pattern(person), @stage(person.batch)))
 }
 
 // `comment` is from their newest reply, and is none if they've never answered.
@@ -278,7 +312,9 @@ fn Firm.take_step(edit self, step: Step) {
 
 fn Firm.check_recruiters_screens(self) {
   recruiter = admin()
-  listed = recruiter.send(Server.cooled.list()).map(it => Row {
+  first_screen = recruiter.send(Server.outlooks.all())
+  cooled_rows = recruiter.send(Server.cooled.list())
+  listed = cooled_rows.map(it => Row {
     id: it.graduate.id,
     month: it.month,
     was: it.was,
@@ -297,14 +333,40 @@ fn Firm.check_recruiters_screens(self) {
     expect shown.map(it => it.trail.map(entry => (entry.month, entry.response)))
       == people.map(it => @responses(it))
 
-    to_come = people.filter(it => it.outcome is none).filter_map(it => @pattern(it))
-    arrived = people.count(it => it.outcome == some(:joined))
+    expect shown.map(it => it.chance) == people.map(it => @chance(it))
+    for graduate in shown {
+      expect recruiter.send(Server.profile.of_offer(graduate.id)).graduate == graduate
+      expect cooled_rows.all(it => it.graduate.id != graduate.id or it.graduate == graduate)
+    }
+
+    to_come = people.filter(it => it.outcome is none and @pattern(it) is not none)
+    arrived = count_joined(people)
     outlook = recruiter.send(Server.breakdown.of_intake(id)).outlook
+    expect outlook.heading.stage == @stage(batch) and first_screen.has(outlook)
     expect outlook.forecast.expected == arrived * 1_000_000 + to_come.sum(it => @chance(it) else 0)
     expect outlook.forecast.unknown == to_come.count(it => @chance(it) is none)
     if @is_to_come(batch) {
       expect outlook.cooled == people.count(it => @cooled_row(it) is not none)
     }
+  }
+}
+
+// This goes on to one stage past the furthest, which shouldn't have a case.
+fn Firm.check_patterns(self) {
+  recruiter = admin()
+  on_offer = recruiter.send(Server.patterns.all(:final)).furthest.map(it => it + 1) else 0
+  for stage in [Stage.final] + List.filled_by(on_offer + 1, it => Stage.months_to_go(it)) {
+    rates = recruiter.send(Server.patterns.all(stage)).rates
+    for rate in rates {
+      cases = @cases(rate.pattern, stage)
+      expect (rate.cases, rate.joined, rate.chance)
+        == (cases.size, count_joined(cases), rate_of(cases))
+    }
+
+    :months_to_go(months) = stage else continue
+    is_reached = rates.any(it => it.cases > 0)
+      or Batch.all.any(it => @stage(it) is :months_to_go(theirs) and theirs >= months)
+    expect is_reached == (months < on_offer)
   }
 }
 
@@ -379,6 +441,7 @@ fn compare(steps: [Step]) {
     firm.check_recruiters_screens()
   }
 
+  firm.check_patterns()
   firm.check_reissues()
   firm.check_graduates_screens()
 }
@@ -448,6 +511,31 @@ test "and when offers that were reissued are put off, and go on to teach a rate"
     :reach_date(:first),
     :record_all(:first),
     :set_date(:second, :a_month),
+  ]))
+}
+
+// The first batch joins in August, and the second then follows it through each stage.
+test "and when each stage has another rate" with scenarios {
+  set_time_limit(2m)
+  play(() => compare([
+    :all_say(:certain),
+    :pass(:a_month),
+    :pass(:a_day),
+    :set_date(:first, :two_months),
+    :all_say(:certain),
+    :pass(:two_months),
+    :set_date(:first, :two_months),
+    :all_say(:wavering),
+    :reach_date(:first),
+    :record_all(:first),
+    :set_date(:second, :two_months),
+    :say(:dev, :wavering),
+    :pass(:a_month),
+    :pass(:a_week),
+    :set_date(:second, :a_month),
+    :set_date(:second, :two_months),
+    :reach_date(:second),
+    :record(:dev, :joined),
   ]))
 }
 

@@ -16,7 +16,7 @@ test "a recruiter reads someone's history, and adds and deletes a note" with tes
     tab = admin().open_tab("/cooled")
     tab.click("dev")
     expect tab.texts(css(".history b")) == ["Wavering", "Certain", "Certain"]
-    expect tab.texts(css(".facts dd:nth-of-type(1)")) == ["September", "Certain → Wavering", "33%"]
+    expect tab.texts(css(".facts dd:nth-of-type(1)")) == ["Late May", "Certain → Wavering", "33%"]
     expect tab.count(css(".alert")) == 0
     for text in ["No answer", "Will call back"] {
       tab.type("New note", text)

@@ -34,9 +34,10 @@ pub fn Outlook.new(
 // The earliest intake comes first.
 export query all(staff: Staff, db: State, now: Now) -> List<Outlook> {
   today = india.date(now)
-  known = holders.learn_rates(db, staff, today)
-  access.intakes(db, staff).map(((id, intake)) => {
-    people = holders.in_intake(db, staff, id, today)
-    Outlook(db, staff, Heading(id, intake, today), people, known, today)
+  headings = access.intakes(db, staff).map(((id, intake)) => Heading(id, intake, today))
+  known = holders.past(db, staff, today).rates_at_each(headings.map(it => it.stage))
+  headings.map(heading => {
+    people = holders.in_intake(db, staff, heading.id, today)
+    Outlook(db, staff, heading, people, known[heading.stage], today)
   })
 }

@@ -6,7 +6,7 @@ import ./story
 
 with scenarios
 
-// September has 3 × 75% + 1 × 33% + 2 × 20%, which is 2.98. Esha and Hari are unknown.
+// Late May has 3 × 75% + 1 × 33% + 2 × 20%, which is 2.98. Esha and Hari are unknown.
 test "the first screen has each forecast, and follows a new reply" with test_tabs {
   play(() => {
     _ = story.tell()
@@ -14,7 +14,7 @@ test "the first screen has each forecast, and follows a new reply" with test_tab
     tab = admin().open_tab("/")
     expect tab.texts(css(".stats dd:nth-of-type(1)")) == ["3", "10", "4", "4"]
     expect tab.is_visible("for 25 seats") and tab.is_visible("2 answered this month")
-    expect tab.texts(css(".intake-card h2")) == ["September", "December"]
+    expect tab.texts(css(".intake-card h2")) == ["Late May", "December"]
     expect tab.texts(css(".headline b")) == ["3", "No forecast yet"]
     expect tab.is_visible("May be 2 short") and tab.is_visible("likely 1 to 5")
     expect tab.texts(css(".legend li"))[..4]

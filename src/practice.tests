@@ -1,12 +1,10 @@
 import test_tabs { css }
 import server/scenarios { stored_rows }
 import ./helpers { add_intake, admin, go_to }
-import ./intakes
 import ./main { play }
 import ./outlooks
 import ./patterns
 import ./people { invited }
-import ./stages
 
 with scenarios
 
@@ -48,13 +46,13 @@ test "practice starts on any day" {
 test "practice has the history to forecast each of its upcoming intakes" {
   set_time_limit(2m)
   play(() => {
-    date = each("2027-03-01", "2027-03-15", "2027-03-31", "2028-01-31", "2028-02-29")
-    go_to(date)
+    go_to(each("2027-03-01", "2027-03-15", "2027-03-31", "2028-01-31", "2028-02-29"))
     admin().send(Server.practice.start())
-    for heading in admin().send(Server.intakes.upcoming()) {
-      stage = stages.of(heading.plan.starts_on, helpers.day(date))
-      rates = admin().send(Server.patterns.all(stage)).rates
+    for outlook in admin().send(Server.outlooks.all()) {
+      if outlook.heading.stage is :final { continue }
+      rates = admin().send(Server.patterns.all(outlook.heading.stage)).rates
       expect rates.sum(it => if it.chance is none { 0 } else { it.cases }) > 300
+      expect outlook.forecast.counted * 2 > outlook.forecast.offers
     }
   })
 }

@@ -48,7 +48,7 @@ fn describe(db: State, logins: Members, staff: Staff, id: Str, today: Date) -> P
   holder = holders.one(db, staff, id, today)
   intake = access.intake(db, staff, holder.offer.intake_id)
   Profile {
-    graduate: Graduate(holder, holders.learn_rates(db, staff, today)),
+    graduate: Graduate(holder, holders.learn_rates(db, staff, intake, today)),
     intake: Heading(holder.offer.intake_id, intake, today),
     contact: Contact(holder.offer),
     may_delete: corrections.why_not_delete(db, id, holder.offer, today) is none,

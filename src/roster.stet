@@ -3,6 +3,7 @@ import fields
 import server/backend { Now, Staff }
 import ../share/answers { Outcome, Response }
 import ../share/india
+import ./access
 import ./holders { Holder }
 import ./rates { Rates }
 import ./responses { MonthResponse }
@@ -37,6 +38,6 @@ pub fn Graduate.new(holder: Holder, known: Rates) -> Graduate {
 
 export query graduates(staff: Staff, db: State, now: Now, intake_id: Text) -> List<Graduate> {
   today = india.date(now)
-  known = holders.learn_rates(db, staff, today)
+  known = holders.learn_rates(db, staff, access.intake(db, staff, intake_id), today)
   holders.in_intake(db, staff, intake_id, today).map(holder => Graduate(holder, known))
 }

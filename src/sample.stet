@@ -8,8 +8,8 @@ import ../share/answers { Answer, Reason, Response }
 import ../share/india
 import ./state { Intake, Offer, Reply, State }
 
-// `starts_in` and `offered_in` are in days from today. The first three waited long enough to be cases
-// with as many months to go as the last can have.
+// `starts_in` and `offered_in` are in days from today. The first three waited long enough to be
+// cases with as many months to go as the last can have.
 table Batch | title: Str              | seats: Int | offers: Int | starts_in: Int | offered_in: Int {
   first     | "Bengaluru engineering" | 120        | 160         | -420           | -750
   second    | "Hyderabad cloud"       | 90         | 130         | -270           | -600

@@ -52,10 +52,18 @@ pub fn Past.rates_at(self, stage: Stage) -> Rates {
   rates.learn(@people.map(it => it.standing_at(stage)), @min_cases)
 }
 
-// The most months to go at which anyone is a case, or none if there are only final ones, or none.
-pub fn Past.furthest(self) -> Size? {
-  @people.filter_map(it => it.furthest_as_case()).max()
+// Many intakes can share a stage, so this learns each only once.
+pub fn Past.rates_at_each(self, wanted: [Stage]) -> Map<Stage, Rates> {
+  var known = Map<Stage, Rates>()
+  for stage in wanted {
+    if not known.has(stage) { known[stage] = @rates_at(stage) }
+  }
+
+  known
 }
+
+// The most months to go at which anyone is a case, or none if there are only final ones, or none.
+pub fn Past.furthest(self) -> Size? { @people.filter_map(it => it.furthest_as_case()).max() }
 
 fn Timeline.furthest_as_case(self) -> Size? {
   if @outcome is none { return none }

@@ -1,5 +1,6 @@
 // A small firm's first months, whose figures can be worked out by hand. Three cases are enough, and
-// the story ends on 10 May 2027. May's intake has started, and has taught these rates:
+// the story ends on 10 May 2027, when Late May's intake has 0 months to go. May's has started, and
+// has taught these rates, which are the same at that stage as at the final one:
 //
 //   certain → certain    3 of 4 (and one whose outcome isn't recorded)
 //   certain → wavering   1 of 3
@@ -33,7 +34,7 @@ const may: List<Part> = [
 ]
 
 // Indu is added to these on the last day, so she's too new.
-const september: List<Part> = [
+const late_may: List<Part> = [
   Part { name: "asha", answers: "cc-" },
   Part { name: "bala", answers: "cc-" },
   Part { name: "chitra", answers: "wcc" },
@@ -45,21 +46,21 @@ const september: List<Part> = [
 ]
 
 // The intakes' ids, and each offer's by its holder's name.
-pub data Story { may: Text, september: Text, offers: Map<Text, Text> }
+pub data Story { may: Text, late_may: Text, offers: Map<Text, Text> }
 
 pub fn tell() -> Story {
   _ = admin().send(Server.patterns.set_min_cases(Edit.of(10, 3)))
   var story = Story {
     may: add_intake("May", "2027-05-03", seats: 8),
-    september: add_intake("September", "2027-09-06", seats: 5),
+    late_may: add_intake("Late May", "2027-05-31", seats: 5),
     offers: Map(),
   }
 
   for part in may { story.offers[part.name] = cast(story.may, part) }
-  for part in september { story.offers[part.name] = cast(story.september, part) }
+  for part in late_may { story.offers[part.name] = cast(story.late_may, part) }
   for month, date in ["2027-03-10", "2027-04-10", "2027-05-10"] {
     go_to(date)
-    for part in may + september {
+    for part in may + late_may {
       if answer_for(part.answers[month]) is some(answer) { says(part.name, answer) }
     }
   }
@@ -68,7 +69,7 @@ pub fn tell() -> Story {
     if part.outcome is some(outcome) { admin().send(recording([story.offers[part.name]], outcome)) }
   }
 
-  story.offers["indu"] = add_graduate(story.september, "indu")
+  story.offers["indu"] = add_graduate(story.late_may, "indu")
   story
 }
 

@@ -71,7 +71,7 @@ view Facts(person: Profile) {
             if graduate.chance is none {
               "Kept out of the forecast"
             } else {
-              "of others who responded the same way"
+              "of others who responded the same way at this stage"
             }
           }
         </dd>

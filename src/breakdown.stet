@@ -17,8 +17,10 @@ pub data MonthCounts { key month: YearMonth, counts: List<Int> }
 
 pub data ReasonCount { key reason: Reason, people: Int }
 
+// `is_too_far_ahead` says that its stage has no cases at all, though a nearer one has.
 pub data Breakdown {
   outlook: Outlook,
+  is_too_far_ahead: Bool,
   min_cases: Int,
   groups: List<Group>,
   months: List<MonthCounts>,
@@ -49,6 +51,7 @@ export query of_intake(staff: Staff, db: State, now: Now, id: Text) -> Breakdown
   known = past.rates_at(heading.stage)
   Breakdown {
     outlook: Outlook(db, staff, heading, people, known, today),
+    is_too_far_ahead: past.is_too_far_ahead(heading.stage),
     min_cases: known.min_cases,
     groups: groups.of(people.map(it => it.standing()), known),
     months: count_by_month(people),

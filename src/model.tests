@@ -138,6 +138,16 @@ fn Firm.cases(self, pattern: Pattern, stage: Stage) -> List<Person> {
   })
 }
 
+fn Firm.has_case(self, stage: Stage) -> Bool {
+  answers.all_patterns().any(pattern => not @cases(pattern, stage).is_empty())
+}
+
+fn Firm.is_too_far_ahead(self, batch: Batch) -> Bool {
+  :months_to_go(months) = @stage(batch) else return false
+  not @has_case(@stage(batch))
+    and (@has_case(:final) or any nearer in 0..months { @has_case(:months_to_go(nearer)) })
+}
+
 fn count_joined(people: [Person]) -> Int { people.count(it => it.outcome == some(:joined)) }
 
 // In millionths, rounded up.
@@ -341,7 +351,9 @@ fn Firm.check_recruiters_screens(self) {
 
     to_come = people.filter(it => it.outcome is none and @pattern(it) is not none)
     arrived = count_joined(people)
-    outlook = recruiter.send(Server.breakdown.of_intake(id)).outlook
+    summary = recruiter.send(Server.breakdown.of_intake(id))
+    expect summary.is_too_far_ahead == @is_too_far_ahead(batch)
+    outlook = summary.outlook
     expect outlook.heading.stage == @stage(batch) and first_screen.has(outlook)
     expect outlook.forecast.expected == arrived * 1_000_000 + to_come.sum(it => @chance(it) else 0)
     expect outlook.forecast.unknown == to_come.count(it => @chance(it) is none)

@@ -62,6 +62,15 @@ pub fn Past.rates_at_each(self, wanted: [Stage]) -> Map<Stage, Rates> {
   known
 }
 
+// A case at any stage is also a final one, so no other nearer stage has to be tried.
+pub fn Past.is_too_far_ahead(self, stage: Stage) -> Bool {
+  not @has_case(stage) and @has_case(:final)
+}
+
+fn Past.has_case(self, stage: Stage) -> Bool {
+  @people.any(it => it.outcome is not none and it.standing_at(stage).pattern is not none)
+}
+
 // The most months to go at which anyone is a case, or none if there are only final ones, or none.
 pub fn Past.furthest(self) -> Size? { @people.filter_map(it => it.furthest_as_case()).max() }
 

@@ -49,6 +49,34 @@ test "the same answers are worth more as the joining date comes nearer" {
   })
 }
 
+test "a summary names its stage, links to it, and says when it's too far ahead" with test_tabs {
+  set_time_limit(2m)
+  play(() => {
+    var firm = history.until("2027-07-14")
+    expect not admin().open_tab("/intakes/{firm.july}").has_text(css(".stage"), "this far ahead")
+
+    firm.go_on_to("2027-09-30")
+    september = admin().open_tab("/intakes/{firm.december}")
+    expect september.texts(css(".stage"))
+      == ["Stage: 3 months to go. There are no past cases this far ahead."]
+    expect september.is_visible("No forecast yet")
+    september.click("3 months to go")
+    expect september.value("Stage") == "3" and september.count(css(".unknown")) == 16
+    september.close()
+
+    firm.go_on_to("2027-10-01")
+    tab = admin().open_tab("/intakes/{firm.december}")
+    expect tab.texts(css(".stage"))
+      == ["Stage: 2 months to go. The rates come from earlier graduates at the same stage."]
+    expect tab.texts(css(".headline b")) == ["10"]
+    tab.click("2 months to go")
+    expect tab.texts(css(".known small")) == ["4 of 8", "1 of 3"]
+    tab.visit("/intakes/{firm.july}")
+    tab.click("Final")
+    expect tab.texts(css(".known small")) == ["3 of 3", "1 of 4", "1 of 3"]
+  })
+}
+
 // At 4 of 8, the variance is 20 × ¼ × 30 ÷ 11.
 test "the likely range is from the stage's cases too" {
   play(() => {

@@ -1,11 +1,13 @@
 // One intake's forecast, and how it was worked out.
 import ../../share/heads
 import ../../src/breakdown { Breakdown }
+import ../../src/stages { Stage }
 import ./charts { MonthChart, ReasonChart }
 import ./forecast_parts { ForecastBar, Headline, is_settled }
 import ./group_table { GroupTable }
 import ./intake_header { IntakeHeader }
 import ./layout { Shell }
+import ./parts { stage_name }
 
 view IntakeScreen(id: Text) at "/intakes/{id}" in Shell {
   live details = await Server.breakdown.of_intake(id)
@@ -17,15 +19,11 @@ view IntakeScreen(id: Text) at "/intakes/{id}" in Shell {
   <div class="card stack summary">
     <Headline outlook={@details.outlook}/>
     <div><ForecastBar outlook={@details.outlook}/></div>
+    <StageLine stage={@details.outlook.heading.stage} is_too_far_ahead={@details.is_too_far_ahead}/>
     if @details.hindsight is some(past) {
       <p class="hindsight">
         <b>"How the method did. "</b>
         "Going only by earlier intakes, it would have expected {heads.whole(past.expected)} of the {past.people} graduates whom it could count. In fact {past.joined} of them joined."
-      </p>
-    }
-    if @details.outlook.heading.days_to_go > 60 and @details.outlook.forecast.counted > 0 {
-      <p class="muted">
-        "The rates come from earlier graduates' final two responses. These graduates still have months in which to change their minds, so the forecast may be too hopeful."
       </p>
     }
   </div>
@@ -33,6 +31,21 @@ view IntakeScreen(id: Text) at "/intakes/{id}" in Shell {
     if not is_settled(@details.outlook.forecast) { <Workings details={@details}/> }
     <Trends details={@details}/>
   }
+}
+
+view StageLine(stage: Stage, is_too_far_ahead: Bool) {
+  <p class="stage">
+    <b>"Stage: "</b>
+    match stage {
+      :final => <a href="/patterns">{stage_name(stage)}</a>
+      :months_to_go(months) => <a href="/patterns?months_to_go={months}">{stage_name(stage)}</a>
+    }
+    if is_too_far_ahead {
+      ". There are no past cases this far ahead."
+    } else {
+      ". The rates come from earlier graduates at the same stage."
+    }
+  </p>
 }
 
 view Workings(details: Breakdown) {
@@ -59,7 +72,7 @@ view Workings(details: Breakdown) {
     </section>
     <section class="stack">
       <h2>"Kept out of the forecast"</h2>
-      <p class="muted">"A pattern is unknown until it has {details.min_cases} past cases."</p>
+      <p class="muted">"A pattern is unknown until it has {details.min_cases} past cases at this stage."</p>
       <GroupTable
         intake_id={@id}
         label="Unknown patterns"

@@ -10,7 +10,9 @@ import ./groups { Group }
 import ./holders { Holder }
 import ./intakes { Heading }
 import ./outlooks { Outlook }
+import ./stages { Past }
 import ./state { State }
+import ./track_record
 
 // `counts` has a number for each of `Response.all`.
 pub data MonthCounts { key month: YearMonth, counts: List<Int> }
@@ -26,6 +28,7 @@ pub data Breakdown {
   months: List<MonthCounts>,
   reasons: List<ReasonCount>,
   hindsight: Hindsight?,
+  track_record: List<track_record.Row>,
 }
 
 export query of_intake(staff: Staff, db: State, now: Now, id: Text) -> Breakdown {
@@ -48,7 +51,8 @@ export query of_intake(staff: Staff, db: State, now: Now, id: Text) -> Breakdown
   today = india.date(now)
   heading = Heading(id, access.intake(db, staff, id), today)
   (people, past) = (holders.in_intake(db, staff, id, today), holders.past(db, staff, today))
-  known = past.rates_at(heading.stage)
+  (known, starts_on) = (past.rates_at(heading.stage), heading.plan.starts_on)
+  timelines = people.map(it => it.timeline(starts_on))
   Breakdown {
     outlook: Outlook(db, staff, heading, people, known, today),
     is_too_far_ahead: past.is_too_far_ahead(heading.stage),
@@ -56,14 +60,15 @@ export query of_intake(staff: Staff, db: State, now: Now, id: Text) -> Breakdown
     groups: groups.of(people.map(it => it.standing()), known),
     months: count_by_month(people),
     reasons: count_reasons(people),
-    hindsight: look_back(db, staff, heading, people),
+    hindsight: look_back(heading, people, past),
+    track_record: track_record.of(timelines, starts_on.year_month(), past, today.year_month()),
   }
 }
 
 // An intake's own outcomes are left out of the rates that it's judged by.
-fn look_back(db: State, staff: Staff, heading: Heading, people: [Holder]) -> Hindsight? {
+fn look_back(heading: Heading, people: [Holder], past: Past) -> Hindsight? {
   if heading.days_to_go > 0 { return none }
-  known_then = holders.past(db, staff, try heading.plan.starts_on.plus_days(-1)).rates_at(:final)
+  known_then = past.rates_before(heading.plan.starts_on, :final)
   found = forecast.hindsight(people.map(it => it.standing()), known_then)
   if found.people > 0 { found } else { none }
 }

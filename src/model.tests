@@ -24,6 +24,7 @@ import ./profile
 import ./rescheduling
 import ./roster
 import ./stages { Stage }
+import ./track_record
 
 type Who = asha | bala | chitra | dev | esha
 type Batch = first | second
@@ -158,6 +159,39 @@ fn rate_of(cases: [Person]) -> Int? {
 
 fn Firm.chance(self, person: Person) -> Int? {
   rate_of(@cases(try @pattern(person), @stage(person.batch)))
+}
+
+fn Firm.track_record(self, batch: Batch) -> List<track_record.Row> {
+  (everyone, joining) = (@people.filter(it => it.batch == batch), @dates[Int(batch)])
+  recorded = everyone.filter(it => it.outcome is not none)
+  var rows = List<track_record.Row>()
+  for month in day("2027-03-01").year_month().through(min(@today, joining).year_month()) {
+    number = number_of(month)
+    if everyone.all(it => @pattern_before(it, number) is none) { continue }
+    months_to_go = month_of(joining) - number
+    var counted = List<Person>(), unknown = 0, expected = 0
+    for person in if recorded.is_empty() { everyone } else { recorded } {
+      pattern = @pattern_before(person, number) else continue
+      cases = @cases(pattern, :months_to_go(months_to_go))
+      if rate_of(cases.filter(it => month_of(@date_of(it)) < number)) is some(rate) {
+        counted.push(person)
+        expected += rate
+      } else {
+        unknown += 1
+      }
+    }
+
+    rows.push(track_record.Row {
+      month,
+      months_to_go,
+      counted: counted.size,
+      unknown,
+      expected: if counted.is_empty() { none } else { expected },
+      joined: if recorded.is_empty() { none } else { count_joined(counted) },
+    })
+  }
+
+  rows
 }
 
 // `comment` is from their newest reply, and is none if they've never answered.
@@ -353,6 +387,7 @@ fn Firm.check_recruiters_screens(self) {
     arrived = count_joined(people)
     summary = recruiter.send(Server.breakdown.of_intake(id))
     expect summary.is_too_far_ahead == @is_too_far_ahead(batch)
+    expect summary.track_record == @track_record(batch)
     outlook = summary.outlook
     expect outlook.heading.stage == @stage(batch) and first_screen.has(outlook)
     expect outlook.forecast.expected == arrived * 1_000_000 + to_come.sum(it => @chance(it) else 0)

@@ -52,6 +52,12 @@ pub fn Past.rates_at(self, stage: Stage) -> Rates {
   rates.learn(@people.map(it => it.standing_at(stage)), @min_cases)
 }
 
+// This learns only from those whose joining date was before that day.
+pub fn Past.rates_before(self, day: Date, stage: Stage) -> Rates {
+  earlier = @people.filter_map(it => if it.joins_on < day { it.standing_at(stage) } else { none })
+  rates.learn(earlier, @min_cases)
+}
+
 // Many intakes can share a stage, so this learns each only once.
 pub fn Past.rates_at_each(self, wanted: [Stage]) -> Map<Stage, Rates> {
   var known = Map<Stage, Rates>()

@@ -163,6 +163,12 @@ fieldset[name=code] { display: contents }
   .groups :is(th, td) { padding-inline: 0.25rem }
 }
 
+.track-record { margin-top: 2.5rem; padding-top: 1rem; border-top: 2px solid var(--foreground) }
+@media (width < 40rem) {
+  .track-record :is(th, td, th *) { white-space: normal; font-size: 0.75rem }
+  .track-record :is(th, td) { padding-inline: 0.15rem }
+}
+
 /* Charts */
 .month-chart { display: flex; gap: 0.5rem; text-align: center; color: var(--muted-foreground) }
 .month-chart > div { flex: 1; max-width: 5.5rem; min-width: 0 }

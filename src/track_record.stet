@@ -1,4 +1,5 @@
 // What an intake's forecast was as each month began, going by today's records.
+import fields
 import time { YearMonth }
 import ./forecast
 import ./rates { Standing }
@@ -15,6 +16,8 @@ pub data Row {
   expected: Int?,
   joined: Int?,
 }
+
+pub Row is fields.Fields
 
 // `people` are the intake's, which joins in `joining`. The oldest row comes first.
 pub fn of(people: [Timeline], joining: YearMonth, past: Past, this_month: YearMonth) -> List<Row> {

@@ -1,8 +1,11 @@
 import calls { Edit }
+import test_tabs { css }
 import server/scenarios
 import ../share/heads
 import ./breakdown
-import ./helpers { add_intake, add_offer, admin, go_to, recording, reissuing, says, setting_date }
+import ./helpers {
+  add_intake, add_offer, admin, go_to, recording, reissuing, rows, says, setting_date,
+}
 import ./history { History }
 import ./main { play }
 import ./patterns
@@ -124,5 +127,51 @@ test "the rows begin with anyone's two responses, even if only a latecomer has a
     go_to("2027-06-20")
     admin().send(recording([bala], :joined))
     expect rows_of(june) == ["2027-05|1|0|0|none|0", "2027-06|0|0|1|none|0"]
+  })
+}
+
+// ## Through the page
+
+test "a summary shows the rows once there are any, and gives their limit" with test_tabs {
+  set_time_limit(2m)
+  play(() => {
+    var firm = history.until("2027-09-30")
+    early = admin().open_tab("/intakes/{firm.december}")
+    expect early.is_visible("No forecast yet") and not early.is_visible("Track record")
+    early.close()
+
+    firm.go_on_to("2027-12-15")
+    tab = admin().open_tab("/intakes/{firm.december}")
+    expect rows(tab, "Track record", 5)
+      == ["October 2027|2|20|0|10.0", "November 2027|1|20|0|12.0", "December 2027|0|20|0|15.0"]
+    expect tab.has_text(css(".track-record"), "a corrected outcome can change an old row")
+
+    firm.record_december()
+    tab.reload()
+    expect rows(tab, "Track record", 6) == [
+      "October 2027|2|18|0|9.0|14",
+      "November 2027|1|18|0|10.8|14",
+      "December 2027|0|18|0|13.5|14",
+    ]
+    expect tab.has_text(css(".hindsight"), "expected 18 of the 18 graduates")
+
+    // An intake with every outcome recorded has no workings, but keeps its track record.
+    tab.visit("/intakes/{firm.july}")
+    expect rows(tab, "Track record", 6)[0] == "May 2027|2|0|11|No forecast|0"
+    admin().send(recording([firm.offers["isha"]], :joined))
+    tab.reload()
+    expect rows(tab, "Track record", 6)[2] == "July 2027|0|0|12|No forecast|0"
+  })
+}
+
+test "no row is lost after a wait of over two years" with test_tabs {
+  play(() => {
+    id = add_intake("Delayed", "2029-07-15")
+    _ = add_offer(id, "asha")
+    go_to("2029-06-01")
+    tab = admin().open_tab("/intakes/{id}")
+    expect rows(tab, "Track record", 5)[0] == "May 2027|26|0|1|No forecast"
+    tab.click("Next page")
+    expect rows(tab, "Track record", 5) == ["June 2029|1|0|1|No forecast"]
   })
 }

@@ -8,6 +8,7 @@ import ./group_table { GroupTable }
 import ./intake_header { IntakeHeader }
 import ./layout { Shell }
 import ./parts { stage_name }
+import ./track_table { TrackRecord }
 
 view IntakeScreen(id: Text) at "/intakes/{id}" in Shell {
   live details = await Server.breakdown.of_intake(id)
@@ -30,6 +31,7 @@ view IntakeScreen(id: Text) at "/intakes/{id}" in Shell {
   if @details.outlook.forecast.offers > 0 {
     if not is_settled(@details.outlook.forecast) { <Workings details={@details}/> }
     <Trends details={@details}/>
+    if not @details.track_record.is_empty() { <TrackRecord rows={@details.track_record}/> }
   }
 }
 

@@ -82,7 +82,7 @@ pub fn trail(spells: [Spell], answers: Map<YearMonth, Answer>, today: Date) -> L
   responses_to(months_from(first.from.year_month(), last_month), spells, answers, today)
 }
 
-fn months_from(first: YearMonth, last: YearMonth) -> List<YearMonth> {
+pub fn months_from(first: YearMonth, last: YearMonth) -> List<YearMonth> {
   claim every month: YearMonth { result.has(month) == (first <= month <= last) }
   claim every j in 0..result.size {
     every i in 0..j { result[i] < result[j] }
@@ -173,9 +173,31 @@ pub fn last_two_before(responses: [MonthResponse], month: YearMonth) -> Pattern?
   claim result == last_two(responses.filter(it => it.month < month))
 
   var earlier: Response? = none, latest: Response? = none
-  for entry in responses {
+  for done, entry in responses {
+    invariant ends_with(responses[..done].filter(it => it.month < month), earlier, latest)
+
     if entry.month < month { (earlier, latest) = (latest, some(entry.response)) }
   }
 
   Pattern { earlier: try earlier, latest: try latest }
+}
+
+// What's said or left unsaid in a month, or later, makes no difference to the responses before it.
+pub proof fn later_answers_change_nothing_earlier(
+  spells: [Spell],
+  a: Map<YearMonth, Answer>,
+  b: Map<YearMonth, Answer>,
+  today: Date,
+  month: YearMonth,
+) {
+  require every earlier: YearMonth {
+    if earlier < month { a.get(earlier) == b.get(earlier) }
+  }
+
+  claim trail(spells, a, today).filter(it => it.month < month)
+    == trail(spells, b, today).filter(it => it.month < month)
+
+  if trail(spells, a, today) returns first and trail(spells, b, today) returns second {
+    begin_alike(month, first, second)
+  }
 }

@@ -87,3 +87,38 @@ pub proof fn same_days_same_chance(month: YearMonth, a: [Spell], b: [Spell], tod
   days = range_list(month.first_day().day_number(), month.last_day().day_number() + 1)
   count_same(days, day => is_asked(a, day), day => is_asked(b, day))
 }
+
+spec fn ends_with(responses: [MonthResponse], earlier: Response?, latest: Response?) -> Bool {
+  latest == responses.last()?.response and earlier == responses.get(responses.size - 2)?.response
+}
+
+// Two lists that are in order, and have the same responses before a month, begin alike.
+proof fn begin_alike(month: YearMonth, a: [MonthResponse], b: [MonthResponse]) {
+  require every j in 0..a.size {
+    every i in 0..j { a[i].month < a[j].month }
+  }
+
+  require every j in 0..b.size {
+    every i in 0..j { b[i].month < b[j].month }
+  }
+
+  require every entry: MonthResponse {
+    if entry.month < month { a.has(entry) == b.has(entry) }
+  }
+
+  decreases a.size + b.size
+  claim a.filter(it => it.month < month) == b.filter(it => it.month < month)
+
+  if a.size > 0 and a[a.size - 1].month >= month {
+    begin_alike(month, a[..a.size - 1], b)
+  } else if b.size > 0 and b[b.size - 1].month >= month {
+    begin_alike(month, a, b[..b.size - 1])
+  } else if a.size > 0 {
+    prove b.has(a[a.size - 1])
+    prove a.has(b[b.size - 1])
+    prove a[a.size - 1] == b[b.size - 1]
+    begin_alike(month, a[..a.size - 1], b[..b.size - 1])
+  } else if b.size > 0 {
+    prove a.has(b[b.size - 1])
+  }
+}

@@ -9,6 +9,7 @@ import ./helpers {
 import ./history { History }
 import ./main { play }
 import ./patterns
+import ./forecast
 
 with scenarios
 

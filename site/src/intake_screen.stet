@@ -74,7 +74,9 @@ view Workings(details: Breakdown) {
     </section>
     <section class="stack">
       <h2>"Kept out of the forecast"</h2>
-      <p class="muted">"A pattern is unknown until it has {details.min_cases} past cases at this stage."</p>
+      <p class="muted">
+        "A pattern is unknown until it has {details.min_cases} past cases at this stage."
+      </p>
       <GroupTable
         intake_id={@id}
         label="Unknown patterns"

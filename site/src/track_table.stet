@@ -43,6 +43,9 @@ fn columns(has_outcomes: Bool) -> List<data_table.Column> {
     data_table.column("expected", "Expected", sortable: false),
   ]
 
-  if has_outcomes { all.push(data_table.column("joined", "Counted who joined", sortable: false)) }
+  if has_outcomes {
+    all.push(data_table.column("joined", "Counted who joined", sortable: false))
+  }
+
   all
 }

@@ -3,9 +3,10 @@
 A monthly check for graduates who hold job offers, and a forecast of how many will arrive.
 
 - **Graduates** say each month whether they're certain, wavering or withdrawing. They see only their own replies, are reminded by mail, and are mailed if their joining date changes.
-- **Recruiters** paste in each intake's offers, and later record who joined. They see each intake's forecast and how it was worked out, and a list of those who've cooled, with notes on following them up.
+- **Recruiters** paste in each intake's offers, and later record who joined. They see each intake's forecast, how it was worked out and its track record, and a list of those who've cooled, with notes on following them up.
 - **Admins** can reissue an offer that went to the wrong address, which sets aside its responses so far.
-- **The forecast** groups people by their last two responses, counting silence, and gives each group the joining rate of earlier graduates with the same pattern. A pattern with too few past cases is listed as unknown and kept out.
+- **The forecast** groups people by their last two responses, counting silence, and gives each group the joining rate of earlier graduates who had the same pattern at the same stage: with as many months to go, or finally once the intake has started. A pattern with too few past cases at that stage is listed as unknown and kept out.
+- **The track record** is an intake's forecast as each month began, and later how many of those counted did join. It isn't saved, but worked out from today's records and settings, so a move, a new date, a reissue or a corrected outcome can change an old row.
 
 Silence has one limit to know of. Days under a disabled account, or before an address is corrected in an offer's first week, still count toward it, though the graduate couldn't answer on them.
 
@@ -22,7 +23,7 @@ Open http://127.0.0.1:8081, sign in, and press **Start practice** to see it with
     stet test --scripts   # runs the tests, and tries the built server. It needs Chromium and Python 3
     stet accept           # records the stored types, after they change
 
-In src/, start with state.stet and rules.stet for the data, and access.stet for who sees it. responses.stet, rates.stet, forecast.stet, groups.stet and cooling.stet are the method, as pure functions, and the files that end in _lemmas only hold proofs. The page starts in site/src/app.stet.
+In src/, start with state.stet and rules.stet for the data, and access.stet for who sees it. responses.stet, stages.stet, rates.stet, forecast.stet, groups.stet, track_record.stet and cooling.stet are the method, as pure functions, and the files that end in _lemmas only hold proofs. The page starts in site/src/app.stet.
 
 ## What's proved
 The proofs take the word of Stet's store and sign-in, and say nothing of a call that panics.
@@ -31,8 +32,8 @@ The proofs take the word of Stet's store and sign-in, and say nothing of a call 
 
 **Saved data** (rules.stet). No change breaks these rules, apart from the admin's one that starts or ends practice. Real intakes can't be there when practice starts, and none of its intakes are left when it ends.
 - Only the account with an offer's address writes its replies, and only for the current month in India, before the joining date. No reply is removed, except that a reissue sets it aside as it was, and then it never changes.
-- Only recruiters change intakes, offers and notes, so no background job can close an offer. No outcome is recorded before the joining date, and no offer is deleted after its first week, or with a reply, a note or an outcome.
-- After its first week or a reply, an offer's address changes only by a reissue. Only an admin makes one, before the joining date, and it's recorded with who, when and the old address. That record stays as long as the offer. The offer is left with no replies and is asked only from that day, and it keeps its name, college, intake and the day that it was added.
+- Only recruiters change intakes, offers and notes, so no background job can close an offer. No outcome is recorded before the joining date, and no offer is deleted after its first week, or with a reply, a note, an outcome or a reissue.
+- After its first week, a reply or a reissue, an offer's address changes only by a reissue. Only an admin makes one, before the joining date, and it's recorded with who, when and the old address. That record is never changed or removed. The offer is left with no replies and is asked only from that day, and it keeps its name, college, intake and the day that it was added.
 - Nobody's joining date is brought forward to less than 14 days away, whether by a new date or by a move.
 - A joining date doesn't move into the past, or once it has outcomes, and an offer that has one isn't moved.
 - A new offer is asked from that day, for an intake that's still to come. After that, only a reissue alters the days on which it has been asked, so no other change to it or to a joining date adds or erases a silence in a month that's over.
@@ -45,12 +46,15 @@ Every change, even that of practice, leaves each offer with its intake, and each
 - Correcting an offer changes only its name, address and college. Recording an outcome changes only the outcomes of the offers that were named. A move or a new date changes nothing else about an offer but when it's asked.
 - A reissue gives the offer to the address that was entered.
 
-**The method,** given the times in which each person was asked, their replies and their outcome:
+**The method,** given the times in which each person was asked, their replies, their joining date and their outcome:
 - Someone's responses have each month at most once, in order, with the answer that they gave. A month is silence exactly when it has no answer, its check was open on at least seven days, and it has closed. Whether they could sign in on those days, or had been mailed, makes no difference. That takes it that those times are in order, which the rules keep unless the server's clock is set back past midnight.
-- A pattern is the last two responses, in order. Its rate counts exactly the people with that pattern whose outcome is recorded, and it's unknown exactly when they're too few.
+- An intake's stage is its joining month less this month, and is final exactly from its joining date.
+- A pattern is the last two responses, in order. Its rate at a stage counts exactly the people who had that pattern at that stage and whose outcome is recorded. It's unknown exactly when they're too few, however many it has at another stage.
+- A rate for some months to go is the same whatever earlier graduates said, or left unsaid, in that month of theirs or later.
 - A forecast is those who've joined, plus the rate of each person with a known pattern whose outcome is still to come. Everyone else adds nothing, and nobody is lost or counted twice.
 - In what the server sends for an intake, the known groups and those who've joined add up to its forecast, and the unknown groups to the number that it calls unknown. Those whose outcome is still to come are in one group for each pattern.
 - The number for the page's headline is the forecast, rounded, whenever anyone has joined or has a known pattern. It's never 0 just because people are kept out.
+- A track record has just the months that NOTES.md says, oldest first, and each row's figures are as it says too. A row is the same whatever anyone responded in its month or later, and whatever became of the intakes that hadn't started before that month.
 - Given which of their responses have a note since, someone is to do, done or not listed exactly as NOTES.md says, and for the right cooling. With no note, anyone whose responses are all silence, or whose last answer was "withdrawing", is to do however long ago that was. Nobody is on the list on or after their joining date.
 
 ## What's checked as it runs
@@ -58,16 +62,17 @@ The store refuses a change that gives an address a second offer, or a new accoun
 
 ## What's only tested
 - That a graduate is refused every export but those three and the ones for signing in, and that signing in tells them nothing. access.tests tries each export with each role, and plays scenes with a secret and without it. It can't make up a call that sets a password by a link. A new export is refused to graduates there until it's listed, and has to be added to privacy.stet by hand.
-- Handing the saved rows to the method. Finding an intake's offers and an offer's replies is proved, but not that each screen is given the right ones, that the rates learn from every intake that has started, or that the cooled list misses nobody and agrees with each intake's count. model.tests compares those, a graduate's own history, the replies that a profile shows as set aside, and who is mailed, with a plain model over generated histories, and over one of two years.
+- Handing the saved rows to the method. Finding an intake's offers and an offer's replies is proved, but not that each screen is given the right ones and asks for its intake's stage, that the rates learn from every intake that has started, or that the cooled list misses nobody and agrees with each intake's count. model.tests compares those, each track record, a graduate's own history, the replies that a profile shows as set aside, and who is mailed, with a plain model over generated histories, and over one of two years.
 - That recruiters' changes which should be allowed are, and that a correction, a plan or a reissue's reason is saved as it was typed.
+- Which stages Patterns offers, when a summary says that there are no past cases this far ahead, and that practice has the history for each of its intakes.
 - Whether a note came since a cooling, and the time of a reply that this goes by, the reason and comment in a cooled row, the day that a refused date names, the order of lists, the charts' counts, and the comparison of a finished intake with its forecast.
 - The likely range. It's meant to hold about nine results in ten if graduates behave as earlier ones did. That's tested on average, over made-up firms with one pattern and 10 or 200 past cases. At a given rate it can hold fewer, such as seven in ten with only three cases. It leaves out those who are kept out.
 - Roles, pasted lists, mail, and everything on the page, including its rounding and the rows of the workings.
 
-Forecasts are worked out afresh for each request. With 45,000 offers and their replies, the slowest screen's data took under 0.3 s in a trial, and the server used up to 230 MB. Giving an intake of 45,000 a new date, and queueing their mail, took 1.2 s.
+Forecasts are worked out afresh for each request. With 45,000 offers and up to a year of replies each, the slowest screen's data took about 0.3 s in a trial, and the server used up to 280 MB. With two years of replies each, that was 0.65 s and 340 MB. Giving an intake of 45,000 a new date, and queueing their mail, took 1.2 s.
 
 ## Parts of the page
-Its tables are extra/data_table, apart from the grid of patterns, which is a fixed four by four with headings on both sides and nothing to sort. An intake's Summary and Graduates are links and not widgets/tabs, since each has an address. Lists are pasted, so there's no use for uploads, and the few intakes fit in a plain select, without a combobox. Stet has no part for charts, so the bars are drawn with CSS.
+Its tables are extra/data_table, apart from the grid of patterns, which is a fixed four by four with headings on both sides and nothing to sort. An intake's Summary and Graduates are links and not widgets/tabs, since each has an address. Lists are pasted, so there's no use for uploads, and the few intakes and stages fit in plain selects, without a combobox. Stet has no part for charts, so the bars are drawn with CSS.
 
 ## Putting it online
 Stet's pages are experimental, and `stet doc KNOWN.pages` lists their known bugs.

@@ -112,7 +112,7 @@ fn Past.has_case(self, stage: Stage) -> Bool {
   @people.any(it => it.outcome is not none and it.standing_at(stage).pattern is not none)
 }
 
-// The most months to go at which anyone is a case, or none if there are only final ones, or none.
+// The most months to go at which anyone is a case, or none if no case comes before the final stage.
 pub fn Past.furthest(self) -> Size? { @people.filter_map(it => it.furthest_as_case()).max() }
 
 fn Timeline.furthest_as_case(self) -> Size? {

@@ -46,13 +46,17 @@ def check():
 
     assert len(call("roster/graduates", intake_id=intake)) == LISTS * PEOPLE
     assert call("outlooks/all")[0]["forecast"]["too_new"] == LISTS * PEOPLE
-    assert call("breakdown/of_intake", id=intake)["groups"] == []
+    summary = call("breakdown/of_intake", id=intake)
+    assert summary["groups"] == [] and summary["track_record"] == []
+    stage = summary["outlook"]["heading"]["stage"]
+    assert call("patterns/all", stage=stage)["furthest"] == stage["months_to_go"]
     assert call("cooled/list") == []
 
     offer = call("roster/graduates", intake_id=intake)[0]["id"]
     seen = call("profile/of_offer", id=offer)["contact"]
     call("reissues/add", id=offer, seen=seen, email="new@example.com", reason="क" * 500)
     assert call("profile/of_offer", id=offer)["reissues"][0]["old_address"] == seen["email"]
+    assert not call("profile/of_offer", id=offer)["may_delete"]
 
     # When an intake's date changes, the rules look at every offer in it, and each is queued a mail.
     for starts_on in (date.today() + timedelta(days=days) for days in (20, 300)):

@@ -1,9 +1,9 @@
 # Notes
 
 ## Open questions
-- **Which stage is the last row of the track record, for an intake that joins on the 1st?** That
-  month begins on its joining date, when its stage is final. For now the row has 0 months to go, like
-  any other joining month's, since it leaves out that month's responses and final cases don't.
+- **Should a paste add an address that an offer has left?** If an offer is corrected, reissued or
+  deleted and the spreadsheet isn't, the old address holds no offer. For now the next paste gives it a
+  new one and mails it, as with any other address.
 
 ## Rules that always hold
 Who may see and do what:
@@ -33,6 +33,11 @@ Offers:
 - A joining date can't move once an outcome has been recorded for it, and nor can that offer.
 - While an offer is mine, nothing that a recruiter does changes the days on which it has been
   asked, so it can't add or erase a silence in a month that's over.
+
+Pasted lists:
+- A refused list adds, moves and mails nobody.
+- Pasting an accepted list again straight away changes nothing and mails nobody.
+- A paste never changes an offer whose address isn't in it.
 
 The forecast:
 - People are grouped by their last two responses, in order, and silence is a response.
@@ -86,6 +91,7 @@ The forecast:
   to this month or its joining month, whichever is earlier. With no rows, there's no table.
 - A row takes each person's last two responses before that month, and leaves out anyone with fewer.
   Its rates are for that month's stage, from the intakes whose joining date was before that month.
+  The joining month's row has 0 months to go, even if the intake joins on the 1st.
 - A row has the month, the months to go, how many were counted and unknown, and the number expected,
   to a tenth. With nobody counted, it says "No forecast".
 - Once any of an intake's outcomes is recorded, its rows have only the people who have one, and also
@@ -118,7 +124,18 @@ The forecast:
 - An intake has "no forecast yet" while nobody has joined and nobody still to come has a known
   pattern, however many no-shows are recorded.
 - The first screen's total is the sum of the whole numbers shown for each intake.
-- A pasted list is added whole or not at all, and has at most 1,000 people, each on one line.
+- A **pasted list** adds each address that holds no offer. An offer that's already in this intake is
+  left as it is, and isn't mailed. "One graduate" refuses any address that holds an offer.
+- An offer in another intake is moved here if "Move anyone who's in another intake" is ticked, which
+  it isn't to begin with. Otherwise its line is refused, naming that intake and the box.
+- A move by a paste is like one from a profile. It's refused if the offer has an outcome or the notice
+  is too short, and its holder keeps their replies and notes, and is mailed if their date changes.
+- An offer keeps its name and college, whatever its line says, though every line has to be well formed.
+- An address that's on two lines is refused at the second, whatever its capitals.
+- A line that can't be carried out refuses the whole list, with its number and why. That's the first
+  line that can't be read, or else the first that's refused. An intake that has started takes no list.
+- A list has at most 1,000 people, each on one line, whether they're added, moved or already here.
+  Afterward the recruiter is told how many were each.
 - A graduate is mailed when their offer is added, corrected or reissued to their address, and on the
   1st and the 20th of each month unless they've answered, or their checks started that day.
 - The address that a reissue leaves is mailed that it happened, but not the new address or the reason.

@@ -44,11 +44,13 @@ test "a new date changes the stage of each old row" {
   })
 }
 
-test "an intake that joins on the 1st has a row for that month, with 0 months to go" {
+test "an intake that joins on the 1st is final that day, but its last row has 0 months to go" {
   play(() => {
     var firm = history.until("2027-11-01")
     _ = admin().send(setting_date(firm.december, "2027-12-01"))
     firm.go_on_to("2027-12-01")
+    outlook = admin().send(Server.breakdown.of_intake(firm.december)).outlook
+    expect outlook.heading.stage is :final and outlook.forecast.expected == 20_000_000
     expect rows_of(firm.december).last() == "2027-12|0|20|0|15.0"
   })
 }

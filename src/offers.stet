@@ -31,22 +31,41 @@ export mutation add(
   insert(edit db, edit tx, intake_id, contact)
 }
 
-// Returns how many were added. A refusal undoes the lines before it.
+// How many of a pasted list's people were each.
+pub data Tally { added: Int = 0, already_here: Int = 0 }
+
+// A refusal undoes the lines before it, and their mail.
 export mutation add_list(
   staff: Staff,
   edit db: State,
   edit tx: Tx,
   intake_id: Text,
   list: Text,
-) -> Int {
+) -> Tally {
   check_takes_offers(db, staff, intake_id, india.date(tx.now))
   lines = pasted_list.read(list)
+  var tally = Tally {}, line_numbers = Map<Text, Int>()
   for line in lines {
-    if clash_with(db, line.contact) is some(why) { fail pasted_list.refusal(line.number, why) }
-    _ = insert(edit db, edit tx, intake_id, line.contact)
+    address = line.contact.address()
+    if line_numbers.get(address) is some(earlier) {
+      fail pasted_list.refusal(line.number, "{address} is also on line {earlier}.")
+    }
+
+    line_numbers[address] = line.number
+    match db.offers.find(it => it.address, address) {
+      none => {
+        _ = insert(edit db, edit tx, intake_id, line.contact)
+        tally.added += 1
+      }
+      some((_, offer)) if offer.intake_id == intake_id => tally.already_here += 1
+      some((_, offer)) => {
+        other = access.intake(db, staff, offer.intake_id)
+        fail pasted_list.refusal(line.number, "{offer.name} is in {other.name}.")
+      }
+    }
   }
 
-  lines.size
+  tally
 }
 
 pub fn check_takes_offers(db: State, staff: Staff, intake_id: Str, today: Date) {

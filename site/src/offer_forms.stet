@@ -3,7 +3,7 @@ import editing { Draft }
 import widgets/dialog
 import widgets/tabs
 import widgets/toasts
-import ../../src/offers { Contact }
+import ../../src/offers { Contact, Tally }
 import ./layout { Field }
 
 table Way | label: Str {
@@ -50,8 +50,8 @@ view AddOneForm(intake_id: Text, on.close) {
 view AddListForm(intake_id: Text, on.close) {
   <form
     on.submit={
-      count = await Server.offers.add_list(intake_id, form)
-      toasts.show("Added {count.with_noun("graduate", "graduates")}.", kind: :success)
+      tally = await Server.offers.add_list(intake_id, form)
+      toasts.show(in_words(tally), kind: :success)
       await on.close()
     }
   >
@@ -74,6 +74,10 @@ view AddListForm(intake_id: Text, on.close) {
       <button class="primary">"Add all"</button>
     </footer>
   </form>
+}
+
+fn in_words(tally: Tally) -> Text {
+  "{tally.added.with_commas()} added and {tally.already_here.with_commas()} already here."
 }
 
 pub view ContactFields(edit contact: Draft<Contact>) {

@@ -156,7 +156,8 @@ fn set_up_users(name: Str) -> Customer {
     (invited("clerk-{name}", :recruiter), invited("left-{name}", :recruiter))
   intake_id = add_intake("Intake of {name}", "2027-07-05")
   _ = add_offer(intake_id, name)
-  _ = admin.send(Server.offers.add_list(intake_id, "Pasted {name}, pasted-{name}@example.com"))
+  list = "Pasted {name}, pasted-{name}@example.com"
+  _ = admin.send(Server.offers.add_list(intake_id, list, false))
   user.send(answering(user, :wavering, "A comment by {name}"))
   Customer {
     people: [user],

@@ -64,7 +64,7 @@ pub fn History.add_steady(edit self, name: Str, starts_on: Str, people: [Text]) 
   id
 }
 
-pub fn decembers_people() -> List<Text> { ["meera"] + List.filled_by(19, i => "d{i + 2}") }
+pub fn decembers_people() -> List<Text> { ["meera", "nila"] + List.filled_by(18, i => "d{i + 3}") }
 
 pub fn History.go_on_to(edit self, date: Str) {
   while @today < day(date) {

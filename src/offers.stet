@@ -1,12 +1,14 @@
-// Adding offers.
+// Adding offers, one at a time or by a pasted list.
 import calls
 import email { Email }
 import time { Date }
 import server/backend { Staff, Tx }
 import ../share/india
+import ../share/pasting { move_box_label }
 import ./access
 import ./pasted_list
 import ./reminders
+import ./rescheduling
 import ./state { College, Offer, State, UserName }
 
 // Who an offer is made to.
@@ -32,7 +34,7 @@ export mutation add(
 }
 
 // How many of a pasted list's people were each.
-pub data Tally { added: Int = 0, already_here: Int = 0 }
+pub data Tally { added: Int = 0, moved: Int = 0, already_here: Int = 0 }
 
 // A refusal undoes the lines before it, and their mail.
 export mutation add_list(
@@ -41,6 +43,7 @@ export mutation add_list(
   edit tx: Tx,
   intake_id: Text,
   list: Text,
+  may_move: Bool,
 ) -> Tally {
   check_takes_offers(db, staff, intake_id, india.date(tx.now))
   lines = pasted_list.read(list)
@@ -58,9 +61,17 @@ export mutation add_list(
         tally.added += 1
       }
       some((_, offer)) if offer.intake_id == intake_id => tally.already_here += 1
+      some((id, _)) if may_move => {
+        rescheduling.move_offer(staff, edit db, edit tx, id, intake_id) catch refusal {
+          fail pasted_list.refusal(line.number, refusal.message)
+        }
+
+        tally.moved += 1
+      }
       some((_, offer)) => {
         other = access.intake(db, staff, offer.intake_id)
-        fail pasted_list.refusal(line.number, "{offer.name} is in {other.name}.")
+        why = "{offer.name} is in {other.name}. To move them here, tick “{move_box_label}”."
+        fail pasted_list.refusal(line.number, why)
       }
     }
   }

@@ -64,11 +64,11 @@ test "a pasted list is added whole or not at all" with test_tabs {
     tab.click("Paste a list")
     tab.type(css("textarea"), "Bala, b@x.in\nAsha, a@x.in\nBalan, B@x.in")
     tab.click("Add all")
-    expect tab.is_visible("Line 3: b@x.in is also on line 1. Nobody was added.")
+    expect tab.is_visible("Line 3: b@x.in is also on line 1. Nobody was added or moved.")
     expect admin().send(Server.roster.graduates(july)).is_empty()
     tab.type(css("textarea"), "Bala, b@x.in\nAsha, a@x.in")
     tab.click("Add all")
-    expect tab.is_visible("2 added and 0 already here.")
+    expect tab.is_visible("2 added, 0 moved and 0 already here.")
     expect tab.texts(css(".person b")) == ["Asha", "Bala"]
   })
 }

@@ -55,5 +55,5 @@ fn read_contact(number: Int, cells: [Text]) -> Contact {
 }
 
 pub fn refusal(line_number: Int, why: Str) -> calls.CallError {
-  calls.invalid("Line {line_number}: {why} Nobody was added.", field: "list")
+  calls.invalid("Line {line_number}: {why} Nobody was added or moved.", field: "list")
 }

@@ -13,7 +13,7 @@ test "cells may be split by tabs or commas, and headings and blank lines are ski
 
 test "a mistake is named by its line" {
   expect summary("Asha,a@x.in\n\nBala,b.x.in")
-    == "Line 3: That isn't an email address. Nobody was added."
+    == "Line 3: That isn't an email address. Nobody was added or moved."
   expect summary("Asha").starts_with("Line 1: Give a name, an email address")
   expect summary(",a@x.in").starts_with("Line 1: Give a name of up to")
   expect summary("\"Asha,a@x.in").starts_with("Line 1: Check its quotation marks.")
@@ -62,6 +62,6 @@ test "however it's quoted, a list is read with everyone as they were typed, or e
   if typed.all(it => it.name is :plain | :quoted and it.college is :plain | :quoted) {
     expect summary(text) == everyone.join("; ")
   } else {
-    expect summary(text).ends_with("Nobody was added.")
+    expect summary(text).ends_with("Nobody was added or moved.")
   }
 }

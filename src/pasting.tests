@@ -1,10 +1,20 @@
 // Pasting a list that names people who already have offers.
 import calls { ExportCall }
+import test_tabs { BrowserTab, css }
 import server/scenarios { Checkpoint, wait }
-import ./helpers { add_graduate, add_intake, admin, after_mail, contact, go_to, mails_to, says }
+import ../share/heads
+import ./account { signed_in }
+import ./breakdown
+import ./checks
+import ./helpers {
+  add_graduate, add_intake, admin, after_mail, contact, day, go_to, history_of, mails_to, recording,
+  rows, says,
+}
+import ./history
 import ./main { play }
 import ./notes
 import ./offers { Tally }
+import ./people { invited }
 import ./profile
 import ./roster
 
@@ -28,8 +38,8 @@ fn set_up() -> Firm {
 
 fn list_of(names: [Text]) -> Text { names.map(name => "{name}, {name}@example.com\n").join("") }
 
-fn pasting(intake_id: Str, names: [Text]) -> ExportCall<Tally> {
-  Server.offers.add_list(intake_id, list_of(names))
+fn pasting(intake_id: Str, names: [Text], may_move: Bool = false) -> ExportCall<Tally> {
+  Server.offers.add_list(intake_id, list_of(names), may_move)
 }
 
 fn names_in(intake_id: Str) -> List<Text> {
@@ -54,7 +64,8 @@ test "only a list's new people are added and mailed, so pasting it again does no
     expect mails_since(since) == 1 and mails_to("dev", since).size == 1
 
     (before, again) = (admin().send(Server.roster.graduates(firm.july)), after_mail())
-    expect admin().send(pasting(firm.july, ["asha", "bala", "dev"])) == Tally { already_here: 3 }
+    expect admin().send(pasting(firm.july, ["asha", "bala", "dev"], may_move: each(false, true)))
+      == Tally { already_here: 3 }
     expect mails_since(again) == 0
     expect admin().send(Server.roster.graduates(firm.july)) == before
   })
@@ -63,7 +74,7 @@ test "only a list's new people are added and mailed, so pasting it again does no
 test "an offer keeps its name and college, and can't be added again as one graduate" {
   play(() => {
     firm = set_up()
-    expect admin().send(Server.offers.add_list(firm.july, "A. Rao, ASHA@EXAMPLE.COM, VIT"))
+    expect admin().send(Server.offers.add_list(firm.july, "A. Rao, ASHA@EXAMPLE.COM, VIT", false))
       == Tally { already_here: 1 }
     expect admin().send(Server.profile.of_offer(firm.asha)).contact == contact("asha")
     for intake_id in [firm.july, firm.september] {
@@ -78,8 +89,9 @@ test "an offer keeps its name and college, and can't be added again as one gradu
 test "an address on two lines is refused at the second, whether or not it holds an offer" {
   play(() => {
     (firm, since) = (set_up(), after_mail())
-    name = each("asha", "esha")
-    expect admin().send(pasting(firm.july, [name, "dev", name.upper_ascii()])) fails e
+    (name, intake_id) = (each("asha", "esha"), each(firm.july, firm.september))
+    again = each(name, name.upper_ascii())
+    expect admin().send(pasting(intake_id, [name, "dev", again], may_move: true)) fails e
       and e.message.starts_with("Line 3: {name}@example.com is also on line 1.")
     expect firm.is_as_set_up() and mails_since(since) == 0
   })
@@ -89,7 +101,156 @@ test "an intake that has started takes no list, even of its own people" {
   play(() => {
     firm = set_up()
     go_to("2027-07-15")
-    expect admin().send(pasting(firm.july, [each("asha", "chitra", "dev")])) fails e
+    expect admin().send(pasting(firm.july, [each("asha", "chitra", "dev")], may_move: true)) fails e
       and e.message == "July has already started, so nobody can be added to it."
   })
+}
+
+// ## Moving people
+
+test "someone in another intake is moved only with the box ticked, and keeps all that they had" {
+  play(() => {
+    (firm, since) = (set_up(), after_mail())
+    list = "dev, dev@example.com\nA. Rao, Asha@example.com, VIT"
+    expect admin().send(Server.offers.add_list(firm.september, list, false)) fails e
+      and e.message
+        == "Line 2: asha is in July. To move them here, tick “Move anyone who's in another intake”. Nobody was added or moved."
+    expect firm.is_as_set_up() and mails_since(since) == 0
+
+    expect admin().send(Server.offers.add_list(firm.september, list, true))
+      == Tally { added: 1, moved: 1 }
+    expect names_in(firm.july) == ["bala"] and names_in(firm.september) == ["asha", "chitra", "dev"]
+    asha = admin().send(Server.profile.of_offer(firm.asha))
+    expect asha.contact == contact("asha") and asha.notes.map(it => it.text) == ["Called her"]
+    expect history_of("asha") == [(3, :certain)]
+    expect signed_in("asha").send(Server.checks.mine())?.starts_on == day("2027-09-15")
+    expect mails_since(since) == 2 and mails_to("dev", since).size == 1
+    expect mails_to("asha", since) is [notice] and notice.contains("is now 15 September 2027.")
+
+    again = after_mail()
+    expect admin().send(Server.offers.add_list(firm.september, list, each(false, true)))
+      == Tally { already_here: 2 }
+    expect mails_since(again) == 0
+  })
+}
+
+test "any recruiter can move someone, who is mailed only if their date differs" {
+  play(() => {
+    (firm, (ravi, _)) = (set_up(), invited("ravi", :recruiter))
+    since = after_mail()
+    expect ravi.send(pasting(firm.july, ["chitra"], may_move: true)) == Tally { moved: 1 }
+    twin = add_intake("July in Pune", "2027-07-15")
+    expect ravi.send(pasting(twin, ["bala"], may_move: true)) == Tally { moved: 1 }
+    expect names_in(firm.july) == ["asha", "chitra"] and names_in(twin) == ["bala"]
+    expect mails_since(since) == 1
+    expect mails_to("chitra", since) is [notice] and notice.contains("is now 15 July 2027.")
+  })
+}
+
+test "a line that can't be read stops the moves before it" {
+  play(() => {
+    (firm, since) = (set_up(), after_mail())
+    list = list_of(["asha", "dev"]) + "Nobody, nobody"
+    expect admin().send(Server.offers.add_list(firm.september, list, true)) fails e
+      and e.message.starts_with("Line 3: That isn't an email address.")
+    expect firm.is_as_set_up() and mails_since(since) == 0
+  })
+}
+
+test "those who are moved or already here count toward the 1,000" {
+  set_time_limit(2m)
+  play(() => {
+    firm = set_up()
+    names = ["chitra", "asha"] + List.filled_by(999, i => "new{i}")
+    expect admin().send(pasting(firm.july, names, may_move: true)) fails e
+      and e.message == "Paste at most 1,000 graduates at a time."
+    expect firm.is_as_set_up()
+    expect admin().send(pasting(firm.july, names[..1_000], may_move: true))
+      == Tally { added: 998, moved: 1, already_here: 1 }
+  })
+}
+
+test "a list can't bring anyone's date forward to less than 14 days away" {
+  play(() => {
+    (firm, since) = (set_up(), after_mail())
+    (too_soon, in_time) = (add_intake("Soon", "2027-04-23"), add_intake("Later", "2027-04-24"))
+    expect admin().send(pasting(too_soon, ["dev", "asha"], may_move: true)) fails e
+      and e.message.starts_with("Line 2: Nobody's joining date can be brought forward")
+      and e.message.contains("The earliest day allowed is 24 April 2027.")
+    expect firm.is_as_set_up() and names_in(too_soon).is_empty() and mails_since(since) == 0
+    expect admin().send(pasting(in_time, ["dev", "asha"], may_move: true))
+      == Tally { added: 1, moved: 1 }
+  })
+}
+
+test "after their joining date, someone is moved unless they have an outcome, and the gap isn't silence" {
+  play(() => {
+    firm = set_up()
+    go_to("2027-09-02")
+    admin().send(recording([firm.asha], each(:joined, :did_not_join)))
+    since = after_mail()
+    expect admin().send(pasting(firm.september, ["bala", "asha"], may_move: true)) fails e
+      and e.message.starts_with("Line 2: asha's outcome has been recorded.")
+    expect firm.is_as_set_up() and mails_since(since) == 0
+
+    expect admin().send(pasting(firm.september, ["bala"], may_move: true)) == Tally { moved: 1 }
+    expect history_of("bala").map(it => it.0) == [7, 6, 5, 4, 3]
+    says("bala", :certain)
+  })
+}
+
+// ## Through the page
+
+test "the box starts unticked each time, and the recruiter is told the counts" with test_tabs {
+  play(() => {
+    (firm, box) = (set_up(), "Move anyone who's in another intake")
+    tab = admin().open_tab("/intakes/{firm.september}/graduates")
+    tab.click("Add graduates")
+    tab.click("Paste a list")
+    expect not tab.is_checked(box)
+    tab.type(css("textarea"), list_of(["dev", "asha", "bala", "esha", "chitra", "farid"]))
+    tab.click("Add all")
+    expect tab.has_text(css("dialog"), "Line 2: asha is in July.")
+    tab.click(box)
+    tab.click("Add all")
+    expect tab.is_visible("3 added, 2 moved and 1 already here.")
+    expect tab.texts(css(".person b")) == ["asha", "bala", "chitra", "dev", "esha", "farid"]
+
+    tab.click("Add graduates")
+    tab.click("Paste a list")
+    expect not tab.is_checked(box)
+    tab.click(box)
+    if each(true, false) { tab.click("Cancel") } else { tab.reload() }
+    tab.click("Add graduates")
+    tab.click("Paste a list")
+    expect not tab.is_checked(box)
+  })
+}
+
+test "someone who is moved takes their new intake's stage, and leaves the old one's workings"
+    with test_tabs {
+  set_time_limit(2m)
+  play(() => {
+    var firm = history.until("2027-10-10")
+    for name in ["meera", "nila"] { says(name, :wavering) }
+    firm.go_on_to("2027-11-01")
+    tab = admin().open_tab("/cooled")
+    expect intakes_and_rates(tab) == ["meera December 33%", "nila December 33%"]
+
+    january = add_intake("January", "2028-01-31")
+    expect admin().send(pasting(january, ["nila"], may_move: true)) == Tally { moved: 1 }
+    tab.reload()
+    expect intakes_and_rates(tab) == ["meera December 33%", "nila January Unknown"]
+    tab.visit("/intakes/{firm.december}")
+    expect rows(tab, "In the forecast", 5)
+      == ["Certain → Certain|18|5|60%|10.8", "Certain → Wavering|1|3|33%|0.3"]
+    total = admin().send(Server.breakdown.of_intake(firm.december)).outlook.forecast
+    expect total.counted == 19 and heads.to_a_tenth(total.expected) == "11.1"
+  })
+}
+
+// Each cooled graduate's name, intake and joining rate.
+fn intakes_and_rates(tab: BrowserTab) -> List<Text> {
+  cells = tab.texts(css("tbody td")).chunks(6).list()
+  List.filled_by(cells.size, i => "{tab.texts(css(".person b"))[i]} {cells[i][1]} {cells[i][4]}")
 }

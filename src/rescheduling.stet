@@ -89,8 +89,14 @@ export mutation move(
       and is_only_asked_anew(Offer { ..was, intake_id: to }, db.offers.row(id))
   }
 
-  (offer, today) = (access.offer(db, staff, id), india.date(tx.now))
+  offer = access.offer(db, staff, id)
   from.check_unchanged(offer.intake_id, message: "Someone else has just moved {offer.name}.")
+  move_offer(staff, edit db, edit tx, id, to)
+}
+
+// Every move goes through here, whether it's from a profile or by a pasted list.
+pub fn move_offer(staff: Staff, edit db: State, edit tx: Tx, id: Str, to: Str) {
+  (offer, today) = (access.offer(db, staff, id), india.date(tx.now))
   if offer.outcome is not none {
     fail calls.invalid("{offer.name}'s outcome has been recorded. Clear it before moving them.")
   }

@@ -42,8 +42,8 @@ def check():
     intake = call("intakes/add", plan=plan)
     for first in range(0, LISTS * PEOPLE, PEOPLE):
         lines = "\n".join(longest_line(first + n) for n in range(PEOPLE))
-        assert call("offers/add_list", intake_id=intake, list=lines)["added"] == PEOPLE
-        assert call("offers/add_list", intake_id=intake, list=lines)["already_here"] == PEOPLE
+        assert call("offers/add_list", intake_id=intake, list=lines, may_move=False)["added"] == PEOPLE
+        assert call("offers/add_list", intake_id=intake, list=lines, may_move=False)["already_here"] == PEOPLE
 
     assert len(call("roster/graduates", intake_id=intake)) == LISTS * PEOPLE
     assert call("outlooks/all")[0]["forecast"]["too_new"] == LISTS * PEOPLE

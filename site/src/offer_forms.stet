@@ -3,6 +3,7 @@ import editing { Draft }
 import widgets/dialog
 import widgets/tabs
 import widgets/toasts
+import ../../share/pasting { move_box_label }
 import ../../src/offers { Contact, Tally }
 import ./layout { Field }
 
@@ -69,6 +70,7 @@ view AddListForm(intake_id: Text, on.close) {
     <p class="muted">
       "Copy the name, email and college columns from a spreadsheet, or use commas."
     </p>
+    <label><input name="may_move" type="checkbox"/>{move_box_label}</label>
     <footer>
       <button type="button" on.click={on.close()}>"Cancel"</button>
       <button class="primary">"Add all"</button>
@@ -77,7 +79,8 @@ view AddListForm(intake_id: Text, on.close) {
 }
 
 fn in_words(tally: Tally) -> Text {
-  "{tally.added.with_commas()} added and {tally.already_here.with_commas()} already here."
+  (added, moved) = (tally.added.with_commas(), tally.moved.with_commas())
+  "{added} added, {moved} moved and {tally.already_here.with_commas()} already here."
 }
 
 pub view ContactFields(edit contact: Draft<Contact>) {

@@ -16,7 +16,7 @@ import ./helpers {
 }
 import ./main { play }
 import ./notes
-import ./offers { Contact }
+import ./offers { Contact, Tally }
 import ./outcomes { ShownOutcome }
 import ./outlooks
 import ./patterns
@@ -41,6 +41,9 @@ table Span      | days: Int {
   two_months    | 61
 }
 
+// A pasted line names someone who has an offer, or else someone new.
+type Listed = List<Who?> where it.size <= 4
+
 type Step =
   | pass(Span)
   | reach_date(Batch)
@@ -48,6 +51,7 @@ type Step =
   | all_say(Answer)
   | set_date(Batch, Span)
   | move(Who, Batch)
+  | paste(Listed, Batch, may_move: Bool)
   | record(Who, Outcome?)
   | record_all(Batch)
   | rename(Who)
@@ -78,7 +82,7 @@ data Person {
 
 fn Person.contact(self) -> Contact { Contact { ..contact(@login), name: @name } }
 
-// `intake_ids` and `dates` are by Batch, and `people` by Who.
+// `intake_ids` and `dates` are by Batch, and `people` by Who, followed by those whom a paste added.
 data Firm { today: Date, intake_ids: List<Text>, dates: List<Date>, people: List<Person> }
 
 fn later(date: Date, days: Int) -> Date { date.plus_days(days) else panic("that's a date") }
@@ -305,6 +309,48 @@ fn Firm.hand_over(edit self, who: Who, holder: Person) {
   @people[Int(who)] = holder
 }
 
+// Each line has its address in capitals, and a name that only someone new should be given.
+fn Firm.paste(edit self, listed: [Who?], batch: Batch, may_move: Bool) {
+  var people = copy @people, tally = Tally {}, list = "", refused = List<Int>()
+  for i, line in listed {
+    var login = "new{people.size}"
+    if line is some(who) {
+      person = @people[Int(who)]
+      login = person.login
+      is_fair = person.outcome is none and not @is_too_sudden(person, @dates[Int(batch)])
+      if listed[..i].has(line) or (person.batch != batch and not (may_move and is_fair)) {
+        refused.push(i + 1)
+      }
+
+      if person.batch == batch { tally.already_here += 1 } else { tally.moved += 1 }
+      people[Int(who)].batch = batch
+    } else {
+      people.push(Person { id: "", name: "pasted", login, batch })
+      tally.added += 1
+    }
+
+    list.add("pasted, {login.upper_ascii()}@example.com\n")
+  }
+
+  intake_id = @intake_ids[Int(batch)]
+  call = Server.offers.add_list(intake_id, list, may_move)
+  if listed.is_empty() or not @is_to_come(batch) {
+    _ = tries("admin", call, false)
+  } else if refused.first() is some(number) {
+    expect admin().send(call) fails e and e.message.starts_with("Line {number}: ")
+  } else {
+    expect admin().send(call) == tally
+    expect admin().send(call) == Tally { already_here: listed.size }
+    shown = admin().send(Server.roster.graduates(intake_id))
+    for i in @people.size..people.size {
+      added = shown.first_where(it => it.address == "{people[i].login}@example.com")
+      people[i].id = added?.id else panic("they weren't added")
+    }
+
+    @people = people
+  }
+}
+
 fn Firm.take_step(edit self, step: Step) {
   match step {
     :pass(span) => @pass(span.days)
@@ -330,6 +376,7 @@ fn Firm.take_step(edit self, step: Step) {
         @people[Int(who)].batch = batch
       }
     }
+    :paste(listed, batch, may_move) => @paste(listed, batch, may_move)
     :record(who, outcome) => @record(who, outcome)
     :record_all(batch) => for who in Who.all {
       if @people[Int(who)].batch == batch {
@@ -425,8 +472,9 @@ fn Firm.check_mail(self, before: Firm, since: Checkpoint) {
   }
 
   for i, person in @people {
-    (was, mails) = (before.people[i], mails_to(person.login, since))
-    is_reminded = (has_had_round or person.login != was.login) and @has_check_to_answer(person)
+    (was, mails) = (before.people.get(i) else person, mails_to(person.login, since))
+    is_new = i >= before.people.size or person.login != was.login
+    is_reminded = (has_had_round or is_new) and @has_check_to_answer(person)
     expect mails.count(it => it.contains("Are you still planning"))
       == if is_reminded { 1 } else { 0 }
 
@@ -558,6 +606,26 @@ test "and when offers that were reissued are put off, and go on to teach a rate"
     :reach_date(:first),
     :record_all(:first),
     :set_date(:second, :a_month),
+  ]))
+}
+
+test "and when lists are pasted before, near and after a joining date" with scenarios {
+  play(() => compare([
+    :all_say(:certain),
+    :paste([:asha, none, :dev], :first, false),
+    :paste([:asha, none, :dev], :first, true),
+    :reissue(:bala),
+    :paste([:bala, :chitra, :bala], :second, true),
+    :pass(:a_month),
+    :paste([none, :esha], :first, true),
+    :paste([:bala, none], :first, false),
+    :pass(:a_month),
+    :paste([:asha], :first, true),
+    :record(:asha, :joined),
+    :paste([:bala, :asha], :second, true),
+    :pass(:a_week),
+    :paste([:bala, :esha, none, :dev], :second, true),
+    :reach_date(:second),
   ]))
 }
 

@@ -1,5 +1,6 @@
 // Pasting a list that names people who already have offers.
 import calls { ExportCall }
+import tasks
 import test_tabs { BrowserTab, css }
 import server/scenarios { Checkpoint, wait }
 import ../share/heads
@@ -196,6 +197,28 @@ test "after their joining date, someone is moved unless they have an outcome, an
     expect admin().send(pasting(firm.september, ["bala"], may_move: true)) == Tally { moved: 1 }
     expect history_of("bala").map(it => it.0) == [7, 6, 5, 4, 3]
     says("bala", :certain)
+  })
+}
+
+test "of three recruiters who paste the same list at once, one does the work and sends the mail" {
+  play(() => {
+    (firm, recruiter, since) = (set_up(), admin(), after_mail())
+    call = pasting(firm.september, ["dev", "asha", "chitra"], may_move: true)
+    tallies = tasks.map_index(3, _ => recruiter.send(call))
+    expect tallies.has(Tally { added: 1, moved: 1, already_here: 1 })
+    expect tallies.count(it => it == Tally { already_here: 3 }) == 2
+    expect mails_since(since) == 2
+  })
+}
+
+test "two lists that claim the same people at once don't split them" {
+  play(() => {
+    (firm, recruiter) = (set_up(), admin())
+    rivals = [firm.july, firm.september]
+    names: List<Text> = ["asha", "bala", "chitra", "dev"]
+    tallies = tasks.map_index(2, i => recruiter.send(pasting(rivals[i], names, may_move: true)))
+    last = tallies.find(Tally { moved: 4 }) else panic("one of them came second")
+    expect names_in(rivals[last]) == names and names_in(rivals[1 - last]).is_empty()
   })
 }
 

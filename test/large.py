@@ -1,5 +1,5 @@
 #!/usr/bin/env python3
-"""Pastes ten lists of the largest size into the built server, reads them back, and puts them off."""
+"""Pastes ten lists of the largest size into the built server, reads them back, and moves them."""
 import json, os, subprocess, tempfile, time, urllib.request, uuid
 from datetime import date, timedelta
 
@@ -36,14 +36,19 @@ def longest_line(number):
     return f"{'अ' * 100}\tgraduate{number}@example.com\t{'क' * 120}"
 
 
+def paste(intake, first, may_move=False):
+    lines = "\n".join(longest_line(first + n) for n in range(PEOPLE))
+    tally = call("offers/add_list", intake_id=intake, list=lines, may_move=may_move)
+    return tally["added"], tally["moved"], tally["already_here"]
+
+
 def check():
     call("account/sign_in", email="admin@example.com", password="a-long-password")
     plan = {"name": "Large", "starts_on": str(date.today() + timedelta(days=200)), "seats": 8000}
     intake = call("intakes/add", plan=plan)
     for first in range(0, LISTS * PEOPLE, PEOPLE):
-        lines = "\n".join(longest_line(first + n) for n in range(PEOPLE))
-        assert call("offers/add_list", intake_id=intake, list=lines, may_move=False)["added"] == PEOPLE
-        assert call("offers/add_list", intake_id=intake, list=lines, may_move=False)["already_here"] == PEOPLE
+        assert paste(intake, first) == (PEOPLE, 0, 0)
+        assert paste(intake, first) == (0, 0, PEOPLE)
 
     assert len(call("roster/graduates", intake_id=intake)) == LISTS * PEOPLE
     assert call("outlooks/all")[0]["forecast"]["too_new"] == LISTS * PEOPLE
@@ -64,6 +69,13 @@ def check():
         moved = plan | {"starts_on": str(starts_on)}
         plan = call("rescheduling/edit_plan", id=intake, change={"was": plan, "now": moved})
         assert plan == moved
+
+    # The first list is left out, since the reissue took one of its addresses.
+    sooner = call("intakes/add", plan=plan | {"starts_on": str(date.today() + timedelta(days=100))})
+    for first in range(PEOPLE, LISTS * PEOPLE, PEOPLE):
+        assert paste(sooner, first, may_move=True) == (0, PEOPLE, 0)
+
+    assert len(call("roster/graduates", intake_id=intake)) == PEOPLE
 
 
 with tempfile.TemporaryDirectory() as folder:

@@ -6,7 +6,7 @@ import server/backend { Staff, Tx }
 import ../share/india
 import ../share/pasting { move_box_label }
 import ./access
-import ./pasted_list
+import ./pasted_list { Line }
 import ./reminders
 import ./rescheduling
 import ./state { College, Offer, State, UserName }
@@ -46,9 +46,75 @@ export mutation add_list(
   may_move: Bool,
 ) -> Tally {
   check_takes_offers(db, staff, intake_id, india.date(tx.now))
-  lines = pasted_list.read(list)
+  carry_out(staff, edit db, edit tx, intake_id, pasted_list.read(list), may_move)
+}
+
+// Whether each line's address holds an offer in that intake.
+spec fn are_all_in(db: State, intake_id: Str, lines: [Line]) -> Bool {
+  every line in lines {
+    any id: Text {
+      db.offers.row(id) is some(offer)
+        and offer.address == line.contact.address()
+        and offer.intake_id == intake_id
+    }
+  }
+}
+
+// Whether each offer that differs has its address on a line, and was added or moved to that intake.
+spec fn only_brings_listed(
+  before: State,
+  after: State,
+  intake_id: Str,
+  lines: [Line],
+  may_move: Bool,
+  today: Date,
+) -> Bool {
+  every id: Text {
+    if after.offers.row(id) != before.offers.row(id) {
+      after.offers.row(id) is some(now)
+        and now.intake_id == intake_id
+        and lines.any(line => line.contact.address() == now.address)
+        and if before.offers.row(id) is some(was) {
+          may_move and rescheduling.is_fair_move(before, was, now, today)
+        }
+    }
+  }
+}
+
+fn carry_out(
+  staff: Staff,
+  edit db: State,
+  edit tx: Tx,
+  intake_id: Str,
+  lines: [Line],
+  may_move: Bool,
+) -> Tally {
+  spec today = india.date((old tx).now)
+
+  // Nothing changes but the offers that the list names.
+  claim identical(db, State { ..old db, offers: db.offers })
+  claim if succeeds {
+    only_brings_listed(old db, db, intake_id, lines, may_move, today)
+  }
+
+  // Afterward everyone on it is here, and such a list changes nothing. Mail is queued in `tx`.
+  claim if succeeds { are_all_in(db, intake_id, lines) }
+  claim if are_all_in(old db, intake_id, lines) { identical(db, old db) and identical(tx, old tx) }
+
+  claim if succeeds {
+    result.added + result.moved + result.already_here == lines.size
+  }
+
   var tally = Tally {}, line_numbers = Map<Text, Int>()
-  for line in lines {
+  for done, line in lines {
+    invariant only_brings_listed(old db, db, intake_id, lines, may_move, today)
+    invariant are_all_in(db, intake_id, lines[..done])
+    invariant if are_all_in(old db, intake_id, lines) {
+      identical(db, old db) and identical(tx, old tx)
+    }
+
+    invariant tally.added + tally.moved + tally.already_here == done
+
     address = line.contact.address()
     if line_numbers.get(address) is some(earlier) {
       fail pasted_list.refusal(line.number, "{address} is also on line {earlier}.")

@@ -20,6 +20,17 @@ spec fn is_only_asked_anew(before: Offer?, after: Offer?) -> Bool {
   now == Offer { ..was, earlier_spells: now.earlier_spells, resumed_on: now.resumed_on }
 }
 
+// Whether an offer has gone to another intake, with enough notice, the same past and no other
+// change.
+pub spec fn is_fair_move(db: State, was: Offer, now: Offer, today: Date) -> Bool {
+  now.intake_id != was.intake_id
+    and is_only_asked_anew(Offer { ..was, intake_id: now.intake_id }, now)
+    and db.intakes.row(was.intake_id) is some(left)
+    and db.intakes.row(now.intake_id) is some(entered)
+    and (entered.starts_on >= left.starts_on or time.days_between(today, entered.starts_on) >= 14)
+    and rules.has_same_past(was, left.starts_on, now, entered.starts_on, today)
+}
+
 export mutation edit_plan(
   staff: Staff,
   edit db: State,

@@ -3,7 +3,7 @@
 A monthly check for graduates who hold job offers, and a forecast of how many will arrive.
 
 - **Graduates** say each month whether they're certain, wavering or withdrawing. They see only their own replies, are reminded by mail, and are mailed if their joining date changes.
-- **Recruiters** paste in each intake's offers, and later record who joined. They see each intake's forecast, how it was worked out and its track record, and a list of those who've cooled, with notes on following them up.
+- **Recruiters** paste in each intake's offers, and later record who joined. A list can be pasted again as it changes, and can move people from other intakes. Recruiters see each intake's forecast, how it was worked out and its track record, and a list of those who've cooled, with notes on following them up.
 - **Admins** can reissue an offer that went to the wrong address, which sets aside its responses so far.
 - **The forecast** groups people by their last two responses, counting silence, and gives each group the joining rate of earlier graduates who had the same pattern at the same stage: with as many months to go, or finally once the intake has started. A pattern with too few past cases at that stage is listed as unknown and kept out.
 - **The track record** is an intake's forecast as each month began, and later how many of those counted did join. It isn't saved, but worked out from today's records and settings, so a move, a new date, a reissue or a corrected outcome can change an old row.
@@ -45,6 +45,8 @@ Every change, even that of practice, leaves each offer with its intake, and each
 - A holder's answer is accepted exactly when their joining date is still to come and their page shows the check as it stands, however long they've been silent. It's saved as they gave it, less any reason with "certain".
 - Correcting an offer changes only its name, address and college. Recording an outcome changes only the outcomes of the offers that were named. A move or a new date changes nothing else about an offer but when it's asked.
 - A reissue gives the offer to the address that was entered.
+- Given the lines that were read from it, an accepted list leaves each of their addresses with an offer in its intake, and changes no offer whose address isn't on one. An offer that already existed is changed only if the box is ticked and it's in another intake, and then only in its intake and when it's asked. The three counts add up to the number of lines.
+- A list whose people are all in that intake changes nothing and queues no mail, so nor does pasting an accepted one again straight away.
 
 **The method,** given the times in which each person was asked, their replies, their joining date and their outcome:
 - Someone's responses have each month at most once, in order, with the answer that they gave. A month is silence exactly when it has no answer, its check was open on at least seven days, and it has closed. Whether they could sign in on those days, or had been mailed, makes no difference. That takes it that those times are in order, which the rules keep unless the server's clock is set back past midnight.
@@ -67,9 +69,10 @@ The store refuses a change that gives an address a second offer, or a new accoun
 - Which stages Patterns offers, when a summary says that there are no past cases this far ahead, and that practice has the history for each of its intakes.
 - Whether a note came since a cooling, and the time of a reply that this goes by, the reason and comment in a cooled row, the day that a refused date names, the order of lists, the charts' counts, and the comparison of a finished intake with its forecast.
 - The likely range. It's meant to hold about nine results in ten if graduates behave as earlier ones did. That's tested on average, over made-up firms with one pattern and 10 or 200 past cases. At a given rate it can hold fewer, such as seven in ten with only three cases. It leaves out those who are kept out.
-- Roles, pasted lists, mail, and everything on the page, including its rounding and the rows of the workings.
+- Reading a pasted list, which line is refused and why, each count by itself, and who is mailed. That a refused list adds, moves and mails nobody rests on the store, which saves nothing of a call that fails.
+- Roles, mail, and everything on the page, including its rounding and the rows of the workings.
 
-Forecasts are worked out afresh for each request. With 45,000 offers and up to a year of replies each, the slowest screen's data took about 0.3 s in a trial, and the server used up to 280 MB. With two years of replies each, that was 0.65 s and 340 MB. Giving an intake of 45,000 a new date, and queueing their mail, took 1.2 s.
+Forecasts are worked out afresh for each request. With 45,000 offers and up to a year of replies each, the slowest screen's data took about 0.3 s in a trial, and the server used up to 280 MB. With two years of replies each, that was 0.65 s and 340 MB. Giving an intake of 45,000 a new date, and queueing their mail, took 1.2 s, and moving 1,000 of them by a pasted list took 0.1 s.
 
 ## Parts of the page
 Its tables are extra/data_table, apart from the grid of patterns, which is a fixed four by four with headings on both sides and nothing to sort. An intake's Summary and Graduates are links and not widgets/tabs, since each has an address. Lists are pasted, so there's no use for uploads, and the few intakes and stages fit in plain selects, without a combobox. Stet has no part for charts, so the bars are drawn with CSS.

@@ -30,34 +30,37 @@ The proofs take the word of Stet's store and sign-in, and say nothing of a call 
 
 **Privacy** (privacy.stet). What a graduate is sent about their account and their offer, and whether and why their answer is refused, depends only on their own account, offer, intake and replies, the time, and whether practice is on. Nobody else's offer, reply or outcome makes any difference to it, and nor does any note, any record of a reissue, or any reply that one set aside. This covers `account.me`, `checks.mine` and `checks.answer`. It doesn't cover signing in, mail, or how long a reply takes.
 
-**Saved data** (rules.stet). No change breaks these rules, apart from the admin's one that starts or ends practice. Real intakes can't be there when practice starts, and none of its intakes are left when it ends.
-- Only the account with an offer's address writes its replies, and only for the current month in India, before the joining date. No reply is removed, except that a reissue sets it aside as it was, and then it never changes.
+**Saved data** (rules.stet). Every change keeps these rules, except when an admin starts or ends practice. Practice starts only when there are no intakes, and leaves none when it ends.
+- Only the account with an offer's address writes its replies, and only for the current month in India, before the joining date. A new answer replaces that month's reply. Otherwise a reply is never removed, though a reissue sets it aside, unchanged, for good.
 - Only recruiters change intakes, offers and notes, so no background job can close an offer. No outcome is recorded before the joining date, and no offer is deleted after its first week, or with a reply, a note, an outcome or a reissue.
 - After its first week, a reply or a reissue, an offer's address changes only by a reissue. Only an admin makes one, before the joining date, and it's recorded with who, when and the old address. That record is never changed or removed. The offer is left with no replies and is asked only from that day, and it keeps its name, college, intake and the day that it was added.
-- Nobody's joining date is brought forward to less than 14 days away, whether by a new date or by a move.
+- No new date or move brings an offer's joining date forward to less than 14 days away. A new offer needs no such notice, even if it replaces one that was just deleted.
 - A joining date doesn't move into the past, or once it has outcomes, and an offer that has one isn't moved.
 - A new offer is asked from that day, for an intake that's still to come. After that, only a reissue alters the days on which it has been asked, so no other change to it or to a joining date adds or erases a silence in a month that's over.
 - A note is never edited, and only its author deletes it.
 
-Every change, even that of practice, leaves each offer with its intake, and each reply, note and reissue with its offer. Those two are the only rules that are also tested on the rows that an earlier release saved.
+Two more rules hold even when practice starts or ends: every offer belongs to an intake, and every reply, note and reissue belongs to an offer. Only those two are also checked on the data that an earlier release saved.
 
 **What a request saves.**
-- A holder's answer is accepted exactly when their joining date is still to come and their page shows the check as it stands, however long they've been silent. It's saved as they gave it, less any reason with "certain".
+- A graduate's answer is accepted exactly when their joining date is still to come and their page is up to date, however long they've been silent. It's saved as they gave it, less any reason with "certain".
 - Correcting an offer changes only its name, address and college. Recording an outcome changes only the outcomes of the offers that were named. A move or a new date changes nothing else about an offer but when it's asked.
 - A reissue gives the offer to the address that was entered.
-- Given the lines that were read from it, an accepted list leaves each of their addresses with an offer in its intake, and changes no offer whose address isn't on one. An offer that already existed is changed only if the box is ticked and it's in another intake, and then only in its intake and when it's asked. The three counts add up to the number of lines.
-- A list whose people are all in that intake changes nothing and queues no mail, so nor does pasting an accepted one again straight away.
+
+**A pasted list,** once its addresses and its tick box have been read, which is only tested:
+- If it's accepted, everyone on it has an offer in that intake, and nobody else's offer changes. The three counts add up to the number of people on it.
+- An existing offer changes only by being moved from another intake, and only if the box is ticked.
+- If everyone on it is already in that intake, nothing changes and nobody is mailed. So pasting it again straight away does nothing.
 
 **The method,** given the times in which each person was asked, their replies, their joining date and their outcome:
-- Someone's responses have each month at most once, in order, with the answer that they gave. A month is silence exactly when it has no answer, its check was open on at least seven days, and it has closed. Whether they could sign in on those days, or had been mailed, makes no difference. That takes it that those times are in order, which the rules keep unless the server's clock is set back past midnight.
+- Someone's responses have each month at most once, in order, with the answer that they gave. A month is silence exactly when it has no answer, its check was open on at least seven days, and it has closed. Whether they could sign in on those days, or had been mailed, makes no difference. This assumes that the server's clock is never set back past midnight.
 - An intake's stage is its joining month less this month, and is final exactly from its joining date.
 - A pattern is the last two responses, in order. Its rate at a stage counts exactly the people who had that pattern at that stage and whose outcome is recorded. It's unknown exactly when they're too few, however many it has at another stage.
 - A rate for some months to go is the same whatever earlier graduates said, or left unsaid, in that month of theirs or later.
 - A forecast is those who've joined, plus the rate of each person with a known pattern whose outcome is still to come. Everyone else adds nothing, and nobody is lost or counted twice.
 - In what the server sends for an intake, the known groups and those who've joined add up to its forecast, and the unknown groups to the number that it calls unknown. Those whose outcome is still to come are in one group for each pattern.
-- The number for the page's headline is the forecast, rounded, whenever anyone has joined or has a known pattern. It's never 0 just because people are kept out.
-- A track record has just the months that NOTES.md says, oldest first, and each row's figures are as it says too. A row is the same whatever anyone responded in its month or later, and whatever became of the intakes that hadn't started before that month.
-- Given which of their responses have a note since, someone is to do, done or not listed exactly as NOTES.md says, and for the right cooling. With no note, anyone whose responses are all silence, or whose last answer was "withdrawing", is to do however long ago that was. Nobody is on the list on or after their joining date.
+- The number for the page's headline is the forecast, rounded, whenever anyone has joined or has a known pattern. It's never 0 when everyone still to come is kept out. But one known person is enough for a number, so it can be 0 while most are kept out.
+- A track record has just the months that NOTES.md says, oldest first, and each row's figures are as it says too. A row is the same whatever anyone responded in its month or later, and its rates use no intake that hadn't started before that month. Recording the intake's own outcomes does change its rows, which then have only the people who have one.
+- Someone is on the cooled list as To do or Done, or isn't listed, exactly as NOTES.md says, and for the right cooling. Whether a note came after a cooling is only tested. With no note, anyone whose responses are all silence, or whose last answer was "withdrawing", is To do however long ago that was. Nobody is on the list on or after their joining date.
 
 ## What's checked as it runs
 The store refuses a change that gives an address a second offer, or a new account any address but the one that it signs in with. The compiler checks that only two functions can open a reply or a note, one for its owner and one for recruiters.
@@ -65,11 +68,11 @@ The store refuses a change that gives an address a second offer, or a new accoun
 ## What's only tested
 - That a graduate is refused every export but those three and the ones for signing in, and that signing in tells them nothing. access.tests tries each export with each role, and plays scenes with a secret and without it. It can't make up a call that sets a password by a link. A new export is refused to graduates there until it's listed, and has to be added to privacy.stet by hand.
 - Handing the saved rows to the method. Finding an intake's offers and an offer's replies is proved, but not that each screen is given the right ones and asks for its intake's stage, that the rates learn from every intake that has started, or that the cooled list misses nobody and agrees with each intake's count. model.tests compares those, each track record, a graduate's own history, the replies that a profile shows as set aside, and who is mailed, with a plain model over generated histories, and over one of two years.
-- That recruiters' changes which should be allowed are, and that a correction, a plan or a reissue's reason is saved as it was typed.
+- That recruiters' changes which should be allowed are, and that a new offer's name and college, a correction, a plan or a reissue's reason is saved as it was typed.
 - Which stages Patterns offers, when a summary says that there are no past cases this far ahead, and that practice has the history for each of its intakes.
-- Whether a note came since a cooling, and the time of a reply that this goes by, the reason and comment in a cooled row, the day that a refused date names, the order of lists, the charts' counts, and the comparison of a finished intake with its forecast.
+- Whether a note came after a cooling, the time that's kept for a reply, the reason and comment in a cooled row, the day that a refused date names, the order of lists, the charts' counts, and the comparison of a finished intake with its forecast.
 - The likely range. It's meant to hold about nine results in ten if graduates behave as earlier ones did. That's tested on average, over made-up firms with one pattern and 10 or 200 past cases. At a given rate it can hold fewer, such as seven in ten with only three cases. It leaves out those who are kept out.
-- Reading a pasted list, which line is refused and why, each count by itself, and who is mailed. That a refused list adds, moves and mails nobody rests on the store, which saves nothing of a call that fails.
+- Reading a pasted list and its tick box, that capitals in an address don't matter, which line is refused and why, each count by itself, and who is mailed. That a refused list adds, moves and mails nobody rests on the store, which saves nothing of a call that fails.
 - Roles, mail, and everything on the page, including its rounding and the rows of the workings.
 
 Forecasts are worked out afresh for each request. With 45,000 offers and up to a year of replies each, the slowest screen's data took about 0.3 s in a trial, and the server used up to 280 MB. With two years of replies each, that was 0.65 s and 340 MB. Giving an intake of 45,000 a new date, and queueing their mail, took 1.2 s, and moving 1,000 of them by a pasted list took 0.1 s.

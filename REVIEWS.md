@@ -41,3 +41,31 @@ These limits are already written down, and behave as written:
 - A graduate whom any recruiter has disabled becomes "Silent → Silent". One whose address is corrected on 31 March, after being added on the 25th, is listed next day as having never answered.
 - Ending practice erases a real intake that was added meanwhile, with its replies.
 - With the server's clock set back from 1 April to 31 March, a graduate can replace March's answer.
+
+## 9 January 2027, again, at fe4aad6
+No new bug. The code hasn't changed since the review above, so its bug and its questions still stand.
+
+**What I tried,** keeping to what that review didn't
+- Size: 66,000 offers with about a year of responses each, which a scratch build saved and the committed one served. The forecast, cooled list, summary and list of graduates each took under 0.6 s. In Chromium, marking 26,000 outcomes at once took under 2 s, and an open list didn't slow a graduate's answers.
+- Mail: 50 bad addresses among 1,000, which the relay deferred, refused or hung on. Only hanging held up the rest. A kill during a round of 8,030 reminders, which a scratch build began at another hour, and during 20,000 new dates. Nobody was missed, and one mail came twice.
+- Saved data: an upgrade from 0e0dec6, which has the first layout, a journal cut short, a linked folder, and two servers on one folder.
+- Accounts: two admins demoting each other 200 times, invitations that were outranked, disabled or cancelled, and a replacement ADMIN_EMAIL.
+- In Chromium: joining and answering at a phone's size, joining with odd addresses, what Back, another tab and the disk show after signing out, filters on odd college names, mangled links, and a Move dialog whose choice a colleague took away.
+- In scenes: screens left open over midnight, and the cases below.
+- Not tried: `out/backup`, Docker, and a relay that needs TLS or a login.
+
+### For the owner to decide
+I saw each of these. An owner could have wanted any of them, but each could hurt someone. The worst come first.
+
+1. **Should replacing recorded outcomes ask first?** In story.tests, May's workings have one "Certain → Certain" person still to record. That row's link lists five, since it includes those who have an outcome. Ticking them all and pressing "Mark didn't join" replaces three "Joined", and says only "Saved for 5 graduates". The rate falls from 3 of 4 to 0 of 5, and the next intake's forecast from 3.0 to 0.7. No screen shows what the outcomes were.
+2. **Should a mistaken move or date be undoable?**
+   - Asha says "certain" twice, and her intake starts on 3 May. On 10 May, before her outcome is recorded, she's on a list pasted into September with the box ticked. She's mailed 3 September, can't be moved back, and can't be marked as joined. Marked in September, she's a "Silent → Silent" case who joined.
+   - On 28 April, an intake's 3 May 2027 is changed to 3 May 2028. Changing it straight back is refused: "The earliest day allowed is 12 May 2027."
+3. **Should someone be able to get a second offer in a later year?** Asha withdraws, and is recorded as "didn't join" in May 2027. In September 2028 she's hired for 2029. Adding her, pasting her and reissuing the old offer are all refused, and the paste says to clear her outcome. Doing that takes her no-show out of the rates. She then starts her new offer as "Withdrawing → Withdrawing", and as To do for March 2027.
+4. **Should closing the browser sign a graduate out?** On a college's shared computer, a graduate signs in and quits Chromium without signing out. Whoever opens the site next sees their replies and comment, and "Change my answer". A session lasts 30 days, and the form neither says so nor offers a shorter one. Signing out left no trace of the reply.
+5. **Should ending practice put back "Cases needed"?** An admin tries 3 during practice, and then presses "Erase it all". It stays at 3 for the real forecasts.
+6. **Should a demoted recruiter's open screen be cleared?** With Cooled open, a recruiter is made a graduate. Forty seconds later the rows and comments are still there, though no newer reply arrives. Disabling them does hide the screen.
+7. **Should these screens behave differently?**
+   - Searching Cooled for "Another offer" gives "No results", though a row shows that reason. Searching for a comment in the same cell works.
+   - One college name of 90 characters pushes the Outcome column out of view, in a window 1,280 pixels wide. That makes the slip in question 1 easier.
+   - A note written on 9 January in India is dated 8 January for a reader in Los Angeles. NOTES.md says that days are India's.

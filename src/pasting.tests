@@ -1,15 +1,16 @@
 // Pasting a list that names people who already have offers.
-import calls { ExportCall }
+import calls { Edit, ExportCall, Seen }
 import tasks
 import test_tabs { BrowserTab, css }
-import server/scenarios { Checkpoint, wait }
+import server/scenarios { Checkpoint, kill, start, wait }
 import ../share/heads
 import ./account { signed_in }
 import ./breakdown
 import ./checks
+import ./corrections
 import ./helpers {
-  add_graduate, add_intake, admin, after_mail, contact, day, go_to, history_of, mails_to, recording,
-  rows, says,
+  add_graduate, add_intake, add_offer, admin, after_mail, contact, day, go_to, history_of, mails_to,
+  recording, reissuing, rows, says,
 }
 import ./history
 import ./main { play }
@@ -219,6 +220,78 @@ test "two lists that claim the same people at once don't split them" {
     tallies = tasks.map_index(2, i => recruiter.send(pasting(rivals[i], names, may_move: true)))
     last = tallies.find(Tally { moved: 4 }) else panic("one of them came second")
     expect names_in(rivals[last]) == names and names_in(rivals[1 - last]).is_empty()
+  })
+}
+
+// ## Addresses that an offer has left
+
+fn expect_reissued(call: ExportCall<Tally>, line: Int, from: Str, to: Str) {
+  expect admin().send(call) fails e
+    and e.message
+      == "Line {line}: The offer at {from}@example.com was reissued, and is now at {to}@example.com. Nobody was added or moved."
+}
+
+test "an old sheet doesn't undo a reissue, in any intake, with the box ticked or not" {
+  play(() => {
+    (july, september) = (add_intake("July", "2027-07-15"), add_intake("September", "2027-09-15"))
+    (_, asha) = (add_offer(september, "bala"), add_offer(september, "ahsa"))
+    go_to("2027-03-20")
+    admin().send(reissuing(asha, "asha"))
+    since = after_mail()
+    if each(false, true) {
+      kill()
+      start([])
+    }
+
+    old_sheet: List<Text> = ["bala", "dev", "AHSA"]
+    expect_reissued(pasting(september, old_sheet, may_move: each(false, true)), 3, "ahsa", "asha")
+    expect_reissued(pasting(july, old_sheet, may_move: true), 3, "ahsa", "asha")
+    expect names_in(september) == ["bala", "ahsa"] and names_in(july).is_empty()
+    expect mails_since(since) == 0
+    expect admin().send(pasting(september, ["bala", "dev", "asha"]))
+      == Tally { added: 1, already_here: 2 }
+  })
+}
+
+test "each old address gives the offer's present one, until one graduate is added there" {
+  play(() => {
+    september = add_intake("September", "2027-09-15")
+    asha = add_offer(september, "ahsa")
+    for name in ["aasha", "asha"] { admin().send(reissuing(asha, name)) }
+    for name in ["ahsa", "aasha"] { expect_reissued(pasting(september, [name]), 1, name, "asha") }
+
+    ahsa = add_offer(september, "ahsa")
+    expect admin().send(pasting(september, ["ahsa"])) == Tally { already_here: 1 }
+    admin().send(Server.corrections.delete(ahsa, Seen.of(contact("ahsa"))))
+    expect_reissued(pasting(september, ["ahsa"]), 1, "ahsa", "asha")
+  })
+}
+
+test "of several offers that have left an address, the latest to leave is named" {
+  play(() => {
+    september = add_intake("September", "2027-09-15")
+    (older, newer) = (add_offer(september, "bala"), add_offer(september, "ahsa"))
+    admin().send(reissuing(newer, "asha"))
+    for name in ["ahsa", "chitra"] { admin().send(reissuing(older, name)) }
+    expect_reissued(pasting(september, ["ahsa"]), 1, "ahsa", "chitra")
+
+    // Being reissued from elsewhere doesn't make an offer the latest to leave here.
+    admin().send(reissuing(newer, "dev"))
+    expect_reissued(pasting(september, ["ahsa"]), 1, "ahsa", "chitra")
+    for name in ["ahsa", "esha"] { admin().send(reissuing(newer, name)) }
+    expect_reissued(pasting(september, ["ahsa"]), 1, "ahsa", "esha")
+  })
+}
+
+test "an address that was corrected or deleted in its first week is added like any other" {
+  play(() => {
+    september = add_intake("September", "2027-09-15")
+    (bala, dev) = (add_offer(september, "blaa"), add_offer(september, "dev"))
+    go_to("2027-03-02")
+    correction = Edit.of(contact("blaa"), contact("bala"))
+    _ = admin().send(Server.corrections.edit_contact(bala, correction))
+    admin().send(Server.corrections.delete(dev, Seen.of(contact("dev"))))
+    expect admin().send(pasting(september, ["blaa", "dev"])) == Tally { added: 2 }
   })
 }
 

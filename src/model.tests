@@ -52,6 +52,7 @@ type Step =
   | set_date(Batch, Span)
   | move(Who, Batch)
   | paste(Listed, Batch, may_move: Bool)
+  | paste_old(Listed, Batch, may_move: Bool, is_two_behind: Bool)
   | record(Who, Outcome?)
   | record_all(Batch)
   | rename(Who)
@@ -77,6 +78,7 @@ data Person {
   said: Map<YearMonth, Answer> = Map(),
   noted: List<YearMonth> = [],
   set_aside: List<Map<YearMonth, Answer>> = [],
+  reissued_from: List<Text> = [],
   outcome: Outcome? = none,
 }
 
@@ -298,8 +300,9 @@ fn Firm.edit_address(edit self, who: Who) {
 
 fn Firm.reissue(edit self, who: Who) {
   was = @people[Int(who)]
-  set_aside = was.set_aside + [was.said]
-  now = Person { ..was, login: "{was.login}x", open_days: [], said: Map(), noted: [], set_aside }
+  var now = Person { ..was, login: "{was.login}x", open_days: [], said: Map(), noted: [] }
+  now.set_aside.push(was.said)
+  now.reissued_from.push(was.login)
   if tries("admin", reissuing(was.id, now.login), @is_to_come(was.batch)) { @hand_over(who, now) }
 }
 
@@ -309,21 +312,30 @@ fn Firm.hand_over(edit self, who: Who, holder: Person) {
   @people[Int(who)] = holder
 }
 
-// Each line has its address in capitals, and a name that only someone new should be given.
-fn Firm.paste(edit self, listed: [Who?], batch: Batch, may_move: Bool) {
-  var people = copy @people, tally = Tally {}, list = "", refused = List<Int>()
-  for i, line in listed {
-    var login = "new{people.size}"
-    if line is some(who) {
-      person = @people[Int(who)]
-      login = person.login
-      is_fair = person.outcome is none and not @is_too_sudden(person, @dates[Int(batch)])
-      if listed[..i].has(line) or (person.batch != batch and not (may_move and is_fair)) {
-        refused.push(i + 1)
-      }
+// A list that's out of date has the address that each person had that many changes ago.
+fn Firm.logins_of(self, listed: [Who?], changes_ago: Int = 0) -> List<Text> {
+  List.filled_by(listed.size, i => {
+    who = listed[i] else return "new{@people.size}-{i}"
+    login = @people[Int(who)].login
+    Text(login.first_bytes(max(who.name.size, login.size - changes_ago)))
+  })
+}
 
+// Each line has its address in capitals, and a name that only someone new should be given.
+fn Firm.paste(edit self, listed: [Text], batch: Batch, may_move: Bool) {
+  // Each refused line's number, and some of what its refusal says.
+  var refused = List<(Int, Text)>()
+  var people = copy @people, tally = Tally {}, list = ""
+  for i, login in listed {
+    if listed[..i].has(login) { refused.push((i + 1, "is also on line")) }
+    if @people.find_where(it => it.login == login) is some(at) {
+      person = @people[at]
+      is_fair = person.outcome is none and not @is_too_sudden(person, @dates[Int(batch)])
+      if person.batch != batch and not (may_move and is_fair) { refused.push((i + 1, "")) }
       if person.batch == batch { tally.already_here += 1 } else { tally.moved += 1 }
-      people[Int(who)].batch = batch
+      people[at].batch = batch
+    } else if @people.first_where(it => it.reissued_from.has(login)) is some(person) {
+      refused.push((i + 1, "reissued, and is now at {person.login}@example.com"))
     } else {
       people.push(Person { id: "", name: "pasted", login, batch })
       tally.added += 1
@@ -336,8 +348,10 @@ fn Firm.paste(edit self, listed: [Who?], batch: Batch, may_move: Bool) {
   call = Server.offers.add_list(intake_id, list, may_move)
   if listed.is_empty() or not @is_to_come(batch) {
     _ = tries("admin", call, false)
-  } else if refused.first() is some(number) {
-    expect admin().send(call) fails e and e.message.starts_with("Line {number}: ")
+  } else if refused.first() is some((number, why)) {
+    expect admin().send(call) fails e
+      and e.message.starts_with("Line {number}: ")
+      and e.message.contains(why)
   } else {
     expect admin().send(call) == tally
     expect admin().send(call) == Tally { already_here: listed.size }
@@ -376,7 +390,10 @@ fn Firm.take_step(edit self, step: Step) {
         @people[Int(who)].batch = batch
       }
     }
-    :paste(listed, batch, may_move) => @paste(listed, batch, may_move)
+    :paste(listed, batch, may_move) => @paste(@logins_of(listed), batch, may_move)
+    :paste_old(listed, batch, may_move, is_two_behind) => {
+      @paste(@logins_of(listed, if is_two_behind { 2 } else { 1 }), batch, may_move)
+    }
     :record(who, outcome) => @record(who, outcome)
     :record_all(batch) => for who in Who.all {
       if @people[Int(who)].batch == batch {
@@ -627,6 +644,39 @@ test "and when lists are pasted before, near and after a joining date" with scen
     :paste([:bala, :esha, none, :dev], :second, true),
     :reach_date(:second),
   ]))
+}
+
+test "and when old lists are pasted after corrections and reissues" with scenarios {
+  play(() => compare([
+    :edit_address(:asha),
+    :reissue(:asha),
+    :reissue(:dev),
+    :paste_old([:bala, none, :asha], :first, false, false),
+    :paste_old([:asha, :bala], :first, false, true),
+    :paste_old([:asha, :dev], :second, true, true),
+    :reissue(:dev),
+    :reach_date(:first),
+    :paste_old([:dev], :second, false, true),
+    :paste_old([:asha], :second, true, false),
+  ]))
+}
+
+test "and for any old list, however its addresses have changed" (
+  changes: [(Who, Bool); 3],
+  batch: Batch,
+  may_move: Bool,
+  is_two_behind: Bool,
+) with scenarios {
+  set_time_limit(5m)
+  var steps: List<Step> = changes.map(((who, is_corrected)) => {
+    if is_corrected { Step.edit_address(who) } else { Step.reissue(who) }
+  })
+
+  for (who, _) in changes {
+    steps.push(:paste_old([none, who], batch, may_move, is_two_behind))
+  }
+
+  play(() => compare(steps))
 }
 
 // The first batch joins in August, and the second then follows it through each stage.

@@ -81,6 +81,10 @@ spec fn only_brings_listed(
   }
 }
 
+spec fn was_ever_reissued_from(db: State, address: Str) -> Bool {
+  any key: (Text, Int) { db.reissues.row(key)?.old_address == address }
+}
+
 fn carry_out(
   staff: Staff,
   edit db: State,
@@ -95,6 +99,15 @@ fn carry_out(
   claim identical(db, State { ..old db, offers: db.offers })
   claim if succeeds {
     only_brings_listed(old db, db, intake_id, lines, may_move, today)
+  }
+
+  // An old sheet never gives a new offer to an address that a reissue has left.
+  claim if succeeds {
+    every id: Text {
+      if (old db).offers.row(id) is none and db.offers.row(id) is some(added) {
+        not was_ever_reissued_from(db, added.address)
+      }
+    }
   }
 
   // Afterward everyone on it is here, and such a list changes nothing. Mail is queued in `tx`.

@@ -1,9 +1,7 @@
 # Notes
 
 ## Open questions
-- **Should a paste add an address that an offer has left?** If an offer is corrected, reissued or
-  deleted and the spreadsheet isn't, the old address holds no offer. For now the next paste gives it a
-  new one and mails it, as with any other address.
+None.
 
 ## Rules that always hold
 Who may see and do what:
@@ -38,6 +36,7 @@ Pasted lists:
 - A refused list adds, moves and mails nobody.
 - Pasting an accepted list again straight away changes nothing and mails nobody.
 - A paste never changes an offer whose address isn't in it.
+- A paste never creates an offer at an address that a reissue has left.
 
 The forecast:
 - People are grouped by their last two responses, in order, and silence is a response.
@@ -126,6 +125,9 @@ The forecast:
 - The first screen's total is the sum of the whole numbers shown for each intake.
 - A **pasted list** adds each address that holds no offer. An offer that's already in this intake is
   left as it is, and isn't mailed. "One graduate" refuses any address that holds an offer.
+- A line is refused if its address holds no offer, and any offer was ever reissued away from it. The
+  refusal gives the present address of the latest offer to leave. "One graduate" can still add that
+  address, and a paste adds one that was only corrected or deleted in its first week.
 - An offer in another intake is moved here if "Move anyone who's in another intake" is ticked, which
   it isn't to begin with. Otherwise its line is refused, naming that intake and the box.
 - A move by a paste is like one from a profile. It's refused if the offer has an outcome or the notice

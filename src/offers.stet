@@ -136,6 +136,12 @@ fn carry_out(
     line_numbers[address] = line.number
     match db.offers.find(it => it.address, address) {
       none => {
+        if last_reissued_from(db, address) is some(id) {
+          present = access.offer(db, staff, id).address
+          why = "The offer at {address} was reissued, and is now at {present}."
+          fail pasted_list.refusal(line.number, why)
+        }
+
         _ = insert(edit db, edit tx, intake_id, line.contact)
         tally.added += 1
       }
@@ -156,6 +162,15 @@ fn carry_out(
   }
 
   tally
+}
+
+// The id of the offer that was the latest to be reissued away from that address.
+fn last_reissued_from(db: State, address: Str) -> Text? {
+  claim (result is not none) == was_ever_reissued_from(db, address)
+
+  records = db.reissues.all_with_key(it => it.old_address, address).to_list()
+  ((id, _), _) = try records.max_by(((_, record)) => record.at)
+  id
 }
 
 pub fn check_takes_offers(db: State, staff: Staff, intake_id: Str, today: Date) {

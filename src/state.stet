@@ -103,6 +103,14 @@ pub type ReissueReason = Text
 
 pub data Reissue { admin_id: Text, at: Moment, reason: ReissueReason, old_address: Text }
 
+pub data ReissueIndexes { old_address: store.Index<Text> }
+
+pub ReissueIndexes is store.Indexes<(Text, Int), Reissue> {
+  fn add_keys(edit self, _key: (Text, Int), record: Reissue) {
+    @old_address.add(record.old_address)
+  }
+}
+
 pub type State {
   // by id
   pub accounts: store.Table<Text, Account, store.InMemory, AccountIndexes> = store.Table(),
@@ -116,7 +124,7 @@ pub type State {
   pub notes: store.Table<(Text, Text), Private<Note>> = store.Table(),
 
   // By offer and number. An offer's first reissue is 1.
-  pub reissues: store.Table<(Text, Int), Reissue> = store.Table(),
+  pub reissues: store.Table<(Text, Int), Reissue, store.InMemory, ReissueIndexes> = store.Table(),
 
   // The replies that each reissue took out of `replies`, by its key and their month.
   pub set_aside: store.Table<(Text, Int, YearMonth), Private<Reply>> = store.Table(),

@@ -1,9 +1,13 @@
+import calls { Edit }
 import tasks
-import test_tabs { css, in_row, role }
+import test_tabs { BrowserTab, css, in_row, role }
 import server/scenarios
+import ../share/heads
 import ./account { signed_in }
-import ./helpers { add_graduate, add_intake, add_offer, admin, go_to, recording, says }
+import ./breakdown
+import ./helpers { add_graduate, add_intake, add_offer, admin, go_to, recording, rows, says }
 import ./main { play }
+import ./patterns
 import ./roster
 
 with scenarios
@@ -85,5 +89,87 @@ test "a long trail shows its last six months" with test_tabs {
     tab = admin().open_tab("/intakes/{december}/graduates")
     expect tab.attribute(css(".trail .mark:first-child"), "aria-label") == "May 2027: Silent"
     expect tab.attribute(css(".trail .mark:last-child"), "aria-label") == "October 2027: Silent"
+  })
+}
+
+// ## Changing what's recorded
+
+// The ids of two intakes, and of May's five offers.
+data Firm { may: Text, late_may: Text, offers: List<Text> }
+
+const first_recorded: List<Outcome?> = [:joined, :joined, :joined, :did_not_join, none]
+
+// It's 10 May, everyone has been certain twice, and May's outcomes are `first_recorded`.
+fn set_up() -> Firm {
+  _ = admin().send(Server.patterns.set_min_cases(Edit.of(10, 3)))
+  (may, late_may) = (add_intake("May", "2027-05-03"), add_intake("Late May", "2027-05-31"))
+  names = ["asha", "bala", "chitra", "dev", "esha", "farid", "gita", "hari", "indu"]
+  offers = names[..5].map(name => add_graduate(may, name))
+  for name in names[5..] { _ = add_graduate(late_may, name) }
+  for date in ["2027-03-10", "2027-04-10"] {
+    go_to(date)
+    for name in names { says(name, :certain) }
+  }
+
+  go_to("2027-05-10")
+  admin().send(recording(offers[..3], :joined))
+  admin().send(recording([offers[3]], :did_not_join))
+  Firm { may, late_may, offers }
+}
+
+fn Firm.late_may_forecast(self) -> Text {
+  summary = admin().send(Server.breakdown.of_intake(@late_may))
+  heads.to_a_tenth(summary.outlook.forecast.expected)
+}
+
+fn tick_each(tab: BrowserTab, names: [Text]) {
+  for name in names { tab.click(in_row(name, css("input[type=checkbox]"))) }
+}
+
+test "a workings row's link lists just the people whom that row counts" with test_tabs {
+  play(() => {
+    firm = set_up()
+    tab = admin().open_tab("/intakes/{firm.may}")
+    expect rows(tab, "In the forecast", 5) == ["Certain → Certain|1|4|75%|0.8"]
+    tab.click("Certain → Certain")
+    expect tab.texts(css(".person b")) == ["esha"]
+    tab.reload()
+    expect tab.texts(css(".person b")) == ["esha"]
+    tab.click("Only those to record")
+    expect tab.count(css(".person b")) == 5
+  })
+}
+
+test "replacing recorded outcomes asks first, and cancelling saves nothing" with test_tabs {
+  play(() => {
+    firm = set_up()
+    tab = admin().open_tab("/intakes/{firm.may}/graduates")
+    tick_each(tab, ["asha", "bala", "chitra", "dev", "esha"])
+    tab.click("Mark didn't join")
+    expect tab.is_visible("Change 3 recorded outcomes?")
+    tab.click("Cancel")
+    expect outcomes_in(firm.may) == first_recorded and firm.late_may_forecast() == "3.0"
+
+    tab.click("Mark didn't join")
+    tab.click("Change")
+    expect outcomes_in(firm.may) == List.filled(5, some(Outcome.did_not_join))
+    expect firm.late_may_forecast() == "0.0"
+  })
+}
+
+test "marking asks nothing if no recorded outcome would change, and clearing one asks"
+    with test_tabs {
+  play(() => {
+    firm = set_up()
+    tab = admin().open_tab("/intakes/{firm.may}/graduates")
+    tick_each(tab, ["asha", "bala", "chitra", "esha"])
+    tab.click("Mark joined")
+    expect tab.is_visible("Saved for 4 graduates.") and firm.late_may_forecast() == "3.2"
+
+    tick_each(tab, ["dev"])
+    tab.click("Clear outcome")
+    expect tab.is_visible("Clear 1 recorded outcome?") and firm.late_may_forecast() == "3.2"
+    tab.click("Clear")
+    expect outcomes_in(firm.may) == [:joined, :joined, :joined, none, :joined]
   })
 }

@@ -6,8 +6,9 @@ import ../share/india
 import ./access
 import ./state { Offer, State }
 
-// An offer, and the outcome that the recruiter's screen showed for it.
-pub data ShownOutcome { id: Text, outcome: Outcome? }
+// An offer, and the outcome that the recruiter's screen showed for it. `may_replace` says that they
+// were asked about changing that one, and agreed.
+pub data ShownOutcome { id: Text, outcome: Outcome?, may_replace: Bool = false }
 
 // Records one outcome for all of these offers, or clears theirs if it's none.
 export mutation record(
@@ -24,6 +25,15 @@ export mutation record(
       db.offers.row(id) == (old db).offers.row(id).map(was => {
         if offers.any(it => it.id == id) { Offer { ..was, outcome } } else { was }
       })
+    }
+  }
+
+  // No recorded outcome changes, unless the recruiter saw that very one and confirmed it.
+  claim if succeeds {
+    every id: Text {
+      if (old db).offers.row(id)?.outcome is some(was) and db.offers.row(id)?.outcome != was {
+        offers.any(it => it.id == id and it.outcome == was and it.may_replace)
+      }
     }
   }
 

@@ -173,3 +173,61 @@ test "marking asks nothing if no recorded outcome would change, and clearing one
     expect outcomes_in(firm.may) == [:joined, :joined, :joined, none, :joined]
   })
 }
+
+// `ticked` has a box for each of three graduates.
+data Press { ticked: [Bool; 3], outcome: Outcome?, is_confirmed: Bool }
+
+table button_for(outcome: Outcome?) -> Str {
+  some(:joined)       => "Mark joined"
+  some(:did_not_join) => "Mark didn't join"
+  none                => "Clear outcome"
+}
+
+// Those three are silent throughout, so they make one row of the workings until all are recorded.
+test "whatever is pressed, only confirming changes what's recorded, and a row lists its own people" (
+  at_first: [Outcome?; 3],
+  presses: [Press; 3],
+) with test_tabs {
+  set_time_limit(5m)
+  play(() => {
+    may = add_intake("May", "2027-05-03")
+    names: List<Text> = ["asha", "bala", "chitra"]
+    ids = names.map(name => add_offer(may, name))
+    go_to("2027-05-03")
+    var recorded = at_first.map(it => it)
+    for i, outcome in recorded {
+      if outcome is some(first) { admin().send(recording([ids[i]], first)) }
+    }
+
+    tab = admin().open_tab("/")
+    for press in presses {
+      ticked = [0, 1, 2].filter(i => press.ticked[i])
+      if ticked.is_empty() { continue }
+      tab.visit("/intakes/{may}/graduates")
+      tick_each(tab, ticked.map(i => names[i]))
+      tab.click(button_for(press.outcome))
+      lost = ticked.count(i => recorded[i] is not none and recorded[i] != press.outcome)
+      expect tab.is_visible("Cancel") == (lost > 0)
+      if lost > 0 {
+        expect tab.has_text(css("dialog"), " {lost} recorded outcome")
+        expect outcomes_in(may) == recorded
+        accept = if press.outcome is none { "Clear" } else { "Change" }
+        tab.click(if press.is_confirmed { accept } else { "Cancel" })
+      }
+
+      if lost == 0 or press.is_confirmed {
+        for i in ticked { recorded[i] = press.outcome }
+      }
+
+      expect outcomes_in(may) == recorded
+    }
+
+    awaited = [0, 1, 2].filter(i => recorded[i] is none).map(i => names[i])
+    if awaited.is_empty() { return }
+    tab.visit("/intakes/{may}")
+    expect rows(tab, "Unknown patterns", 3)
+      == ["Silent → Silent|{awaited.size}|{names.size - awaited.size}"]
+    tab.click("Silent → Silent")
+    expect tab.texts(css(".person b")) == awaited
+  })
+}

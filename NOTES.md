@@ -29,6 +29,7 @@ Offers:
 - An address holds at most one offer, and every offer belongs to an intake.
 - My joining date is never brought forward to less than 14 days away.
 - A joining date can't move once an outcome has been recorded for it, and nor can that offer.
+- No recorded outcome changes unless a recruiter has confirmed it.
 - While an offer is mine, nothing that a recruiter does changes the days on which it has been
   asked, so it can't add or erase a silence in a month that's over.
 
@@ -120,6 +121,9 @@ The forecast:
   answer if their check is open and unanswered. A mail that's held up gives the date as it then is.
 - An outcome can be corrected or cleared. Once it's recorded, that person counts in their intake's
   forecast as what they did.
+- If marking or clearing would change a recorded outcome, the recruiter is first asked, and told how
+  many would change. Cancelling saves nothing, even for those who had none. Otherwise nothing is asked.
+- A workings row's link lists just the people whom it counts: those with its pattern and no outcome.
 - An intake has "no forecast yet" while nobody has joined and nobody still to come has a known
   pattern, however many no-shows are recorded.
 - The first screen's total is the sum of the whole numbers shown for each intake.

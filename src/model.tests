@@ -286,7 +286,13 @@ fn Firm.note(edit self, who: Who) {
 
 fn Firm.record(edit self, who: Who, outcome: Outcome?) {
   person = @people[Int(who)]
-  call = Server.outcomes.record([ShownOutcome { id: person.id, outcome: person.outcome }], outcome)
+  shown = ShownOutcome { id: person.id, outcome: person.outcome }
+  is_replaced = person.outcome is not none and person.outcome != outcome
+  if is_replaced {
+    _ = tries("admin", Server.outcomes.record([shown], outcome), false)
+  }
+
+  call = Server.outcomes.record([ShownOutcome { ..shown, may_replace: is_replaced }], outcome)
   if tries("admin", call, not @is_to_come(person.batch)) { @people[Int(who)].outcome = outcome }
 }
 

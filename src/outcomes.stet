@@ -56,6 +56,12 @@ export mutation record(
       )
     }
 
+    if offer.outcome is not none and offer.outcome != outcome and not shown.may_replace {
+      fail calls.invalid(
+        "{offer.name} has an outcome, and changing it wasn't confirmed, so nothing was recorded. Please look again."
+      )
+    }
+
     db.offers.put(shown.id, Offer { ..offer, outcome })
   }
 }

@@ -1,6 +1,6 @@
 import calls { Edit }
 import tasks
-import test_tabs { BrowserTab, css, in_row, role }
+import test_tabs { BrowserTab, becomes_true, css, in_row, role }
 import server/scenarios
 import ../share/heads
 import ./account { signed_in }
@@ -9,6 +9,7 @@ import ./helpers { add_graduate, add_intake, add_offer, admin, go_to, recording,
 import ./main { play }
 import ./patterns
 import ./roster
+import ./story
 
 with scenarios
 
@@ -73,8 +74,10 @@ test "a recruiter sees each trail, and records, corrects and clears outcomes" wi
 
     tab.click(in_row("chitra", tick))
     tab.click("Mark didn't join")
+    tab.click("Change")
     tab.click(in_row("asha", tick))
     tab.click("Clear outcome")
+    tab.click("Clear")
     expect outcomes_in(may) == [none, none, some(:did_not_join)]
     tab.click("Only those to record")
     expect tab.texts(css(".person b")) == ["asha", "bala"]
@@ -171,6 +174,49 @@ test "marking asks nothing if no recorded outcome would change, and clearing one
     expect tab.is_visible("Clear 1 recorded outcome?") and firm.late_may_forecast() == "3.2"
     tab.click("Clear")
     expect outcomes_in(firm.may) == [:joined, :joined, :joined, none, :joined]
+  })
+}
+
+test "an outcome that a colleague records while the question is open isn't replaced"
+    with test_tabs {
+  play(() => {
+    firm = set_up()
+    tab = admin().open_tab("/intakes/{firm.may}/graduates")
+    tick_each(tab, ["asha", "esha"])
+    tab.click("Mark didn't join")
+    expect tab.is_visible("Change 1 recorded outcome?")
+    admin().send(recording([firm.offers[4]], :joined))
+    tab.click("Change")
+    expect tab.screen().contains("Someone else has just changed esha's outcome")
+    expect outcomes_in(firm.may) == [:joined, :joined, :joined, :did_not_join, :joined]
+  })
+}
+
+test "nothing is asked about a change that a colleague has made since it was ticked"
+    with test_tabs {
+  play(() => {
+    firm = set_up()
+    tab = admin().open_tab("/intakes/{firm.may}/graduates")
+    tick_each(tab, ["dev", "esha"])
+    devs = ShownOutcome { id: firm.offers[3], outcome: :did_not_join, may_replace: true }
+    admin().send(Server.outcomes.record([devs], :joined))
+    expect becomes_true(15s, () => not tab.is_visible("Didn't join"))
+    tab.click("Mark joined")
+    expect outcomes_in(firm.may) == List.filled(5, some(Outcome.joined))
+  })
+}
+
+test "once a row's people are all recorded, its link lists nobody else" with test_tabs {
+  play(() => {
+    told = story.tell()
+    silent = ShownOutcome { id: told.offers["m11"], outcome: :joined, may_replace: true }
+    admin().send(Server.outcomes.record([silent], none))
+    tab = admin().open_tab("/intakes/{told.may}")
+    tab.click("Certain → Certain")
+    expect tab.texts(css(".person b")) == ["m5"]
+    tick_each(tab, ["m5"])
+    tab.click("Mark joined")
+    expect tab.count(css(".person b")) == 0
   })
 }
 

@@ -1,5 +1,6 @@
 // An intake's graduates, where recruiters also record who joined.
 import extra/data_table { DataTable, Query }
+import widgets/dialog
 import widgets/toasts
 import ../../share/answers { Outcome, Response }
 import ../../src/intakes
@@ -16,12 +17,12 @@ view GraduatesScreen(
   edit sort: Text = "",
   edit page: Int = 1,
   edit page_size: Int = 25,
+  edit only_awaited: Bool = false,
 ) at "/intakes/{id}/graduates" in Shell {
   live heading = await Server.intakes.heading(id)
   live graduates = await Server.roster.graduates(id)
   live has_started = @heading.days_to_go <= 0
   live awaited = @graduates.count(it => it.outcome is none)
-  var only_awaited = false
   live listed = @graduates.filter(it => not @only_awaited or it.outcome is none)
   live table = data_table.table(
     @listed,
@@ -33,9 +34,19 @@ view GraduatesScreen(
     on.query: (@search, @filter, @sort, @page, @page_size) = value.parts(),
   )
 
-  // The selection is cleared after a refusal too, since its rows are then out of date.
   fn record(outcome: Outcome?) {
-    shown = @table.rows_when_selected().map(it => ShownOutcome { id: it.id, outcome: it.outcome })
+    // The question goes by the list as it is now, which a colleague may have changed since the
+    // ticks.
+    differing = @graduates.filter(it => it.outcome is not none and it.outcome != outcome)
+    at_risk = Set.of(differing.map(it => it.id))
+    shown = @table.rows_when_selected().map(it => {
+      ShownOutcome { id: it.id, outcome: it.outcome, may_replace: at_risk.has(it.id) }
+    })
+
+    replaced = shown.count(it => it.may_replace)
+    if replaced > 0 and not await confirm_replacing(replaced, outcome) { return }
+
+    // The selection is cleared after a refusal too, since its rows are then out of date.
     await Server.outcomes.record(shown, outcome) catch refusal {
       if refusal.kind is :invalid { @table.clear_selection() }
       fail refusal
@@ -81,6 +92,20 @@ view GraduatesScreen(
       }
     }
   </DataTable>
+}
+
+fn confirm_replacing(count: Int, outcome: Outcome?) -> Bool {
+  (verb, fate) = match outcome {
+    some(chosen) => ("Change", "replaced by “{chosen.label}”")
+    none => ("Clear", "erased")
+  }
+
+  await dialog.confirm(
+    "{verb} {count.with_noun("recorded outcome", "recorded outcomes")}?",
+    detail: "What's recorded will be {fate}, and no copy is kept.",
+    accept: verb,
+    is_destructive: true,
+  )
 }
 
 fn columns(has_started: Bool) -> List<data_table.Column> {

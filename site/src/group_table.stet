@@ -62,11 +62,11 @@ pub view GroupTable(intake_id: Text, label: Str, groups: List<Group>, is_known: 
   </data_table.Table>
 }
 
-// Leads to the graduates who have this pattern.
+// Leads to the graduates whom its row counts: those with this pattern and no outcome yet.
 view PatternLink(intake_id: Text, pattern: Pattern) {
   filter = Query {}.with_filter("pattern", pattern.label(), true).filter
 
-  <a class="row-link" href="/intakes/{intake_id}/graduates?filter={filter}">
+  <a class="row-link" href="/intakes/{intake_id}/graduates?filter={filter}&only_awaited=true">
     <span class="trail"><Mark response={pattern.earlier}/><Mark response={pattern.latest}/></span>
     <span class="pattern-label">{pattern.label()}</span>
   </a>

@@ -1,5 +1,6 @@
 import calls { Edit }
-import server/scenarios { kill, set_peer, start, wait }
+import test_tabs { becomes_true, css }
+import server/scenarios { Behavior, checkpoint, kill, set_peer, set_peer_behavior, start, wait }
 import ./helpers {
   add_graduate, add_intake, add_offer, admin, after_mail, go_to, mails_to, reissuing, reschedule,
   says, setting_date,
@@ -89,5 +90,93 @@ test "a mail that's held up has the date as it stands, and outlasts a restart" {
     set_peer("smtp", :ok)
     wait(20m)
     expect mails_to("bala", since).map(it => it.contains("is now 6 December 2027.")) == [true, true]
+  })
+}
+
+// ## Those who are still to be told
+
+// It's 5 March. Asha and Bala are to join on 15 September, and have answered this month's check.
+// Returns their intake's id.
+fn september_of_two() -> Text {
+  september = add_intake("September", "2027-09-15")
+  for name in ["asha", "bala"] {
+    _ = add_graduate(september, name)
+    says(name, :certain)
+  }
+
+  go_to("2027-03-05")
+  september
+}
+
+fn fill_mailbox_of(name: Str) {
+  refusal = Behavior { response: :status(552), path: "{name}@example.com" }
+  set_peer_behavior("smtp", refusal, optional: true)
+}
+
+// Whom the intake's summary leads a recruiter to, having checked that it counts just those.
+fn shown_as_untold(intake_id: Str) -> List<Text> {
+  tab = admin().open_tab("/intakes/{intake_id}")
+  if not tab.screen().contains("still to be told") { return [] }
+  warning = tab.texts(css(".alert")).join("")
+  tab.click("See who")
+  names = tab.texts(css(".person b"))
+  expect warning.starts_with("{names.size.with_noun("graduate is", "graduates are")} still to be")
+  names
+}
+
+test "a new date's mail outlasts a long outage, and recruiters see who's waiting" with test_tabs {
+  set_time_limit(2m)
+  play(() => {
+    (september, since) = (september_of_two(), after_mail())
+    set_peer("smtp", :down)
+    _ = admin().send(setting_date(september, "2027-03-25"))
+    expect shown_as_untold(september) == ["asha", "bala"]
+    kill()
+    start([])
+    wait(74h)
+    expect shown_as_untold(september) == ["asha", "bala"]
+
+    set_peer("smtp", :ok)
+    wait(24h)
+    for name in ["asha", "bala"] {
+      expect mails_to(name, since) is [notice] and notice.contains("is now 25 March 2027.")
+    }
+
+    expect shown_as_untold(september).is_empty()
+  })
+}
+
+test "a full mailbox holds up nobody else, and is tried until it takes the mail" with test_tabs {
+  set_time_limit(2m)
+  play(() => {
+    (september, since) = (september_of_two(), after_mail())
+    fill_mailbox_of("asha")
+    _ = admin().send(setting_date(september, "2027-03-25"))
+    wait(30s)
+    expect mails_to("bala", since).size == 1 and mails_to("asha", since).is_empty()
+    wait(7 * 24h)
+    set_peer("smtp", :ok)
+    wait(24h)
+    expect mails_to("asha", since) is [notice] and notice.contains("is now 25 March 2027.")
+    expect shown_as_untold(september).is_empty()
+  })
+}
+
+test "someone whose mail is never taken is listed and tried through their joining date"
+    with test_tabs {
+  set_time_limit(2m)
+  play(() => {
+    september = september_of_two()
+    fill_mailbox_of("asha")
+    _ = (after_mail(), admin().send(setting_date(september, "2027-03-25")), after_mail())
+    expect shown_as_untold(september) == ["asha"]
+    for date in ["2027-03-06", "2027-03-25", "2027-03-26"] {
+      since = checkpoint()
+      go_to(date)
+      wait(1h)
+      is_in_time = date <= "2027-03-25"
+      expect since.outgoing_calls("RCPT asha@example.com").is_empty() != is_in_time
+      expect shown_as_untold(september) == if is_in_time { ["asha"] } else { [] }
+    }
   })
 }

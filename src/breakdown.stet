@@ -19,9 +19,11 @@ pub data MonthCounts { key month: YearMonth, counts: List<Int> }
 
 pub data ReasonCount { key reason: Reason, people: Int }
 
-// `is_too_far_ahead` says that its stage has no cases at all, though a nearer one has.
+// `is_too_far_ahead` says that its stage has no cases at all, though a nearer one has. `untold`
+// is how many are still to be told their new joining date.
 pub data Breakdown {
   outlook: Outlook,
+  untold: Int,
   is_too_far_ahead: Bool,
   min_cases: Int,
   groups: List<Group>,
@@ -55,6 +57,7 @@ export query of_intake(staff: Staff, db: State, now: Now, id: Text) -> Breakdown
   timelines = people.map(it => it.timeline(starts_on))
   Breakdown {
     outlook: Outlook(db, staff, heading, people, known, today),
+    untold: people.count(it => it.is_untold),
     is_too_far_ahead: past.is_too_far_ahead(heading.stage),
     min_cases: known.min_cases,
     groups: groups.of(people.map(it => it.standing()), known),

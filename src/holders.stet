@@ -7,11 +7,13 @@ import ./responses { MonthResponse }
 import ./stages { Past, Timeline }
 import ./state { Intake, Offer, Reply, State }
 
+// `is_untold` says that they have a new joining date, which hasn't been mailed and hasn't passed.
 pub data Holder {
   id: Text,
   offer: Offer,
   replies: Map<YearMonth, Reply>,
   trail: List<MonthResponse>,
+  is_untold: Bool,
 }
 
 pub fn Holder.standing(self) -> Standing {
@@ -63,5 +65,6 @@ pub fn one(db: State, staff: Staff, id: Str, today: Date) -> Holder {
 
 fn load(db: State, staff: Staff, id: Str, offer: Offer, intake: Intake, today: Date) -> Holder {
   replies = access.replies_to(db, staff, id)
-  Holder { id, offer, trail: offer.trail(intake, replies, today), replies }
+  is_untold = today <= intake.starts_on and db.untold.has(id)
+  Holder { id, offer, trail: offer.trail(intake, replies, today), replies, is_untold }
 }

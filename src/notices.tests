@@ -1,13 +1,21 @@
-import calls { Edit }
+import calls { Edit, Seen }
 import test_tabs { becomes_true, css }
-import server/scenarios { Behavior, checkpoint, kill, set_peer, set_peer_behavior, start, wait }
+import time { Date }
+import zone
+import server/scenarios {
+  Checkpoint, Behavior, checkpoint, kill, set_peer, set_peer_behavior, start, wait,
+}
+import ../share/india
+import ./breakdown
 import ./helpers {
-  add_graduate, add_intake, add_offer, admin, after_mail, go_to, mails_to, reissuing, reschedule,
-  says, setting_date,
+  day, add_graduate, add_intake, add_offer, admin, after_mail, go_to, mails_to, reissuing,
+  reschedule, says, setting_date,
 }
 import ./intakes { Plan }
 import ./main { play }
+import ./offers
 import ./rescheduling
+import ./roster
 
 with scenarios
 
@@ -178,5 +186,118 @@ test "someone whose mail is never taken is listed and tried through their joinin
       expect since.outgoing_calls("RCPT asha@example.com").is_empty() != is_in_time
       expect shown_as_untold(september) == if is_in_time { ["asha"] } else { [] }
     }
+  })
+}
+
+// ## Whatever the relay does
+
+type Place = Int where 0 <= it <= 1  // in a list of intakes or of people
+type Relay = works | is_down | refuses(Place)
+
+type Change =
+  | set_date(intake: Place, days_away: u8)
+  | move(person: Place, is_pasted: Bool)
+  | reissue(person: Place)
+  | restart
+
+// The relay does that, there's that change, and then that long passes.
+data Turn { relay: Relay, change: Change, hours: u8 }
+
+// `is_owed` says that their date has changed, and no mail has given it since.
+data Waiter { id: Text, login: Text, intake: Place, is_owed: Bool = false }
+
+data Watched { intake_ids: List<Text>, dates: List<Date>, people: List<Waiter> }
+
+fn today() -> Date {
+  india.date(Moment.checked_from_ms(checkpoint().at) else panic("that's a time"))
+}
+
+// Makes the change, unless there'd be too little notice, or the date has come.
+fn Watched.make(edit self, change: Change) {
+  earliest = today().plus_days(14) else panic("that's a date")
+  match change {
+    :set_date(intake, days_away) => {
+      date = earliest.plus_days(days_away % 8) else panic("that's a date")
+      _ = admin().send(setting_date(@intake_ids[intake], "{date}"))
+      @dates[intake] = date
+    }
+    :move(who, is_pasted) => {
+      (person, to) = (@people[who], 1 - @people[who].intake)
+      if @dates[to] < earliest { return }
+      if is_pasted {
+        line = "Pasted, {person.login}@example.com"
+        _ = admin().send(Server.offers.add_list(@intake_ids[to], line, true))
+      } else {
+        from = Seen.of(@intake_ids[person.intake])
+        admin().send(Server.rescheduling.move(person.id, from, @intake_ids[to]))
+      }
+
+      @people[who].intake = to
+    }
+    :reissue(who) => if today() < @dates[@people[who].intake] {
+      @people[who].login += "x"
+      admin().send(reissuing(@people[who].id, @people[who].login))
+    }
+    :restart => {
+      kill()
+      start([])
+    }
+  }
+}
+
+// Recruiters have to see exactly those who are owed a date that hasn't passed.
+fn Watched.check(edit self, since: Checkpoint) {
+  for edit person in @people {
+    date = zone.format("is now %-d %B %Y", @dates[person.intake].start_of_day())
+    if mails_to(person.login, since).any(it => it.contains(date)) { person.is_owed = false }
+  }
+
+  for intake, id in @intake_ids {
+    owed = @people.filter(it => it.is_owed and it.intake == intake and today() <= @dates[intake])
+    listed = admin().send(Server.roster.graduates(id)).filter(it => it.is_untold)
+    expect listed.map(it => it.id) == owed.map(it => it.id)
+    expect admin().send(Server.breakdown.of_intake(id)).untold == owed.size
+  }
+}
+
+fn Watched.take_turn(edit self, turn: Turn) {
+  set_peer("smtp", if turn.relay is :is_down { :down } else { :ok }, optional: true)
+  if turn.relay is :refuses(who) { fill_mailbox_of(@people[who].login) }
+  (old_dates, since) = (@people.map(it => @dates[it.intake]), checkpoint())
+  @make(turn.change)
+  for who in 0..@people.size {
+    if @dates[@people[who].intake] != old_dates[who] { @people[who].is_owed = true }
+  }
+
+  wait(30s + 1h * Int(turn.hours), jumps: 30)
+  @check(since)
+
+  // A day is enough for anyone whose mail the relay will take.
+  if turn.hours < 24 or turn.relay is :is_down { return }
+  for who, person in @people {
+    if turn.relay != :refuses(who) and today() <= @dates[person.intake] {
+      expect not person.is_owed
+    }
+  }
+}
+
+test "until a new date has passed, it has been mailed or recruiters can see that it hasn't" (
+  turns: [Turn; 5],
+) {
+  set_time_limit(5m)
+  play(() => {
+    dates: List<Text> = ["2027-03-20", "2027-09-15"]
+    intake_ids = dates.map(date => add_intake(date, date))
+    var firm = Watched {
+      intake_ids,
+      dates: dates.map(date => day(date)),
+      people: ["asha", "bala"].map(login => {
+        Waiter { id: add_offer(intake_ids[1], login), login, intake: 1 }
+      }),
+    }
+
+    _ = after_mail()
+    for turn in turns { firm.take_turn(turn) }
+    firm.take_turn(Turn { relay: :works, change: :restart, hours: 24 })
   })
 }

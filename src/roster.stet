@@ -18,6 +18,7 @@ pub data Graduate {
   pattern: Text?,  // as it's labeled, and none for someone who is too new
   chance: Int?,    // in millionths, and none if that pattern is unknown
   outcome: Outcome?,
+  is_untold: Bool,  // their new joining date
 }
 
 pub Graduate is fields.Fields
@@ -33,6 +34,7 @@ pub fn Graduate.new(holder: Holder, known: Rates) -> Graduate {
     pattern: pattern?.label(),
     chance: if pattern is some(theirs) { known.chance(theirs) } else { none },
     outcome: holder.offer.outcome,
+    is_untold: holder.is_untold,
   }
 }
 

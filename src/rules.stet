@@ -119,6 +119,41 @@ pub inline fn dates_give_notice(before: State, after: State, tx: Tx) -> Bool {
     })
 }
 
+inline fn is_listed_if_changed(before: State, after: State, offer_id: Str) -> Bool {
+  was = joining_date(before, before.offers.get(offer_id)) else return true
+  now = joining_date(after, after.offers.get(offer_id)) else return true
+  now == was or after.untold.get(offer_id) == now
+}
+
+// Practice mails nobody, so it has nobody to tell.
+pub inline fn new_dates_are_listed(before: State, after: State) -> Bool {
+  if after.is_practice { return true }
+  after.offers.all_changes(before.offers, (id, _, _) => is_listed_if_changed(before, after, id))
+    and after.intakes.all_changes(before.intakes, (id, was, now) => {
+      was is none or was?.starts_on == now?.starts_on or all_are_listed(before, after, id)
+    })
+}
+
+fn all_are_listed(before: State, after: State, intake_id: Str) -> Bool {
+  claim result == every id: Text {
+    if before.offers.row(id)?.intake_id == intake_id { is_listed_if_changed(before, after, id) }
+  }
+
+  ids = before.offers.all_with_key(it => it.intake, intake_id).keys()
+  prove every id: Text {
+    ids.has(id) == (before.offers.row(id)?.intake_id == intake_id)
+  }
+
+  ids.all(id => is_listed_if_changed(before, after, id))
+}
+
+// The mail's job has no user. A rule can't see whether it sent anything, so notices.stet claims that.
+pub inline fn untold_stay_listed(before: State, after: State, tx: Tx) -> Bool {
+  after.untold.all_changes(before.untold, (id, _, date) => {
+    date == joining_date(after, after.offers.get(id)) or (date is none and tx.user_id == "")
+  })
+}
+
 pub inline fn offers_begin_today(before: State, after: State, tx: Tx) -> Bool {
   after.offers.all_changes(before.offers, (_, was, now) => {
     (none, some(offer)) = (was, now) else return true

@@ -129,6 +129,9 @@ pub type State {
   // The replies that each reissue took out of `replies`, by its key and their month.
   pub set_aside: store.Table<(Text, Int, YearMonth), Private<Reply>> = store.Table(),
 
+  // By offer. Each is a new joining date, and stays until the relay has taken a mail that gives it.
+  pub untold: store.Table<Text, Date> = store.Table(),
+
   pub min_cases: MinCases = 10,   // A pattern with fewer past cases is unknown.
   pub is_practice: Bool = false,  // If so, every intake is made up.
   pub last_round: Date? = none,   // of reminders
@@ -169,6 +172,7 @@ pub State is saved_state.Stored {
       notes: _,
       reissues: _,
       set_aside: _,
+      untold: _,
       min_cases: _,
       is_practice: _,
       last_round: _,
@@ -244,6 +248,18 @@ pub State is saved_state.Stored {
       rules.dates_give_notice(before, after, tx),
     )
     proved require kept_notice
+
+    kept_new_dates = tx.keeps_rule(
+      "whoever is given a new joining date is listed as still to be told it",
+      rules.new_dates_are_listed(before, after),
+    )
+    proved require kept_new_dates
+
+    kept_untold = tx.keeps_rule(
+      "someone is listed with their own date, and nobody's request takes them off the list",
+      rules.untold_stay_listed(before, after, tx),
+    )
+    proved require kept_untold
 
     kept_new_offers = tx.keeps_rule(
       "a new offer is asked from today, for an intake that's still to come",

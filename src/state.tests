@@ -206,6 +206,7 @@ test "after its first week or a reply, an offer keeps its address" {
 
 fn move_july(edit db: State, to: Str) {
   db.intakes.put("july", Intake { name: "July", starts_on: day(to), seats: 10 })
+  if db.offers.has("ashas") { db.untold.put("ashas", day(to)) }
 }
 
 test "a joining date doesn't move into the past, or after an outcome" {
@@ -228,6 +229,7 @@ fn may_join_on(date: Str, on_day: Str, is_moved: Bool) -> Bool {
     intake_id = if is_moved { "another" } else { "july" }
     db.intakes.put(intake_id, Intake { name: "New", starts_on: day(date), seats: 10 })
     db.offers.put("ashas", Offer { ..offer_to("asha"), intake_id })
+    db.untold.put("ashas", day(date))
   })
 }
 
@@ -237,6 +239,28 @@ test "nobody's joining date is brought forward to less than 14 days away" {
   expect not may_join_on(each("2027-06-10", "2027-06-23"), "2027-06-10", is_moved)
   expect may_join_on(each("2027-07-05", "2027-07-06"), "2027-07-01", is_moved)
   expect not may_join_on("2027-07-04", "2027-07-01", is_moved)
+}
+
+test "whoever is given a new joining date is listed as still to be told it" {
+  intake_id = each("july", "another")
+  listed = each(none, some(day("2027-07-05")), some(day("2027-08-02")))
+  is_saved = is_allowed("riya", db => {
+    db.intakes.put(intake_id, Intake { name: "New", starts_on: day("2027-08-02"), seats: 10 })
+    db.offers.put("ashas", Offer { ..offer_to("asha"), intake_id })
+    if listed is some(date) { db.untold.put("ashas", date) }
+  })
+
+  expect is_saved == (listed == day("2027-08-02"))
+}
+
+test "someone is listed with their own date, and nobody's request takes them off the list" {
+  var waiting = sample_state()
+  move_july(edit waiting, "2027-08-02")
+  expect is_allowed("", before: waiting, db => db.untold.clear())
+  expect not is_allowed(each("asha", "riya", "admin"), before: waiting, db => db.untold.clear())
+  expect not is_allowed(each("riya", ""), before: waiting, db => {
+    db.untold.put(each("ashas", "nobodys"), day("2027-07-05"))
+  })
 }
 
 test "an outcome isn't recorded in the same change that puts its date off" {
@@ -314,6 +338,7 @@ fn may_put_off(offer: Offer, is_moved: Bool) -> Bool {
     intake_id = if is_moved { "december" } else { "july" }
     db.intakes.put(intake_id, Intake { name: "Later", starts_on: day("2027-12-01"), seats: 10 })
     db.offers.put("ashas", Offer { ..offer, intake_id })
+    db.untold.put("ashas", day("2027-12-01"))
   })
 }
 
@@ -336,18 +361,19 @@ test "an offer isn't moved to an intake that has started, which would erase its 
   var state = sample_state()
   state.intakes.put("march", Intake { name: "March", starts_on: day("2027-03-01"), seats: 10 })
   moved = Offer { ..offer_to("asha"), intake_id: "march" }
-  expect not is_allowed("riya", before: state, db => db.offers.put("ashas", moved))
+  expect not is_allowed("riya", before: state, db => {
+    db.offers.put("ashas", moved)
+    db.untold.put("ashas", day("2027-03-01"))
+  })
 
   // August is later than her own date, so no notice is due for that.
   state.intakes.put("august", Intake { name: "August", starts_on: day("2027-08-02"), seats: 10 })
   intake_id = each("march", "august")
   late = Offer { ..resumed("2027-09-10", [spell("2027-02-01", "2027-07-05")]), intake_id }
-  expect not is_allowed(
-    "riya",
-    on_day: "2027-09-10",
-    before: state,
-    db => db.offers.put("ashas", late),
-  )
+  expect not is_allowed("riya", on_day: "2027-09-10", before: state, db => {
+    db.offers.put("ashas", late)
+    db.untold.put("ashas", state.intakes.get(intake_id)?.starts_on else panic("it was just added"))
+  })
 }
 
 // ## Reissues

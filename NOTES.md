@@ -28,6 +28,8 @@ Offers:
 - A reissue ends an offer's first week, so its record is never lost.
 - An address holds at most one offer, and every offer belongs to an intake.
 - My joining date is never brought forward to less than 14 days away.
+- Until my joining date has passed, either my new date has been mailed, or recruiters can see that it
+  hasn't.
 - A joining date can't move once an outcome has been recorded for it, and nor can that offer.
 - No recorded outcome changes unless a recruiter has confirmed it.
 - While an offer is mine, nothing that a recruiter does changes the days on which it has been
@@ -119,6 +121,10 @@ The forecast:
   day allowed, which for a date that's already nearer is that date, or today if it has passed.
 - A graduate is mailed whenever their joining date changes, even if they've answered, and is asked to
   answer if their check is open and unanswered. A mail that's held up gives the date as it then is.
+- A new date's mail is tried at least daily, even if it's refused, until the relay takes it or the
+  joining date has passed. That's from the day after it. One refused address holds up no other.
+- Meanwhile that graduate is **still to be told**. Their intake's summary counts each such person once,
+  and links to a list of them, and their profile says so. Practice has nobody to be told.
 - An outcome can be corrected or cleared. Once it's recorded, that person counts in their intake's
   forecast as what they did.
 - If marking or clearing would change a recorded outcome, the recruiter is first asked, and told how

@@ -96,5 +96,6 @@ export mutation delete(staff: Staff, edit db: State, edit tx: Tx, id: Text, seen
   offer = access.offer(db, staff, id)
   if why_not_delete(db, id, offer, india.date(tx.now)) is some(why) { fail calls.invalid(why) }
   seen.check_unchanged(Contact(offer))
+  db.untold.remove(id)
   db.offers.remove(id)
 }

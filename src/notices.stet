@@ -1,4 +1,5 @@
 // The mail that tells someone what a recruiter has done to their offer.
+import time { Date }
 import server/backend { Tx }
 import server/jobs
 import ../share/india
@@ -42,25 +43,53 @@ data NewDates {}
 
 NewDates is jobs.Queue { name = "new_dates" }
 
-pub fn queue_new_date(db: State, edit tx: Tx, offer_id: Str) {
-  if not db.is_practice { NewDates {}.add(edit tx, offer_id, offer_id) }
+// Lists its holder as still to be told that date, until the relay has taken their mail.
+pub fn queue_new_date(edit db: State, edit tx: Tx, offer_id: Str, date: Date) {
+  if db.is_practice { return }
+  db.untold.put(offer_id, date)
+  NewDates {}.add(edit tx, offer_id, offer_id)
 }
+
+// One offer's mails go one at a time, so that an old date can't arrive after the new one.
+const until_taken = jobs.Options { give_up: :not_ever, max_concurrent_per_owner: 1 }
 
 // This runs until the server stops.
 pub fn send_new_dates() {
   (mailer, site_url) = (mail_settings.mailer(), mail_settings.site_url()) catch _ { return }
-  NewDates {}.run_calls(database, :one_peer, job => send_new_date(mailer, site_url, job.value))
+  NewDates {}.run(
+    database,
+    :one_peer,
+    job => send_new_date(mailer, site_url, job.value),
+    mark_told,
+    until_taken,
+  )
 }
 
-fn send_new_date(mailer: Mailer, site_url: Href, offer_id: Str) {
-  db = database.state()
-  offer = db.offers.get(offer_id) else return
+// Returns the date that was mailed, or none if the offer has gone or its date has passed.
+fn send_new_date(mailer: Mailer, site_url: Href, offer_id: Str) -> Date? {
+  // Nobody counts as told unless the relay has taken their mail.
+  claim if succeeds and result is not none { jobs.require_sent(_) returned _ }
+
+  (db, today) = (database.state(), india.date(Clock.now()))
+  offer = try db.offers.get(offer_id)
   intake = db.intakes.get(offer.intake_id) else panic("every offer belongs to an intake")
+  if intake.starts_on < today { return none }
   var text =
     "Hello {offer.name},\n\nYour joining date is now {reminders.in_words(intake.starts_on)}.\n"
-  if reminders.awaiting_answer(db, offer_id, india.date(Clock.now())) is not none {
+  if reminders.awaiting_answer(db, offer_id, today) is not none {
     text.add("\nPlease answer this month's check. {reminders.how_to_answer(site_url)}")
   }
 
   reminders.deliver(mailer, offer.address, "Your joining date has changed", text)
+  intake.starts_on
+}
+
+// If their date changed again while that mail was on its way, they're still to be told.
+fn mark_told(edit db: State, edit _tx: Tx, offer_id: Text, mailed: Date?) {
+  claim every id: Text {
+    is_told = id == offer_id and (old db).untold.row(id) == mailed
+    db.untold.row(id) == if is_told { none } else { (old db).untold.row(id) }
+  }
+
+  if db.untold.get(offer_id) == mailed { db.untold.remove(offer_id) }
 }

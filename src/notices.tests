@@ -8,9 +8,10 @@ import server/scenarios {
 import ../share/india
 import ./breakdown
 import ./helpers {
-  day, add_graduate, add_intake, add_offer, admin, after_mail, go_to, mails_to, reissuing,
+  add_graduate, add_intake, add_offer, admin, after_mail, contact, day, go_to, mails_to, reissuing,
   reschedule, says, setting_date,
 }
+import ./corrections
 import ./intakes { Plan }
 import ./main { play }
 import ./offers
@@ -124,11 +125,16 @@ fn fill_mailbox_of(name: Str) {
 // Whom the intake's summary leads a recruiter to, having checked that it counts just those.
 fn shown_as_untold(intake_id: Str) -> List<Text> {
   tab = admin().open_tab("/intakes/{intake_id}")
-  if not tab.screen().contains("still to be told") { return [] }
-  warning = tab.texts(css(".alert")).join("")
-  tab.click("See who")
-  names = tab.texts(css(".person b"))
-  expect warning.starts_with("{names.size.with_noun("graduate is", "graduates are")} still to be")
+  var names = List<Text>()
+  if tab.screen().contains("still to be told") {
+    warning = tab.texts(css(".alert")).join("")
+    tab.click("See who")
+    names = tab.texts(css(".person b"))
+    expect warning.starts_with("{names.size.with_noun("graduate is", "graduates are")} still to be")
+  }
+
+  // An open tab would go on asking for changes through the days that these scenes wait.
+  tab.close()
   names
 }
 
@@ -186,6 +192,63 @@ test "someone whose mail is never taken is listed and tried through their joinin
       expect since.outgoing_calls("RCPT asha@example.com").is_empty() != is_in_time
       expect shown_as_untold(september) == if is_in_time { ["asha"] } else { [] }
     }
+  })
+}
+
+fn count_untold(intake_id: Str) -> Int {
+  admin().send(Server.breakdown.of_intake(intake_id)).untold
+}
+
+test "someone counts once however often their date changes, and their profile says so too"
+    with test_tabs {
+  play(() => {
+    september = add_intake("September", "2027-09-15")
+    (asha, bala, _) = (add_offer(september, "asha"), add_offer(september, "bala"), after_mail())
+    set_peer("smtp", :down)
+    for date in ["2027-07-05", "2027-12-06"] { _ = admin().send(setting_date(september, date)) }
+    expect count_untold(september) == 2
+    admin().send(Server.corrections.delete(bala, Seen.of(contact("bala"))))
+    expect count_untold(september) == 1
+
+    tab = admin().open_tab("/offers/{asha}")
+    expect tab.screen().contains("They're still to be told their new joining date")
+    set_peer("smtp", :ok)
+    expect becomes_true(20m, () => not tab.screen().contains("still to be told"))
+  })
+}
+
+test "a mail that's on its way when the date changes again doesn't count, or arrive last" {
+  play(() => {
+    september = add_intake("September", "2027-09-15")
+    (_, since) = (add_offer(september, "asha"), after_mail())
+    set_peer("smtp", :slow(20s))
+    _ = admin().send(setting_date(september, "2027-07-05"))
+    wait(2s)
+    is_refused = each(true, false)
+    if is_refused { fill_mailbox_of("asha") } else { set_peer("smtp", :ok) }
+    _ = admin().send(setting_date(september, "2027-12-06"))
+    wait(5s)
+    expect count_untold(september) == 1
+    wait(1m)
+    expect count_untold(september) == if is_refused { 1 } else { 0 }
+    expect mails_to("asha", since).map(it => it.contains("is now 6 December 2027."))
+      == if is_refused { [false] } else { [false, true] }
+  })
+}
+
+test "an address that has been refused for days holds up no later mail" {
+  play(() => {
+    (september, july) = (add_intake("September", "2027-09-15"), add_intake("July", "2027-07-15"))
+    _ = (add_offer(september, "asha"), add_offer(july, "bala"), after_mail())
+    code = each(450, 452, 550, 552)
+    set_peer_behavior("smtp", Behavior { response: :status(code), path: "asha@example.com" })
+    for date in ["2027-08-02", "2027-12-06"] { _ = admin().send(setting_date(september, date)) }
+    wait(each(1m, 100h))
+    since = checkpoint()
+    _ = admin().send(setting_date(july, "2027-08-02"))
+    wait(5s)
+    expect mails_to("bala", since).size == 1
+    expect count_untold(july) == 0 and count_untold(september) == 1
   })
 }
 

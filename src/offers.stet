@@ -95,8 +95,8 @@ fn carry_out(
 ) -> Tally {
   spec today = india.date((old tx).now)
 
-  // Nothing changes but the offers that the list names.
-  claim identical(db, State { ..old db, offers: db.offers })
+  // Nothing changes but the offers that the list names, and who is still to be told their date.
+  claim identical(db, State { ..old db, offers: db.offers, untold: db.untold })
   claim if succeeds {
     only_brings_listed(old db, db, intake_id, lines, may_move, today)
   }

@@ -2,6 +2,7 @@ import calls { Edit }
 import server/scenarios {
   Checkpoint, checkpoint, kill, last_as_reply, move_clock, set_peer, start, wait,
 }
+import ./breakdown
 import ./corrections
 import ./helpers {
   add_graduate, add_intake, add_offer, admin, contact, go_to, mails_to, reissuing, reschedule, says,
@@ -120,7 +121,7 @@ test "a reminder outlasts a relay that's down, and a restart" {
   })
 }
 
-test "practice mails nobody" {
+test "practice mails nobody, and has nobody to be told" {
   set_time_limit(2m)
   play(() => {
     since = checkpoint()
@@ -129,6 +130,7 @@ test "practice mails nobody" {
     id = add_offer(july, "asha")
     admin().send(reissuing(id, "bala"))
     reschedule(id, july, "2027-08-02", false)
+    expect admin().send(Server.breakdown.of_intake(july)).untold == 0
     go_to("2027-04-01")
     wait(30s)
     expect since.outgoing_calls("MAIL ").is_empty()

@@ -64,7 +64,10 @@ export mutation edit_plan(
       fail calls.invalid(why, field: "starts_on")
     }
 
-    for offer_id in offer_ids { notices.queue_new_date(db, edit tx, offer_id) }
+    for offer_id in offer_ids {
+      notices.queue_new_date(edit db, edit tx, offer_id, plan.starts_on)
+    }
+
     ask_all_again(edit db, id, saved.starts_on, today)
 
     // The proof of `rules.intakes_keep_their_past` needs these.
@@ -93,9 +96,11 @@ export mutation move(
   from: Seen<Text>,
   to: Text,
 ) {
-  // The offer goes to that intake, and nothing else changes but for when it's asked.
+  // The offer goes to that intake, and nothing else changes but for when it's asked, and whether
+  // its holder is still to be told their date.
   claim if succeeds {
-    db.differs_only_at_offer(old db, id)
+    db.untold.differs_only_at((old db).untold, id)
+      and db.differs_only_at_offer(State { ..old db, untold: db.untold }, id)
       and (old db).offers.row(id) is some(was)
       and is_only_asked_anew(Offer { ..was, intake_id: to }, db.offers.row(id))
   }
@@ -119,7 +124,7 @@ pub fn move_offer(staff: Staff, edit db: State, edit tx: Tx, id: Str, to: Str) {
     fail calls.invalid(why)
   }
 
-  if new_date != old_date { notices.queue_new_date(db, edit tx, id) }
+  if new_date != old_date { notices.queue_new_date(edit db, edit tx, id, new_date) }
   db.offers.put(id, Offer { ..asked_again(offer, old_date, today), intake_id: to })
 }
 

@@ -147,7 +147,8 @@ fn all_are_listed(before: State, after: State, intake_id: Str) -> Bool {
   ids.all(id => is_listed_if_changed(before, after, id))
 }
 
-// The mail's job has no user. A rule can't see whether it sent anything, so notices.stet claims that.
+// The mail's job has no user. A rule can't see whether it sent anything, so notices.stet claims
+// that.
 pub inline fn untold_stay_listed(before: State, after: State, tx: Tx) -> Bool {
   after.untold.all_changes(before.untold, (id, _, date) => {
     date == joining_date(after, after.offers.get(id)) or (date is none and tx.user_id == "")

@@ -18,12 +18,16 @@ view GraduatesScreen(
   edit page: Int = 1,
   edit page_size: Int = 25,
   edit only_awaited: Bool = false,
+  edit only_untold: Bool = false,
 ) at "/intakes/{id}/graduates" in Shell {
   live heading = await Server.intakes.heading(id)
   live graduates = await Server.roster.graduates(id)
   live has_started = @heading.days_to_go <= 0
   live awaited = @graduates.count(it => it.outcome is none)
-  live listed = @graduates.filter(it => not @only_awaited or it.outcome is none)
+  live listed = @graduates.filter(it => {
+    (not @only_awaited or it.outcome is none) and (not @only_untold or it.is_untold)
+  })
+
   live table = data_table.table(
     @listed,
     it => it.id,
@@ -66,7 +70,9 @@ view GraduatesScreen(
     table={@table}
     label="Graduates"
     empty={
-      if @only_awaited {
+      if @only_untold {
+        "Nobody is waiting to be told their date."
+      } else if @only_awaited {
         "Every outcome is recorded."
       } else {
         "Nobody holds an offer for this intake yet."
@@ -77,6 +83,12 @@ view GraduatesScreen(
     view filters() {
       if @has_started {
         <label><input type="checkbox" checked={edit @only_awaited}/>"Only those to record"</label>
+      }
+      if @only_untold or @graduates.any(it => it.is_untold) {
+        <label>
+          <input type="checkbox" checked={edit @only_untold}/>
+          "Only those still to be told their date"
+        </label>
       }
     }
     view buttons() {

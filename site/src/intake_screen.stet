@@ -17,6 +17,12 @@ view IntakeScreen(id: Text) at "/intakes/{id}" in Shell {
     heading={@details.outlook.heading}
     is_empty={@details.outlook.forecast.offers == 0}
   />
+  if @details.untold > 0 {
+    <p class="alert warning">
+      "{@details.untold.with_noun("graduate is", "graduates are")} still to be told their new joining date, since its mail hasn't gone yet. "
+      <a href="/intakes/{id}/graduates?only_untold=true">"See who"</a>
+    </p>
+  }
   <div class="card stack summary">
     <Headline outlook={@details.outlook}/>
     <div><ForecastBar outlook={@details.outlook}/></div>

@@ -29,6 +29,11 @@ view ProfileScreen(id: Text) at "/offers/{id}" in Shell {
       "Nobody has created an account with this address yet. Check that it's right."
     </p>
   }
+  if @graduate.is_untold {
+    <p class="alert warning">
+      "They're still to be told their new joining date, since its mail hasn't gone yet."
+    </p>
+  }
   <Facts person={@person}/>
   <div class="two-columns">
     <section class="stack">

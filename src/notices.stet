@@ -1,7 +1,9 @@
 // The mail that tells someone what a recruiter has done to their offer.
+import logging
 import time { Date }
 import server/backend { Tx }
 import server/jobs
+import server/rules
 import ../share/india
 import ./mail_settings { Mailer }
 import ./reminders
@@ -48,6 +50,26 @@ pub fn queue_new_date(edit db: State, edit tx: Tx, offer_id: Str, date: Date) {
   if db.is_practice { return }
   db.untold.put(offer_id, date)
   NewDates {}.add(edit tx, offer_id, offer_id)
+}
+
+// An earlier release listed nobody, and gave up on these mails. So a start picks up any that it
+// left.
+pub fn resume_new_dates() {
+  queued = database.jobs()
+  if queued.count(NewDates {}) + queued.count_given_up(NewDates {}) == 0 { return }
+  database.change(rules.no_caller(), list_queued) catch e {
+    logging.warn("the new dates' mail that was waiting may not all be listed or retried: {e}")
+  }
+}
+
+fn list_queued(edit db: State, edit tx: Tx) {
+  NewDates {}.retry_all_now(edit tx)
+  for id in db.offers.all().keys() {
+    if NewDates {}.count_for(tx, id) == 0 { continue }
+    offer = db.offers.get(id) else panic("it was just listed")
+    intake = db.intakes.get(offer.intake_id) else panic("every offer belongs to an intake")
+    db.untold.put(id, intake.starts_on)
+  }
 }
 
 // One offer's mails go one at a time, so that an old date can't arrive after the new one.

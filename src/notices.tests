@@ -5,7 +5,7 @@ import zone
 import server/scenarios {
   Checkpoint, Behavior, checkpoint, kill, set_peer, set_peer_behavior, start, wait,
 }
-import ../share/india
+import server/saved_state
 import ./breakdown
 import ./helpers {
   add_graduate, add_intake, add_offer, admin, after_mail, contact, day, go_to, mails_to, reissuing,
@@ -17,6 +17,7 @@ import ./main { play }
 import ./offers
 import ./rescheduling
 import ./roster
+import ./state { Intake, Offer }
 
 with scenarios
 
@@ -250,6 +251,20 @@ test "an address that has been refused for days holds up no later mail" {
     expect mails_to("bala", since).size == 1
     expect count_untold(july) == 0 and count_untold(september) == 1
   })
+}
+
+test "a mail that an earlier release queued is listed at a start" {
+  var db = State {}
+  var tx = saved_state.fake_tx("", day("2027-03-05").start_of_day(), 0)
+  db.intakes.put("march", Intake { name: "March", starts_on: day("2027-03-25"), seats: 10 })
+  for name in ["asha", "bala"] {
+    (address, added_on) = ("{name}@example.com", day("2027-03-01"))
+    db.offers.put(name, Offer { intake_id: "march", name, address, college: "", added_on })
+  }
+
+  for id in ["asha", "asha", "deleted"] { NewDates {}.add(edit tx, id, id) }
+  list_queued(edit db, edit tx)
+  expect db.untold.all().to_list() == [("asha", day("2027-03-25"))]
 }
 
 // ## Whatever the relay does

@@ -1,4 +1,4 @@
-import test_tabs { becomes_true, css }
+import test_tabs { BrowserTab, becomes_true, css }
 import server/scenarios
 import ./helpers { add_intake, add_offer, admin, go_to, recording, says }
 import ./main { play }
@@ -54,5 +54,46 @@ test "on its joining date an intake has started, and its outcomes count at once"
     expect tab.is_visible("No intake is still to come.") and tab.is_visible("All recorded")
     tab.click("Patterns")
     expect tab.is_visible("2 cases")
+  })
+}
+
+// ## Outcomes that are half recorded
+
+// The intakes that this screen warns of, each with how many are left.
+fn warned_of(tab: BrowserTab) -> List<Text> {
+  listed = tab.texts(css(".half-recorded li"))
+  expect tab.screen().contains("may be wrong") == (not listed.is_empty())
+  listed
+}
+
+fn comes_before(tab: BrowserTab, first: Str, second: Str) -> Bool {
+  (above, _) = tab.screen().cut_text(second)
+  tab.screen().contains(second) and above.contains(first)
+}
+
+test "forecasts carry a warning while an intake's outcomes are half recorded" with test_tabs {
+  set_time_limit(2m)
+  play(() => {
+    (may, late_may) = (add_intake("May", "2027-05-03"), add_intake("Late May", "2027-05-31", 15))
+    ids = List.filled_by(20, i => add_offer(may, "m{i}"))
+    for i in 0..20 { _ = add_offer(late_may, "l{i}") }
+    go_to("2027-05-04")
+    path = each("/", "/intakes/{late_may}")
+    tab = admin().open_tab(path)
+    expect tab.is_visible("No forecast yet") and warned_of(tab).is_empty()
+
+    admin().send(recording(ids[..10], :joined))
+    tab.reload()
+    expect tab.is_visible("20 expected") and tab.is_visible("On course")
+    expect warned_of(tab) == ["May has 10 still to record"]
+    expect comes_before(tab, "may be wrong", if path == "/" { "Expected" } else { "expected" })
+
+    tab.click("May has 10 still to record")
+    expect tab.count(css(".person b")) == 10
+    tab.click(css("thead input[type=checkbox]"))
+    tab.click("Mark didn't join")
+    tab.visit(path)
+    expect tab.is_visible("10 expected") and tab.is_visible("5 short")
+    expect warned_of(tab).is_empty()
   })
 }

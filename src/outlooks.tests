@@ -1,5 +1,6 @@
 import test_tabs { BrowserTab, becomes_true, css }
 import server/scenarios
+import ../share/answers { Outcome }
 import ./helpers { add_intake, add_offer, admin, go_to, recording, says }
 import ./main { play }
 import ./story
@@ -95,5 +96,40 @@ test "forecasts carry a warning while an intake's outcomes are half recorded" wi
     tab.visit(path)
     expect tab.is_visible("10 expected") and tab.is_visible("5 short")
     expect warned_of(tab).is_empty()
+  })
+}
+
+// What's recorded for each of an intake's people.
+type Recorded = List<Outcome?> where it.size <= 3
+
+test "each screen that forecasts warns of just the half-recorded intakes, whatever is recorded" (
+  started: [Recorded; 3],
+) with test_tabs {
+  set_time_limit(5m)
+  play(() => {
+    upcoming = [add_intake("July", "2027-07-05"), add_intake("August", "2027-08-02")]
+    _ = add_offer(upcoming[0], "asha")
+    offers = List.filled_by(started.size, i => {
+      intake_id = add_intake("May {i + 1}", "2027-05-0{i + 1}")
+      List.filled_by(started[i].size, n => add_offer(intake_id, "p{i}-{n}"))
+    })
+
+    go_to("2027-05-03")
+    var half_recorded = List<Text>()
+    for i, outcomes in started {
+      for n, outcome in outcomes {
+        if outcome is some(known) { admin().send(recording([offers[i][n]], known)) }
+      }
+
+      left = outcomes.count(it => it is none)
+      if 0 < left < outcomes.size { half_recorded.push("May {i + 1} has {left} still to record") }
+    }
+
+    tab = admin().open_tab("/")
+    expect warned_of(tab) == half_recorded
+    for id in upcoming {
+      tab.visit("/intakes/{id}")
+      expect warned_of(tab) == half_recorded
+    }
   })
 }

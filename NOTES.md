@@ -132,6 +132,9 @@ The forecast:
 - A workings row's link lists just the people whom it counts: those with its pattern and no outcome.
 - An intake has "no forecast yet" while nobody has joined and nobody still to come has a known
   pattern, however many no-shows are recorded.
+- While any intake has some outcomes recorded and some not, the first screen and each upcoming intake's
+  summary warn, above their figures, that the forecasts may be wrong. They name each such intake, with
+  how many are left and a link to record them. No figure changes.
 - The first screen's total is the sum of the whole numbers shown for each intake.
 - A **pasted list** adds each address that holds no offer. An offer that's already in this intake is
   left as it is, and isn't mailed. "One graduate" refuses any address that holds an offer.

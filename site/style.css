@@ -142,6 +142,8 @@ fieldset[name=code] { display: contents }
 .intake-card h2 a { color: inherit; text-decoration: none }
 .intake-card h2 a::after { content: ""; position: absolute; inset: 0; z-index: 1 }
 .intake-card footer { margin: 0; padding-top: 0.75rem; border-top: 1px solid var(--border); font-size: 0.8125rem }
+.half-recorded { display: grid; gap: 0.25rem }
+.half-recorded :is(p, ul, li) { max-width: none; margin-block: 0; overflow-wrap: anywhere }
 .stage { max-width: none }
 .hindsight { max-width: none; padding-top: 1rem; border-top: 1px solid var(--border) }
 .headline { display: flex; align-items: center; gap: 0.75rem; min-height: 3rem }

@@ -9,6 +9,7 @@ import ./forecast { Hindsight }
 import ./groups { Group }
 import ./holders { Holder }
 import ./intakes { Heading }
+import ./outcomes { HalfRecorded }
 import ./outlooks { Outlook }
 import ./stages { Past }
 import ./state { State }
@@ -20,10 +21,11 @@ pub data MonthCounts { key month: YearMonth, counts: List<Int> }
 pub data ReasonCount { key reason: Reason, people: Int }
 
 // `is_too_far_ahead` says that its stage has no cases at all, though a nearer one has. `untold`
-// is how many are still to be told their new joining date.
+// is how many are still to be told their new joining date. `half_recorded` is of all the intakes.
 pub data Breakdown {
   outlook: Outlook,
   untold: Int,
+  half_recorded: List<HalfRecorded>,
   is_too_far_ahead: Bool,
   min_cases: Int,
   groups: List<Group>,
@@ -58,6 +60,9 @@ export query of_intake(staff: Staff, db: State, now: Now, id: Text) -> Breakdown
   Breakdown {
     outlook: Outlook(db, staff, heading, people, known, today),
     untold: people.count(it => it.is_untold),
+    half_recorded: access.intakes(db, staff).filter_map(((other_id, other)) => {
+      outcomes.half_recorded(db, staff, other_id, other.name)
+    }),
     is_too_far_ahead: past.is_too_far_ahead(heading.stage),
     min_cases: known.min_cases,
     groups: groups.of(people.map(it => it.standing()), known),

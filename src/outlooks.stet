@@ -7,11 +7,19 @@ import ./cooled
 import ./forecast { Forecast, Range }
 import ./holders { Holder }
 import ./intakes { Heading }
+import ./outcomes { HalfRecorded }
 import ./rates { Rates }
 import ./state { State }
 
 // `answered` is how many have replied to this month's check.
-pub data Outlook { heading: Heading, forecast: Forecast, range: Range, answered: Int, cooled: Int }
+pub data Outlook {
+  heading: Heading,
+  forecast: Forecast,
+  range: Range,
+  answered: Int,
+  cooled: Int,
+  half_recorded: HalfRecorded?,
+}
 
 pub fn Outlook.new(
   db: State,
@@ -28,6 +36,7 @@ pub fn Outlook.new(
     range: forecast.likely_range(standings, known),
     answered: people.count(it => it.replies.has(today.year_month())),
     cooled: cooled.count(db, staff, heading, people),
+    half_recorded: outcomes.half_recorded(db, staff, heading.id, heading.plan.name),
   }
 }
 

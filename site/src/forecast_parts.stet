@@ -1,6 +1,7 @@
 // The pieces that show one intake's forecast.
 import ../../share/heads { one_head }
 import ../../src/forecast { Forecast }
+import ../../src/outcomes { HalfRecorded }
 import ../../src/outlooks { Outlook }
 
 pub fn kept_out(total: Forecast) -> Int { total.unknown + total.too_new }
@@ -21,6 +22,23 @@ pub fn expected(total: Forecast) -> Int? {
 // Whether every outcome is recorded, which leaves nothing to forecast.
 pub fn is_settled(total: Forecast) -> Bool {
   total.offers > 0 and total.joined + total.did_not_join == total.offers
+}
+
+pub view HalfRecordedWarning(intakes: List<HalfRecorded>) {
+  if not intakes.is_empty() {
+    <div class="alert warning half-recorded">
+      <p>"The forecasts may be wrong until the rest of these outcomes are recorded."</p>
+      <ul>
+        for intake in intakes {
+          <li>
+            <a href="/intakes/{intake.id}/graduates?only_awaited=true">
+              "{intake.name} has {intake.left.with_commas()} still to record"
+            </a>
+          </li>
+        }
+      </ul>
+    </div>
+  }
 }
 
 pub view Headline(outlook: Outlook) {

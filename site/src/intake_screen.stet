@@ -3,7 +3,7 @@ import ../../share/heads
 import ../../src/breakdown { Breakdown }
 import ../../src/stages { Stage }
 import ./charts { MonthChart, ReasonChart }
-import ./forecast_parts { ForecastBar, Headline, is_settled }
+import ./forecast_parts { ForecastBar, HalfRecordedWarning, Headline, is_settled }
 import ./group_table { GroupTable }
 import ./intake_header { IntakeHeader }
 import ./layout { Shell }
@@ -19,9 +19,14 @@ view IntakeScreen(id: Text) at "/intakes/{id}" in Shell {
   />
   if @details.untold > 0 {
     <p class="alert warning">
-      "{@details.untold.with_noun("graduate is", "graduates are")} still to be told their new joining date, since its mail hasn't gone yet. "
-      <a href="/intakes/{id}/graduates?only_untold=true">"See who"</a>
+      <span>
+        "{@details.untold.with_noun("graduate is", "graduates are")} still to be told their new joining date, since its mail hasn't gone yet. "
+        <a href="/intakes/{id}/graduates?only_untold=true">"See who"</a>
+      </span>
     </p>
+  }
+  if @details.outlook.heading.days_to_go > 0 {
+    <HalfRecordedWarning intakes={@details.half_recorded}/>
   }
   <div class="card stack summary">
     <Headline outlook={@details.outlook}/>

@@ -5,7 +5,7 @@ import locale
 import time { Date }
 import extra/data_table
 import ../../src/outlooks { Outlook }
-import ./forecast_parts { ForecastBar, Headline, expected, kept_out }
+import ./forecast_parts { ForecastBar, HalfRecordedWarning, Headline, expected, kept_out }
 import ./intake_forms { NewIntakeDialog }
 import ./intake_header { when }
 import ./practice_parts { PracticeOffer }
@@ -28,6 +28,7 @@ pub view Overview(is_admin: Bool) {
       if is_admin { <PracticeOffer/> }
     }
     some(outlooks) => {
+      <HalfRecordedWarning intakes={outlooks.filter_map(it => it.half_recorded)}/>
       <Upcoming outlooks={outlooks.filter(it => it.heading.days_to_go > 0)}/>
       <Started outlooks={outlooks.filter(it => it.heading.days_to_go <= 0)}/>
     }

@@ -295,6 +295,41 @@ test "an address that was corrected or deleted in its first week is added like a
   })
 }
 
+// ## Tabs and commas
+
+test "one list can mix typed lines with a spreadsheet's, and a refusal names the line at fault" {
+  play(() => {
+    (september, soon) = (add_intake("September", "2027-09-15"), add_intake("Soon", "2027-03-10"))
+    mixed = [
+      "Asha Rao, asha@example.com, NIT Trichy",
+      "Rao, Bala\tbala@example.com\tVIT, Vellore\t",
+      "Chitra M, chitra@example.com, COEP\t",
+    ]
+
+    expect admin().send(Server.offers.add_list(september, mixed.join("\n"), false))
+      == Tally { added: 3 }
+    expect admin().send(Server.roster.graduates(september)).map(it => "{it.name}|{it.college}")
+      == ["Asha Rao|NIT Trichy", "Rao, Bala|VIT, Vellore", "Chitra M|COEP"]
+
+    for (intake_id, list, refusal) in [
+      (
+        september,
+        "Dev, dev@example.com\nEsha\tnobody\tCOEP",
+        "Line 2: That isn't an email address.",
+      ),
+      (september, "\tdev@example.com\tVIT", "Line 1: Give a name of up to"),
+      (
+        soon,
+        "Name, Email, College\n\nDev, dev@example.com\nAsha, asha@example.com",
+        "Line 4: Nobody's joining date can be brought forward",
+      ),
+    ] {
+      expect admin().send(Server.offers.add_list(intake_id, list, true)) fails e
+        and e.message.starts_with(refusal)
+    }
+  })
+}
+
 // ## Through the page
 
 test "the box starts unticked each time, and the recruiter is told the counts" with test_tabs {

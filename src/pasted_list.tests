@@ -65,3 +65,70 @@ test "however it's quoted, a list is read with everyone as they were typed, or e
     expect summary(text).ends_with("Nobody was added or moved.")
   }
 }
+
+table Tail | text: Str {
+  bare     | ""
+  tab      | "\t"
+  space    | " "
+  several  | " \t\t \t"
+}
+
+type Fault = no_address | stray_quote | too_many_cells
+
+// One line of a list. A spreadsheet's cells have commas in them, and a line may be only its tail.
+data Written {
+  is_blank: Bool,
+  has_tabs: Bool,
+  has_college: Bool,
+  is_quoted: Bool,
+  tail: Tail,
+  has_cr: Bool,
+}
+
+fn Written.cells(self) -> List<Text> {
+  (name, college) = if @has_tabs or @is_quoted { ("Rao, A", "VIT, Vellore") } else { ("A", "VIT") }
+  [name, "a@x.in", if @has_college { college } else { "" }]
+}
+
+fn Written.text(self, fault: Fault? = none) -> Text {
+  var cells = @cells().filter(it => not it.is_empty())
+  if fault is some(:no_address) { cells[1] = "nobody" }
+  if fault is some(:too_many_cells) { cells += ["and", "more"] }
+  if @is_quoted { cells = cells.map(it => Quoting.quoted.around(it)) }
+  if fault is some(:stray_quote) { cells[0] += "\"" }
+  body = if @is_blank and fault is none {
+    ""
+  } else {
+    cells.join(if @has_tabs { "\t" } else { "," })
+  }
+
+  "{body}{@tail.text}{if @has_cr { "\r\n" } else { "\n" }}"
+}
+
+test "a sound line is read as it was written, whatever the other lines are like" (
+  lines: [Written],
+) {
+  var everyone = List<Text>()
+  for i, line in lines {
+    if not line.is_blank { everyone.push("{i + 1} {line.cells().join("|")}") }
+  }
+
+  expect summary(lines.map(it => it.text()).join(""))
+    == if everyone.is_empty() { "Paste at least one graduate." } else { everyone.join("; ") }
+}
+
+test "a refusal names the line at fault, whatever the other lines are like" (
+  above: [Written],
+  faulty: Written,
+  fault: Fault,
+  below: [Written],
+) {
+  text = above.map(it => it.text()) + [faulty.text(fault)] + below.map(it => it.text())
+  why = match fault {
+    :no_address => "That isn't an email address."
+    :stray_quote => "Check its quotation marks."
+    :too_many_cells => "Give a name, an email address and perhaps a college, and nothing more."
+  }
+
+  expect summary(text.join("")).starts_with("Line {above.size + 1}: {why}")
+}

@@ -145,6 +145,8 @@ The forecast:
   it isn't to begin with. Otherwise its line is refused, naming that intake and the box.
 - A move by a paste is like one from a profile. It's refused if the offer has an outcome or the notice
   is too short, and its holder keeps their replies and notes, and is mailed if their date changes.
+- Each line is read by itself. Tabs and spaces at its end are ignored, and it's then split at tabs if it
+  has one, and otherwise at commas. A stray quotation mark is refused.
 - An offer keeps its name and college, whatever its line says, though every line has to be well formed.
 - An address that's on two lines is refused at the second, whatever its capitals.
 - A line that can't be carried out refuses the whole list, with its number and why. That's the first

@@ -12,21 +12,16 @@ pub data Line { number: Int, contact: Contact }
 
 // Each line has a name, an email address and perhaps a college. A line of headings is skipped.
 pub fn read(text: Str) -> List<Line> {
-  var reader = csv.reader(text, if text.has('\t') { '\t' } else { ',' })
   var lines = List<Line>()
-  while reader.next() catch e { fail refusal(e.line, "Check its quotation marks.") } {
-    // Two stray quotation marks, such as dittos, would make one cell of everyone between them.
-    if reader.row.any(cell => cell.has('\n')) {
-      fail refusal(reader.line, "Check its quotation marks, and keep each graduate to one line.")
-    }
-
-    cells = reader.row.map(cell => Text(unicode.trim(cell)))
+  for index, line in text.lines() {
+    number = index + 1
+    cells = split(number, line.trim_end())
     if cells.all(cell => cell.is_empty()) or (lines.is_empty() and is_heading(cells)) { continue }
     if lines.size == max_people {
       fail calls.invalid("Paste at most 1,000 graduates at a time.", field: "list")
     }
 
-    lines.push(Line { number: reader.line, contact: read_contact(reader.line, cells) })
+    lines.push(Line { number, contact: read_contact(number, cells) })
   }
 
   if lines.is_empty() {
@@ -34,6 +29,15 @@ pub fn read(text: Str) -> List<Line> {
   }
 
   lines
+}
+
+// Each line is split by itself, since one list may have both typed lines and a spreadsheet's.
+fn split(number: Int, line: Str) -> List<Text> {
+  rows = csv.rows(line, if line.has('\t') { '\t' } else { ',' }) catch _ {
+    fail refusal(number, "Check its quotation marks. Keep each graduate to one line.")
+  }
+
+  (rows.first() else []).map(cell => Text(unicode.trim(cell)))
 }
 
 fn is_heading(cells: [Text]) -> Bool {

@@ -58,16 +58,13 @@ export mutation edit_plan(
       )
     }
 
-    offer_ids = db.offers.all_with_key(it => it.intake, id).keys()
-    earliest = if offer_ids.is_empty() { today } else { earliest_day(saved.starts_on, today) }
+    is_empty = db.offers.count_by(it => it.intake, id) == 0
+    earliest = if is_empty { today } else { earliest_day(saved.starts_on, today) }
     if why_too_early(plan.starts_on, earliest, today) is some(why) {
       fail calls.invalid(why, field: "starts_on")
     }
 
-    for offer_id in offer_ids {
-      notices.queue_new_date(edit db, edit tx, offer_id, plan.starts_on)
-    }
-
+    tell_all(edit db, edit tx, id, plan.starts_on)
     ask_all_again(edit db, id, saved.starts_on, today)
 
     // The proof of `rules.intakes_keep_their_past` needs these.
@@ -149,6 +146,26 @@ fn why_too_early(date: Date, earliest: Date, today: Date) -> Text? {
   }
 
   "{why} The earliest day allowed is {reminders.in_words(earliest)}."
+}
+
+// Queues that date's mail for each of an intake's offers, and for no other.
+fn tell_all(edit db: State, edit tx: Tx, intake_id: Str, date: Date) {
+  claim identical(db, State { ..old db, untold: db.untold })
+  claim every id: Text {
+    is_listed = not db.is_practice and db.offers.row(id)?.intake_id == intake_id
+    db.untold.row(id) == if is_listed { some(date) } else { (old db).untold.row(id) }
+  }
+
+  ids = db.offers.all_with_key(it => it.intake, intake_id).keys()
+  prove every id: Text { ids.has(id) == (db.offers.row(id)?.intake_id == intake_id) }
+  for done, id in ids {
+    invariant every other: Text {
+      is_listed = not db.is_practice and ids[..done].has(other)
+      db.untold.row(other) == if is_listed { some(date) } else { (old db).untold.row(other) }
+    }
+
+    notices.queue_new_date(edit db, edit tx, id, date)
+  }
 }
 
 // Asks each of an intake's offers again, and touches no other.

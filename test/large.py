@@ -1,6 +1,6 @@
 #!/usr/bin/env python3
 """Pastes ten lists of the largest size into the built server, reads them back, and moves them."""
-import json, os, subprocess, tempfile, time, urllib.request, uuid
+import json, os, subprocess, tempfile, time, urllib.error, urllib.request, uuid
 from datetime import date, timedelta
 
 LISTS, PEOPLE = 10, 1000
@@ -70,12 +70,22 @@ def check():
         plan = call("rescheduling/edit_plan", id=intake, change={"was": plan, "now": moved})
         assert plan == moved
 
-    # The first list is left out, since the reissue took one of its addresses.
+    # The first list is refused, since the reissue took one of its addresses.
     sooner = call("intakes/add", plan=plan | {"starts_on": str(date.today() + timedelta(days=100))})
+    try:
+        paste(sooner, 0, may_move=True)
+        raise SystemExit("an old list undid a reissue")
+    except urllib.error.HTTPError as refusal:
+        assert "was reissued, and is now at new@example.com" in json.load(refusal)["message"]
+
     for first in range(PEOPLE, LISTS * PEOPLE, PEOPLE):
         assert paste(sooner, first, may_move=True) == (0, PEOPLE, 0)
 
     assert len(call("roster/graduates", intake_id=intake)) == PEOPLE
+
+    # No mail can be sent, so everyone is still to be told, and counts once.
+    assert call("breakdown/of_intake", id=intake)["untold"] == PEOPLE
+    assert call("breakdown/of_intake", id=sooner)["untold"] == (LISTS - 1) * PEOPLE
 
 
 with tempfile.TemporaryDirectory() as folder:
@@ -83,6 +93,7 @@ with tempfile.TemporaryDirectory() as folder:
         "DATA": f"{folder}/data",
         "ADMIN_EMAIL": "admin@example.com",
         "ADMIN_PASSWORD": "a-long-password",
+        "SITE_URL": site,  # With this and no relay, mail is neither sent nor printed.
     }
     server = subprocess.Popen([os.environ["PROGRAM"]], env=os.environ | settings)
     try:

@@ -245,7 +245,7 @@ test "whatever is pressed, only confirming changes what's recorded, and a row li
       if outcome is some(first) { admin().send(recording([ids[i]], first)) }
     }
 
-    tab = admin().open_tab("/")
+    tab = admin().open_tab("/intakes/{may}/graduates")
     for press in presses {
       ticked = [0, 1, 2].filter(i => press.ticked[i])
       if ticked.is_empty() { continue }

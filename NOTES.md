@@ -122,7 +122,7 @@ The forecast:
 - A graduate is mailed whenever their joining date changes, even if they've answered, and is asked to
   answer if their check is open and unanswered. A mail that's held up gives the date as it then is.
 - A new date's mail is tried at least daily, even if it's refused, until the relay takes it or the
-  joining date has passed. That's from the day after it. One refused address holds up no other.
+  joining date is over. It's still tried on that day. One refused address holds up no other.
 - Meanwhile that graduate is **still to be told**. Their intake's summary counts each such person once,
   and links to a list of them, and their profile says so. Practice has nobody to be told.
 - An outcome can be corrected or cleared. Once it's recorded, that person counts in their intake's

@@ -86,3 +86,18 @@ test "nobody joins without the code that was mailed to their address" with scena
     expect anonymous().send(Server.account.sign_in("bo@example.com", "a-password")) fails _
   })
 }
+
+test "the code to join comes from the app's address, and says how long it lasts"
+    with scenarios, test_tabs {
+  play(() => {
+    (tab, since) = (open_tab("/"), checkpoint())
+    join_by_form(tab, "asha")
+    expect tab.is_visible("Sign out")
+    code = mailed_code("asha", since)
+    expect account_mails("asha", since) is [mail]
+      and mail.header("From") == "app@example.com"
+      and mail.header("Subject") == "Your code to join"
+      and mail.body.lines()
+        == [code, "", "Enter that code within an hour. If you didn't expect this email, ignore it."]
+  })
+}

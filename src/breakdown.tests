@@ -1,10 +1,11 @@
-import calls { Seen }
+import calls { Edit, Seen }
 import test_tabs { BrowserTab, css, role }
 import server/scenarios
 import ./account { signed_in }
 import ./checks { Said }
 import ./helpers { admin, rows, says, setting_date }
 import ./main { play }
+import ./patterns
 import ./story
 
 with scenarios
@@ -90,6 +91,29 @@ test "a finished intake is compared with what the earlier ones foretold" with te
     expect tab.has_text(css(".hindsight"), "expected 2 of the 8 graduates")
     expect tab.has_text(css(".hindsight"), "In fact 7 of them joined.")
     expect tab.texts(css(".summary .legend li")) == ["7 joined", "2 didn't join", "5 seats"]
+  })
+}
+
+// Nobody ever answers, so May teaches that 3 of 4 join after two silences.
+test "an intake is judged by those that started before it, and not on the same day" with test_tabs {
+  play(() => {
+    _ = admin().send(Server.patterns.set_min_cases(Edit.of(10, 3)))
+    is_same_day = each(false, true)
+    may = helpers.add_intake("May", if is_same_day { "2027-05-31" } else { "2027-05-03" })
+    late_may = helpers.add_intake("Late May", "2027-05-31")
+    mays = List.filled_by(4, i => helpers.add_offer(may, "m{i}"))
+    late_mays = List.filled_by(4, i => helpers.add_offer(late_may, "l{i}"))
+    helpers.go_to("2027-05-31")
+    admin().send(helpers.recording(mays[..3] + late_mays[..1], :joined))
+    admin().send(helpers.recording(mays[3..] + late_mays[1..], :did_not_join))
+
+    expect not admin_tab_at(may).screen().contains("How the method did")
+    tab = admin_tab_at(late_may)
+    expect tab.screen().contains("How the method did") != is_same_day
+    expect rows(tab, "Track record", 6) == ["May 2027|0|0|4|No forecast|0"]
+    if is_same_day { return }
+    expect tab.has_text(css(".hindsight"), "would have expected 3 of the 4 graduates")
+    expect tab.has_text(css(".hindsight"), "In fact 1 of them joined.")
   })
 }
 

@@ -4,7 +4,8 @@ import server/scenarios
 import ./account { joined, signed_in }
 import ./checks
 import ./helpers {
-  add_graduate, add_intake, add_offer, admin, contact, go_to, recording, says, setting_date,
+  add_graduate, add_intake, add_offer, admin, contact, go_to, recording, reissuing, says,
+  setting_date,
 }
 import ./main { play }
 import ./notes
@@ -118,5 +119,32 @@ test "nor is one deleted once it has a note or an outcome" {
     for call in [deleting(asha, "asha"), deleting(bala, "bala")] {
       expect admin().send(call) fails e and e.message.contains("a note or an outcome")
     }
+  })
+}
+
+test "a refusal names a reissue first, then the end of the first week, and then a reply or a note" {
+  play(() => {
+    july = add_intake("July", "2027-07-05")
+    (asha, bala, dev) =
+      (add_graduate(july, "ahsa"), add_graduate(july, "bala"), add_offer(july, "dev"))
+    for name in ["ahsa", "bala"] { says(name, :certain) }
+    admin().send(reissuing(asha, "asha"))
+    admin().send(Server.notes.add(dev, "Called him"))
+    _ = admin().send(changing(dev, "dev", "deva"))
+    expect admin().send(deleting(dev, "deva")) fails e
+      and e.message == "This offer has a reply, a note or an outcome, so it can't be deleted."
+
+    go_to("2027-03-08")
+    ashas = admin().send(Server.profile.of_offer(asha)).contact
+    expect admin().send(Server.corrections.delete(asha, Seen.of(ashas))) fails e
+      and e.message == "This offer has been reissued, so it can't be deleted."
+    expect admin()
+        .send(Server.corrections.edit_contact(asha, Edit.of(ashas, contact("mal")))) fails e
+      and e.message.starts_with("This offer has been reissued, so its address can't be edited.")
+    expect admin().send(deleting(bala, "bala")) fails e
+      and e.message
+        == "An offer can only be deleted in its first week. This one stands until the joining date."
+    expect admin().send(changing(bala, "bala", "mal")) fails e
+      and e.message.starts_with("An address can only be edited in the offer's first week.")
   })
 }

@@ -237,6 +237,30 @@ test "a mail that's on its way when the date changes again doesn't count, or arr
   })
 }
 
+test "a new date's mail that's held up follows a reissue to the new address" {
+  play(() => {
+    september = add_intake("September", "2027-09-15")
+    (id, since) = (add_offer(september, "ahsa"), after_mail())
+    set_peer("smtp", :down)
+    _ = admin().send(setting_date(september, "2027-07-05"))
+    admin().send(reissuing(id, "asha"))
+    expect count_untold(september) == 1
+
+    set_peer("smtp", :ok)
+    wait(20m)
+    expect count_untold(september) == 0
+    hers = mails_to("asha", since)
+    expect hers.size == 2
+    expect hers.filter(it => it.contains("Subject: Your joining date has changed")) is [new_date]
+      and new_date.contains("is now 5 July 2027.")
+    expect hers.count(it => it.contains("Subject: Are you still planning to join? (March)")) == 1
+    expect mails_to("ahsa", since) is [notice]
+      and notice.contains("Subject: An offer has been reissued")
+      and not notice.contains("July")
+      and not notice.contains("September")
+  })
+}
+
 test "an address that has been refused for days holds up no later mail" {
   play(() => {
     (september, july) = (add_intake("September", "2027-09-15"), add_intake("July", "2027-07-15"))

@@ -1,8 +1,10 @@
+import calls { Seen }
 import test_tabs { BrowserTab, becomes_true, css }
 import server/scenarios
 import ../share/answers { Outcome }
 import ./helpers { add_intake, add_offer, admin, go_to, recording, says }
 import ./main { play }
+import ./rescheduling
 import ./story
 
 with scenarios
@@ -96,6 +98,34 @@ test "forecasts carry a warning while an intake's outcomes are half recorded" wi
     tab.visit(path)
     expect tab.is_visible("10 expected") and tab.is_visible("5 short")
     expect warned_of(tab).is_empty()
+  })
+}
+
+test "a started intake's summary doesn't warn, and moving the unrecorded away ends the warning"
+    with test_tabs {
+  set_time_limit(2m)
+  play(() => {
+    (may, late_may) = (add_intake("May", "2027-05-03"), add_intake("Late May", "2027-05-31"))
+    june = add_intake("June", "2027-06-15")
+    mays = ["asha", "bala", "chitra"].map(name => add_offer(may, name))
+    _ = (add_offer(late_may, "dev"), add_offer(june, "esha"))
+    go_to("2027-05-31")
+    admin().send(recording(mays[..1], :joined))
+    tab = admin().open_tab("/intakes/{june}")
+    expect warned_of(tab) == ["May has 2 still to record"]
+    for started in [may, late_may] {
+      tab.visit("/intakes/{started}")
+      expect warned_of(tab).is_empty()
+    }
+
+    admin().send(Server.rescheduling.move(mays[1], Seen.of(may), june))
+    tab.visit("/")
+    expect warned_of(tab) == ["May has 1 still to record"]
+    admin().send(Server.rescheduling.move(mays[2], Seen.of(may), june))
+    for path in ["/", "/intakes/{june}"] {
+      tab.visit(path)
+      expect warned_of(tab).is_empty()
+    }
   })
 }
 

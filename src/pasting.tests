@@ -295,6 +295,39 @@ test "an address that was corrected or deleted in its first week is added like a
   })
 }
 
+// ## Which line is refused
+
+test "a line of headings is skipped, but only above the first graduate" {
+  play(() => {
+    september = add_intake("September", "2027-09-15")
+    for list in [
+      "Name, Email ID\nDev, dev@example.com",
+      "Name, E-mail Address\nEsha, esha@example.com",
+    ] {
+      expect admin().send(Server.offers.add_list(september, list, false)) == Tally { added: 1 }
+    }
+
+    upside_down = "Farid, farid@example.com\nName, Email"
+    expect admin().send(Server.offers.add_list(september, upside_down, false)) fails e
+      and e.message.starts_with("Line 2: That isn't an email address.")
+  })
+}
+
+test "a refusal names the first line that can't be read, or else the first that's refused" {
+  play(() => {
+    (july, september) = (add_intake("July", "2027-07-15"), add_intake("September", "2027-09-15"))
+    _ = add_offer(july, "bala")
+    admin().send(reissuing(add_offer(september, "ahsa"), "asha"))
+
+    unreadable = list_of(["ahsa", "bala"]) + "Dev, nobody"
+    expect admin().send(Server.offers.add_list(september, unreadable, false)) fails e
+      and e.message.starts_with("Line 3: That isn't an email address.")
+    expect admin().send(pasting(september, ["bala", "ahsa", "bala"])) fails e
+      and e.message.starts_with("Line 1: bala is in July.")
+    expect_reissued(pasting(september, ["bala", "ahsa", "bala"], may_move: true), 2, "ahsa", "asha")
+  })
+}
+
 // ## Tabs and commas
 
 test "one list can mix typed lines with a spreadsheet's, and a refusal names the line at fault" {

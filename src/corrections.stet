@@ -4,7 +4,8 @@ import time { Date }
 import server/backend { Staff, Tx }
 import ../share/india
 import ./access
-import ./offers { Contact }
+import ./contacts { Contact }
+import ./offers
 import ./reminders
 import ./responses { fair_days }
 import ./state { Offer, State }

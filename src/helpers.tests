@@ -7,8 +7,9 @@ import server/scenarios { Checkpoint, TestClient, checkpoint, move_clock, wait }
 import ./account { joined, signed_in }
 import ../share/answers { Answer, Outcome, Response }
 import ./checks { Said }
+import ./contacts { Contact }
 import ./intakes { Plan }
-import ./offers { Contact }
+import ./offers
 import ./outcomes { ShownOutcome }
 import ./profile
 import ./reissues

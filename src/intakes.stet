@@ -47,3 +47,10 @@ export mutation add(_: Staff, edit db: State, edit tx: Tx, plan: Plan) -> Text {
   db.intakes.insert(id, plan.to_intake())
   id
 }
+
+pub fn check_takes_offers(db: State, staff: Staff, intake_id: Str, today: Date) {
+  intake = access.intake(db, staff, intake_id)
+  if intake.starts_on <= today {
+    fail calls.invalid("{intake.name} has already started, so nobody can be added to it.")
+  }
+}

@@ -9,6 +9,7 @@ import ../share/answers { Answer, Outcome, Pattern, Response }
 import ./account { joined, signed_in }
 import ./breakdown
 import ./checks { Check, Said }
+import ./contacts { Contact }
 import ./cooled
 import ./corrections
 import ./helpers {
@@ -16,7 +17,7 @@ import ./helpers {
 }
 import ./main { play }
 import ./notes
-import ./offers { Contact, Tally }
+import ./offers { Tally }
 import ./outcomes { ShownOutcome }
 import ./outlooks
 import ./patterns

@@ -1,25 +1,16 @@
 // Adding offers, one at a time or by a pasted list.
 import calls
-import email { Email }
 import time { Date }
 import server/backend { Staff, Tx }
 import ../share/india
 import ../share/pasting { move_box_label }
 import ./access
+import ./contacts { Contact }
+import ./intakes
 import ./pasted_list { Line }
 import ./reminders
 import ./rescheduling
-import ./state { College, Offer, State, UserName }
-
-// Who an offer is made to.
-pub data Contact { name: UserName, email: Email, college: College }
-
-pub fn Contact.new(offer: Offer) -> Contact {
-  email = Email.read(offer.address) else panic("it was read as an address before it was saved")
-  Contact { name: offer.name, email, college: offer.college }
-}
-
-pub fn Contact.address(self) -> Text { "{@email}".lower_ascii() }
+import ./state { Offer, State }
 
 export mutation add(
   staff: Staff,
@@ -28,7 +19,7 @@ export mutation add(
   intake_id: Text,
   contact: Contact,
 ) -> Text {
-  check_takes_offers(db, staff, intake_id, india.date(tx.now))
+  intakes.check_takes_offers(db, staff, intake_id, india.date(tx.now))
   if clash_with(db, contact) is some(why) { fail calls.invalid(why, field: "email") }
   insert(edit db, edit tx, intake_id, contact)
 }
@@ -45,7 +36,7 @@ export mutation add_list(
   list: Text,
   may_move: Bool,
 ) -> Tally {
-  check_takes_offers(db, staff, intake_id, india.date(tx.now))
+  intakes.check_takes_offers(db, staff, intake_id, india.date(tx.now))
   carry_out(staff, edit db, edit tx, intake_id, pasted_list.read(list), may_move)
 }
 
@@ -171,13 +162,6 @@ fn last_reissued_from(db: State, address: Str) -> Text? {
   records = db.reissues.all_with_key(it => it.old_address, address).to_list()
   ((id, _), _) = try records.max_by(((_, record)) => record.at)
   id
-}
-
-pub fn check_takes_offers(db: State, staff: Staff, intake_id: Str, today: Date) {
-  intake = access.intake(db, staff, intake_id)
-  if intake.starts_on <= today {
-    fail calls.invalid("{intake.name} has already started, so nobody can be added to it.")
-  }
 }
 
 // Returns why this address can't be given an offer, or none if it can.

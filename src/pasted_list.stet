@@ -3,7 +3,7 @@ import calls
 import csv
 import email { Email }
 import unicode
-import ./offers { Contact }
+import ./contacts { Contact }
 import ./state { College, UserName }
 
 const max_people = 1_000

@@ -7,10 +7,10 @@ import ../share/india
 import ./access
 import ./account
 import ./checks { Entry, Said }
+import ./contacts { Contact }
 import ./corrections
 import ./holders
 import ./intakes { Heading }
-import ./offers { Contact }
 import ./roles { Role }
 import ./roster { Graduate }
 import ./state { database, State }

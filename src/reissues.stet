@@ -5,8 +5,9 @@ import time { YearMonth }
 import server/backend { Staff, Tx }
 import ../share/india
 import ./access
+import ./contacts { Contact }
 import ./notices
-import ./offers { Contact }
+import ./offers
 import ./reminders
 import ./responses
 import ./roles

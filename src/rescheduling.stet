@@ -6,7 +6,6 @@ import ../share/india
 import ./access
 import ./intakes { Plan }
 import ./notices
-import ./offers
 import ./reminders
 import ./responses { Spell }
 import ./rules
@@ -114,7 +113,7 @@ pub fn move_offer(staff: Staff, edit db: State, edit tx: Tx, id: Str, to: Str) {
     fail calls.invalid("{offer.name}'s outcome has been recorded. Clear it before moving them.")
   }
 
-  offers.check_takes_offers(db, staff, to, today)
+  intakes.check_takes_offers(db, staff, to, today)
   old_date = access.intake(db, staff, offer.intake_id).starts_on
   new_date = access.intake(db, staff, to).starts_on
   if why_too_early(new_date, earliest_day(old_date, today), today) is some(why) {

@@ -4,9 +4,9 @@ import editing { Draft }
 import locale
 import router
 import widgets/dialog
+import ../../src/contacts { Contact }
 import ../../src/corrections
 import ../../src/intakes
-import ../../src/offers { Contact }
 import ../../src/profile { Profile }
 import ../../src/reissues
 import ../../src/rescheduling

@@ -4,7 +4,8 @@ import widgets/dialog
 import widgets/tabs
 import widgets/toasts
 import ../../share/pasting { move_box_label }
-import ../../src/offers { Contact, Tally }
+import ../../src/contacts { Contact }
+import ../../src/offers { Tally }
 import ./layout { Field }
 
 table Way | label: Str {

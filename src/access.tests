@@ -11,7 +11,7 @@ import ./corrections
 import ./rescheduling
 import ./main { play }
 import ./people { invited }
-import ./offers
+import ./pasting
 import ./notes
 
 // This fails if a user can see or change what's another's, or use what's only for staff. It finds
@@ -157,7 +157,7 @@ fn set_up_users(name: Str) -> Customer {
   intake_id = add_intake("Intake of {name}", "2027-07-05")
   _ = add_offer(intake_id, name)
   list = "Pasted {name}, pasted-{name}@example.com"
-  _ = admin.send(Server.offers.add_list(intake_id, list, false))
+  _ = admin.send(Server.pasting.add_list(intake_id, list, false))
   user.send(answering(user, :wavering, "A comment by {name}"))
   Customer {
     people: [user],

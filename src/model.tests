@@ -17,9 +17,9 @@ import ./helpers {
 }
 import ./main { play }
 import ./notes
-import ./offers { Tally }
 import ./outcomes { ShownOutcome }
 import ./outlooks
+import ./pasting { Counts }
 import ./patterns
 import ./profile
 import ./rescheduling
@@ -332,27 +332,27 @@ fn Firm.logins_of(self, listed: [Who?], changes_ago: Int = 0) -> List<Text> {
 fn Firm.paste(edit self, listed: [Text], batch: Batch, may_move: Bool) {
   // Each refused line's number, and some of what its refusal says.
   var refused = List<(Int, Text)>()
-  var people = copy @people, tally = Tally {}, list = ""
+  var people = copy @people, counts = Counts {}, list = ""
   for i, login in listed {
     if listed[..i].has(login) { refused.push((i + 1, "is also on line")) }
     if @people.find_where(it => it.login == login) is some(at) {
       person = @people[at]
       is_fair = person.outcome is none and not @is_too_sudden(person, @dates[Int(batch)])
       if person.batch != batch and not (may_move and is_fair) { refused.push((i + 1, "")) }
-      if person.batch == batch { tally.already_here += 1 } else { tally.moved += 1 }
+      if person.batch == batch { counts.already_here += 1 } else { counts.moved += 1 }
       people[at].batch = batch
     } else if @people.first_where(it => it.reissued_from.has(login)) is some(person) {
       refused.push((i + 1, "reissued, and is now at {person.login}@example.com"))
     } else {
       people.push(Person { id: "", name: "pasted", login, batch })
-      tally.added += 1
+      counts.added += 1
     }
 
     list.add("pasted, {login.upper_ascii()}@example.com\n")
   }
 
   intake_id = @intake_ids[Int(batch)]
-  call = Server.offers.add_list(intake_id, list, may_move)
+  call = Server.pasting.add_list(intake_id, list, may_move)
   if listed.is_empty() or not @is_to_come(batch) {
     _ = tries("admin", call, false)
   } else if refused.first() is some((number, why)) {
@@ -360,8 +360,8 @@ fn Firm.paste(edit self, listed: [Text], batch: Batch, may_move: Bool) {
       and e.message.starts_with("Line {number}: ")
       and e.message.contains(why)
   } else {
-    expect admin().send(call) == tally
-    expect admin().send(call) == Tally { already_here: listed.size }
+    expect admin().send(call) == counts
+    expect admin().send(call) == Counts { already_here: listed.size }
     shown = admin().send(Server.roster.graduates(intake_id))
     for i in @people.size..people.size {
       added = shown.first_where(it => it.address == "{people[i].login}@example.com")

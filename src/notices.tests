@@ -14,7 +14,7 @@ import ./helpers {
 import ./corrections
 import ./intakes { Plan }
 import ./main { play }
-import ./offers
+import ./pasting
 import ./rescheduling
 import ./roster
 import ./state { Intake, Offer }
@@ -328,7 +328,7 @@ fn Watched.make(edit self, change: Change) {
       if @dates[to] < earliest { return }
       if is_pasted {
         line = "Pasted, {person.login}@example.com"
-        _ = admin().send(Server.offers.add_list(@intake_ids[to], line, true))
+        _ = admin().send(Server.pasting.add_list(@intake_ids[to], line, true))
       } else {
         from = Seen.of(@intake_ids[person.intake])
         admin().send(Server.rescheduling.move(person.id, from, @intake_ids[to]))

@@ -1,7 +1,6 @@
-// Pasting a list that names people who already have offers.
 import calls { Edit, ExportCall, Seen }
 import tasks
-import test_tabs { BrowserTab, css }
+import test_tabs { BrowserTab, css, role }
 import server/scenarios { Checkpoint, kill, start, wait }
 import ../share/heads
 import ./account { signed_in }
@@ -15,7 +14,7 @@ import ./helpers {
 import ./history
 import ./main { play }
 import ./notes
-import ./offers { Tally }
+import ./offers
 import ./people { invited }
 import ./profile
 import ./roster
@@ -40,8 +39,8 @@ fn set_up() -> Firm {
 
 fn list_of(names: [Text]) -> Text { names.map(name => "{name}, {name}@example.com\n").join("") }
 
-fn pasting(intake_id: Str, names: [Text], may_move: Bool = false) -> ExportCall<Tally> {
-  Server.offers.add_list(intake_id, list_of(names), may_move)
+fn pasting(intake_id: Str, names: [Text], may_move: Bool = false) -> ExportCall<Counts> {
+  Server.pasting.add_list(intake_id, list_of(names), may_move)
 }
 
 fn names_in(intake_id: Str) -> List<Text> {
@@ -62,12 +61,12 @@ test "only a list's new people are added and mailed, so pasting it again does no
   play(() => {
     (firm, since) = (set_up(), after_mail())
     expect admin().send(pasting(firm.july, ["asha", "bala", "dev"]))
-      == Tally { added: 1, already_here: 2 }
+      == Counts { added: 1, already_here: 2 }
     expect mails_since(since) == 1 and mails_to("dev", since).size == 1
 
     (before, again) = (admin().send(Server.roster.graduates(firm.july)), after_mail())
     expect admin().send(pasting(firm.july, ["asha", "bala", "dev"], may_move: each(false, true)))
-      == Tally { already_here: 3 }
+      == Counts { already_here: 3 }
     expect mails_since(again) == 0
     expect admin().send(Server.roster.graduates(firm.july)) == before
   })
@@ -76,8 +75,8 @@ test "only a list's new people are added and mailed, so pasting it again does no
 test "an offer keeps its name and college, and can't be added again as one graduate" {
   play(() => {
     firm = set_up()
-    expect admin().send(Server.offers.add_list(firm.july, "A. Rao, ASHA@EXAMPLE.COM, VIT", false))
-      == Tally { already_here: 1 }
+    expect admin().send(Server.pasting.add_list(firm.july, "A. Rao, ASHA@EXAMPLE.COM, VIT", false))
+      == Counts { already_here: 1 }
     expect admin().send(Server.profile.of_offer(firm.asha)).contact == contact("asha")
     for intake_id in [firm.july, firm.september] {
       expect admin().send(Server.offers.add(intake_id, contact("asha"))) fails e
@@ -114,13 +113,13 @@ test "someone in another intake is moved only with the box ticked, and keeps all
   play(() => {
     (firm, since) = (set_up(), after_mail())
     list = "dev, dev@example.com\nA. Rao, Asha@example.com, VIT"
-    expect admin().send(Server.offers.add_list(firm.september, list, false)) fails e
+    expect admin().send(Server.pasting.add_list(firm.september, list, false)) fails e
       and e.message
         == "Line 2: asha is in July. To move them here, tick “Move anyone who's in another intake”. Nobody was added or moved."
     expect firm.is_as_set_up() and mails_since(since) == 0
 
-    expect admin().send(Server.offers.add_list(firm.september, list, true))
-      == Tally { added: 1, moved: 1 }
+    expect admin().send(Server.pasting.add_list(firm.september, list, true))
+      == Counts { added: 1, moved: 1 }
     expect names_in(firm.july) == ["bala"] and names_in(firm.september) == ["asha", "chitra", "dev"]
     asha = admin().send(Server.profile.of_offer(firm.asha))
     expect asha.contact == contact("asha") and asha.notes.map(it => it.text) == ["Called her"]
@@ -130,8 +129,8 @@ test "someone in another intake is moved only with the box ticked, and keeps all
     expect mails_to("asha", since) is [notice] and notice.contains("is now 15 September 2027.")
 
     again = after_mail()
-    expect admin().send(Server.offers.add_list(firm.september, list, each(false, true)))
-      == Tally { already_here: 2 }
+    expect admin().send(Server.pasting.add_list(firm.september, list, each(false, true)))
+      == Counts { already_here: 2 }
     expect mails_since(again) == 0
   })
 }
@@ -140,9 +139,9 @@ test "any recruiter can move someone, who is mailed only if their date differs" 
   play(() => {
     (firm, (ravi, _)) = (set_up(), invited("ravi", :recruiter))
     since = after_mail()
-    expect ravi.send(pasting(firm.july, ["chitra"], may_move: true)) == Tally { moved: 1 }
+    expect ravi.send(pasting(firm.july, ["chitra"], may_move: true)) == Counts { moved: 1 }
     twin = add_intake("July in Pune", "2027-07-15")
-    expect ravi.send(pasting(twin, ["bala"], may_move: true)) == Tally { moved: 1 }
+    expect ravi.send(pasting(twin, ["bala"], may_move: true)) == Counts { moved: 1 }
     expect names_in(firm.july) == ["asha", "chitra"] and names_in(twin) == ["bala"]
     expect mails_since(since) == 1
     expect mails_to("chitra", since) is [notice] and notice.contains("is now 15 July 2027.")
@@ -153,7 +152,7 @@ test "a line that can't be read stops the moves before it" {
   play(() => {
     (firm, since) = (set_up(), after_mail())
     list = list_of(["asha", "dev"]) + "Nobody, nobody"
-    expect admin().send(Server.offers.add_list(firm.september, list, true)) fails e
+    expect admin().send(Server.pasting.add_list(firm.september, list, true)) fails e
       and e.message.starts_with("Line 3: That isn't an email address.")
     expect firm.is_as_set_up() and mails_since(since) == 0
   })
@@ -168,7 +167,7 @@ test "those who are moved or already here count toward the 1,000" {
       and e.message == "Paste at most 1,000 graduates at a time."
     expect firm.is_as_set_up()
     expect admin().send(pasting(firm.july, names[..1_000], may_move: true))
-      == Tally { added: 998, moved: 1, already_here: 1 }
+      == Counts { added: 998, moved: 1, already_here: 1 }
   })
 }
 
@@ -181,7 +180,7 @@ test "a list can't bring anyone's date forward to less than 14 days away" {
       and e.message.contains("The earliest day allowed is 24 April 2027.")
     expect firm.is_as_set_up() and names_in(too_soon).is_empty() and mails_since(since) == 0
     expect admin().send(pasting(in_time, ["dev", "asha"], may_move: true))
-      == Tally { added: 1, moved: 1 }
+      == Counts { added: 1, moved: 1 }
   })
 }
 
@@ -195,7 +194,7 @@ test "after their joining date, someone is moved unless they have an outcome, an
       and e.message.starts_with("Line 2: asha's outcome has been recorded.")
     expect firm.is_as_set_up() and mails_since(since) == 0
 
-    expect admin().send(pasting(firm.september, ["bala"], may_move: true)) == Tally { moved: 1 }
+    expect admin().send(pasting(firm.september, ["bala"], may_move: true)) == Counts { moved: 1 }
     expect history_of("bala").map(it => it.0) == [7, 6, 5, 4, 3]
     says("bala", :certain)
   })
@@ -205,9 +204,9 @@ test "of three recruiters who paste the same list at once, one does the work and
   play(() => {
     (firm, recruiter, since) = (set_up(), admin(), after_mail())
     call = pasting(firm.september, ["dev", "asha", "chitra"], may_move: true)
-    tallies = tasks.map_index(3, _ => recruiter.send(call))
-    expect tallies.has(Tally { added: 1, moved: 1, already_here: 1 })
-    expect tallies.count(it => it == Tally { already_here: 3 }) == 2
+    replies = tasks.map_index(3, _ => recruiter.send(call))
+    expect replies.has(Counts { added: 1, moved: 1, already_here: 1 })
+    expect replies.count(it => it == Counts { already_here: 3 }) == 2
     expect mails_since(since) == 2
   })
 }
@@ -217,15 +216,15 @@ test "two lists that claim the same people at once don't split them" {
     (firm, recruiter) = (set_up(), admin())
     rivals = [firm.july, firm.september]
     names: List<Text> = ["asha", "bala", "chitra", "dev"]
-    tallies = tasks.map_index(2, i => recruiter.send(pasting(rivals[i], names, may_move: true)))
-    last = tallies.find(Tally { moved: 4 }) else panic("one of them came second")
+    replies = tasks.map_index(2, i => recruiter.send(pasting(rivals[i], names, may_move: true)))
+    last = replies.find(Counts { moved: 4 }) else panic("one of them came second")
     expect names_in(rivals[last]) == names and names_in(rivals[1 - last]).is_empty()
   })
 }
 
 // ## Addresses that an offer has left
 
-fn expect_reissued(call: ExportCall<Tally>, line: Int, from: Str, to: Str) {
+fn expect_reissued(call: ExportCall<Counts>, line: Int, from: Str, to: Str) {
   expect admin().send(call) fails e
     and e.message
       == "Line {line}: The offer at {from}@example.com was reissued, and is now at {to}@example.com. Nobody was added or moved."
@@ -249,7 +248,7 @@ test "an old sheet doesn't undo a reissue, in any intake, with the box ticked or
     expect names_in(september) == ["bala", "ahsa"] and names_in(july).is_empty()
     expect mails_since(since) == 0
     expect admin().send(pasting(september, ["bala", "dev", "asha"]))
-      == Tally { added: 1, already_here: 2 }
+      == Counts { added: 1, already_here: 2 }
   })
 }
 
@@ -261,7 +260,7 @@ test "each old address gives the offer's present one, until one graduate is adde
     for name in ["ahsa", "aasha"] { expect_reissued(pasting(september, [name]), 1, name, "asha") }
 
     ahsa = add_offer(september, "ahsa")
-    expect admin().send(pasting(september, ["ahsa"])) == Tally { already_here: 1 }
+    expect admin().send(pasting(september, ["ahsa"])) == Counts { already_here: 1 }
     admin().send(Server.corrections.delete(ahsa, Seen.of(contact("ahsa"))))
     expect_reissued(pasting(september, ["ahsa"]), 1, "ahsa", "asha")
   })
@@ -291,7 +290,7 @@ test "an address that was corrected or deleted in its first week is added like a
     correction = Edit.of(contact("blaa"), contact("bala"))
     _ = admin().send(Server.corrections.edit_contact(bala, correction))
     admin().send(Server.corrections.delete(dev, Seen.of(contact("dev"))))
-    expect admin().send(pasting(september, ["blaa", "dev"])) == Tally { added: 2 }
+    expect admin().send(pasting(september, ["blaa", "dev"])) == Counts { added: 2 }
   })
 }
 
@@ -304,11 +303,11 @@ test "a line of headings is skipped, but only above the first graduate" {
       "Name, Email ID\nDev, dev@example.com",
       "Name, E-mail Address\nEsha, esha@example.com",
     ] {
-      expect admin().send(Server.offers.add_list(september, list, false)) == Tally { added: 1 }
+      expect admin().send(Server.pasting.add_list(september, list, false)) == Counts { added: 1 }
     }
 
     upside_down = "Farid, farid@example.com\nName, Email"
-    expect admin().send(Server.offers.add_list(september, upside_down, false)) fails e
+    expect admin().send(Server.pasting.add_list(september, upside_down, false)) fails e
       and e.message.starts_with("Line 2: That isn't an email address.")
   })
 }
@@ -320,7 +319,7 @@ test "a refusal names the first line that can't be read, or else the first that'
     admin().send(reissuing(add_offer(september, "ahsa"), "asha"))
 
     unreadable = list_of(["ahsa", "bala"]) + "Dev, nobody"
-    expect admin().send(Server.offers.add_list(september, unreadable, false)) fails e
+    expect admin().send(Server.pasting.add_list(september, unreadable, false)) fails e
       and e.message.starts_with("Line 3: That isn't an email address.")
     expect admin().send(pasting(september, ["bala", "ahsa", "bala"])) fails e
       and e.message.starts_with("Line 1: bala is in July.")
@@ -339,8 +338,8 @@ test "one list can mix typed lines with a spreadsheet's, and a refusal names the
       "Chitra M, chitra@example.com, COEP\t",
     ]
 
-    expect admin().send(Server.offers.add_list(september, mixed.join("\n"), false))
-      == Tally { added: 3 }
+    expect admin().send(Server.pasting.add_list(september, mixed.join("\n"), false))
+      == Counts { added: 3 }
     expect admin().send(Server.roster.graduates(september)).map(it => "{it.name}|{it.college}")
       == ["Asha Rao|NIT Trichy", "Rao, Bala|VIT, Vellore", "Chitra M|COEP"]
 
@@ -357,13 +356,65 @@ test "one list can mix typed lines with a spreadsheet's, and a refusal names the
         "Line 4: Nobody's joining date can be brought forward",
       ),
     ] {
-      expect admin().send(Server.offers.add_list(intake_id, list, true)) fails e
+      expect admin().send(Server.pasting.add_list(intake_id, list, true)) fails e
         and e.message.starts_with(refusal)
     }
   })
 }
 
 // ## Through the page
+
+test "a pasted list is added whole or not at all" with test_tabs {
+  play(() => {
+    july = add_intake("July", "2027-07-05")
+    tab = admin().open_tab("/intakes/{july}/graduates")
+    tab.click("Add graduates")
+    tab.click("Paste a list")
+    tab.type(css("textarea"), "Bala, b@x.in\nAsha, a@x.in\nBalan, B@x.in")
+    tab.click("Add all")
+    expect tab.is_visible("Line 3: b@x.in is also on line 1. Nobody was added or moved.")
+    expect admin().send(Server.roster.graduates(july)).is_empty()
+    tab.type(css("textarea"), "Bala, b@x.in\nAsha, a@x.in")
+    tab.click("Add all")
+    expect tab.is_visible("2 added, 0 moved and 0 already here.")
+    expect tab.texts(css(".person b")) == ["Asha", "Bala"]
+  })
+}
+
+test "a pasted list is still there after a look at the other tab" with test_tabs {
+  play(() => {
+    tab = admin().open_tab("/intakes/{add_intake("July", "2027-07-05")}/graduates")
+    tab.click("Add graduates")
+    tab.click("Paste a list")
+    tab.type(css("textarea"), "Bala, b@x.in")
+    tab.click("One graduate")
+    tab.click("Paste a list")
+    expect tab.value(css("textarea")) == "Bala, b@x.in"
+  })
+}
+
+test "each tab of the dialog adds just what was typed in it, however often they're changed"
+    with test_tabs {
+  play(() => {
+    july = add_intake("July", "2027-07-05")
+    tab = admin().open_tab("/intakes/{july}/graduates")
+    tab.click("Add graduates")
+    tab.type("Name", "Asha")
+    tab.type("Email", "a@x.in")
+    tab.type("College", "VIT")
+    tab.click("Paste a list")
+    tab.type(css("textarea"), "Bala, b@x.in, NIT")
+    tab.click("One graduate")
+
+    is_list = each(false, true)
+    if is_list { tab.click("Paste a list") }
+    expect tab.is_visible("Add all") == is_list and tab.is_visible(role(:button, "Add")) != is_list
+    tab.click(if is_list { "Add all" } else { "Add" })
+    added = admin().send(Server.roster.graduates(july))
+    expect added.map(it => "{it.name} {it.address} {it.college}")
+      == [if is_list { "Bala b@x.in NIT" } else { "Asha a@x.in VIT" }]
+  })
+}
 
 test "the box starts unticked each time, and the recruiter is told the counts" with test_tabs {
   play(() => {
@@ -402,7 +453,7 @@ test "someone who is moved takes their new intake's stage, and leaves the old on
     expect intakes_and_rates(tab) == ["meera December 33%", "nila December 33%"]
 
     january = add_intake("January", "2028-01-31")
-    expect admin().send(pasting(january, ["nila"], may_move: true)) == Tally { moved: 1 }
+    expect admin().send(pasting(january, ["nila"], may_move: true)) == Counts { moved: 1 }
     tab.reload()
     expect intakes_and_rates(tab) == ["meera December 33%", "nila January Unknown"]
     tab.visit("/intakes/{firm.december}")

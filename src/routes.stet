@@ -13,6 +13,7 @@ import ./notices
 import ./offers
 import ./outcomes
 import ./outlooks
+import ./pasting
 import ./patterns
 import ./people
 import ./practice
@@ -43,6 +44,7 @@ pub fn add(edit router: backend.Router) {
   offers.add_routes(edit router)
   outcomes.add_routes(edit router)
   outlooks.add_routes(edit router)
+  pasting.add_routes(edit router)
   patterns.add_routes(edit router)
   people.add_routes(edit router)
   practice.add_routes(edit router)

@@ -38,8 +38,8 @@ def longest_line(number):
 
 def paste(intake, first, may_move=False):
     lines = "\n".join(longest_line(first + n) for n in range(PEOPLE))
-    tally = call("offers/add_list", intake_id=intake, list=lines, may_move=may_move)
-    return tally["added"], tally["moved"], tally["already_here"]
+    counts = call("pasting/add_list", intake_id=intake, list=lines, may_move=may_move)
+    return counts["added"], counts["moved"], counts["already_here"]
 
 
 def check():

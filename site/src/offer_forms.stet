@@ -3,9 +3,10 @@ import editing { Draft }
 import widgets/dialog
 import widgets/tabs
 import widgets/toasts
-import ../../share/pasting { move_box_label }
+import ../../share/labels { move_box_label }
 import ../../src/contacts { Contact }
-import ../../src/offers { Tally }
+import ../../src/offers
+import ../../src/pasting { Counts }
 import ./layout { Field }
 
 table Way | label: Str {
@@ -52,8 +53,8 @@ view AddOneForm(intake_id: Text, on.close) {
 view AddListForm(intake_id: Text, on.close) {
   <form
     on.submit={
-      tally = await Server.offers.add_list(intake_id, form)
-      toasts.show(in_words(tally), kind: :success)
+      counts = await Server.pasting.add_list(intake_id, form)
+      toasts.show(in_words(counts), kind: :success)
       await on.close()
     }
   >
@@ -79,9 +80,9 @@ view AddListForm(intake_id: Text, on.close) {
   </form>
 }
 
-fn in_words(tally: Tally) -> Text {
-  (added, moved) = (tally.added.with_commas(), tally.moved.with_commas())
-  "{added} added, {moved} moved and {tally.already_here.with_commas()} already here."
+fn in_words(counts: Counts) -> Text {
+  (added, moved) = (counts.added.with_commas(), counts.moved.with_commas())
+  "{added} added, {moved} moved and {counts.already_here.with_commas()} already here."
 }
 
 pub view ContactFields(edit contact: Draft<Contact>) {

@@ -1,6 +1,7 @@
 // The firm's calendar. A month's check opens and closes at midnight in India, wherever the server
 // or the graduate happens to be.
 import time { Date, YearMonth }
+import zone
 
 // India's clocks don't change in summer.
 const ahead_of_utc = 330m
@@ -17,6 +18,9 @@ pub fn date(moment: Moment) -> Date {
 
 // The moment at which the next month begins.
 pub fn end_of(month: YearMonth) -> Moment { month.last_day().start_of_day() + 24h - ahead_of_utc }
+
+// A date as mails and refusals give it, such as "5 July 2027".
+pub fn in_words(day: Date) -> Text { zone.format("%-d %B %Y", day.start_of_day()) }
 
 test "a month ends at midnight in India" {
   last_second = time.parse("2027-03-31T18:29:59Z") else panic("that's a time")

@@ -6,6 +6,7 @@ import server/jobs
 import server/rules
 import ../share/india
 import ./mail_settings { Mailer }
+import ./mailing
 import ./reminders
 import ./state { database, State }
 
@@ -24,7 +25,7 @@ pub fn queue_reissued(db: State, edit tx: Tx, old_address: Str) {
 pub fn send_reissued() {
   mailer = mail_settings.mailer() catch _ { return }
   Reissued {}.run_calls(database, :one_peer, job => {
-    reminders.deliver(mailer, job.value, "An offer has been reissued", reissued_letter)
+    mailing.deliver_to_holder(mailer, job.value, "An offer has been reissued", reissued_letter)
   })
 }
 
@@ -77,7 +78,7 @@ const until_taken = jobs.Options { give_up: :not_ever, max_concurrent_per_owner:
 
 // This runs until the server stops.
 pub fn send_new_dates() {
-  (mailer, site_url) = (mail_settings.mailer(), mail_settings.site_url()) catch _ { return }
+  (mailer, site_url) = mail_settings.mailer_and_site_url() catch _ { return }
   NewDates {}.run(
     database,
     :one_peer,
@@ -96,13 +97,12 @@ fn send_new_date(mailer: Mailer, site_url: Href, offer_id: Str) -> Date? {
   offer = try db.offers.get(offer_id)
   intake = db.intakes.get(offer.intake_id) else panic("every offer belongs to an intake")
   if intake.starts_on < today { return none }
-  var text =
-    "Hello {offer.name},\n\nYour joining date is now {reminders.in_words(intake.starts_on)}.\n"
+  var text = "Hello {offer.name},\n\nYour joining date is now {india.in_words(intake.starts_on)}.\n"
   if reminders.awaiting_answer(db, offer_id, today) is not none {
-    text.add("\nPlease answer this month's check. {reminders.how_to_answer(site_url)}")
+    text.add("\nPlease answer this month's check. {mailing.how_to_answer(site_url)}")
   }
 
-  reminders.deliver(mailer, offer.address, "Your joining date has changed", text)
+  mailing.deliver_to_holder(mailer, offer.address, "Your joining date has changed", text)
   intake.starts_on
 }
 

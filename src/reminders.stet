@@ -1,14 +1,12 @@
 // The mail that asks a graduate to answer this month's check.
-import error
-import smtp
 import time { Date }
 import tzdata
 import zone
 import server/backend { Tx }
 import server/jobs
-import server/mail
 import ../share/india
 import ./mail_settings { Mailer }
+import ./mailing
 import ./state { database, Intake, Offer, State }
 
 // Each job holds an offer's id, so the address is looked up when the mail is sent.
@@ -56,7 +54,7 @@ pub fn awaiting_answer(db: State, offer_id: Str, today: Date) -> (Offer, Intake)
 
 // This runs until the server stops. account_mail logs what's wrong with the settings.
 pub fn send_queued() {
-  (mailer, site_url) = (mail_settings.mailer(), mail_settings.site_url()) catch _ { return }
+  (mailer, site_url) = mail_settings.mailer_and_site_url() catch _ { return }
   Reminders {}.run_calls(database, :one_peer, job => send(mailer, site_url, job.value))
 }
 
@@ -64,43 +62,13 @@ fn send(mailer: Mailer, site_url: Href, offer_id: Str) {
   today = india.date(Clock.now())
   (offer, intake) = awaiting_answer(database.state(), offer_id, today) else return
   subject = "Are you still planning to join? ({zone.format("%B", today.start_of_day())})"
-  deliver(mailer, offer.address, subject, letter(offer, intake, site_url))
+  mailing.deliver_to_holder(mailer, offer.address, subject, letter(offer, intake, site_url))
 }
-
-// Call this in a job, which is tried again if it fails.
-pub fn deliver(mailer: Mailer, to: Str, subject: Str, text: Str) {
-  address = smtp.Address.parse_international(to)
-    else fail jobs.give_up(error.other("an offer's address can't be mailed"))
-  message = smtp.Mail {
-    sender: smtp.Mailbox { name: "", address: mailer.sender },
-    to: [smtp.Mailbox { name: "", address }],
-    subject,
-    text,
-  }
-
-  with mail.Transport = mailer.relay { jobs.require_sent(mail.try_send("", message)) }
-}
-
-pub fn in_words(date: Date) -> Text { zone.format("%-d %B %Y", date.start_of_day()) }
 
 fn letter(offer: Offer, intake: Intake, site_url: Href) -> Text {
   """
     Hello {offer.name},
 
-    Your joining date is {in_words(intake.starts_on)}. Each month until then, we ask whether you're certain, wavering or withdrawing. {how_to_answer(site_url)}
-    """
-}
-
-// This ends any mail that asks for an answer.
-pub fn how_to_answer(site_url: Href) -> Text {
-  """
-    It takes a few seconds:
-
-    {site_url}
-
-    The first time, choose "Create an account", and use this email address.
-
-    Your offer stands whatever you answer, and also if you don't.
-
+    Your joining date is {india.in_words(intake.starts_on)}. Each month until then, we ask whether you're certain, wavering or withdrawing. {mailing.how_to_answer(site_url)}
     """
 }

@@ -6,7 +6,6 @@ import ../share/india
 import ./access
 import ./intakes { Plan }
 import ./notices
-import ./reminders
 import ./responses { Spell }
 import ./rules
 import ./state { Offer, State }
@@ -144,7 +143,7 @@ fn why_too_early(date: Date, earliest: Date, today: Date) -> Text? {
     "Nobody's joining date can be brought forward to less than {notice_days} days away."
   }
 
-  "{why} The earliest day allowed is {reminders.in_words(earliest)}."
+  "{why} The earliest day allowed is {india.in_words(earliest)}."
 }
 
 // Queues that date's mail for each of an intake's offers, and for no other.

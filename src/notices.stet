@@ -53,17 +53,18 @@ pub fn queue_new_date(edit db: State, edit tx: Tx, offer_id: Str, date: Date) {
   NewDates {}.add(edit tx, offer_id, offer_id)
 }
 
-// An earlier release listed nobody, and gave up on these mails. So a start picks up any that it
-// left.
+// Every start retries at once the new dates' mail that's waiting, and lists its graduates as still
+// to be told. The listing is for mail from an earlier release, which listed nobody. That release
+// also gave up on some mails, and those are retried too.
 pub fn resume_new_dates() {
   queued = database.jobs()
   if queued.count(NewDates {}) + queued.count_given_up(NewDates {}) == 0 { return }
-  database.change(rules.no_caller(), list_queued) catch e {
+  database.change(rules.no_caller(), retry_and_list_waiting) catch e {
     logging.warn("the new dates' mail that was waiting may not all be listed or retried: {e}")
   }
 }
 
-fn list_queued(edit db: State, edit tx: Tx) {
+fn retry_and_list_waiting(edit db: State, edit tx: Tx) {
   NewDates {}.retry_all_now(edit tx)
   for id in db.offers.all().keys() {
     if NewDates {}.count_for(tx, id) == 0 { continue }

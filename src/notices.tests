@@ -277,6 +277,21 @@ test "an address that has been refused for days holds up no later mail" {
   })
 }
 
+test "a start retries a waiting mail at once, however long it has been refused" {
+  play(() => {
+    september = add_intake("September", "2027-09-15")
+    (_, since) = (add_offer(september, "asha"), after_mail())
+    fill_mailbox_of("asha")
+    _ = admin().send(setting_date(september, "2027-07-05"))
+    wait(2h)
+    kill()
+    set_peer("smtp", :ok)
+    start([])
+    wait(5s)
+    expect mails_to("asha", since).size == 1 and count_untold(september) == 0
+  })
+}
+
 test "a mail that an earlier release queued is listed at a start" {
   var db = State {}
   var tx = saved_state.fake_tx("", day("2027-03-05").start_of_day(), 0)
@@ -287,7 +302,7 @@ test "a mail that an earlier release queued is listed at a start" {
   }
 
   for id in ["asha", "asha", "deleted"] { NewDates {}.add(edit tx, id, id) }
-  list_queued(edit db, edit tx)
+  retry_and_list_waiting(edit db, edit tx)
   expect db.untold.all().to_list() == [("asha", day("2027-03-25"))]
 }
 

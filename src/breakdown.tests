@@ -1,24 +1,10 @@
-import calls { Edit, Seen }
 import test_tabs { BrowserTab, css, role }
 import server/scenarios
-import ./account { signed_in }
-import ./checks { Said }
-import ./helpers { admin, rows, says, setting_date }
+import ./helpers { admin, make_three_cases_enough, rows, says, setting_date }
 import ./main { play }
-import ./patterns
 import ./story
 
 with scenarios
-
-fn wavers(name: Str, reason: Reason) {
-  graduate = signed_in(name)
-  check = graduate.send(Server.checks.mine())?.check else panic("no check is open")
-  graduate.send(Server.checks.answer(Seen.of(check), Said {
-    answer: :wavering,
-    reason,
-    comment: "",
-  }))
-}
 
 test "an intake shows its groups, and lists the unknown ones apart" with test_tabs {
   play(() => {
@@ -60,10 +46,10 @@ fn admin_tab_at(intake_id: Str) -> BrowserTab { admin().open_tab("/intakes/{inta
 test "only the reason in each person's newest reply is counted" with test_tabs {
   play(() => {
     told = story.tell()
-    wavers("asha", :location)
-    wavers("bala", :pay)
-    wavers("dev", :pay)
-    wavers("esha", :studies)
+    says("asha", :wavering, reason: :location)
+    says("bala", :wavering, reason: :pay)
+    says("dev", :wavering, reason: :pay)
+    says("esha", :wavering, reason: :studies)
     _ = admin().send(setting_date(told.late_may, "2027-09-06"))
     helpers.go_to("2027-06-02")
     says("esha", :certain)
@@ -97,7 +83,7 @@ test "a finished intake is compared with what the earlier ones foretold" with te
 // Nobody ever answers, so May teaches that 3 of 4 join after two silences.
 test "an intake is judged by those that started before it, and not on the same day" with test_tabs {
   play(() => {
-    _ = admin().send(Server.patterns.set_min_cases(Edit.of(10, 3)))
+    make_three_cases_enough()
     is_same_day = each(false, true)
     may = helpers.add_intake("May", if is_same_day { "2027-05-31" } else { "2027-05-03" })
     late_may = helpers.add_intake("Late May", "2027-05-31")

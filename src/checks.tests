@@ -1,15 +1,10 @@
 import test_tabs { css, wait }
 import server/scenarios { anonymous, kill, start }
 import ./account { joined, signed_in }
-import ./helpers { add_graduate, add_intake, add_offer, admin, answering, go_to, says }
+import ./helpers { add_graduate, add_intake, add_offer, admin, answering, go_to, history_of, says }
 import ./main { play }
 
 with scenarios
-
-fn responses_of(name: Str) -> List<Response> {
-  offer = signed_in(name).send(Server.checks.mine()) else panic("they have no offer")
-  offer.history.map(entry => entry.response)
-}
 
 test "a graduate has only their own replies, and a month's last one is kept" {
   play(() => {
@@ -20,7 +15,7 @@ test "a graduate has only their own replies, and a month's last one is kept" {
     says("bala", :withdrawing)
     kill()
     start([])
-    expect responses_of("asha") == [:wavering] and responses_of("bala") == [:withdrawing]
+    expect history_of("asha") == [(3, :wavering)] and history_of("bala") == [(3, :withdrawing)]
   })
 }
 
@@ -30,7 +25,8 @@ test "after months of silence, or saying that they'll withdraw, a graduate can s
     says("asha", :withdrawing)
     go_to("2027-07-04")
     says("asha", :certain)
-    expect responses_of("asha") == [:certain, :silent, :silent, :silent, :withdrawing]
+    expect history_of("asha")
+      == [(7, :certain), (6, :silent), (5, :silent), (4, :silent), (3, :withdrawing)]
   })
 }
 
@@ -54,7 +50,7 @@ test "a page that's behind can't answer a closed check, or undo a newer reply" {
     on_the_eve = answering(signed_in("asha"), :withdrawing)
     go_to("2027-07-05")
     expect signed_in("asha").send(on_the_eve) fails e and e.message.contains("no more checks")
-    expect responses_of("asha") == [:silent, :silent, :silent, :certain]
+    expect history_of("asha") == [(6, :silent), (5, :silent), (4, :silent), (3, :certain)]
   })
 }
 
@@ -111,7 +107,7 @@ test "a page that's left open past midnight moves on to the new month's check" w
     expect tab.is_visible("This check is open until Apr 30.")
     tab.click("Certain")
     tab.click("Send my answer")
-    expect responses_of("asha") == [:certain, :silent]
+    expect history_of("asha") == [(4, :certain), (3, :silent)]
   })
 }
 
@@ -145,11 +141,10 @@ test "whatever another device has said, sending again saves just what the form h
       tab.type(css("textarea"), typed.comment)
     }
 
-    check = asha.send(Server.checks.mine())?.check else panic("no check is open")
-    elsewhere = Said { answer: each(:certain, :wavering), reason: :pay, comment: "From my phone" }
-    asha.send(Server.checks.answer(Seen.of(check), elsewhere))
+    elsewhere: Answer = each(:certain, :wavering)
+    asha.send(answering(asha, elsewhere, "From my phone", reason: :pay))
     tab.click("Send my answer")
-    expect responses_of("asha") == [elsewhere.answer.response()]
+    expect history_of("asha") == [(3, elsewhere.response())]
     tab.click("Send my answer")
     expect asha.send(Server.checks.mine())?.check?.said == typed
   })
@@ -162,7 +157,7 @@ test "an answer is saved once, even if the server crashes or its disk fails" {
     call = answering(signed_in("asha"), :wavering)
     _ = simulate(() => asha.post_call(call))
     asha.send(call)
-    expect responses_of("asha") == [:wavering]
+    expect history_of("asha") == [(3, :wavering)]
   })
 }
 
@@ -175,7 +170,7 @@ test "an answer is saved, whatever the network does" with test_tabs {
     tab.click("Send my answer")
     wait(45s)
     expect tab.is_visible("Thank you. You said that you're certain.")
-    expect responses_of("asha") == [:certain]
+    expect history_of("asha") == [(3, :certain)]
   })
 }
 

@@ -5,23 +5,35 @@ import test_tabs { BrowserTab, css }
 import time { Date }
 import server/scenarios { Checkpoint, TestClient, checkpoint, move_clock, wait }
 import ./account { joined, signed_in }
-import ../share/answers { Answer, Outcome, Response }
+import ../share/answers { Answer, Outcome, Reason, Response }
 import ./checks { Said }
 import ./contacts { Contact }
 import ./intakes { Plan }
 import ./offers
 import ./outcomes { ShownOutcome }
+import ./patterns
 import ./profile
 import ./reissues
 import ./rescheduling
+import ./responses { Spell }
 
 pub fn day(text: Str) -> Date { Date.parse(text) else panic("{text} isn't a date") }
 
+pub fn spell(from: Str, until: Str) -> Spell { Spell { from: day(from), until: day(until) } }
+
 pub fn admin() -> TestClient { signed_in("admin") }
+
+// A pattern starts out needing ten past cases, which would take a large cast.
+pub fn make_three_cases_enough() {
+  _ = admin().send(Server.patterns.set_min_cases(Edit.of(10, 3)))
+}
 
 pub fn add_intake(name: Str, starts_on: Str, seats: Int = 10) -> Text {
   admin().send(Server.intakes.add(Plan { name, starts_on: day(starts_on), seats }))
 }
+
+// An intake for a scene that only needs one that's months away.
+pub fn add_september() -> Text { add_intake("September", "2027-09-01") }
 
 pub fn contact(name: Str) -> Contact {
   email = Email.read("{name}@example.com") else panic("that's an address")
@@ -40,14 +52,19 @@ pub fn go_to(date: Str) {
 }
 
 // The call that answers the check which this graduate can see now.
-pub fn answering(graduate: TestClient, answer: Answer, comment: Str = "") -> ExportCall<()> {
+pub fn answering(
+  graduate: TestClient,
+  answer: Answer,
+  comment: Str = "",
+  reason: Reason? = none,
+) -> ExportCall<()> {
   check = graduate.send(Server.checks.mine())?.check else panic("no check is open")
-  Server.checks.answer(Seen.of(check), Said { answer, reason: none, comment })
+  Server.checks.answer(Seen.of(check), Said { answer, reason, comment })
 }
 
-pub fn says(name: Str, answer: Answer, comment: Str = "") {
+pub fn says(name: Str, answer: Answer, comment: Str = "", reason: Reason? = none) {
   graduate = signed_in(name)
-  graduate.send(answering(graduate, answer, comment))
+  graduate.send(answering(graduate, answer, comment, reason))
 }
 
 // Gives someone an offer and an account, and returns the offer's id.

@@ -7,15 +7,11 @@
 //   silent → silent      1 of 3   1 of 3   1 of 3   1 of 3
 //
 // December's intake has twenty offers from 1 August, and joins on 15 December.
-import calls { Edit }
 import time { Date }
-import ../share/answers { Outcome }
-import ./helpers { add_graduate, add_intake, admin, day, go_to, recording, says }
-import ./patterns
-import ./story { answer_for }
-
-// `answers` has a letter for each month from March, as in story.tests.
-data Part { name: Str, answers: Str, outcome: Outcome? = none }
+import ./helpers {
+  add_graduate, add_intake, admin, day, go_to, make_three_cases_enough, recording, says,
+}
+import ./story { Part, answer_for }
 
 const july: List<Part> = [
   Part { name: "j1", answers: "ccccc", outcome: :joined },
@@ -43,7 +39,7 @@ pub data History {
 }
 
 pub fn until(date: Str) -> History {
-  _ = admin().send(Server.patterns.set_min_cases(Edit.of(10, 3)))
+  make_three_cases_enough()
   var history = History { today: day("2027-03-01"), july: add_intake("July", "2027-07-15") }
   for part in july {
     history.offers[part.name] = add_graduate(history.july, part.name)

@@ -13,7 +13,8 @@ import ./contacts { Contact }
 import ./cooled
 import ./corrections
 import ./helpers {
-  add_intake, add_offer, admin, after_mail, contact, day, go_to, mails_to, reissuing, setting_date,
+  add_intake, add_offer, admin, after_mail, contact, day, go_to, mails_to, make_three_cases_enough,
+  reissuing, setting_date,
 }
 import ./main { play }
 import ./notes
@@ -66,7 +67,7 @@ type Steps = List<Step> where it.size <= 16
 
 // ## The model
 
-const min_cases = 3
+const min_cases = 3  // `compare` makes three enough on the server too.
 
 // `login` is their address, up to the @. `set_aside` has what had been said before each reissue.
 // `noted` has the months whose response has been followed by a note.
@@ -535,7 +536,7 @@ fn Firm.check_graduates_screens(self) {
 }
 
 fn compare(steps: [Step]) {
-  _ = admin().send(Server.patterns.set_min_cases(Edit.of(10, min_cases)))
+  make_three_cases_enough()
   dates: List<Text> = ["2027-04-08", "2027-06-01"]
   var firm = Firm {
     today: day("2027-03-01"),

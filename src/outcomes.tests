@@ -1,13 +1,13 @@
-import calls { Edit }
 import tasks
 import test_tabs { BrowserTab, becomes_true, css, in_row, role }
 import server/scenarios
 import ../share/heads
 import ./account { signed_in }
 import ./breakdown
-import ./helpers { add_graduate, add_intake, add_offer, admin, go_to, recording, rows, says }
+import ./helpers {
+  add_graduate, add_intake, add_offer, admin, go_to, make_three_cases_enough, recording, rows, says,
+}
 import ./main { play }
-import ./patterns
 import ./roster
 import ./story
 
@@ -104,7 +104,7 @@ const first_recorded: List<Outcome?> = [:joined, :joined, :joined, :did_not_join
 
 // It's 10 May, everyone has been certain twice, and May's outcomes are `first_recorded`.
 fn set_up() -> Firm {
-  _ = admin().send(Server.patterns.set_min_cases(Edit.of(10, 3)))
+  make_three_cases_enough()
   (may, late_may) = (add_intake("May", "2027-05-03"), add_intake("Late May", "2027-05-31"))
   names = ["asha", "bala", "chitra", "dev", "esha", "farid", "gita", "hari", "indu"]
   offers = names[..5].map(name => add_graduate(may, name))

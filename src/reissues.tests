@@ -8,8 +8,8 @@ import ./checks
 import ./cooled
 import ./corrections
 import ./helpers {
-  add_graduate, add_intake, add_offer, admin, answering, contact, go_to, history_of, reissuing,
-  says, setting_date,
+  add_graduate, add_intake, add_offer, add_september, admin, answering, contact, go_to, history_of,
+  reissuing, says, setting_date,
 }
 import ./main { play }
 import ./notes
@@ -17,8 +17,6 @@ import ./people { invited }
 import ./profile
 
 with scenarios
-
-fn september() -> Text { add_intake("September", "2027-09-01") }
 
 // Asha's offer went to a stranger, who replied twice. This ends on 10 June, and returns its id.
 fn mistype(intake_id: Str) -> Text {
@@ -43,7 +41,7 @@ fn expect_settled(id: Str, by: Str = "admin") {
 
 test "a reissued offer starts afresh with its new holder, and is counted once" {
   play(() => {
-    intake_id = september()
+    intake_id = add_september()
     id = mistype(intake_id)
     admin().send(Server.notes.add(id, "This isn't her"))
     admin().send(reissuing(id, "asha"))
@@ -77,7 +75,7 @@ test "a reissued offer starts afresh with its new holder, and is counted once" {
 
 test "a new holder is only silent for a month in which they had seven days" {
   play(() => {
-    id = add_offer(september(), "ahsa")
+    id = add_offer(add_september(), "ahsa")
     (_, date) = (joined("asha"), each("2027-06-24", "2027-06-25"))
     go_to(date)
     admin().send(reissuing(id, "asha"))
@@ -100,7 +98,7 @@ test "silences from before a date was put off are set aside too" {
 
 test "the old address is free, and never sees its replies again" {
   play(() => {
-    intake_id = september()
+    intake_id = add_september()
     id = mistype(intake_id)
     admin().send(reissuing(id, "asha"))
     if each(true, false) {
@@ -115,7 +113,7 @@ test "the old address is free, and never sees its replies again" {
 
 test "a reissue takes an admin, a reason, a free address and a date that's still to come" {
   play(() => {
-    intake_id = september()
+    intake_id = add_september()
     (id, _) = (add_graduate(intake_id, "asha"), add_offer(intake_id, "bala"))
     (riya, _) = invited("riya", :recruiter)
     for user in [riya, signed_in("asha")] {
@@ -134,7 +132,7 @@ test "a reissue takes an admin, a reason, a free address and a date that's still
 
 test "a screen that's behind can't reissue an offer again" {
   play(() => {
-    id = add_offer(september(), "ahsa")
+    id = add_offer(add_september(), "ahsa")
     (first, second) = (reissuing(id, "asha"), reissuing(id, "aasha"))
     admin().send(first)
     expect admin().send(second) fails e and e.code == "changed_elsewhere"
@@ -144,7 +142,7 @@ test "a screen that's behind can't reissue an offer again" {
 test "if two reissues and an answer come at once, one reissue is made, and takes any answer" {
   set_time_limit(2m)
   play(() => {
-    id = add_graduate(september(), "ahsa")
+    id = add_graduate(add_september(), "ahsa")
     stranger = signed_in("ahsa")
     sent = [
       admin().new_call(reissuing(id, "asha")),
@@ -162,7 +160,7 @@ test "if two reissues and an answer come at once, one reissue is made, and takes
 
 test "a reissue in the first week neither lengthens that week, nor undoes a reply's ending it" {
   play(() => {
-    id = add_graduate(september(), "ahsa")
+    id = add_graduate(add_september(), "ahsa")
     has_reply = each(true, false)
     if has_reply { says("ahsa", :certain) }
     go_to("2027-03-05")
@@ -201,7 +199,7 @@ test "a reissue ends the first week, though a name can be edited and it can be r
 test "an admin reissues an offer, and recruiters see each time that was done" with test_tabs {
   play(() => {
     _ = invited("riya", :recruiter)
-    id = mistype(september())
+    id = mistype(add_september())
     tab = admin().open_tab("/offers/{id}")
     tab.click("Reissue")
     tab.type("New email", "Asha@example.com")

@@ -1,7 +1,5 @@
 import calls { Edit }
-import server/scenarios {
-  Checkpoint, checkpoint, kill, last_as_reply, move_clock, set_peer, start, wait,
-}
+import server/scenarios { checkpoint, kill, last_as_reply, move_clock, set_peer, start, wait }
 import ./breakdown
 import ./corrections
 import ./helpers {
@@ -17,11 +15,7 @@ fn mails_on(date: Str) -> List<Int> {
   since = checkpoint()
   go_to(date)
   wait(30s)
-  ["asha", "bala"].map(name => count_to(name, since))
-}
-
-fn count_to(name: Str, since: Checkpoint) -> Int {
-  since.outgoing_calls("MAIL {name}@example.com").size
+  ["asha", "bala"].map(name => mails_to(name, since).size)
 }
 
 test "a graduate is mailed when they're added, and at a corrected address" {
@@ -31,7 +25,7 @@ test "a graduate is mailed when they're added, and at a corrected address" {
     wait(30s)
     _ = admin().send(Server.corrections.edit_contact(id, Edit.of(contact("ahsa"), contact("asha"))))
     wait(30s)
-    expect count_to("ahsa", since) == 1 and count_to("asha", since) == 1
+    expect mails_to("ahsa", since).size == 1 and mails_to("asha", since).size == 1
     body = last_as_reply(since.outgoing_calls("MAIL asha@")).body
     expect body.contains("5 July 2027") and body.contains("https://app.example")
   })
@@ -71,7 +65,7 @@ test "a round that the server was down for is made once, when it's back" {
     wait(30s)
     kill()
     start([])
-    expect mails_on("2027-04-04") == [0, 0] and count_to("asha", since) == 1
+    expect mails_on("2027-04-04") == [0, 0] and mails_to("asha", since).size == 1
   })
 }
 
@@ -102,7 +96,7 @@ test "a round doesn't repeat the mail for an offer that was reissued that mornin
     since = checkpoint()
     admin().send(reissuing(id, "asha"))
     wait(30s)
-    expect mails_on("2027-03-20") == [0, 0] and count_to("asha", since) == 1
+    expect mails_on("2027-03-20") == [0, 0] and mails_to("asha", since).size == 1
     expect mails_on("2027-04-01") == [1, 0]
   })
 }
@@ -117,7 +111,7 @@ test "a reminder outlasts a relay that's down, and a restart" {
     since = checkpoint()
     set_peer("smtp", :ok)
     wait(20m)
-    expect count_to("asha", since) == 1
+    expect mails_to("asha", since).size == 1
   })
 }
 

@@ -1,6 +1,4 @@
-import ./helpers { day }
-
-fn spell(from: Str, until: Str) -> Spell { Spell { from: day(from), until: day(until) } }
+import ./helpers { day, spell }
 
 // The trail as "3 certain, 4 silent", where each number is a month of 2027.
 fn trail_on(today: Str, spells: [Spell], given: [(Int, Answer)] = []) -> Text {

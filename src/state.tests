@@ -1,6 +1,6 @@
 // These tests break each rule on purpose. The mutations never do, so nothing else would notice if a
 // rule were weakened or removed.
-import ./helpers { day }
+import ./helpers { day, spell }
 
 fn sample_state() -> State {
   var sample = State {}
@@ -285,8 +285,6 @@ test "an offer that has an outcome isn't moved" {
 
   expect is_saved == (offer.outcome is none)
 }
-
-fn spell(from: Str, until: Str) -> Spell { Spell { from: day(from), until: day(until) } }
 
 test "a new offer is asked from today, for an intake that's still to come" {
   with_a_past = each(

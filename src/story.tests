@@ -6,14 +6,14 @@
 //   certain → wavering   1 of 3
 //   silent → silent      1 of 5
 //   wavering → certain   2 of 2, which is too few
-import calls { Edit }
 import ../share/answers { Answer, Outcome }
-import ./helpers { add_graduate, add_intake, add_offer, admin, go_to, recording, says }
-import ./patterns
+import ./helpers {
+  add_graduate, add_intake, add_offer, admin, go_to, make_three_cases_enough, recording, says,
+}
 
 // `answers` has a letter for each month from March: c for certain, w for wavering, x for
 // withdrawing, and - for no reply.
-data Part { name: Str, answers: Str, outcome: Outcome? = none }
+pub data Part { name: Str, answers: Str, outcome: Outcome? = none }
 
 const may: List<Part> = [
   Part { name: "m1", answers: "cc-", outcome: :joined },
@@ -49,7 +49,7 @@ const late_may: List<Part> = [
 pub data Story { may: Text, late_may: Text, offers: Map<Text, Text> }
 
 pub fn tell() -> Story {
-  _ = admin().send(Server.patterns.set_min_cases(Edit.of(10, 3)))
+  make_three_cases_enough()
   var story = Story {
     may: add_intake("May", "2027-05-03", seats: 8),
     late_may: add_intake("Late May", "2027-05-31", seats: 5),

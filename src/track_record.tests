@@ -4,7 +4,8 @@ import server/scenarios
 import ../share/heads
 import ./breakdown
 import ./helpers {
-  add_intake, add_offer, admin, go_to, recording, reissuing, rows, says, setting_date,
+  add_intake, add_offer, admin, go_to, make_three_cases_enough, recording, reissuing, rows, says,
+  setting_date,
 }
 import ./history { History }
 import ./main { play }
@@ -107,7 +108,7 @@ test "a row's rates come only from intakes that had started before its month" {
 
 test "an intake that started on the 1st hadn't started before that month" {
   play(() => {
-    _ = admin().send(Server.patterns.set_min_cases(Edit.of(10, 3)))
+    make_three_cases_enough()
     date = each("2027-05-31", "2027-06-01")
     (first, second) = (add_intake("First", date), add_intake("Second", "2027-06-20"))
     ids = ["asha", "bala", "dev"].map(name => add_offer(first, name))

@@ -109,7 +109,7 @@ test "an offer is deleted only in its first week, and before any reply" with tes
   })
 }
 
-test "nor is one deleted once it has a note or an outcome" {
+test "an offer isn't deleted once it has a note or an outcome" {
   play(() => {
     march = add_intake("March", "2027-03-03")
     (asha, bala) = (add_offer(march, "asha"), add_offer(march, "bala"))

@@ -569,13 +569,13 @@ fn compare(steps: [Step]) {
   firm.check_graduates_screens()
 }
 
-test "the server agrees with a plain model" (steps: Steps) with scenarios {
+test "the server agrees with the model over any generated steps" (steps: Steps) with scenarios {
   set_time_limit(5m)
   play(() => compare(steps))
 }
 
-// Generated steps seldom get this far.
-test "it still does once dates are put off again and again, and a rate is learned" with scenarios {
+// Generated steps seldom get as far as this, where a rate is learned.
+test "the server agrees with the model when dates are put off again and again" with scenarios {
   play(() => compare([
     :all_say(:certain),
     :pass(:two_months),
@@ -598,7 +598,8 @@ test "it still does once dates are put off again and again, and a rate is learne
   ]))
 }
 
-test "and when dates are brought forward, or changed at short notice" with scenarios {
+test "the server agrees with the model on dates brought forward or changed at short notice"
+    with scenarios {
   play(() => compare([
     :say(:asha, :certain),
     :set_date(:first, :thirteen_days),
@@ -616,7 +617,8 @@ test "and when dates are brought forward, or changed at short notice" with scena
   ]))
 }
 
-test "and when offers that were reissued are put off, and go on to teach a rate" with scenarios {
+test "the server agrees with the model when reissued offers are put off and teach a rate"
+    with scenarios {
   play(() => compare([
     :edit_address(:asha),
     :reissue(:chitra),
@@ -637,7 +639,8 @@ test "and when offers that were reissued are put off, and go on to teach a rate"
   ]))
 }
 
-test "and when lists are pasted before, near and after a joining date" with scenarios {
+test "the server agrees with the model on lists pasted before, near and after a date"
+    with scenarios {
   play(() => compare([
     :all_say(:certain),
     :paste([:asha, none, :dev], :first, false),
@@ -657,7 +660,8 @@ test "and when lists are pasted before, near and after a joining date" with scen
   ]))
 }
 
-test "and when old lists are pasted after corrections and reissues" with scenarios {
+test "the server agrees with the model on old lists, after corrections and reissues"
+    with scenarios {
   play(() => compare([
     :edit_address(:asha),
     :reissue(:asha),
@@ -672,7 +676,7 @@ test "and when old lists are pasted after corrections and reissues" with scenari
   ]))
 }
 
-test "and for any old list, however its addresses have changed" (
+test "the server agrees with the model on any old list, however its addresses have changed" (
   changes: [(Who, Bool); 3],
   batch: Batch,
   may_move: Bool,
@@ -691,7 +695,7 @@ test "and for any old list, however its addresses have changed" (
 }
 
 // The first batch joins in August, and the second then follows it through each stage.
-test "and when each stage has another rate" with scenarios {
+test "the server agrees with the model when each stage has another rate" with scenarios {
   set_time_limit(2m)
   play(() => compare([
     :all_say(:certain),
@@ -716,7 +720,7 @@ test "and when each stage has another rate" with scenarios {
 }
 
 // Every 30 days, Asha gives an answer or none. There may be a note after one of those.
-test "and for whatever someone says, whenever they're followed up" (
+test "the server agrees with the model on who has cooled, whatever is said and noted" (
   months: [Answer?; 4],
   noted_in: u8,
 ) with scenarios {
@@ -731,7 +735,8 @@ test "and for whatever someone says, whenever they're followed up" (
   play(() => compare(steps))
 }
 
-test "and years later, no rate or reply has been forgotten" with scenarios {
+test "the server agrees with the model after two years, with no rate or reply forgotten"
+    with scenarios {
   set_time_limit(2m)
   var steps: List<Step> = [
     :all_say(:certain), :pass(:two_months), :set_date(:first, :two_months), :reach_date(:first),

@@ -31,7 +31,7 @@ test "the months after the joining date aren't silence" {
   expect trail_on("2099-01-01", spells, [(3, :certain), (4, :certain)]) == "3 certain, 4 certain"
 }
 
-test "nor are the months before a joining date was put off" {
+test "the months between a joining date and its being put off aren't silence" {
   spells = [spell("2027-03-01", "2027-04-01"), spell("2027-06-10", "2027-09-01")]
   expect trail_on("2027-07-15", spells, [(3, :certain)]) == "3 certain, 6 silent"
 }

@@ -120,7 +120,7 @@ test "a new date changes the stage at once" {
   })
 }
 
-test "so does a move, for just that graduate" {
+test "a move changes the stage at once, for just that graduate" {
   play(() => {
     firm = history.until("2027-11-01")
     january = add_intake("January", "2028-01-31")

@@ -9,7 +9,6 @@ import ./forecast { Hindsight }
 import ./groups { Group }
 import ./holders { Holder }
 import ./intakes { Heading }
-import ./outcomes { HalfRecorded }
 import ./outlooks { Outlook }
 import ./stages { Past }
 import ./state { State }
@@ -21,11 +20,12 @@ pub data MonthCounts { key month: YearMonth, counts: List<Int> }
 pub data ReasonCount { key reason: Reason, people: Int }
 
 // `is_too_far_ahead` says that its stage has no cases at all, though a nearer one has. `untold`
-// is how many are still to be told their new joining date. `half_recorded` is of all the intakes.
+// is how many are still to be told their new joining date. `half_recorded` has each of the firm's
+// intakes whose outcomes are only partly recorded.
 pub data Breakdown {
   outlook: Outlook,
   untold: Int,
-  half_recorded: List<HalfRecorded>,
+  half_recorded: List<Heading>,
   is_too_far_ahead: Bool,
   min_cases: Int,
   groups: List<Group>,
@@ -53,16 +53,14 @@ export query of_intake(staff: Staff, db: State, now: Now, id: Text) -> Breakdown
   }
 
   today = india.date(now)
-  heading = Heading(id, access.intake(db, staff, id), today)
+  heading = Heading(db, id, access.intake(db, staff, id), today)
   (people, past) = (holders.in_intake(db, staff, id, today), holders.past(db, staff, today))
   (known, starts_on) = (past.rates_at(heading.stage), heading.plan.starts_on)
   timelines = people.map(it => it.timeline(starts_on))
   Breakdown {
     outlook: Outlook(db, staff, heading, people, known, today),
     untold: people.count(it => it.is_untold),
-    half_recorded: access.intakes(db, staff).filter_map(((other_id, other)) => {
-      outcomes.half_recorded(db, staff, other_id, other.name)
-    }),
+    half_recorded: intakes.headings(db, staff, today).filter(it => it.progress.is_half_recorded()),
     is_too_far_ahead: past.is_too_far_ahead(heading.stage),
     min_cases: known.min_cases,
     groups: groups.of(people.map(it => it.standing()), known),
@@ -75,7 +73,7 @@ export query of_intake(staff: Staff, db: State, now: Now, id: Text) -> Breakdown
 
 // An intake's own outcomes are left out of the rates that it's judged by.
 fn look_back(heading: Heading, people: [Holder], past: Past) -> Hindsight? {
-  if heading.days_to_go > 0 { return none }
+  if not heading.progress.has_started { return none }
   known_then = past.rates_before(heading.plan.starts_on, :final)
   found = forecast.hindsight(people.map(it => it.standing()), known_then)
   if found.people > 0 { found } else { none }

@@ -54,7 +54,7 @@ export query list(staff: Staff, db: State, now: Now) -> List<Cooled> {
 
 // How many of an intake's people are on that list.
 pub fn count(db: State, staff: Staff, heading: Heading, people: [Holder]) -> Int {
-  if heading.days_to_go <= 0 { return 0 }
+  if heading.progress.has_started { return 0 }
   people.count(holder => cooling_of(db, staff, holder) is not none)
 }
 

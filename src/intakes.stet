@@ -3,6 +3,7 @@ import calls
 import time { Date }
 import server/backend { Now, Staff, Tx }
 import ../share/india
+import ../share/progress { Progress }
 import ./access
 import ./stages { Stage }
 import ./state { Intake, IntakeName, Seats, State }
@@ -18,24 +19,34 @@ pub fn Plan.to_intake(self) -> Intake {
   Intake { name: @name, starts_on: @starts_on, seats: @seats }
 }
 
-pub data Heading { id: Text, plan: Plan, days_to_go: Int, stage: Stage }
+pub data Heading { id: Text, plan: Plan, days_to_go: Int, stage: Stage, progress: Progress }
 
-pub fn Heading.new(id: Str, intake: Intake, today: Date) -> Heading {
+pub fn Heading.new(db: State, id: Str, intake: Intake, today: Date) -> Heading {
+  recorded = db.offers.count_by(it => it.recorded, id)
   Heading {
     id,
     plan: Plan(intake),
     days_to_go: time.days_between(today, intake.starts_on),
     stage: stages.of(intake.starts_on, today),
+    progress: Progress {
+      has_started: intake.starts_on <= today,
+      recorded,
+      to_record: db.offers.count_by(it => it.intake, id) - recorded,
+    },
   }
 }
 
+// Every intake's, the earliest first.
+pub fn headings(db: State, staff: Staff, today: Date) -> List<Heading> {
+  access.intakes(db, staff).map(((id, intake)) => Heading(db, id, intake, today))
+}
+
 export query heading(staff: Staff, db: State, now: Now, id: Text) -> Heading {
-  Heading(id, access.intake(db, staff, id), india.date(now))
+  Heading(db, id, access.intake(db, staff, id), india.date(now))
 }
 
 export query upcoming(staff: Staff, db: State, now: Now) -> List<Heading> {
-  all = access.intakes(db, staff).map(((id, intake)) => Heading(id, intake, india.date(now)))
-  all.filter(it => it.days_to_go > 0)
+  headings(db, staff, india.date(now)).filter(it => not it.progress.has_started)
 }
 
 export mutation add(_: Staff, edit db: State, edit tx: Tx, plan: Plan) -> Text {

@@ -6,6 +6,7 @@ import time { Date, YearMonth }
 import zone
 import server/scenarios { Checkpoint, kill, start, wait }
 import ../share/answers { Answer, Outcome, Pattern, Response }
+import ../share/progress { Progress }
 import ./account { joined, signed_in }
 import ./breakdown
 import ./checks { Check, Said }
@@ -460,10 +461,17 @@ fn Firm.check_recruiters_screens(self) {
     summary = recruiter.send(Server.breakdown.of_intake(id))
     expect summary.is_too_far_ahead == @is_too_far_ahead(batch)
     expect summary.track_record == @track_record(batch)
-    expect summary.half_recorded == first_screen.filter_map(it => it.half_recorded)
+    expect summary.half_recorded
+      == first_screen.map(it => it.heading).filter(it => it.progress.is_half_recorded())
     outlook = summary.outlook
     left = people.count(it => it.outcome is none)
-    expect outlook.half_recorded?.left == if 0 < left < people.size { some(left) } else { none }
+    expect summary.half_recorded.has(outlook.heading) == (0 < left < people.size)
+    expect outlook.heading.progress == Progress {
+      has_started: not @is_to_come(batch),
+      recorded: people.size - left,
+      to_record: left,
+    }
+
     expect outlook.heading.stage == @stage(batch) and first_screen.has(outlook)
     expect outlook.forecast.expected == arrived * 1_000_000 + to_come.sum(it => @chance(it) else 0)
     expect outlook.forecast.unknown == to_come.count(it => @chance(it) is none)

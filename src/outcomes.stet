@@ -65,13 +65,3 @@ export mutation record(
     db.offers.put(shown.id, Offer { ..offer, outcome })
   }
 }
-
-// An intake with some outcomes recorded, and `left` still to record. Those that come first may be
-// only the arrivals, so the rates that it teaches can't be trusted yet.
-pub data HalfRecorded { key id: Text, name: Text, left: Int }
-
-pub fn half_recorded(db: State, _staff: Staff, id: Str, name: Str) -> HalfRecorded? {
-  recorded = db.offers.count_by(it => it.recorded, id)
-  left = db.offers.count_by(it => it.intake, id) - recorded
-  if recorded > 0 and left > 0 { HalfRecorded { id, name, left } } else { none }
-}

@@ -84,6 +84,21 @@ test "a recruiter sees each trail, and records, corrects and clears outcomes" wi
   })
 }
 
+test "an open list's count of those to record follows a colleague's outcomes" with test_tabs {
+  play(() => {
+    may = add_intake("May", "2027-05-03")
+    ids = ["asha", "bala"].map(name => add_offer(may, name))
+    go_to("2027-05-03")
+    tab = admin().open_tab("/intakes/{may}/graduates")
+    expect tab.has_text(css(".alert"), "2 outcomes are still to be recorded.")
+    admin().send(recording(ids[..1], :joined))
+    expect becomes_true(15s, () => tab.has_text(css(".alert"), "1 outcome is still"))
+    expect tab.texts(css("tbody td:last-child")) == ["Joined", "To record"]
+    admin().send(recording(ids[1..], :did_not_join))
+    expect becomes_true(15s, () => tab.count(css(".alert")) == 0)
+  })
+}
+
 test "a long trail shows its last six months" with test_tabs {
   play(() => {
     december = add_intake("December", "2027-12-06")

@@ -2,24 +2,15 @@
 import time { Date }
 import server/backend { Now, Staff }
 import ../share/india
-import ./access
 import ./cooled
 import ./forecast { Forecast, Range }
 import ./holders { Holder }
 import ./intakes { Heading }
-import ./outcomes { HalfRecorded }
 import ./rates { Rates }
 import ./state { State }
 
 // `answered` is how many have replied to this month's check.
-pub data Outlook {
-  heading: Heading,
-  forecast: Forecast,
-  range: Range,
-  answered: Int,
-  cooled: Int,
-  half_recorded: HalfRecorded?,
-}
+pub data Outlook { heading: Heading, forecast: Forecast, range: Range, answered: Int, cooled: Int }
 
 pub fn Outlook.new(
   db: State,
@@ -36,14 +27,13 @@ pub fn Outlook.new(
     range: forecast.likely_range(standings, known),
     answered: people.count(it => it.replies.has(today.year_month())),
     cooled: cooled.count(db, staff, heading, people),
-    half_recorded: outcomes.half_recorded(db, staff, heading.id, heading.plan.name),
   }
 }
 
 // The earliest intake comes first.
 export query all(staff: Staff, db: State, now: Now) -> List<Outlook> {
   today = india.date(now)
-  headings = access.intakes(db, staff).map(((id, intake)) => Heading(id, intake, today))
+  headings = intakes.headings(db, staff, today)
   known = holders.past(db, staff, today).rates_at_each(headings.map(it => it.stage))
   headings.map(heading => {
     people = holders.in_intake(db, staff, heading.id, today)

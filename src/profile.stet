@@ -49,7 +49,7 @@ fn describe(db: State, logins: Members, staff: Staff, id: Str, today: Date) -> P
   intake = access.intake(db, staff, holder.offer.intake_id)
   Profile {
     graduate: Graduate(holder, holders.learn_rates(db, staff, intake, today)),
-    intake: Heading(holder.offer.intake_id, intake, today),
+    intake: Heading(db, holder.offer.intake_id, intake, today),
     contact: Contact(holder.offer),
     may_delete: corrections.why_not_delete(db, id, holder.offer, today) is none,
     may_reissue: staff.role >= Role.admin.rank() and today < intake.starts_on,

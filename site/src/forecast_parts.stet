@@ -1,7 +1,7 @@
 // The pieces that show one intake's forecast.
 import ../../share/heads { one_head }
 import ../../src/forecast { Forecast }
-import ../../src/outcomes { HalfRecorded }
+import ../../src/intakes { Heading }
 import ../../src/outlooks { Outlook }
 
 pub fn kept_out(total: Forecast) -> Int { total.unknown + total.too_new }
@@ -19,20 +19,15 @@ pub fn expected(total: Forecast) -> Int? {
   if total.counted + total.joined == 0 { none } else { heads.whole(total.expected) }
 }
 
-// Whether every outcome is recorded, which leaves nothing to forecast.
-pub fn is_settled(total: Forecast) -> Bool {
-  total.offers > 0 and total.joined + total.did_not_join == total.offers
-}
-
-pub view HalfRecordedWarning(intakes: List<HalfRecorded>) {
+pub view HalfRecordedWarning(intakes: List<Heading>) {
   if not intakes.is_empty() {
     <div class="alert warning half-recorded">
       <p>"The forecasts may be wrong until the rest of these outcomes are recorded."</p>
       <ul>
-        for intake in intakes {
+        for intake in intakes key intake.id {
           <li>
             <a href="/intakes/{intake.id}/graduates?only_awaited=true">
-              "{intake.name} has {intake.left.with_commas()} still to record"
+              "{intake.plan.name} has {intake.progress.to_record.with_commas()} still to record"
             </a>
           </li>
         }
@@ -45,7 +40,7 @@ pub view Headline(outlook: Outlook) {
   live seats = outlook.heading.plan.seats
 
   <div class="headline">
-    if is_settled(outlook.forecast) {
+    if outlook.heading.progress.is_settled() {
       <b>{outlook.forecast.joined.with_commas()}</b>
       <span>"joined, of {outlook.forecast.offers.with_commas()} who held offers"</span>
     } else if expected(outlook.forecast) is some(count) {
@@ -91,7 +86,7 @@ pub view ForecastBar(outlook: Outlook) {
     <div class="seats" style.left="{percent_of(seats, full)}%"></div>
   </div>
   <ul class="legend">
-    if is_settled(total) {
+    if outlook.heading.progress.is_settled() {
       <li><i class="coming"></i>"{coming} joined"</li>
       <li><i class="not-coming"></i>"{not_coming} didn't join"</li>
     } else {

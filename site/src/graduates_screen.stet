@@ -22,8 +22,8 @@ view GraduatesScreen(
 ) at "/intakes/{id}/graduates" in Shell {
   live heading = await Server.intakes.heading(id)
   live graduates = await Server.roster.graduates(id)
-  live has_started = @heading.days_to_go <= 0
-  live awaited = @graduates.count(it => it.outcome is none)
+  live has_started = @heading.progress.has_started
+  live to_record = @heading.progress.to_record
   live listed = @graduates.filter(it => {
     (not @only_awaited or it.outcome is none) and (not @only_untold or it.is_untold)
   })
@@ -61,9 +61,9 @@ view GraduatesScreen(
   }
 
   <IntakeHeader heading={@heading} is_empty={@graduates.is_empty()}/>
-  if @has_started and @awaited > 0 {
+  if @has_started and @to_record > 0 {
     <p class="alert warning">
-      "{@awaited.with_noun("outcome is", "outcomes are")} still to be recorded. Tick the graduates, and say whether they joined."
+      "{@to_record.with_noun("outcome is", "outcomes are")} still to be recorded. Tick the graduates, and say whether they joined."
     </p>
   }
   <DataTable

@@ -19,7 +19,7 @@ pub view IntakeHeader(heading: Heading, is_empty: Bool) {
     </hgroup>
     <div class="row">
       <button on.click={@is_editing = true}>"Edit intake"</button>
-      if heading.days_to_go > 0 {
+      if not heading.progress.has_started {
         <button class="primary" on.click={@is_adding = true}>"Add graduates"</button>
       }
     </div>
@@ -47,6 +47,6 @@ pub view IntakeHeader(heading: Heading, is_empty: Bool) {
 
 pub fn when(heading: Heading) -> Text {
   date = locale.date(heading.plan.starts_on)
-  if heading.days_to_go <= 0 { return "Started on {date}" }
+  if heading.progress.has_started { return "Started on {date}" }
   "Starts on {date}, in {heading.days_to_go.with_noun("day", "days")}"
 }

@@ -3,7 +3,7 @@ import ../../share/heads
 import ../../src/breakdown { Breakdown }
 import ../../src/stages { Stage }
 import ./charts { MonthChart, ReasonChart }
-import ./forecast_parts { ForecastBar, HalfRecordedWarning, Headline, is_settled }
+import ./forecast_parts { ForecastBar, HalfRecordedWarning, Headline }
 import ./group_table { GroupTable }
 import ./intake_header { IntakeHeader }
 import ./layout { Shell }
@@ -12,6 +12,7 @@ import ./track_table { TrackRecord }
 
 view IntakeScreen(id: Text) at "/intakes/{id}" in Shell {
   live details = await Server.breakdown.of_intake(id)
+  live progress = @details.outlook.heading.progress
 
   <IntakeHeader
     heading={@details.outlook.heading}
@@ -25,7 +26,7 @@ view IntakeScreen(id: Text) at "/intakes/{id}" in Shell {
       </span>
     </p>
   }
-  if @details.outlook.heading.days_to_go > 0 {
+  if not @progress.has_started {
     <HalfRecordedWarning intakes={@details.half_recorded}/>
   }
   <div class="card stack summary">
@@ -40,7 +41,7 @@ view IntakeScreen(id: Text) at "/intakes/{id}" in Shell {
     }
   </div>
   if @details.outlook.forecast.offers > 0 {
-    if not is_settled(@details.outlook.forecast) { <Workings details={@details}/> }
+    if not @progress.is_settled() { <Workings details={@details}/> }
     <Trends details={@details}/>
     if not @details.track_record.is_empty() { <TrackRecord rows={@details.track_record}/> }
   }

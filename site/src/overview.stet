@@ -28,9 +28,10 @@ pub view Overview(is_admin: Bool) {
       if is_admin { <PracticeOffer/> }
     }
     some(outlooks) => {
-      <HalfRecordedWarning intakes={outlooks.filter_map(it => it.half_recorded)}/>
-      <Upcoming outlooks={outlooks.filter(it => it.heading.days_to_go > 0)}/>
-      <Started outlooks={outlooks.filter(it => it.heading.days_to_go <= 0)}/>
+      headings = outlooks.map(it => it.heading)
+      <HalfRecordedWarning intakes={headings.filter(it => it.progress.is_half_recorded())}/>
+      <Upcoming outlooks={outlooks.filter(it => not it.heading.progress.has_started)}/>
+      <Started outlooks={outlooks.filter(it => it.heading.progress.has_started)}/>
     }
   }
   if @is_adding { <NewIntakeDialog on.close={@is_adding = false}/> }
@@ -136,7 +137,7 @@ fn PastIntake.new(outlook: Outlook) -> PastIntake {
     seats: plan.seats,
     offers: total.offers,
     joined: total.joined,
-    to_record: total.offers - total.joined - total.did_not_join,
+    to_record: outlook.heading.progress.to_record,
   }
 }
 

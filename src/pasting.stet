@@ -31,7 +31,8 @@ export mutation add_list(
 type Effect = added | already_here | moved
 
 // A line's graduate is added, is already here or is moved. Otherwise the line is refused.
-fn carry_out_line(
+// It's inline so that the prover can follow each row through the loop in `carry_out`.
+inline fn carry_out_line(
   staff: Staff,
   edit db: State,
   edit tx: Tx,

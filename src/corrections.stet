@@ -29,9 +29,9 @@ export mutation edit_contact(
   contact = change.over(Contact(saved))
   address = contact.address()
   if address != saved.address {
-    if why_not_readdress(db, id, saved, india.date(tx.now)) is some(why) {
+    if find_obstacle(db, id, saved, india.date(tx.now)) is some(obstacle) {
       fail calls.invalid(
-        "{why} An admin can reissue the offer instead, before its joining date.",
+        "{why_not_readdress(obstacle)} An admin can reissue the offer instead, before its joining date.",
         field: "email",
       )
     }
@@ -45,50 +45,36 @@ export mutation edit_contact(
   Contact(corrected)
 }
 
-// A new address or a deletion is for a mistake that's noticed at once. That time ends before anyone
-// can have been silent, so that neither can be used to drop those who don't answer.
-fn is_in_first_week(offer: Offer, today: Date) -> Bool {
-  time.days_between(offer.added_on, today) < fair_days
+// What rules out both a new address and a deletion, which are for a mistake that's noticed at once.
+type Obstacle = reissue | first_week_over | reply
+
+// If there are several, this returns the one that a refusal should name.
+fn find_obstacle(db: State, id: Str, offer: Offer, today: Date) -> Obstacle? {
+  // A reissue ends the first week early, so that its record is never lost.
+  if db.reissues.count_under(id) > 0 { return :reissue }
+
+  // That week ends before anyone can have been silent, so it can't be used to drop those who are.
+  if time.days_between(offer.added_on, today) >= fair_days { return :first_week_over }
+
+  // Only a reissue sets a reply aside, so none is found here. The test of `set_aside` is just for
+  // the proof of `rules.is_new_and_unanswered`, which asks for it and doesn't know that.
+  if db.replies.count_under(id) > 0 or db.set_aside.count_under(id) > 0 { return :reply }
+  none
 }
 
-// A reissue ends that week early, so that its record is never lost.
-fn was_reissued(db: State, id: Str) -> Bool { db.reissues.count_under(id) > 0 }
-
-// One that has been set aside still counts.
-fn has_reply(db: State, id: Str) -> Bool {
-  db.replies.count_under(id) > 0 or db.set_aside.count_under(id) > 0
-}
-
-fn why_not_readdress(db: State, id: Str, offer: Offer, today: Date) -> Str? {
-  if was_reissued(db, id) {
-    return "This offer has been reissued, so its address can't be edited."
-  }
-
-  if not is_in_first_week(offer, today) {
-    return "An address can only be edited in the offer's first week."
-  }
-
-  if has_reply(db, id) {
-    "Someone has replied to this offer, so its address can't be edited."
-  } else {
-    none
-  }
+table why_not_readdress(obstacle: Obstacle) -> Str {
+  :reissue         => "This offer has been reissued, so its address can't be edited."
+  :first_week_over => "An address can only be edited in the offer's first week."
+  :reply           => "Someone has replied to this offer, so its address can't be edited."
 }
 
 pub fn why_not_delete(db: State, id: Str, offer: Offer, today: Date) -> Str? {
-  if was_reissued(db, id) {
-    return "This offer has been reissued, so it can't be deleted."
-  }
-
-  if not is_in_first_week(offer, today) {
-    return "An offer can only be deleted in its first week. This one stands until the joining date."
-  }
-
-  has_history = has_reply(db, id) or db.notes.count_under(id) > 0 or offer.outcome is not none
-  if has_history {
-    "This offer has a reply, a note or an outcome, so it can't be deleted."
-  } else {
-    none
+  match find_obstacle(db, id, offer, today) {
+    some(:reissue) => "This offer has been reissued, so it can't be deleted."
+    some(:first_week_over) =>
+      "An offer can only be deleted in its first week. This one stands until the joining date."
+    none if db.notes.count_under(id) == 0 and offer.outcome is none => none
+    some(:reply) | none => "This offer has a reply, a note or an outcome, so it can't be deleted."
   }
 }
 

@@ -146,6 +146,16 @@ fn why_too_early(date: Date, earliest: Date, today: Date) -> Text? {
   "{why} The earliest day allowed is {india.in_words(earliest)}."
 }
 
+// The loops below go through these ids, but their claims are about every offer in the table. This
+// claim joins the two. rules.stet has its own copy, so that one slip can't change both.
+fn offer_ids_in(db: State, intake_id: Str) -> List<Text> {
+  claim every id: Text {
+    result.has(id) == (db.offers.row(id)?.intake_id == intake_id)
+  }
+
+  db.offers.all_with_key(it => it.intake, intake_id).keys()
+}
+
 // Queues that date's mail for each of an intake's offers, and for no other.
 fn tell_all(edit db: State, edit tx: Tx, intake_id: Str, date: Date) {
   claim identical(db, State { ..old db, untold: db.untold })
@@ -154,8 +164,7 @@ fn tell_all(edit db: State, edit tx: Tx, intake_id: Str, date: Date) {
     db.untold.row(id) == if is_listed { some(date) } else { (old db).untold.row(id) }
   }
 
-  ids = db.offers.all_with_key(it => it.intake, intake_id).keys()
-  prove every id: Text { ids.has(id) == (db.offers.row(id)?.intake_id == intake_id) }
+  ids = offer_ids_in(db, intake_id)
   for done, id in ids {
     invariant every other: Text {
       is_listed = not db.is_practice and ids[..done].has(other)
@@ -175,8 +184,7 @@ fn ask_all_again(edit db: State, intake_id: Str, old_date: Date, today: Date) {
     })
   }
 
-  ids = db.offers.all_with_key(it => it.intake, intake_id).keys()
-  prove every id: Text { ids.has(id) == (db.offers.row(id)?.intake_id == intake_id) }
+  ids = offer_ids_in(db, intake_id)
   for done, id in ids {
     invariant every other: Text {
       db.offers.row(other) == (old db).offers.row(other).map(offer => {

@@ -134,17 +134,22 @@ pub inline fn new_dates_are_listed(before: State, after: State) -> Bool {
     })
 }
 
+// A rule tests an intake's offers by these ids, but its proof is about every offer in the table.
+// This claim joins the two. It's apart from rescheduling.stet's copy, which the rules check.
+fn offer_ids_in(db: State, intake_id: Str) -> List<Text> {
+  claim every id: Text {
+    result.has(id) == (db.offers.row(id)?.intake_id == intake_id)
+  }
+
+  db.offers.all_with_key(it => it.intake, intake_id).keys()
+}
+
 fn all_are_listed(before: State, after: State, intake_id: Str) -> Bool {
   claim result == every id: Text {
     if before.offers.row(id)?.intake_id == intake_id { is_listed_if_changed(before, after, id) }
   }
 
-  ids = before.offers.all_with_key(it => it.intake, intake_id).keys()
-  prove every id: Text {
-    ids.has(id) == (before.offers.row(id)?.intake_id == intake_id)
-  }
-
-  ids.all(id => is_listed_if_changed(before, after, id))
+  offer_ids_in(before, intake_id).all(id => is_listed_if_changed(before, after, id))
 }
 
 // The mail's job has no user. A rule can't see whether it sent anything, so notices.stet claims
@@ -237,12 +242,7 @@ fn all_keep_their_past(before: State, after: State, intake_id: Str, tx: Tx) -> B
     if before.offers.row(id)?.intake_id == intake_id { keeps_its_past(before, after, id, tx) }
   }
 
-  ids = before.offers.all_with_key(it => it.intake, intake_id).keys()
-  prove every id: Text {
-    ids.has(id) == (before.offers.row(id)?.intake_id == intake_id)
-  }
-
-  ids.all(id => keeps_its_past(before, after, id, tx))
+  offer_ids_in(before, intake_id).all(id => keeps_its_past(before, after, id, tx))
 }
 
 // A reissue ends the first week.

@@ -133,4 +133,4 @@ For a hosting service, run `stet release --verify --target x86_64-linux-gnu` and
 - ADMIN_EMAIL and ADMIN_PASSWORD add an admin. Use an address that's yours, since its mail can reset the password. If no admin can sign in, a new address adds another.
 - SMTP is the mail relay's HOST:PORT, and SMTP_LOGIN is user:password@HOST if it needs a login. MAIL_FROM is the sender's address, and SITE_URL is where a mail's links lead. Without these, no graduate can create an account, be reminded or be told a new date.
 
-Nobody has yet tried out/backup, the Dockerfile, or a relay that needs TLS or a login with this app, so try those before you rely on them.
+The tests don't try out/backup, the Dockerfile, or a relay that needs TLS or a login, so try those before you rely on them.
